@@ -1,0 +1,69 @@
+// Major and minor keys, and the pitch that a note has in one.
+
+import ./notes { Degree, Note, note_at, read_note }
+
+// `tonic_fifths` is how far the key's own note is along the line of fifths from its signature.
+pub table Mode | tonic_fifths: Int | suffix: Str {
+  major        | 0                 | ""
+  minor        | 3                 | "m"
+}
+
+// The number of sharps in a key signature. Flats are negative.
+pub type Signature = Int where -7 <= it <= 7
+
+pub data Key { signature: Signature, mode: Mode }
+
+// Semitones above C, in any octave.
+pub type Pitch = Int where 0 <= it <= 11
+
+// Reads a key such as Bb, F#m or "A minor". One that has no key signature, such as A#, is taken
+// for the key that sounds the same, Bb.
+pub fn read_key(text: Str) -> Key? {
+  (Note { step, sharps }, rest) = try read_note(text.trim())
+  :letter(letter) = step else return none
+  mode = try read_mode(rest.trim())
+
+  fifths = letter.fifths + 7 * sharps - mode.tonic_fifths
+  signature = if fifths > 7 { fifths - 12 } else if fifths < -7 { fifths + 12 } else { fifths }
+  Key { signature: try Signature.of(signature), mode }
+}
+
+fn read_mode(text: Str) -> Mode? {
+  if text == "M" { return :major }
+  match text.lower_ascii()[..] {
+    "" | "maj" | "major" => :major
+    "m" | "min" | "minor" | "-" => :minor
+    else => none
+  }
+}
+
+pub fn Key.name(self) -> Text { "{note_at(@tonic_fifths()).name()}{@mode.suffix}" }
+
+pub fn Key.tonic_fifths(self) -> Int { @signature + @mode.tonic_fifths }
+
+// The pitch of the key's own note. A fifth is seven semitones.
+pub fn Key.tonic(self) -> Pitch { (7 * @tonic_fifths()).floor_mod(12) }
+
+// Semitones above the tonic, in the major and natural minor scales.
+pub table scale_semitones(mode: Mode, degree: Degree) -> Pitch {
+  _      | 1 => 0
+  _      | 2 => 2
+  :minor | 3 => 3
+  :major | 3 => 4
+  _      | 4 => 5
+  _      | 5 => 7
+  :minor | 6 => 8
+  :major | 6 => 9
+  :minor | 7 => 10
+  :major | 7 => 11
+}
+
+// The pitch that a note has in this key. The key only matters if the note is a number.
+pub fn Key.pitch_of(self, note: Note) -> Pitch {
+  natural = match note.step {
+    :letter(letter) => letter.semitones
+    :number(degree) => @tonic() + scale_semitones(@mode, degree)
+  }
+
+  (natural + note.sharps).floor_mod(12)
+}
