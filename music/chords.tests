@@ -1,0 +1,50 @@
+import ./notes { Letter, Sharps }
+
+fn parts_of(word: Str) -> Text {
+  chord = read_chord(word) else return "no chord"
+  bass = chord.bass.map(note => note.name()) else ""
+  "{chord.root.name()};{chord.quality};{bass}"
+}
+
+test parts_of {
+  "C"            => "C;;"
+  "Bbm7/F"       => "Bb;m7;F"
+  "F#m7b5"       => "F#;m7b5;"
+  "Bb5"          => "Bb;5;"
+  "C6/9"         => "C;6/9;"
+  "C6/9/E"       => "C;6/9;E"
+  "G7(b9,#11)/B" => "G;7(b9,#11);B"
+  "E♭Δ7/B♭"      => "Eb;Δ7;Bb"
+  "Dmi7"         => "D;mi7;"
+  "F#(b5)"       => "F#;(b5);"
+  "6m7/3"        => "6;m7;3"
+  "5^7"          => "5;7;"
+  "57"           => "5;7;"
+  "b7^6/9/b3"    => "b7;6/9;b3"
+}
+
+test "a word that isn't wholly a chord is refused" {
+  word = each("Coda", "Fine", "Bass", "End", "D.C.", "C/", "C/H", "C/E7", "C/5", "1/E", "C^7", "13")
+  expect read_chord(word) is none
+}
+
+test "brackets have to match" {
+  expect read_chord(each("C7(b9", "C7b9)", "C7((9))", "C7,9")) is none
+}
+
+test "a quality that could join its root is refused" {
+  expect read_chord(each("F#b5", "Bb#11", "5b9", "5^#9")) is none
+}
+
+expect read_chord("57").map(chord => chord.name()) == "5^7"
+
+test "whatever root a quality is put on, the chord reads back" (root: Note, has_bass: Bool) {
+  for first in quality_pieces {
+    for second in ["", "7", "b5", "9)"] {
+      quality = "{first}{second}"
+      if not is_quality(quality) { continue }
+      chord = Chord { root, quality, bass: if has_bass { root } else { none } }
+      expect read_chord(chord.name()) == chord
+    }
+  }
+}
