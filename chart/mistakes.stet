@@ -1,0 +1,20 @@
+// What can be wrong with a chart, and where.
+
+// Both count from 1. A column counts characters and not bytes, and a tab is one.
+pub data Position { line: Int, column: Int }
+
+pub table Problem | message: Str {
+  not_utf8        | "this isn't UTF-8 text"
+  no_bars         | "the chart has no bars"
+  unknown_line    | "this line has no bar lines, and isn't a heading or a # comment"
+  unknown_symbol  | "this isn't a chord or a sign that a chart can have"
+  empty_bar       | "this bar is empty; write its chord, % or N.C."
+  mixed_notation  | "the chart mixes chord letters and numbers"
+}
+
+pub data Mistake { problem: Problem, at: Position }
+
+// Returns the position just after some text that starts here.
+pub fn Position.after(self, text: Str) -> Position {
+  Position { line: @line, column: @column + text.char_count() }
+}

@@ -1,0 +1,46 @@
+// Splits a row of bars into bar lines and words.
+
+import ./mistakes { Position }
+
+pub data Token { text: Str, at: Position }
+
+// One or more strokes, with a colon on the side where there's a repeat.
+pub data BarLine { closes: Bool, is_double: Bool, opens: Bool }
+
+pub fn Token.bar_line(self) -> BarLine? {
+  if not @text.has('|') { return none }
+  BarLine {
+    closes: @text.starts_with(":"),
+    is_double: @text.contains("||"),
+    opens: @text.ends_with(":"),
+  }
+}
+
+pub fn split_tokens(row: Str, start: Position) -> List<Token> {
+  var tokens = List<Token>(), rest = row, at = start
+  loop {
+    (spaces, visible) = split_at(rest, rest.size - rest.trim_start().size)
+    if visible.is_empty() { return tokens }
+    at = at.after(spaces)
+
+    (text, after) = split_at(visible, first_token_size(visible))
+    tokens.push(Token { text, at })
+    at = at.after(text)
+    rest = after
+  }
+}
+
+fn split_at(text: Str, size: Int) -> (Str, Str) { (text[..size], text[size..]) }
+
+const word_ends = ascii_set_where(c => c.is_space() or c == '|')
+
+// A bar line needs no space around it, so |:C|F:| is five tokens.
+fn first_token_size(text: Str) -> Int {
+  if text.starts_with("|") or text.starts_with(":|") {
+    end = text.bytes.skip(1, "|")
+    return if text.get(end) == ':' { end + 1 } else { end }
+  }
+
+  end = text.bytes.find_in_or_end(word_ends)
+  if text.get(end) == '|' and text.get(end - 1) == ':' { end - 1 } else { end }
+}

@@ -1,0 +1,31 @@
+import ../chord_chart { Chart }
+import ./helpers { played }
+
+test "bars are read with or without spaces and outer bar lines" {
+  expect played(each("| C | F G7/B |", "|C|F G7/B|", "C | F\tG7/B", "|| C ||\n\n| F G7/B"))
+    == "C|F G7/B"
+}
+
+test "a bar can have beats and silence" {
+  expect played("| C / . G | F/A/// | N.C. | NC // |") == "C / / G|F/A / / /|N.C.|N.C. / /"
+}
+
+test "a chart can be in numbers" { expect played("| 1 6m | 4/6 57 | b7 |") == "1 6m|4/6 5^7|b7" }
+
+test "each bar knows where it's written, whatever ends the lines" {
+  end = each("\n", "\r\n", "\r")
+  chart = Chart.read("\u{feff}| B♭ | F |{end}{end}  | G |{end}")
+  expect chart.unfold().map(bar => (bar.at.line, bar.at.column)) == [(1, 3), (1, 8), (3, 5)]
+}
+
+test "what can't be read is reported where it is" {
+  expect played("") == "no_bars at 1:1"
+  expect played("|\n") == "no_bars at 1:1"
+  expect played("| C |\n| F Hm |") == "unknown_symbol at 2:5"
+  expect played("| C | D.S. al Coda |") == "unknown_symbol at 1:7"
+  expect played("| C |\n  F G") == "unknown_line at 2:3"
+  expect played("| C |   | F |") == "empty_bar at 1:5"
+  expect played("| C |2 G |") == "mixed_notation at 1:6"
+  expect played("| 1 | G |") == "mixed_notation at 1:7"
+  expect played(concat(["| C |\n| B♭", [u8(0xb0)], " |"])) == "not_utf8 at 2:5"
+}
