@@ -10,6 +10,10 @@ pub table Problem | message: Str {
   unknown_symbol  | "this isn't a chord or a sign that a chart can have"
   empty_bar       | "this bar is empty; write its chord, % or N.C."
   mixed_notation  | "the chart mixes chord letters and numbers"
+  empty_section   | "this section has no bars; write them out"
+  unknown_key     | "this isn't a major or minor key, such as Bb or F#m"
+  second_key      | "the chart already has a key"
+  late_field      | "a Name: value line has to come before the first bar"
 }
 
 pub data Mistake { problem: Problem, at: Position }
@@ -17,4 +21,9 @@ pub data Mistake { problem: Problem, at: Position }
 // Returns the position just after some text that starts here.
 pub fn Position.after(self, text: Str) -> Position {
   Position { line: @line, column: @column + text.char_count() }
+}
+
+// Returns the position of the first thing that's typed in some text that starts here.
+pub fn Position.after_spaces(self, text: Str) -> Position {
+  Position { line: @line, column: @column + (text.size - text.trim_start().size) }
 }

@@ -1,8 +1,9 @@
 // Reads a chart's text into a Sheet.
 
 import ../music/chords { read_chord }
+import ../music/keys { read_key }
 import ./mistakes { Mistake, Position }
-import ./sheet { Bar, Sheet, Symbol }
+import ./sheet { Bar, Line, Sheet, Symbol }
 import ./tokens { BarLine, Token, split_tokens }
 
 type Reader {
@@ -10,6 +11,9 @@ type Reader {
 
   // The bar that's being read, which collects what's written before it too.
   bar: Bar = Bar {},
+
+  // Where a heading is, from when it's read until its first bar is.
+  waiting_heading: Position? = none,
 
   // This is none until the first chord.
   has_numbers: Bool? = none,
@@ -36,15 +40,97 @@ fn decode(line: [u8], start: Position) -> Str fails Mistake {
 }
 
 fn Reader.finish(take self) -> Sheet fails Mistake {
+  @refuse_empty_section()
   if @sheet.bars.is_empty() {
     fail Mistake { problem: :no_bars, at: Position { line: 1, column: 1 } }
   }
 
-  @sheet
+  Sheet { ..@sheet, below: @bar.above }
 }
 
 fn Reader.read_line(edit self, line: Str, start: Position) fails Mistake {
-  if not line.is_blank() { @read_row(line, start) }
+  text = line.trim()
+  at = start.after_spaces(line)
+  if text.is_empty() {
+    @bar.above.push(:blank)
+  } else if is_comment(text) {
+    @bar.above.push(:remark(text))
+  } else if split_label(text, at) is some(label) {
+    @read_labeled_line(label, text, at)
+  } else {
+    @read_row(text, at)
+  }
+}
+
+// A row in numbers may begin with a chord such as #4dim.
+fn is_comment(line: Str) -> Bool {
+  text = line.strip_prefix("#") else return false
+  not (text.get(0) is some('1'..='7') and text.has('|'))
+}
+
+// A line that begins with `[name]` or `name:`.
+type Label { name: Str, is_bracketed: Bool, rest: Str, rest_at: Position }
+
+const not_in_field_names = ascii_set("|[]")
+
+fn split_label(line: Str, at: Position) -> Label? {
+  if line.strip_prefix("[") is some(inside) {
+    (name, after) = inside.cut(']')
+    if name.is_blank() or name.has('|') { return none }
+    return Label {
+      name: name.trim(),
+      is_bracketed: true,
+      rest: try after,
+      rest_at: at.after("[{name}]"),
+    }
+  }
+
+  (name, after) = line.cut(':')
+  rest = try after
+  if name.is_empty() or name.bytes.find_in(not_in_field_names) is not none { return none }
+
+  // In `C F:|`, the colon is a repeat sign's.
+  if rest.starts_with("|") { return none }
+  Label { name: name.trim(), is_bracketed: false, rest, rest_at: at.after("{name}:") }
+}
+
+fn Reader.read_labeled_line(edit self, label: Label, line: Str, at: Position) fails Mistake {
+  value_at = label.rest_at.after_spaces(label.rest)
+  if not label.is_bracketed and label.name.bytes.equals_no_case_ascii("key") {
+    if @sheet.key is not none { fail Mistake { problem: :second_key, at } }
+    @sheet.key = read_key(label.rest) else fail Mistake { problem: :unknown_key, at: value_at }
+    @add_field(:key, at)
+  } else if label.is_bracketed or label.rest.is_blank() or label.rest.has('|') {
+    @add_heading(label.name, at)
+    if not label.rest.is_blank() { @read_row(label.rest, label.rest_at) }
+  } else if is_chord_list(label.rest) {
+    fail Mistake { problem: :unknown_line, at: value_at }
+  } else {
+    @add_field(:remark(line), at)
+  }
+}
+
+// As a field, `Intro: C F G` would be neither played nor transposed. `Side: A` is fine.
+fn is_chord_list(text: Str) -> Bool {
+  text.words().count() >= 2
+    and text.words().all(word => read_chord(word) is some(chord) and not chord.root.is_number())
+}
+
+// Among the bars, a line such as `Chorus: as before` is a direction, which can't be followed.
+fn Reader.add_field(edit self, take field: Line, at: Position) fails Mistake {
+  if not @sheet.bars.is_empty() { fail Mistake { problem: :late_field, at } }
+  @bar.above.push(field)
+}
+
+fn Reader.add_heading(edit self, name: Str, at: Position) fails Mistake {
+  @refuse_empty_section()
+  @bar.above.push(:heading(name))
+  @waiting_heading = at
+}
+
+// A heading by itself means "play that section again", and skipping it would lose those bars.
+fn Reader.refuse_empty_section(self) fails Mistake {
+  if @waiting_heading is some(at) { fail Mistake { problem: :empty_section, at } }
 }
 
 // The start and the end of a row count as bar lines, whether or not they're typed.
@@ -80,7 +166,9 @@ fn Reader.read_bar_line(edit self, line: BarLine, at: Position) fails Mistake {
 }
 
 fn Reader.end_bar(edit self) {
-  if not @bar.symbols.is_empty() { @sheet.bars.push(replace(edit @bar, Bar {})) }
+  if @bar.symbols.is_empty() { return }
+  @sheet.bars.push(replace(edit @bar, Bar {}))
+  @waiting_heading = none
 }
 
 // Beats may follow a chord with no space, as in C///.

@@ -1,6 +1,7 @@
 // A chart as it's written on the page.
 
 import ../music/chords { Chord }
+import ../music/keys { Key }
 import ./mistakes { Position }
 
 // A beat carries on with whatever came before it.
@@ -15,11 +16,27 @@ export fn Symbol.name(self) -> Text {
   }
 }
 
+// A line that has no bars. A remark is a comment or a field, such as the title, and is kept as it
+// was typed.
+pub type Line = blank | remark(Text) | key | heading(Text)
+
 pub data Bar {
   at: Position = Position { line: 1, column: 1 },
   symbols: List<Symbol> = [],
+
+  // The lines between this bar and the one before it.
+  above: List<Line> = [],
   starts_row: Bool = false,
   has_double_line: Bool = false,
 }
 
-pub data Sheet { bars: List<Bar> = [] }
+// Returns the name of the section that begins at this bar, if one does.
+pub fn Bar.heading(self) -> Str? {
+  for line in @above {
+    if line is :heading(name) { return name[..] }
+  }
+
+  none
+}
+
+pub data Sheet { key: Key? = none, bars: List<Bar> = [], below: List<Line> = [] }

@@ -19,9 +19,9 @@ pub fn Token.bar_line(self) -> BarLine? {
 pub fn split_tokens(row: Str, start: Position) -> List<Token> {
   var tokens = List<Token>(), rest = row, at = start
   loop {
-    (spaces, visible) = split_at(rest, rest.size - rest.trim_start().size)
+    visible = rest.trim_start()
     if visible.is_empty() { return tokens }
-    at = at.after(spaces)
+    at = at.after_spaces(rest)
 
     (text, after) = split_at(visible, first_token_size(visible))
     tokens.push(Token { text, at })

@@ -29,3 +29,33 @@ test "what can't be read is reported where it is" {
   expect played("| 1 | G |") == "mixed_notation at 1:7"
   expect played(concat(["| C |\n| B♭", [u8(0xb0)], " |"])) == "not_utf8 at 2:5"
 }
+
+test "each bar knows its section" {
+  chart = Chart.read("| C |\n[Intro]\n| F |\n\nVerse 1:\n| G | C |\n[ Dub ] | C |\nOut: F | C")
+  expect chart.unfold().map(bar => bar.section)
+    == ["", "Intro", "Verse 1", "Verse 1", "Dub", "Out", "Out"]
+}
+
+test "fields and comments aren't bars" {
+  source = "Title: Bad Man Bass\nSide: A\nkey: F# minor\n#1 in 1968\n| F#m |\n# tag: | D | E |"
+  expect played(source) == "F#m"
+  expect Chart.read(source).key_name() == "F#m"
+  expect Chart.read("| C |").key_name() is none
+  expect played("#4dim | 5") == "#4dim|5"
+}
+
+test "a heading or a field that would hide bars is reported" {
+  expect played("[Verse]\n| C |\n [Chorus]\n[Out]\n| C |") == "empty_section at 3:2"
+  expect played("| C |\nChorus:\n") == "empty_section at 2:1"
+  expect played("Intro: C F G\n| C |") == "unknown_line at 1:8"
+  expect played("[Intro]  C F G") == "unknown_line at 1:10"
+  expect played("| C |\nChorus: as before") == "late_field at 2:1"
+  expect played("[Intro\n| C |") == "unknown_line at 1:1"
+  expect played("[Café] | C | H |") == "unknown_symbol at 1:14"
+}
+
+test "a chart has one key, before its bars" {
+  expect played("Key:  H\n| C |") == "unknown_key at 1:7"
+  expect played("Key: C\n| C |\nKey: D\n| D |") == "second_key at 3:1"
+  expect played("| C |\nKey: D\n| D |") == "late_field at 2:1"
+}
