@@ -1,19 +1,25 @@
 // Reads a typed chord chart, unfolds it into played bars, and rewrites it in another key or as
 // numbers.
 
+import ./chart/form { Form }
 import ./chart/mistakes { Mistake, Position, Problem }
 import ./chart/reader { read_sheet }
+import ./chart/repeats { find_form }
 import ./chart/sheet { Sheet, Symbol }
 
 // A chart that has been read and found playable.
-pub type Chart { sheet: Sheet }
+pub type Chart { sheet: Sheet, form: Form }
 
 // `section` is empty before the first heading, and `at` is where the bar is written in the text
 // that was read. The section and the symbols are borrowed from the chart, so don't free that first.
 pub data PlayedBar { section: Str, at: Position, symbols: [Symbol] }
 
 // Reads a chart from the bytes of its file, or fails with a mistake that it has.
-export fn Chart.read(source: [u8]) -> Chart fails Mistake { Chart { sheet: read_sheet(source) } }
+export fn Chart.read(source: [u8]) -> Chart fails Mistake {
+  sheet = read_sheet(source)
+  form = find_form(sheet.bars)
+  Chart { sheet, form }
+}
 
 // Says what's wrong, in words for whoever typed the chart.
 export fn describe_problem(problem: Problem) -> Str { problem.message }
@@ -21,13 +27,21 @@ export fn describe_problem(problem: Problem) -> Str { problem.message }
 // Returns the chart's key, such as Bb or F#m, or none if it has no Key line.
 export fn Chart.key_name(self) -> Text? { @sheet.key.map(key => key.name()) }
 
-// Returns the bars in playing order.
-export fn Chart.unfold(self) -> List<PlayedBar> {
-  var played = List<PlayedBar>(), section: Str = ""
+// Returns how many bars are played, without unfolding them.
+export fn Chart.played_count(self) -> Int { @form.played_count }
+
+// Returns the bars in playing order, or none if there are more than `max_bars`. A slip such as
+// x4000000000 would otherwise take all of the caller's memory.
+export fn Chart.unfold(self, max_bars: Int) -> List<PlayedBar>? {
+  if @form.played_count > max_bars { return none }
+
+  var written = List<PlayedBar>(), section: Str = ""
   for bar in @sheet.bars {
     if bar.heading() is some(name) { section = name }
-    played.push(PlayedBar { section, at: bar.at, symbols: bar.symbols })
+    written.push(PlayedBar { section, at: bar.at, symbols: bar.symbols })
   }
 
+  var played = List<PlayedBar>()
+  for index in @form.playing_order() { played.push(written[index]) }
   played
 }

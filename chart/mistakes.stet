@@ -14,6 +14,11 @@ pub table Problem | message: Str {
   unknown_key     | "this isn't a major or minor key, such as Bb or F#m"
   second_key      | "the chart already has a key"
   late_field      | "a Name: value line has to come before the first bar"
+  unclosed_repeat | "this |: has no :| before the next |: or the end of the chart"
+  unopened_repeat | "this :| has no |: to go back to"
+  stray_count     | "a count such as x3 has to come straight after a :|"
+  bad_count       | "a repeat can't be played this many times"
+  too_many_bars   | "this makes too many played bars to count"
 }
 
 pub data Mistake { problem: Problem, at: Position }

@@ -2,9 +2,10 @@
 
 import ../music/chords { read_chord }
 import ../music/keys { read_key }
+import ./form { Times }
 import ./mistakes { Mistake, Position }
-import ./sheet { Bar, Line, Sheet, Symbol }
-import ./tokens { BarLine, Token, split_tokens }
+import ./sheet { Bar, Line, RepeatEnd, Sheet, Symbol }
+import ./tokens { BarLine, Token, count_digits, split_tokens }
 
 type Reader {
   sheet: Sheet = Sheet {},
@@ -40,6 +41,7 @@ fn decode(line: [u8], start: Position) -> Str fails Mistake {
 }
 
 fn Reader.finish(take self) -> Sheet fails Mistake {
+  if @bar.opens is some(at) { fail Mistake { problem: :unclosed_repeat, at } }
   @refuse_empty_section()
   if @sheet.bars.is_empty() {
     fail Mistake { problem: :no_bars, at: Position { line: 1, column: 1 } }
@@ -124,6 +126,12 @@ fn Reader.add_field(edit self, take field: Line, at: Position) fails Mistake {
 
 fn Reader.add_heading(edit self, name: Str, at: Position) fails Mistake {
   @refuse_empty_section()
+
+  // Otherwise [Chorus x2] would be played once.
+  if name.words().any(word => count_digits(word) is not none) {
+    fail Mistake { problem: :stray_count, at }
+  }
+
   @bar.above.push(:heading(name))
   @waiting_heading = at
 }
@@ -141,29 +149,63 @@ fn Reader.read_row(edit self, row: Str, start: Position) fails Mistake {
   }
 
   @bar.starts_row = true
-  var previous: Token? = none
+  var last_line: (BarLine, Position)? = none  // This is none once a bar has followed it.
   for token in tokens {
     if token.bar_line() is some(line) {
-      if previous is some(before) and before.bar_line() is not none {
-        fail Mistake { problem: :empty_bar, at: before.at }
+      if last_line is some((before, at)) and is_bar_between(before, line) {
+        fail Mistake { problem: :empty_bar, at }
       }
 
       @read_bar_line(line, token.at)
+      last_line = (line, token.at)
+    } else if count_digits(token.text) is some(digits) {
+      if not (last_line is some((before, _)) and before.closes and not before.opens) {
+        fail Mistake { problem: :stray_count, at: token.at }
+      }
+
+      @read_count(digits, token.at)
     } else {
       @read_word(token)
+      last_line = none
     }
-
-    previous = token
   }
 
   @end_bar()
 }
 
-fn Reader.read_bar_line(edit self, line: BarLine, at: Position) fails Mistake {
-  if line.closes or line.opens { fail Mistake { problem: :unknown_symbol, at } }
-  @end_bar()
-  if line.is_double and edit @sheet.bars.last() is some(bar) { bar.has_double_line = true }
+// Two bar lines in a row are one if the first ends a part and the second starts the next.
+fn is_bar_between(first: BarLine, second: BarLine) -> Bool {
+  if first.opens or second.closes { return true }
+  not (first.closes or (first.is_double and second.opens))
 }
+
+fn Reader.read_bar_line(edit self, line: BarLine, at: Position) fails Mistake {
+  @end_bar()
+  if line.closes {
+    if @bar.opens is some(open_at) { fail Mistake { problem: :empty_bar, at: open_at } }
+    edit bar = @sheet.bars.last() else fail Mistake { problem: :unopened_repeat, at }
+    if bar.closes is not none { fail Mistake { problem: :unopened_repeat, at } }
+    bar.closes = RepeatEnd { at }
+  }
+
+  if line.opens {
+    if @bar.opens is some(open_at) { fail Mistake { problem: :unclosed_repeat, at: open_at } }
+
+    // In :|: the sign that opens begins after the first colon.
+    @bar.opens = if line.closes { at.after(":") } else { at }
+  } else if line.is_double and edit @sheet.bars.last() is some(bar) {
+    bar.has_double_line = true
+  }
+}
+
+fn Reader.read_count(edit self, digits: Str, at: Position) fails Mistake {
+  edit bar = @sheet.bars.last() else fail Mistake { problem: :stray_count, at }
+  edit close = bar.closes else fail Mistake { problem: :stray_count, at }
+  if close.times is not none { fail Mistake { problem: :stray_count, at } }
+  close.times = read_times(digits) else fail Mistake { problem: :bad_count, at }
+}
+
+fn read_times(digits: Str) -> Times? { Times.of(try digits.bytes.parse_digits(10)) }
 
 fn Reader.end_bar(edit self) {
   if @bar.symbols.is_empty() { return }

@@ -2,6 +2,7 @@
 
 import ../music/chords { Chord }
 import ../music/keys { Key }
+import ./form { Times }
 import ./mistakes { Position }
 
 // A beat carries on with whatever came before it.
@@ -20,6 +21,9 @@ export fn Symbol.name(self) -> Text {
 // was typed.
 pub type Line = blank | remark(Text) | key | heading(Text)
 
+// A :| sign, and the count after it, which is how many times the repeat is played in all.
+pub data RepeatEnd { at: Position, times: Times? = none }
+
 pub data Bar {
   at: Position = Position { line: 1, column: 1 },
   symbols: List<Symbol> = [],
@@ -27,6 +31,10 @@ pub data Bar {
   // The lines between this bar and the one before it.
   above: List<Line> = [],
   starts_row: Bool = false,
+
+  // Where the |: before this bar is.
+  opens: Position? = none,
+  closes: RepeatEnd? = none,
   has_double_line: Bool = false,
 }
 

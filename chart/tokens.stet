@@ -44,3 +44,17 @@ fn first_token_size(text: Str) -> Int {
   end = text.bytes.find_in_or_end(word_ends)
   if text.get(end) == '|' and text.get(end - 1) == ':' { end - 1 } else { end }
 }
+
+// Returns the digits of a count, which is typed as x3, 3x or (x3).
+pub fn count_digits(word: Str) -> Str? {
+  bare = word.strip_prefix("(")?.strip_suffix(")") else word
+  for sign in ["x", "X", "×"] {
+    if (bare.strip_prefix(sign) else bare.strip_suffix(sign)) is some(digits)
+        and not digits.is_empty()
+        and digits.bytes.all(c => c.is_digit()) {
+      return digits
+    }
+  }
+
+  none
+}

@@ -1,4 +1,4 @@
-import ../chord_chart { Chart }
+import ../chord_chart { Chart, PlayedBar }
 
 // Returns the bars as they're played, as in "C F|G", or else the mistake and its position.
 pub fn played(source: [u8]) -> Text {
@@ -10,5 +10,7 @@ pub fn played(source: [u8]) -> Text {
 }
 
 pub fn bars_of(chart: Chart) -> Text {
-  chart.unfold().map(bar => bar.symbols.map(symbol => symbol.name()).join(" ")).join("|")
+  unfolded(chart).map(bar => bar.symbols.map(symbol => symbol.name()).join(" ")).join("|")
 }
+
+pub fn unfolded(chart: Chart) -> List<PlayedBar> { chart.unfold(100_000) else [] }

@@ -1,5 +1,5 @@
 import ../chord_chart { Chart }
-import ./helpers { played }
+import ./helpers { played, unfolded }
 
 test "bars are read with or without spaces and outer bar lines" {
   expect played(each("| C | F G7/B |", "|C|F G7/B|", "C | F\tG7/B", "|| C ||\n\n| F G7/B"))
@@ -15,7 +15,7 @@ test "a chart can be in numbers" { expect played("| 1 6m | 4/6 57 | b7 |") == "1
 test "each bar knows where it's written, whatever ends the lines" {
   end = each("\n", "\r\n", "\r")
   chart = Chart.read("\u{feff}| B♭ | F |{end}{end}  | G |{end}")
-  expect chart.unfold().map(bar => (bar.at.line, bar.at.column)) == [(1, 3), (1, 8), (3, 5)]
+  expect unfolded(chart).map(bar => (bar.at.line, bar.at.column)) == [(1, 3), (1, 8), (3, 5)]
 }
 
 test "what can't be read is reported where it is" {
@@ -32,7 +32,7 @@ test "what can't be read is reported where it is" {
 
 test "each bar knows its section" {
   chart = Chart.read("| C |\n[Intro]\n| F |\n\nVerse 1:\n| G | C |\n[ Dub ] | C |\nOut: F | C")
-  expect chart.unfold().map(bar => bar.section)
+  expect unfolded(chart).map(bar => bar.section)
     == ["", "Intro", "Verse 1", "Verse 1", "Dub", "Out", "Out"]
 }
 
