@@ -1,0 +1,51 @@
+#!/bin/sh
+# Builds the library and its C caller, and checks what the caller prints. It runs in the package's folder.
+set -eu
+
+work=$(mktemp -d)
+trap 'rm -rf "$work"' EXIT
+
+stet build --lib c chord_chart.stet -o "$work/lib"
+cc -O2 -Wall -Wextra -Werror -iquote "$work/lib" hosts/c/chart.c "$work/lib/libchord_chart.a" \
+  -pthread -o "$work/chart"
+cd "$work"
+
+# Runs the caller with the arguments after the first, which is the status that it has to end with.
+# What it prints, on both streams, has to match standard input.
+check() {
+  expected=$1
+  shift
+  status=0
+  ./chart "$@" >printed 2>&1 </dev/null || status=$?
+  diff - printed
+  [ "$status" = "$expected" ] || { echo "chart $*: status $status, not $expected"; exit 1; }
+}
+
+printf '| N.C. |\n[Verse]\n|: Am / G/B | D7 :|\n' >vamp.txt
+check 0 bars vamp.txt <<'END'
+1		1:3	N.C.
+2	Verse	3:4	Am / G/B
+3	Verse	3:15	D7
+4	Verse	3:4	Am / G/B
+5	Verse	3:15	D7
+END
+
+printf '| C |\n| F |: G |\n' >unclosed.txt
+check 1 bars unclosed.txt <<'END'
+unclosed.txt:2:5: this |: has no :| before the next |: or the end of the chart
+END
+
+printf 'Title: Caf\351\n| C |\n' >latin1.txt
+check 1 bars latin1.txt <<'END'
+latin1.txt:1:11: this isn't UTF-8 text
+END
+
+: >empty.txt
+check 1 bars empty.txt <<'END'
+empty.txt:1:1: the chart has no bars
+END
+
+printf '|: C | F :| x4000000000\n' >endless.txt
+check 1 bars endless.txt <<'END'
+endless.txt: 8000000000 bars are too many to print
+END
