@@ -3,22 +3,26 @@
 // Both count from 1. A column counts characters and not bytes, and a tab is one.
 pub data Position { line: Int, column: Int }
 
-pub table Problem | message: Str {
-  not_utf8        | "this isn't UTF-8 text"
-  no_bars         | "the chart has no bars"
-  unknown_line    | "this line has no bar lines, and isn't a heading or a # comment"
-  unknown_symbol  | "this isn't a chord or a sign that a chart can have"
-  empty_bar       | "this bar is empty; write its chord, % or N.C."
-  mixed_notation  | "the chart mixes chord letters and numbers"
-  empty_section   | "this section has no bars; write them out"
-  unknown_key     | "this isn't a major or minor key, such as Bb or F#m"
-  second_key      | "the chart already has a key"
-  late_field      | "a Name: value line has to come before the first bar"
-  unclosed_repeat | "this |: has no :| before the next |: or the end of the chart"
-  unopened_repeat | "this :| has no |: to go back to"
-  stray_count     | "a count such as x3 has to come straight after a :|"
-  bad_count       | "a repeat can't be played this many times"
-  too_many_bars   | "this makes too many played bars to count"
+pub table Problem    | message: Str {
+  not_utf8           | "this isn't UTF-8 text"
+  no_bars            | "the chart has no bars"
+  unknown_line       | "this line has no bar lines, and isn't a heading or a # comment"
+  unknown_symbol     | "this isn't a chord or a sign that a chart can have"
+  empty_bar          | "this bar is empty; write its chord, % or N.C."
+  mixed_notation     | "the chart mixes chord letters and numbers"
+  empty_section      | "this section has no bars; write them out"
+  unknown_key        | "this isn't a major or minor key, such as Bb or F#m"
+  second_key         | "the chart already has a key"
+  late_field         | "a Name: value line has to come before the first bar"
+  unclosed_repeat    | "this |: has no :| before the next |: or the end of the chart"
+  unopened_repeat    | "this :| has no |: to go back to"
+  stray_count        | "a count such as x3 has to come straight after a :|"
+  bad_count          | "a repeat can't be played this many times"
+  too_many_bars      | "this makes too many played bars to count"
+  bad_ending         | "an ending is marked at the start of a bar, as 1. or 1,3. or 1-3."
+  empty_repeat       | "a repeat needs a bar before its first ending"
+  unreachable_ending | "this ending isn't reached on a pass that it names"
+  wrong_count        | "the count after this :| disagrees with the repeat's endings"
 }
 
 pub data Mistake { problem: Problem, at: Position }

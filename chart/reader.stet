@@ -4,7 +4,7 @@ import ../music/chords { read_chord }
 import ../music/keys { read_key }
 import ./form { Times }
 import ./mistakes { Mistake, Position }
-import ./sheet { Bar, Line, RepeatEnd, Sheet, Symbol }
+import ./sheet { Bar, EndingMark, Line, Passes, RepeatEnd, Sheet, Symbol }
 import ./tokens { BarLine, Token, count_digits, split_tokens }
 
 type Reader {
@@ -42,6 +42,7 @@ fn decode(line: [u8], start: Position) -> Str fails Mistake {
 
 fn Reader.finish(take self) -> Sheet fails Mistake {
   if @bar.opens is some(at) { fail Mistake { problem: :unclosed_repeat, at } }
+  @refuse_empty_ending()
   @refuse_empty_section()
   if @sheet.bars.is_empty() {
     fail Mistake { problem: :no_bars, at: Position { line: 1, column: 1 } }
@@ -165,7 +166,7 @@ fn Reader.read_row(edit self, row: Str, start: Position) fails Mistake {
 
       @read_count(digits, token.at)
     } else {
-      @read_word(token)
+      if token.is_ending_mark() { @read_ending_mark(token) } else { @read_word(token) }
       last_line = none
     }
   }
@@ -181,6 +182,7 @@ fn is_bar_between(first: BarLine, second: BarLine) -> Bool {
 
 fn Reader.read_bar_line(edit self, line: BarLine, at: Position) fails Mistake {
   @end_bar()
+  @refuse_empty_ending()
   if line.closes {
     if @bar.opens is some(open_at) { fail Mistake { problem: :empty_bar, at: open_at } }
     edit bar = @sheet.bars.last() else fail Mistake { problem: :unopened_repeat, at }
@@ -203,6 +205,33 @@ fn Reader.read_count(edit self, digits: Str, at: Position) fails Mistake {
   edit close = bar.closes else fail Mistake { problem: :stray_count, at }
   if close.times is not none { fail Mistake { problem: :stray_count, at } }
   close.times = read_times(digits) else fail Mistake { problem: :bad_count, at }
+}
+
+fn Reader.read_ending_mark(edit self, mark: Token) fails Mistake {
+  mistake = Mistake { problem: :bad_ending, at: mark.at }
+  if not @bar.symbols.is_empty() or @bar.ending is not none { fail mistake }
+  @bar.ending = EndingMark { at: mark.at, passes: read_passes(mark.text) else fail mistake }
+}
+
+fn Reader.refuse_empty_ending(self) fails Mistake {
+  if @bar.ending is some(mark) { fail Mistake { problem: :empty_bar, at: mark.at } }
+}
+
+const pass_separators = ascii_set(",.")
+
+// Each number may have its own full stop, as in `1.2.`, `1., 2.` and `1.-3.`.
+fn read_passes(mark: Str) -> List<Passes>? {
+  numbers = mark.trim_suffix(".").replace(".,", ",").replace(".-", "-")
+  var passes = List<Passes>()
+  for range in numbers.split_in(pass_separators) {
+    (from, to) = range.trim().cut('-')
+    first = try read_times(from)
+    last = try read_times(to else from)
+    if last < first { return none }
+    passes.push(Passes { first, last })
+  }
+
+  passes
 }
 
 fn read_times(digits: Str) -> Times? { Times.of(try digits.bytes.parse_digits(10)) }

@@ -1,8 +1,8 @@
-// Matches up a chart's repeat signs, to work out its form.
+// Matches up a chart's repeat signs and endings, to work out its form.
 
 import ./form { Form, Run, Span }
 import ./mistakes { Mistake, Position }
-import ./sheet { Bar }
+import ./sheet { Bar, EndingMark, Passes, RepeatEnd }
 
 pub fn find_form(bars: [Bar]) -> Form fails Mistake {
   var form = Form.new(), next = 0
@@ -10,6 +10,7 @@ pub fn find_form(bars: [Bar]) -> Form fails Mistake {
     if bar.opens is some(open_at) {
       next = add_repeat(edit form, bars, next, open_at)
     } else {
+      if bar.ending is some(mark) { fail Mistake { problem: :unreachable_ending, at: mark.at } }
       if bar.closes is some(close) { fail Mistake { problem: :unopened_repeat, at: close.at } }
       add_run(edit form, Run { body: Span { start: next, end: next + 1 }, times: 1 }, bar.at)
       next += 1
@@ -21,19 +22,100 @@ pub fn find_form(bars: [Bar]) -> Form fails Mistake {
 
 // Adds the repeat that opens at bar `start`, and returns the index of the bar after it.
 fn add_repeat(edit form: Form, bars: [Bar], start: Size, open_at: Position) -> Size fails Mistake {
+  if bars[start].ending is some(mark) { fail Mistake { problem: :empty_repeat, at: mark.at } }
   body = stretch_from(bars, start)
-  close = bars[body.end - 1].closes else fail Mistake { problem: :unclosed_repeat, at: open_at }
-  add_run(edit form, Run { body, times: close.times else 2 }, close.at)
-  body.end
+  if bars[body.end - 1].closes is some(close) {
+    add_run(edit form, Run { body, times: close.times else 2 }, close.at)
+    return body.end
+  }
+
+  endings = endings_from(bars, body.end)
+  if endings.all(ending => ending.close is none) {
+    fail Mistake { problem: :unclosed_repeat, at: open_at }
+  }
+
+  add_passes(edit form, body, endings)
+  endings[endings.size - 1].bars.end
 }
 
-// Returns the bars from `start` to the next repeat sign, or to the end of the chart.
+// Returns the bars from `start` to the next repeat sign or ending, or to the end of the chart.
 fn stretch_from(bars: [Bar], start: Size) -> Span {
   require start < bars.size
 
   var end = start + 1
-  while end < bars.size and bars[end - 1].closes is none and bars[end].opens is none { end += 1 }
+  while bars.get(end) is some(next) {
+    if bars[end - 1].closes is not none or next.opens is not none or next.ending is not none {
+      break
+    }
+
+    end += 1
+  }
+
   Span { start, end }
+}
+
+// An ending with no :| is the way out of its repeat, so it takes in the plain bars that follow.
+type Ending { mark: EndingMark, bars: Span, close: RepeatEnd? }
+
+// Returns the endings that follow one another from bar `start`.
+fn endings_from(bars: [Bar], start: Size) -> List<Ending> {
+  var endings = List<Ending>(), next = start
+  while bars.get(next) is some(bar) and bar.opens is none and bar.ending is some(mark) {
+    span = stretch_from(bars, next)
+    endings.push(Ending { mark, bars: span, close: bars[span.end - 1].closes })
+    next = span.end
+  }
+
+  endings
+}
+
+// Some passes in a row that take the same ending.
+type Turn { passes: Passes, ending: read Ending }
+
+// Plays through a repeat that has endings. They have to name each pass once, with no gaps.
+fn add_passes(edit form: Form, body: Span, endings: [Ending]) fails Mistake {
+  var turns = List<Turn>()
+  for ending in endings {
+    for passes in ending.mark.passes { turns.push(Turn { passes, ending }) }
+  }
+
+  turns.sort_by(turn => turn.passes.first)
+
+  var last_pass = 0, goes_back = true
+  for turn in turns {
+    Turn { passes, ending } = turn
+    times = passes.last - passes.first + 1
+    is_reached = goes_back and passes.first - 1 == last_pass
+    goes_back = ending.close is not none
+    if not is_reached or (times > 1 and not goes_back) {
+      fail Mistake { problem: :unreachable_ending, at: ending.mark.at }
+    }
+
+    add_run(edit form, Run { body, ending: ending.bars, times }, ending.mark.at)
+    last_pass = passes.last
+  }
+
+  // With only a first ending, the band goes round once more and skips it.
+  if endings is [only] {
+    add_run(edit form, Run { body, times: 1 }, only.mark.at)
+    last_pass += 1
+  }
+
+  for ending in endings { check_close(ending, last_pass) }
+}
+
+fn check_close(ending: Ending, last_pass: Int) fails Mistake {
+  close = ending.close else return
+
+  // A :| that only the last pass meets has nowhere to go. It's likely that it belongs to a later
+  // repeat, whose |: was left out.
+  if ending.mark.passes.all(passes => passes.first == last_pass) {
+    fail Mistake { problem: :unopened_repeat, at: close.at }
+  }
+
+  if close.times is some(times) and times != last_pass {
+    fail Mistake { problem: :wrong_count, at: close.at }
+  }
 }
 
 fn add_run(edit form: Form, run: Run, at: Position) fails Mistake {

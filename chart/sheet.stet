@@ -21,6 +21,12 @@ export fn Symbol.name(self) -> Text {
 // was typed.
 pub type Line = blank | remark(Text) | key | heading(Text)
 
+// A range of passes through a repeat, which includes both ends.
+pub data Passes { first: Times, last: Times } where first <= last
+
+// A mark such as 1. or 1,3. that says which passes play the bars after it.
+pub data EndingMark { at: Position, passes: List<Passes> }
+
 // A :| sign, and the count after it, which is how many times the repeat is played in all.
 pub data RepeatEnd { at: Position, times: Times? = none }
 
@@ -34,6 +40,7 @@ pub data Bar {
 
   // Where the |: before this bar is.
   opens: Position? = none,
+  ending: EndingMark? = none,
   closes: RepeatEnd? = none,
   has_double_line: Bool = false,
 }

@@ -41,9 +41,29 @@ fn first_token_size(text: Str) -> Int {
     return if text.get(end) == ':' { end + 1 } else { end }
   }
 
+  if ending_mark_size(text) is some(size) { return size }
   end = text.bytes.find_in_or_end(word_ends)
   if text.get(end) == '|' and text.get(end - 1) == ':' { end - 1 } else { end }
 }
+
+// An ending's mark runs from a digit to a full stop, as in `1.` or `1, 3.`, and needs no space
+// after it.
+fn ending_mark_size(text: Str) -> Int? {
+  if text.get(0) is not some('0'..='9') { return none }
+  var size: Int? = none
+  for index, c in text.bytes {
+    match c {
+      '.' => size = index + 1
+      '0'..='9' | ',' | '-' => {}
+      ' ' if text.get(index - 1) == ',' => {}
+      else => break
+    }
+  }
+
+  size
+}
+
+pub fn Token.is_ending_mark(self) -> Bool { ending_mark_size(@text) is not none }
 
 // Returns the digits of a count, which is typed as x3, 3x or (x3).
 pub fn count_digits(word: Str) -> Str? {
