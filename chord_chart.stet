@@ -42,6 +42,15 @@ export fn Chart.unfold(self, max_bars: Int) -> List<PlayedBar>? {
   }
 
   var played = List<PlayedBar>()
-  for index in @form.playing_order() { played.push(written[index]) }
+  for index in @form.playing_order() {
+    // A % takes its symbols the first time that it's reached, and keeps them. So after a |: it
+    // copies the bar on its left, and at the start of any ending, the last bar before the endings.
+    if written[index].symbols.is_empty() and played.last() is some(before) {
+      written[index].symbols = before.symbols
+    }
+
+    played.push(written[index])
+  }
+
   played
 }

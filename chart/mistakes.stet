@@ -23,6 +23,7 @@ pub table Problem    | message: Str {
   empty_repeat       | "a repeat needs a bar before its first ending"
   unreachable_ending | "this ending isn't reached on a pass that it names"
   wrong_count        | "the count after this :| disagrees with the repeat's endings"
+  stray_simile       | "% has to be alone in its bar, with a bar before it to repeat"
 }
 
 pub data Mistake { problem: Problem, at: Position }

@@ -209,7 +209,7 @@ fn Reader.read_count(edit self, digits: Str, at: Position) fails Mistake {
 
 fn Reader.read_ending_mark(edit self, mark: Token) fails Mistake {
   mistake = Mistake { problem: :bad_ending, at: mark.at }
-  if not @bar.symbols.is_empty() or @bar.ending is not none { fail mistake }
+  if not @bar.is_empty() or @bar.ending is not none { fail mistake }
   @bar.ending = EndingMark { at: mark.at, passes: read_passes(mark.text) else fail mistake }
 }
 
@@ -237,14 +237,23 @@ fn read_passes(mark: Str) -> List<Passes>? {
 fn read_times(digits: Str) -> Times? { Times.of(try digits.bytes.parse_digits(10)) }
 
 fn Reader.end_bar(edit self) {
-  if @bar.symbols.is_empty() { return }
+  if @bar.is_empty() { return }
   @sheet.bars.push(replace(edit @bar, Bar {}))
   @waiting_heading = none
 }
 
 // Beats may follow a chord with no space, as in C///.
 fn Reader.read_word(edit self, word: Token) fails Mistake {
-  if @bar.symbols.is_empty() { @bar.at = word.at }
+  if @bar.is_empty() { @bar.at = word.at }
+  if word.text == "%" or @bar.is_simile {
+    if not @bar.is_empty() or @sheet.bars.is_empty() {
+      fail Mistake { problem: :stray_simile, at: if @bar.is_simile { @bar.at } else { word.at } }
+    }
+
+    @bar.is_simile = true
+    return
+  }
+
   name = word.text.trim_end_chars("/")
   if not name.is_empty() { @bar.symbols.push(@read_symbol(name, word.at)) }
   for _ in name.size..word.text.size { @bar.symbols.push(:beat) }

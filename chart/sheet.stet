@@ -34,6 +34,9 @@ pub data Bar {
   at: Position = Position { line: 1, column: 1 },
   symbols: List<Symbol> = [],
 
+  // A bar that's written as % has no symbols of its own.
+  is_simile: Bool = false,
+
   // The lines between this bar and the one before it.
   above: List<Line> = [],
   starts_row: Bool = false,
@@ -44,6 +47,8 @@ pub data Bar {
   closes: RepeatEnd? = none,
   has_double_line: Bool = false,
 }
+
+pub fn Bar.is_empty(self) -> Bool { @symbols.is_empty() and not @is_simile }
 
 // Returns the name of the section that begins at this bar, if one does.
 pub fn Bar.heading(self) -> Str? {

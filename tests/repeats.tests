@@ -63,3 +63,15 @@ test "a huge repeat is counted, and only unfolded up to the caller's limit" {
   small = Chart.read("|: C | F :|")
   expect small.unfold(3) is none and small.unfold(4) is not none
 }
+
+test "% is played as the bar before it" {
+  expect played("| C G | % |\n| % | F |") == "C G|C G|C G|F"
+  expect played("| C |: % | F :|") == "C|C|F|C|F"
+  expect played("|: C | F |1. G :|2. % |") == "C|F|G|C|F|F"
+}
+
+test "a % with nothing to repeat, or with company, is reported" {
+  expect played("|: % | C :|") == "stray_simile at 1:4"
+  expect played("| C | F % |") == "stray_simile at 1:9"
+  expect played("| C | % F |") == "stray_simile at 1:7"
+}
