@@ -6,6 +6,7 @@ import ./chart/mistakes { Mistake, Position, Problem }
 import ./chart/reader { read_sheet }
 import ./chart/repeats { find_form }
 import ./chart/sheet { Sheet, Symbol }
+import ./chart/writer { write_sheet }
 
 // A chart that has been read and found playable.
 pub type Chart { sheet: Sheet, form: Form }
@@ -54,3 +55,6 @@ export fn Chart.unfold(self, max_bars: Int) -> List<PlayedBar>? {
 
   played
 }
+
+// Writes the chart afresh, with its bar lines aligned. `read` accepts what this writes.
+export fn Chart.write(self) -> Text { write_sheet(@sheet) }

@@ -24,7 +24,7 @@ const byte_order_mark = "\u{feff}"
 const line_ends = ascii_set("\r\n")
 
 pub fn read_sheet(source: [u8]) -> Sheet fails Mistake {
-  content = (source.strip_prefix(byte_order_mark) else source).replace("\r\n", "\n")
+  content = source.replace(byte_order_mark, "").replace("\r\n", "\n")
   var reader = Reader {}
   for index, bytes in content.split_in(line_ends) {
     start = Position { line: index + 1, column: 1 }

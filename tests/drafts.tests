@@ -1,4 +1,6 @@
-// Generated charts. Their signs are put anywhere, so many of them have mistakes.
+// Generated charts. Some have stray signs, and so may have mistakes.
+
+import ../music/notes { Letter, Note, Sharps }
 
 pub type Pass = Int where 1 <= it <= 4
 
@@ -51,5 +53,74 @@ pub fn typed_bar(bar: DraftBar, chords: Str) -> Text {
   if not bar.passes.is_empty() { text.add("{bar.passes.map(pass => "{pass}").join(",")}. ") }
   text.add("{chords} {if bar.closes { ":|" } else { "|" }}")
   if bar.closes and bar.count is some(count) { text.add(" x{count}") }
+  text
+}
+
+pub data DraftNote { letter: Letter, sharps: Sharps }
+
+pub table Quality | typed: Str {
+  major           | ""
+  minor           | "m7"
+  seventh         | "7(b9)"
+  power           | "5"
+  six_nine        | "6/9"
+  added           | "(9)"
+  diminished      | "°7"
+}
+
+pub data DraftChord { root: DraftNote, quality: Quality, bass: DraftNote? }
+
+// What's in a bar, and what comes before it.
+pub type Filling = chords(DraftChord, DraftChord?) | simile | silence
+pub type Gap = same_row | new_row | double_line | heading | comment
+pub type Fillings = List<(Gap, Filling)> where 1 <= it.size <= 12
+
+fn typed_note(note: DraftNote) -> Text {
+  Note { step: :letter(note.letter), sharps: note.sharps }.name()
+}
+
+fn typed_chord(chord: DraftChord) -> Text {
+  bass = chord.bass.map(note => "/{typed_note(note)}") else ""
+  "{typed_note(chord.root)}{chord.quality.typed}{bass}"
+}
+
+// The second ending needs a :| just if it's taken before the last pass.
+fn without_mistakes(part: Part) -> Part {
+  match part {
+    :stray(_) => :plain
+    :endings(size, takes_second, _) => {
+      before_last = takes_second.first_items(max(min(takes_second.size, 3) - 1, 0))
+      :endings(size, takes_second, before_last.has(true))
+    }
+    else => part
+  }
+}
+
+// Types a chart that has no mistakes, and uses the fillings in turn.
+pub fn typed_in_full(parts: [Part], fillings: Fillings) -> Text {
+  var text = "", is_after_close = false
+  for index, bar in draft_of(parts.map(part => without_mistakes(part))) {
+    (gap, filling) = fillings[index % fillings.size]
+    content: Text = match filling {
+      :chords(first, none) => typed_chord(first)
+      :chords(first, some(second)) => "{typed_chord(first)} / {typed_chord(second)}"
+      :simile if index > 0 => "%"
+      :simile | :silence => "N.C."
+    }
+
+    // On one row, two bars share a stroke.
+    if gap is :same_row | :double_line and not is_after_close { text = text.trim_suffix("|") }
+    text.add(match gap {
+      :same_row => " "
+      :double_line => " |"
+      :new_row => "\n"
+      :heading => "\n\nPart {index}: "
+      :comment => "\n# horns | in\n"
+    })
+
+    text.add(typed_bar(bar, content))
+    is_after_close = bar.closes
+  }
+
   text
 }

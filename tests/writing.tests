@@ -1,0 +1,69 @@
+import ../chord_chart { Chart }
+import ./drafts { Fillings, Parts, typed_in_full }
+import ./helpers { bars_of, unfolded }
+
+fn rewritten(source: Str) -> Text { Chart.read(source).write() }
+
+test "a chart is written with its bar lines aligned" {
+  source = """
+
+    Title:  Slow Train
+    key: B♭ major
+
+
+    Intro: N.C.|F7||
+    # horns in
+    [Verse]
+    ||:B♭Δ7|%|Cm7 . F7/A|
+    1,2. Eb:|3. F///|Bb
+    # fade
+
+    """
+  expected = """
+    Title:  Slow Train
+    Key: Bb
+
+    [Intro]
+    |  N.C.     | F7         ||
+    # horns in
+    [Verse]
+    |: BbΔ7     | %           | Cm7 / F7/A |
+    |  1,2. Eb :| 3. F / / /  | Bb         |
+    # fade
+
+    """
+  expect rewritten(source) == expected
+}
+
+test "a count ends its row" {
+  expect rewritten("|: C :| 3x F | G") == "|: C :| x3\n|  F  | G |\n"
+}
+
+test "a bar that's wider than a page doesn't widen the others" {
+  wide = "C ".repeat(50)
+  expect rewritten("| {wide}| F |\n| Am | G |") == "| {wide}| F |\n| Am | G |\n"
+}
+
+test "what's written reads back as the same bars" (parts: Parts, fillings: Fillings) {
+  chart = Chart.read(typed_in_full(parts, fillings))
+  text = chart.write()
+  again = Chart.read(text)
+  expect bars_of(again) == bars_of(chart)
+  expect unfolded(again).map(bar => bar.section) == unfolded(chart).map(bar => bar.section)
+  expect again.write() == text
+}
+
+test "the nth bar of every row ends in the same column" (parts: Parts, fillings: Fillings) {
+  var columns = List<Int>()
+  for row in rewritten(typed_in_full(parts, fillings)).lines() {
+    if not row.starts_with("|") { continue }
+    chars = row.char_list()
+    var nth = 0
+    for column, c in chars {
+      if c != '|' or chars.get(column + 1) == '|' { continue }
+      if nth == columns.size { columns.push(column) }
+      expect column == columns[nth]
+      nth += 1
+    }
+  }
+}
