@@ -7,6 +7,8 @@ import ./chart/reader { read_sheet }
 import ./chart/repeats { find_form }
 import ./chart/sheet { Sheet, Symbol }
 import ./chart/writer { write_sheet }
+import ./music/keys { read_key }
+import ./music/spelling { transpose }
 
 // A chart that has been read and found playable.
 pub type Chart { sheet: Sheet, form: Form }
@@ -14,6 +16,13 @@ pub type Chart { sheet: Sheet, form: Form }
 // `section` is empty before the first heading, and `at` is where the bar is written in the text
 // that was read. The section and the symbols are borrowed from the chart, so don't free that first.
 pub data PlayedBar { section: Str, at: Position, symbols: [Symbol] }
+
+// Why a chart can't be rewritten.
+pub table Refusal | message: Str {
+  no_key          | "the chart has no Key: line"
+  unknown_key     | "the new key isn't a major or minor key, such as Bb or F#m"
+  other_mode      | "a major chart needs a major key, such as G, and a minor one a minor key, such as Gm"
+}
 
 // Reads a chart from the bytes of its file, or fails with a mistake that it has.
 export fn Chart.read(source: [u8]) -> Chart fails Mistake {
@@ -24,6 +33,8 @@ export fn Chart.read(source: [u8]) -> Chart fails Mistake {
 
 // Says what's wrong, in words for whoever typed the chart.
 export fn describe_problem(problem: Problem) -> Str { problem.message }
+
+export fn describe_refusal(refusal: Refusal) -> Str { refusal.message }
 
 // Returns the chart's key, such as Bb or F#m, or none if it has no Key line.
 export fn Chart.key_name(self) -> Text? { @sheet.key.map(key => key.name()) }
@@ -54,6 +65,20 @@ export fn Chart.unfold(self, max_bars: Int) -> List<PlayedBar>? {
   }
 
   played
+}
+
+// Returns the chart in letters, in a key such as Bb or F#m. Its bars keep their positions.
+export fn Chart.in_key(self, key_name: [u8]) -> Chart fails Refusal {
+  from = @sheet.key else fail :no_key
+  name = key_name.utf8() else fail :unknown_key
+  to = read_key(name) else fail :unknown_key
+
+  // For a chart in Am, C could mean C minor or the relative major.
+  if to.mode != from.mode { fail :other_mode }
+
+  var sheet = @sheet.map_chords(chord => transpose(chord, from, to))
+  sheet.key = to
+  Chart { sheet, form: @form }
 }
 
 // Writes the chart afresh, with its bar lines aligned. `read` accepts what this writes.

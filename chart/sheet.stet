@@ -60,3 +60,18 @@ pub fn Bar.heading(self) -> Str? {
 }
 
 pub data Sheet { key: Key? = none, bars: List<Bar> = [], below: List<Line> = [] }
+
+// Returns the same page with each chord replaced.
+pub fn Sheet.map_chords(self, change: pure fn(Chord) -> Chord) -> Sheet {
+  bars = @bars.map(bar => {
+    symbols = bar.symbols.map(symbol => if symbol is :chord(chord) {
+      Symbol.chord(change(chord))
+    } else {
+      symbol
+    })
+
+    Bar { ..bar, symbols }
+  })
+
+  Sheet { key: @key, bars, below: @below }
+}

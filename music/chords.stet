@@ -23,11 +23,12 @@ fn split_bass(text: Str) -> (Str, Note?) {
   (text, none)
 }
 
-// Where one piece begins with another, the longer comes first.
+// Where one piece begins with another, the longer comes first. There's no bare "ma", which would
+// split madd9 in the wrong place.
 const quality_pieces: List<Text> = [
-  "major", "minor", "omit3", "omit5", "maj", "Maj", "MAJ", "min", "dim", "aug", "sus", "add", "alt",
-  "no3", "no5", "6/9", "ma", "mi", "11", "13", "m", "M", "o", "°", "º", "ø", "Ø", "Δ", "△", "+",
-  "-", "#", "♯", "b", "♭", "2", "4", "5", "6", "7", "9", "(", ",", ")",
+  "major", "minor", "omit3", "omit5", "maj", "Maj", "MAJ", "ma7", "ma9", "ma11", "ma13", "min",
+  "mi", "dim", "aug", "sus", "add", "alt", "no3", "no5", "6/9", "11", "13", "m", "M", "o", "°", "º",
+  "ø", "Ø", "Δ", "△", "+", "-", "#", "♯", "b", "♭", "2", "4", "5", "6", "7", "9", "(", ",", ")",
 ]
 
 // Only known pieces are accepted, or a direction such as Coda or Fine would be transposed as a

@@ -18,6 +18,8 @@ test parts_of {
   "Dmi7"         => "D;mi7;"
   "F#(b5)"       => "F#;(b5);"
   "6m7/3"        => "6;m7;3"
+  "Amadd9"       => "A;madd9;"
+  "Ama7"         => "A;ma7;"
   "5^7"          => "5;7;"
   "57"           => "5;7;"
   "b7^6/9/b3"    => "b7;6/9;b3"

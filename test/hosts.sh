@@ -8,6 +8,7 @@ trap 'rm -rf "$work"' EXIT
 stet build --lib c chord_chart.stet -o "$work/lib"
 cc -O2 -Wall -Wextra -Werror -iquote "$work/lib" hosts/c/chart.c "$work/lib/libchord_chart.a" \
   -pthread -o "$work/chart"
+cp samples/harbour-street.txt "$work"
 cd "$work"
 
 # Runs the caller with the arguments after the first, which is the status that it has to end with.
@@ -48,4 +49,28 @@ END
 printf '|: C | F :| x4000000000\n' >endless.txt
 check 1 bars endless.txt <<'END'
 endless.txt: 8000000000 bars are too many to print
+END
+
+check 0 key D harbour-street.txt <<'END'
+Title: Harbour Street Rock
+Key: D
+
+[Intro]
+|  N.C.       | A7 / / / ||
+
+[Verse]
+|: D          | Em7       | D/F# F#7/A# | Bm  |
+|  1. G G#dim | A7       :| 2. C G      | D  ||
+
+# drum and bass only
+[Dub]
+|: D          | %         | Em7         | %  :| x4
+END
+
+check 1 key Dm harbour-street.txt <<'END'
+harbour-street.txt: a major chart needs a major key, such as G, and a minor one a minor key, such as Gm
+END
+
+check 1 key "$(printf '\377')" harbour-street.txt <<'END'
+harbour-street.txt: the new key isn't a major or minor key, such as Bb or F#m
 END

@@ -9,7 +9,9 @@
 enum { OK, FAILED, BAD_USAGE };
 enum { MAX_PRINTED_BARS = 10000000 };
 
-static const char usage[] = "usage: chart bars FILE        print the bars in playing order\n";
+static const char usage[] =
+    "usage: chart bars FILE        print the bars in playing order\n"
+    "       chart key KEY FILE     rewrite the chart in a key such as Bb or F#m\n";
 
 // The library's text has a size, and no zero byte after it.
 static void put(FILE *stream, const char *data, size_t size) {
@@ -74,9 +76,25 @@ static int print_bars(const char *path, const chord_chart_Chart *chart) {
   return OK;
 }
 
+// Prints a rewritten chart and frees it, or says why there isn't one.
+static int print_chart(const char *path, chord_chart_ChartOrRefusal rewritten) {
+  if (rewritten.kind == chord_chart_ChartOrRefusal_failed) {
+    chord_chart_Str message = chord_chart_describe_refusal(rewritten.failed);
+    fprintf(stderr, "%s: %.*s\n", path, (int)message.size, message.data);
+    return FAILED;
+  }
+
+  chord_chart_Text text = chord_chart_Chart_write(&rewritten.ok);
+  put(stdout, text.data, text.size);
+  chord_chart_drop_Text(&text);
+  chord_chart_drop_Chart(&rewritten.ok);
+  return OK;
+}
+
 int main(int argc, char **argv) {
   bool wants_bars = argc == 3 && strcmp(argv[1], "bars") == 0;
-  if (!wants_bars) {
+  bool wants_key = argc == 4 && strcmp(argv[1], "key") == 0;
+  if (!wants_bars && !wants_key) {
     fputs(usage, stderr);
     return BAD_USAGE;
   }
@@ -94,7 +112,13 @@ int main(int argc, char **argv) {
   free(source);
   if (chart.kind == chord_chart_ChartOrMistake_failed) return report(path, chart.failed);
 
-  int status = print_bars(path, &chart.ok);
+  int status;
+  if (wants_key) {
+    chord_chart_Bytes key = {(const uint8_t *)argv[2], strlen(argv[2])};
+    status = print_chart(path, chord_chart_Chart_in_key(&chart.ok, key));
+  } else {
+    status = print_bars(path, &chart.ok);
+  }
   chord_chart_drop_Chart(&chart.ok);
 
   if (fflush(stdout) != 0 || ferror(stdout)) {

@@ -1,0 +1,57 @@
+// Moves chords from one key to another, and spells them for the new one.
+//
+// Any twelve neighbors on the line of fifths name each pitch once, so a way of spelling is given by
+// the flattest of them. How a note was typed plays no part, since A# is often typed for Bb.
+
+import ./chords { Chord }
+import ./keys { Key, Pitch }
+import ./notes { Fifths, note_at }
+
+// How a root that's outside the scale is spelled, from the tonic. The examples are in C.
+table Flavor | flattest: Int {
+  major      | -6  // Db Eb Gb Ab Bb
+  minor      | -4  // C#m Ebm F#m Abm Bbm
+  diminished | -1  // C#dim D#dim F#dim G#dim A#dim
+}
+
+// A bass note that's outside the scale is spelled from its root, as in E/G# and Fm/Ab.
+const flattest_bass = -6
+
+fn flavor_of(quality: Str) -> Flavor {
+  if quality.starts_with("omit") { return :major }
+  if ["dim", "o", "°", "º", "ø", "Ø"].any(sign => quality.starts_with(sign)) { return :diminished }
+
+  says_major = ["maj", "ma7", "ma9", "ma1"].any(sign => quality.starts_with(sign))
+  if says_major or quality.get(0) is not some('m' | '-') { return :major }
+  if ["b5", "♭5", "7-5"].any(sign => quality.contains(sign)) { :diminished } else { :minor }
+}
+
+// Returns the pitch's place among the twelve fifths that begin at `flattest`.
+fn fifths_of(pitch: Pitch, flattest: Int) -> Int { flattest + (7 * pitch - flattest).floor_mod(12) }
+
+const g_flat = -6
+const a_sharp = 10
+
+fn spell(pitch: Pitch, key: Key, flattest: Int) -> Fifths {
+  require -16 <= flattest <= 11
+
+  // The scale is the seven fifths that begin one below the signature.
+  in_scale = fifths_of(pitch, key.signature - 1)
+  if in_scale <= key.signature + 5 { return in_scale }
+
+  // Outside the scale, players read A more easily than Bbb, and F than E#.
+  fifths = fifths_of(pitch, flattest)
+  if fifths < g_flat { fifths + 12 } else if fifths > a_sharp { fifths - 12 } else { fifths }
+}
+
+// Returns the chord that stands to one key as this one does to another. It's in letters.
+pub fn transpose(chord: Chord, from: Key, to: Key) -> Chord {
+  shift = to.tonic() - from.tonic()
+  root_pitch = (from.pitch_of(chord.root) + shift).floor_mod(12)
+  root = spell(root_pitch, to, to.tonic_fifths() + flavor_of(chord.quality).flattest)
+  bass = chord.bass.map(note => {
+    note_at(spell((from.pitch_of(note) + shift).floor_mod(12), to, root + flattest_bass))
+  })
+
+  Chord { root: note_at(root), quality: chord.quality, bass }
+}

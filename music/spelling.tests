@@ -1,0 +1,45 @@
+import ./chords { read_chord }
+import ./keys { read_key }
+
+fn moved(chords: Str, from: Str, to: Str) -> Text {
+  names = chords.words().filter_map(word => {
+    transpose(try read_chord(word), try read_key(from), try read_key(to)).name()
+  })
+
+  names.join(" ")
+}
+
+test "a note of the scale is spelled as the key signature has it" {
+  scale = "C Dm Em F G Am Bdim"
+  expect moved(scale, "C", "Eb") == "Eb Fm Gm Ab Bb Cm Ddim"
+  expect moved(scale, "C", "E") == "E F#m G#m A B C#m D#dim"
+  expect moved(scale, "C", "F#") == "F# G#m A#m B C# D#m E#dim"
+  expect moved(scale, "C", "Gb") == "Gb Abm Bbm Cb Db Ebm Fdim"
+  expect moved("Am G F E7/G#", "Am", "Gm") == "Gm F Eb D7/F#"
+}
+
+test "how a note was typed doesn't matter" {
+  expect moved("F A# C/A#", "F", "Eb") == "Eb Ab Bb/Ab"
+  expect moved("Cb Fbb B#", "C", "C") == "B Eb C"
+}
+
+test "a root outside the scale is spelled by its kind of chord" {
+  expect moved("C# D#maj7 F#7 G# A#", "C", "C") == "Db Ebmaj7 Gb7 Ab Bb"
+  expect moved("Dbm D#- Gbm7 G#madd9 A#mi", "C", "C") == "C#m Eb- F#m7 Abmadd9 Bbmi"
+  expect moved("Dbdim Eb°7 Gbø Abm7b5 Bbo", "C", "C") == "C#dim D#°7 F#ø G#m7b5 A#o"
+  expect moved("Bb G#dim7 F#m7b5", "Am", "Dm") == "Eb C#dim7 Bm7b5"
+}
+
+test "a bass note outside the scale is spelled from its root" {
+  expect moved("E/Ab Fm/G# C/A# D/Gb Ab/F#", "C", "C") == "E/G# Fm/Ab C/Bb D/F# Ab/Gb"
+}
+
+test "outside the scale, a note gets its plain name" {
+  expect moved("Ab Bb Eb", "C", "Db") == "A B E"
+  expect moved("E/G# D#dim", "C", "B") == "D#/G Ddim"
+}
+
+test "a number is read in the old key" {
+  expect moved("1 b7 4/6 5^7", "G", "D") == "D C G/B A7"
+  expect moved("1m 7 6 5/#7", "Am", "Em") == "Em D C B/D#"
+}

@@ -1,0 +1,62 @@
+import ../chord_chart { Chart }
+import ../music/keys { Key }
+import ./drafts { Fillings, Parts, typed_in_full }
+import ./helpers { bars_of, unfolded }
+
+const sample: [u8] = embed "../samples/harbour-street.txt"
+
+test "a transposed chart can be unfolded, and says its new key" {
+  chart = Chart.read(sample).in_key("G")
+  expect chart.key_name() == "G" and chart.played_count() == 30
+  expect bars_of(chart).starts_with("N.C.|D7 / / /|G|Am7|G/B B7/D#|Em|C C#dim|D7|G|")
+  expect chart.write().contains("\nKey: G\n")
+}
+
+test "a key with no signature is written as the one that sounds the same" {
+  expect Chart.read("Key: C\n| C | F |").in_key("G#").write() == "Key: Ab\n| Ab | Db |\n"
+}
+
+test "a chart isn't transposed by guesswork" {
+  expect Chart.read("| C |").in_key("D") fails :no_key
+  expect Chart.read("Key: C\n| C |").in_key(each("", "H", "5", "D7")) fails :unknown_key
+  expect Chart.read("Key: C\n| C |").in_key("Am") fails :other_mode
+  expect Chart.read("Key: Am\n| Am |").in_key("C") fails :other_mode
+}
+
+// Works on the text alone. It puts a number in place of each note that begins a word or follows a
+// slash: how many semitones that is above the key's name.
+fn heights(bars: Str, key_name: Str) -> Text {
+  (tonic, _) = leading_pitch(key_name) else panic("a key's name begins with a note")
+  parts = bars.split_in(ascii_set(" |/")).map(part => {
+    (pitch, rest) = leading_pitch(part) else return "{part}"
+    "{(pitch - tonic).floor_mod(12)}:{rest}"
+  })
+
+  parts.join(" ")
+}
+
+fn leading_pitch(text: Str) -> (Int, Str)? {
+  white_key = try "C D EF G A B".bytes.find(try text.get(0))
+  rest = text[1..].trim_start_chars(ascii_set("#b"))
+  signs = text[1..text.size - rest.size]
+  (white_key + signs.count("#") - signs.count("b"), rest)
+}
+
+test "every note of the rewritten text has moved as far as the key" (
+  parts: Parts,
+  fillings: Fillings,
+  from: Key,
+  target: Key,
+) {
+  to = Key { ..target, mode: from.mode }
+  chart = Chart.read("Key: {from.name()}\n{typed_in_full(parts, fillings)}")
+  again = Chart.read(chart.in_key(to.name()).write())
+  expect again.key_name() == to.name() and again.played_count() == chart.played_count()
+  expect heights(bars_of(again), to.name()) == heights(bars_of(chart), from.name())
+}
+
+test "going through another key changes nothing" (fillings: Fillings, between: Key) {
+  chart = Chart.read("Key: Em\n{typed_in_full([:repeat(4, none)], fillings)}")
+  detour = chart.in_key(Key { ..between, mode: :minor }.name())
+  expect detour.in_key("Gm").write() == chart.in_key("Gm").write()
+}
