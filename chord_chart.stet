@@ -8,7 +8,7 @@ import ./chart/repeats { find_form }
 import ./chart/sheet { Sheet, Symbol }
 import ./chart/writer { write_sheet }
 import ./music/keys { read_key }
-import ./music/spelling { transpose }
+import ./music/spelling { in_numbers, transpose }
 
 // A chart that has been read and found playable.
 pub type Chart { sheet: Sheet, form: Form }
@@ -79,6 +79,13 @@ export fn Chart.in_key(self, key_name: [u8]) -> Chart fails Refusal {
   var sheet = @sheet.map_chords(chord => transpose(chord, from, to))
   sheet.key = to
   Chart { sheet, form: @form }
+}
+
+// Returns the chart with its notes numbered by their place in the scale. It keeps its key, so it
+// can be put back in letters.
+export fn Chart.in_numbers(self) -> Chart fails Refusal {
+  key = @sheet.key else fail :no_key
+  Chart { sheet: @sheet.map_chords(chord => in_numbers(chord, key)), form: @form }
 }
 
 // Writes the chart afresh, with its bar lines aligned. `read` accepts what this writes.

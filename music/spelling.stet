@@ -1,11 +1,11 @@
-// Moves chords from one key to another, and spells them for the new one.
+// Moves chords from one key to another, and spells them for the new one, or as numbers.
 //
 // Any twelve neighbors on the line of fifths name each pitch once, so a way of spelling is given by
 // the flattest of them. How a note was typed plays no part, since A# is often typed for Bb.
 
 import ./chords { Chord }
-import ./keys { Key, Pitch }
-import ./notes { Fifths, note_at }
+import ./keys { Key, Mode, Pitch }
+import ./notes { Fifths, Note, note_at }
 
 // How a root that's outside the scale is spelled, from the tonic. The examples are in C.
 table Flavor | flattest: Int {
@@ -54,4 +54,25 @@ pub fn transpose(chord: Chord, from: Key, to: Key) -> Chord {
   })
 
   Chord { root: note_at(root), quality: chord.quality, bass }
+}
+
+// Returns the chord with each note numbered by its place in the key's scale. It's spelled as it
+// would be in C or Am, whose scales have no sharps or flats.
+pub fn in_numbers(chord: Chord, key: Key) -> Chord {
+  plain = transpose(chord, key, Key { signature: 0, mode: key.mode })
+  Chord {
+    root: number_of(plain.root, key.mode),
+    quality: plain.quality,
+    bass: plain.bass.map(note => number_of(note, key.mode)),
+  }
+}
+
+fn number_of(note: Note, mode: Mode) -> Note {
+  :letter(letter) = note.step else return note
+  letters_above_tonic = match mode {
+    :major => Int(letter)
+    :minor => (Int(letter) + 2) % 7
+  }
+
+  Note { step: :number(letters_above_tonic + 1), sharps: note.sharps }
 }

@@ -43,3 +43,17 @@ test "a number is read in the old key" {
   expect moved("1 b7 4/6 5^7", "G", "D") == "D C G/B A7"
   expect moved("1m 7 6 5/#7", "Am", "Em") == "Em D C B/D#"
 }
+
+fn numbered(chords: Str, key: Str) -> Text {
+  chords.words()
+    .filter_map(word => in_numbers(try read_chord(word), try read_key(key)).name())
+    .join(" ")
+}
+
+test numbered {
+  "Eb Fm Gm Ab Bb7 Cm Ddim", "Eb" => "1 2m 3m 4 5^7 6m 7dim"
+  "Bm C#dim D Em F#m G A", "Bm"   => "1m 2dim 3 4m 5m 6 7"
+  "B A Gdim F/A", "Db"            => "b7 b6 #4dim 3/#5"
+  "E7/G# Bb D/F#", "Am"           => "5^7/#7 b2 4/#6"
+  "1 #6 57", "G"                  => "1 b7 5^7"
+}

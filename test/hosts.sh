@@ -74,3 +74,23 @@ END
 check 1 key "$(printf '\377')" harbour-street.txt <<'END'
 harbour-street.txt: the new key isn't a major or minor key, such as Bb or F#m
 END
+
+check 0 numbers harbour-street.txt <<'END'
+Title: Harbour Street Rock
+Key: Bb
+
+[Intro]
+|  N.C.       | 5^7 / / / ||
+
+[Verse]
+|: 1          | 2m7        | 1/3 3^7/#5 | 6m  |
+|  1. 4 #4dim | 5^7       :| 2. b7 4    | 1  ||
+
+# drum and bass only
+[Dub]
+|: 1          | %          | 2m7        | %  :| x4
+END
+
+check 1 numbers vamp.txt <<'END'
+vamp.txt: the chart has no Key: line
+END

@@ -60,3 +60,21 @@ test "going through another key changes nothing" (fillings: Fillings, between: K
   detour = chart.in_key(Key { ..between, mode: :minor }.name())
   expect detour.in_key("Gm").write() == chart.in_key("Gm").write()
 }
+
+test "a chart in numbers reads back, and gives the same letters in any key" (
+  parts: Parts,
+  fillings: Fillings,
+  from: Key,
+  target: Key,
+) {
+  to = Key { ..target, mode: from.mode }.name()
+  chart = Chart.read("Key: {from.name()}\n{typed_in_full(parts, fillings)}")
+  numbers = Chart.read(chart.in_numbers().write())
+  expect numbers.played_count() == chart.played_count()
+  expect bars_of(numbers.in_key(to)) == bars_of(chart.in_key(to))
+  expect bars_of(numbers) == bars_of(chart.in_key(to).in_numbers())
+}
+
+test "a chart with no key can't be numbered" {
+  expect Chart.read("| C |").in_numbers() fails :no_key
+}

@@ -11,7 +11,8 @@ enum { MAX_PRINTED_BARS = 10000000 };
 
 static const char usage[] =
     "usage: chart bars FILE        print the bars in playing order\n"
-    "       chart key KEY FILE     rewrite the chart in a key such as Bb or F#m\n";
+    "       chart key KEY FILE     rewrite the chart in a key such as Bb or F#m\n"
+    "       chart numbers FILE     rewrite the chart in numbers\n";
 
 // The library's text has a size, and no zero byte after it.
 static void put(FILE *stream, const char *data, size_t size) {
@@ -94,7 +95,8 @@ static int print_chart(const char *path, chord_chart_ChartOrRefusal rewritten) {
 int main(int argc, char **argv) {
   bool wants_bars = argc == 3 && strcmp(argv[1], "bars") == 0;
   bool wants_key = argc == 4 && strcmp(argv[1], "key") == 0;
-  if (!wants_bars && !wants_key) {
+  bool wants_numbers = argc == 3 && strcmp(argv[1], "numbers") == 0;
+  if (!wants_bars && !wants_key && !wants_numbers) {
     fputs(usage, stderr);
     return BAD_USAGE;
   }
@@ -116,6 +118,8 @@ int main(int argc, char **argv) {
   if (wants_key) {
     chord_chart_Bytes key = {(const uint8_t *)argv[2], strlen(argv[2])};
     status = print_chart(path, chord_chart_Chart_in_key(&chart.ok, key));
+  } else if (wants_numbers) {
+    status = print_chart(path, chord_chart_Chart_in_numbers(&chart.ok));
   } else {
     status = print_bars(path, &chart.ok);
   }
