@@ -5,9 +5,10 @@ import ./chart/form { Form }
 import ./chart/mistakes { Mistake, Position, Problem }
 import ./chart/reader { read_sheet }
 import ./chart/repeats { find_form }
-import ./chart/sheet { Sheet, Symbol }
+import ./chart/sheet { Sheet, Symbol, only_chords_differ }
 import ./chart/writer { write_sheet }
 import ./music/keys { read_key }
+import ./music/rules { is_moved, is_numbered, is_spelled }
 import ./music/spelling { in_numbers, transpose }
 
 // A chart that has been read and found playable.
@@ -69,6 +70,18 @@ export fn Chart.unfold(self, max_bars: Int) -> List<PlayedBar>? {
 
 // Returns the chart in letters, in a key such as Bb or F#m. Its bars keep their positions.
 export fn Chart.in_key(self, key_name: [u8]) -> Chart fails Refusal {
+  spec asked = key_name.utf8().map(name => read_key(name))
+  claim succeeds == (@sheet.key is some(a) and asked is some(some(b)) and a.mode == b.mode)
+  claim if succeeds and @sheet.key is some(a) and asked is some(some(b)) {
+    result.sheet.key == b
+      and identical(result.form, @form)
+      and only_chords_differ(
+        @sheet,
+        result.sheet,
+        (before, after) => is_moved(before, a, after, b) and is_spelled(after, b),
+      )
+  }
+
   from = @sheet.key else fail :no_key
   name = key_name.utf8() else fail :unknown_key
   to = read_key(name) else fail :unknown_key
@@ -84,6 +97,17 @@ export fn Chart.in_key(self, key_name: [u8]) -> Chart fails Refusal {
 // Returns the chart with its notes numbered by their place in the scale. It keeps its key, so it
 // can be put back in letters.
 export fn Chart.in_numbers(self) -> Chart fails Refusal {
+  claim succeeds == (@sheet.key is not none)
+  claim if succeeds and @sheet.key is some(own) {
+    result.sheet.key == own
+      and identical(result.form, @form)
+      and only_chords_differ(
+        @sheet,
+        result.sheet,
+        (before, after) => is_moved(before, own, after, own) and is_numbered(after),
+      )
+  }
+
   key = @sheet.key else fail :no_key
   Chart { sheet: @sheet.map_chords(chord => in_numbers(chord, key)), form: @form }
 }

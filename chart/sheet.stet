@@ -75,3 +75,24 @@ pub fn Sheet.map_chords(self, change: pure fn(Chord) -> Chord) -> Sheet {
 
   Sheet { key: @key, bars, below: @below }
 }
+
+// The pages have the same bars, signs and lines, and each pair of chords in the same place is
+// related as the function says.
+pub spec fn only_chords_differ(
+  before: Sheet,
+  after: Sheet,
+  are_related: pure fn(Chord, Chord) -> Bool,
+) -> Bool {
+  after.below == before.below
+    and after.bars.size == before.bars.size
+    and every i, bar in before.bars {
+      after.bars[i].symbols.size == bar.symbols.size
+        and Bar { ..after.bars[i], symbols: bar.symbols } == bar
+        and every j, symbol in bar.symbols {
+          match (symbol, after.bars[i].symbols[j]) {
+            (:chord(a), :chord(b)) => are_related(a, b)
+            (a, b) => a == b
+          }
+        }
+    }
+}

@@ -42,7 +42,13 @@ pub fn Key.name(self) -> Text { "{note_at(@tonic_fifths()).name()}{@mode.suffix}
 pub fn Key.tonic_fifths(self) -> Int { @signature + @mode.tonic_fifths }
 
 // The pitch of the key's own note. A fifth is seven semitones.
-pub fn Key.tonic(self) -> Pitch { (7 * @tonic_fifths()).floor_mod(12) }
+pub fn Key.tonic(self) -> Pitch {
+  // It's the pitch of the note in the key's name.
+  spec named = note_at(@tonic_fifths())
+  claim named.step is :letter(letter) and result == (letter.semitones + named.sharps).floor_mod(12)
+
+  (7 * @tonic_fifths()).floor_mod(12)
+}
 
 // Semitones above the tonic, in the major and natural minor scales.
 pub table scale_semitones(mode: Mode, degree: Degree) -> Pitch {

@@ -6,6 +6,7 @@
 import ./chords { Chord }
 import ./keys { Key, Mode, Pitch }
 import ./notes { Fifths, Note, note_at }
+import ./rules { is_moved, is_note_moved, is_note_spelled, is_numbered, is_spelled }
 
 // How a root that's outside the scale is spelled, from the tonic. The examples are in C.
 table Flavor | flattest: Int {
@@ -26,14 +27,20 @@ fn flavor_of(quality: Str) -> Flavor {
   if ["b5", "♭5", "7-5"].any(sign => quality.contains(sign)) { :diminished } else { :minor }
 }
 
+// From six fifths below Fb to one below B#.
+type Flattest = Int where -14 <= it <= 11
+
 // Returns the pitch's place among the twelve fifths that begin at `flattest`.
-fn fifths_of(pitch: Pitch, flattest: Int) -> Int { flattest + (7 * pitch - flattest).floor_mod(12) }
+fn fifths_of(pitch: Pitch, flattest: Flattest) -> Int {
+  flattest + (7 * pitch - flattest).floor_mod(12)
+}
 
 const g_flat = -6
 const a_sharp = 10
 
-fn spell(pitch: Pitch, key: Key, flattest: Int) -> Fifths {
-  require -16 <= flattest <= 11
+fn spell(pitch: Pitch, key: Key, flattest: Flattest) -> Fifths {
+  claim key.pitch_of(note_at(result)) == pitch by { cases pitch }
+  claim is_note_spelled(note_at(result), key) by { cases pitch }
 
   // The scale is the seven fifths that begin one below the signature.
   in_scale = fifths_of(pitch, key.signature - 1)
@@ -44,21 +51,28 @@ fn spell(pitch: Pitch, key: Key, flattest: Int) -> Fifths {
   if fifths < g_flat { fifths + 12 } else if fifths > a_sharp { fifths - 12 } else { fifths }
 }
 
+fn move_note(note: Note, from: Key, to: Key, flattest: Flattest) -> Fifths {
+  claim is_note_moved(note, from, note_at(result), to)
+  claim is_note_spelled(note_at(result), to)
+
+  spell((from.pitch_of(note) + to.tonic() - from.tonic()).floor_mod(12), to, flattest)
+}
+
 // Returns the chord that stands to one key as this one does to another. It's in letters.
 pub fn transpose(chord: Chord, from: Key, to: Key) -> Chord {
-  shift = to.tonic() - from.tonic()
-  root_pitch = (from.pitch_of(chord.root) + shift).floor_mod(12)
-  root = spell(root_pitch, to, to.tonic_fifths() + flavor_of(chord.quality).flattest)
-  bass = chord.bass.map(note => {
-    note_at(spell((from.pitch_of(note) + shift).floor_mod(12), to, root + flattest_bass))
-  })
+  claim is_moved(chord, from, result, to)
+  claim is_spelled(result, to)
 
+  root = move_note(chord.root, from, to, to.tonic_fifths() + flavor_of(chord.quality).flattest)
+  bass = chord.bass.map(note => note_at(move_note(note, from, to, root + flattest_bass)))
   Chord { root: note_at(root), quality: chord.quality, bass }
 }
 
 // Returns the chord with each note numbered by its place in the key's scale. It's spelled as it
 // would be in C or Am, whose scales have no sharps or flats.
 pub fn in_numbers(chord: Chord, key: Key) -> Chord {
+  claim is_moved(chord, key, result, key) and is_numbered(result)
+
   plain = transpose(chord, key, Key { signature: 0, mode: key.mode })
   Chord {
     root: number_of(plain.root, key.mode),
