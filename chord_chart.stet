@@ -13,6 +13,7 @@ import ./music/spelling { in_numbers, transpose }
 
 // A chart that has been read and found playable.
 pub type Chart { sheet: Sheet, form: Form }
+  claim @form.plays_first(@sheet.bars.size)
 
 // `section` is empty before the first heading, and `at` is where the bar is written in the text
 // that was read. The section and the symbols are borrowed from the chart, so don't free that first.
@@ -46,16 +47,31 @@ export fn Chart.played_count(self) -> Int { @form.played_count }
 // Returns the bars in playing order, or none if there are more than `max_bars`. A slip such as
 // x4000000000 would otherwise take all of the caller's memory.
 export fn Chart.unfold(self, max_bars: Int) -> List<PlayedBar>? {
+  claim (result is none) == (@played_count() > max_bars)
+  claim if result is some(bars) {
+    bars.size == @played_count() and every bar in @sheet.bars {
+      any played in bars { played.at == bar.at }
+    }
+  }
+
   if @form.played_count > max_bars { return none }
 
   var written = List<PlayedBar>(), section: Str = ""
-  for bar in @sheet.bars {
+  for done, bar in @sheet.bars {
+    invariant written.size == done and every i in 0..done { written[i].at == @sheet.bars[i].at }
+
     if bar.heading() is some(name) { section = name }
     written.push(PlayedBar { section, at: bar.at, symbols: bar.symbols })
   }
 
+  order = @form.playing_order()
   var played = List<PlayedBar>()
-  for index in @form.playing_order() {
+  for done, index in order {
+    invariant written.size == @sheet.bars.size
+      and every i in 0..written.size { written[i].at == @sheet.bars[i].at }
+    invariant played.size == done
+      and every i in 0..done { played[i].at == @sheet.bars[order[i]].at }
+
     // A % takes its symbols the first time that it's reached, and keeps them. So after a |: it
     // copies the bar on its left, and at the start of any ending, the last bar before the endings.
     if written[index].symbols.is_empty() and played.last() is some(before) {
@@ -65,6 +81,7 @@ export fn Chart.unfold(self, max_bars: Int) -> List<PlayedBar>? {
     played.push(written[index])
   }
 
+  prove every index in 0..@sheet.bars.size { @form.plays(index) and order.has(index) }
   played
 }
 

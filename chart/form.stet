@@ -6,17 +6,39 @@ pub data Span { start: Size, end: Size } where start <= end
 
 pub fn Span.size(self) -> Size { @end - @start }
 
+pub spec fn Span.has(self, index: Int) -> Bool { @start <= index < @end }
+
 pub type Times = Int where it >= 1
 
 // A body and then an ending, which are played a number of times in a row.
 pub data Run { body: Span, ending: Span = Span { start: 0, end: 0 }, times: Times }
 
+pub spec fn Run.plays(self, index: Int) -> Bool { @body.has(index) or @ending.has(index) }
+
+spec fn Run.played_count(self) -> Int { @times * (@body.size() + @ending.size()) }
+
 pub type Form { runs: List<Run> = [], pub readonly played_count: Int = 0 }
+  claim @played_count == @runs.sum(run => run.played_count())
+
+pub spec fn Form.plays(self, index: Int) -> Bool {
+  any run in @runs { run.plays(index) }
+}
+
+// It plays each of so many written bars, and no others.
+pub spec fn Form.plays_first(self, count: Int) -> Bool {
+  every index: Int { @plays(index) == (0 <= index < count) }
+}
 
 pub fn Form.new() -> Form { Form {} }
 
 // Adds a run at the end. Returns false if the played bars would be too many to count.
 pub fn Form.add(edit self, run: Run) -> Bool {
+  claim if result {
+    every index: Int {
+      @plays(index) == ((old self).plays(index) or run.plays(index))
+    }
+  }
+
   added = run.times.checked_mul(run.body.size() + run.ending.size()) else return false
   @played_count = @played_count.checked_add(added) else return false
   @runs.push(run)
@@ -25,13 +47,54 @@ pub fn Form.add(edit self, run: Run) -> Bool {
 
 // Returns the index of the written bar for each bar that's played.
 pub fn Form.playing_order(self) -> List<Size> {
+  claim result.size == @played_count
+  claim every index in result { @plays(index) }
+  claim every index: Size {
+    if @plays(index) { result.has(index) }
+  }
+
   var order = List<Size>()
-  for run in @runs {
-    for _ in 0..run.times {
-      for index in run.body.start..run.body.end { order.push(index) }
-      for index in run.ending.start..run.ending.end { order.push(index) }
+  for done, run in @runs {
+    invariant order.size == @runs[..done].sum(each_run => each_run.played_count())
+    invariant every index in order { @plays(index) }
+    invariant every earlier in @runs[..done] {
+      every index: Size {
+        if earlier.plays(index) { order.has(index) }
+      }
     }
+
+    order.extend(run.playing_order())
   }
 
   order
+}
+
+fn Run.playing_order(self) -> List<Size> {
+  claim result.size == @played_count()
+  claim every index in result { @plays(index) }
+  claim every index: Size {
+    if @plays(index) { result.has(index) }
+  }
+
+  once = @body.indexes() + @ending.indexes()
+  var order = List<Size>()
+  for done in 0..@times {
+    invariant order.size == done * once.size
+    invariant every index in order { @plays(index) }
+    invariant done == 0 or every index in once { order.has(index) }
+
+    order.extend(once)
+  }
+
+  order
+}
+
+fn Span.indexes(self) -> List<Size> {
+  claim result.size == @size()
+  claim every index in result { @has(index) }
+  claim every index: Size {
+    if @has(index) { result[index - @start] == index }
+  }
+
+  List.filled_by(@size(), offset => @start + offset)
 }

@@ -5,8 +5,12 @@ import ./mistakes { Mistake, Position }
 import ./sheet { Bar, EndingMark, Passes, RepeatEnd }
 
 pub fn find_form(bars: [Bar]) -> Form fails Mistake {
+  claim if succeeds { result.plays_first(bars.size) }
+
   var form = Form.new(), next = 0
   while bars.get(next) is some(bar) {
+    invariant 0 <= next <= bars.size and form.plays_first(next)
+
     if bar.opens is some(open_at) {
       next = add_repeat(edit form, bars, next, open_at)
     } else {
@@ -22,6 +26,10 @@ pub fn find_form(bars: [Bar]) -> Form fails Mistake {
 
 // Adds the repeat that opens at bar `start`, and returns the index of the bar after it.
 fn add_repeat(edit form: Form, bars: [Bar], start: Size, open_at: Position) -> Size fails Mistake {
+  require start < bars.size
+  claim if succeeds { start < result <= bars.size }
+  claim if succeeds and (old form).plays_first(start) { form.plays_first(result) }
+
   if bars[start].ending is some(mark) { fail Mistake { problem: :empty_repeat, at: mark.at } }
   body = stretch_from(bars, start)
   if bars[body.end - 1].closes is some(close) {
@@ -41,6 +49,7 @@ fn add_repeat(edit form: Form, bars: [Bar], start: Size, open_at: Position) -> S
 // Returns the bars from `start` to the next repeat sign or ending, or to the end of the chart.
 fn stretch_from(bars: [Bar], start: Size) -> Span {
   require start < bars.size
+  claim result.start == start and start < result.end <= bars.size
 
   var end = start + 1
   while bars.get(end) is some(next) {
@@ -57,10 +66,28 @@ fn stretch_from(bars: [Bar], start: Size) -> Span {
 // An ending with no :| is the way out of its repeat, so it takes in the plain bars that follow.
 type Ending { mark: EndingMark, bars: Span, close: RepeatEnd? }
 
+spec fn has_bar(endings: [Ending], index: Int) -> Bool {
+  any ending in endings { ending.bars.has(index) }
+}
+
+// Between them, the endings have just the bars from `start` up to `end`.
+spec fn fill(endings: [Ending], start: Int, end: Int) -> Bool {
+  every index: Int { has_bar(endings, index) == (start <= index < end) }
+}
+
 // Returns the endings that follow one another from bar `start`.
 fn endings_from(bars: [Bar], start: Size) -> List<Ending> {
+  claim if result.last() is some(last) {
+    start < last.bars.end <= bars.size and fill(result, start, last.bars.end)
+  }
+
   var endings = List<Ending>(), next = start
   while bars.get(next) is some(bar) and bar.opens is none and bar.ending is some(mark) {
+    invariant start <= next and fill(endings, start, next)
+    invariant if endings.last() is some(last) {
+      start < next <= bars.size and next == last.bars.end
+    }
+
     span = stretch_from(bars, next)
     endings.push(Ending { mark, bars: span, close: bars[span.end - 1].closes })
     next = span.end
@@ -69,21 +96,50 @@ fn endings_from(bars: [Bar], start: Size) -> List<Ending> {
   endings
 }
 
-// Some passes in a row that take the same ending.
-type Turn { passes: Passes, ending: read Ending }
+// Some passes in a row that take the same ending, which is given by its index.
+type Turn { passes: Passes, ending: Size }
+
+fn turns_in_order(endings: [Ending]) -> List<Turn> {
+  claim every turn in result { turn.ending < endings.size }
+  claim every index in 0..endings.size {
+    any turn in result { turn.ending == index }
+  }
+
+  var turns = List<Turn>()
+  for index, ending in endings {
+    invariant every turn in turns { turn.ending < endings.size }
+    invariant every earlier in 0..index {
+      any turn in turns { turn.ending == earlier }
+    }
+
+    spec first_added = turns.size
+    turns.extend(ending.mark.passes.map(passes => Turn { passes, ending: index }))
+    prove turns[first_added].ending == index
+  }
+
+  turns.sorted_by(turn => turn.passes.first)
+}
 
 // Plays through a repeat that has endings. They have to name each pass once, with no gaps.
 fn add_passes(edit form: Form, body: Span, endings: [Ending]) fails Mistake {
-  var turns = List<Turn>()
-  for ending in endings {
-    for passes in ending.mark.passes { turns.push(Turn { passes, ending }) }
+  require endings.size > 0
+  claim if succeeds {
+    every index: Int {
+      form.plays(index) == ((old form).plays(index) or body.has(index) or has_bar(endings, index))
+    }
   }
 
-  turns.sort_by(turn => turn.passes.first)
-
+  turns = turns_in_order(endings)
   var last_pass = 0, goes_back = true
-  for turn in turns {
-    Turn { passes, ending } = turn
+  for done, turn in turns {
+    invariant every index: Int {
+      form.plays(index)
+        == ((old form).plays(index) or any taken in turns[..done] {
+          body.has(index) or endings[taken.ending].bars.has(index)
+        })
+    }
+
+    (passes, ending) = (turn.passes, endings[turn.ending])
     times = passes.last - passes.first + 1
     is_reached = goes_back and passes.first - 1 == last_pass
     goes_back = ending.close is not none
@@ -119,5 +175,11 @@ fn check_close(ending: Ending, last_pass: Int) fails Mistake {
 }
 
 fn add_run(edit form: Form, run: Run, at: Position) fails Mistake {
+  claim if succeeds {
+    every index: Int {
+      form.plays(index) == ((old form).plays(index) or run.plays(index))
+    }
+  }
+
   if not form.add(run) { fail Mistake { problem: :too_many_bars, at } }
 }

@@ -25,7 +25,7 @@ pub type Line = blank | remark(Text) | key | heading(Text)
 pub data Passes { first: Times, last: Times } where first <= last
 
 // A mark such as 1. or 1,3. that says which passes play the bars after it.
-pub data EndingMark { at: Position, passes: List<Passes> }
+pub data EndingMark { at: Position, passes: List<Passes> } where passes.size > 0
 
 // A :| sign, and the count after it, which is how many times the repeat is played in all.
 pub data RepeatEnd { at: Position, times: Times? = none }
