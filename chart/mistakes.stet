@@ -27,13 +27,3 @@ pub table Problem    | message: Str {
 }
 
 pub data Mistake { problem: Problem, at: Position }
-
-// Returns the position just after some text that starts here.
-pub fn Position.after(self, text: Str) -> Position {
-  Position { line: @line, column: @column + text.char_count() }
-}
-
-// Returns the position of the first thing that's typed in some text that starts here.
-pub fn Position.after_spaces(self, text: Str) -> Position {
-  Position { line: @line, column: @column + (text.size - text.trim_start().size) }
-}

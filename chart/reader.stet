@@ -2,10 +2,11 @@
 
 import ../music/chords { read_chord }
 import ../music/keys { read_key }
+import ./excerpt { Excerpt }
 import ./form { Times }
 import ./mistakes { Mistake, Position }
 import ./sheet { Bar, EndingMark, Line, Passes, RepeatEnd, Sheet, Symbol }
-import ./tokens { BarLine, Token, count_digits, split_tokens }
+import ./tokens { BarLine, bar_line_of, count_digits, is_ending_mark, split_tokens }
 
 type Reader {
   sheet: Sheet = Sheet {},
@@ -27,17 +28,16 @@ pub fn read_sheet(source: [u8]) -> Sheet fails Mistake {
   content = source.replace(byte_order_mark, "").replace("\r\n", "\n")
   var reader = Reader {}
   for index, bytes in content.split_in(line_ends) {
-    start = Position { line: index + 1, column: 1 }
-    reader.read_line(decode(bytes, start), start)
+    reader.read_line(decode(bytes, index + 1).trim())
   }
 
   reader.finish()
 }
 
-fn decode(line: [u8], start: Position) -> Str fails Mistake {
-  if line.utf8() is some(text) { return text }
-  valid_part = line.first_items(line.find_invalid_utf8() else line.size)
-  fail Mistake { problem: :not_utf8, at: start.after(valid_part.utf8_lossy()) }
+fn decode(bytes: [u8], line: Int) -> Excerpt fails Mistake {
+  if bytes.utf8() is some(text) { return Excerpt.of_line(text, line) }
+  valid_part = bytes.first_items(bytes.find_invalid_utf8() else bytes.size).utf8_lossy()
+  fail Mistake { problem: :not_utf8, at: Position { line, column: valid_part.char_count() + 1 } }
 }
 
 fn Reader.finish(take self) -> Sheet fails Mistake {
@@ -51,17 +51,15 @@ fn Reader.finish(take self) -> Sheet fails Mistake {
   Sheet { ..@sheet, below: @bar.above }
 }
 
-fn Reader.read_line(edit self, line: Str, start: Position) fails Mistake {
-  text = line.trim()
-  at = start.after_spaces(line)
-  if text.is_empty() {
+fn Reader.read_line(edit self, line: Excerpt) fails Mistake {
+  if line.text.is_empty() {
     @bar.above.push(:blank)
-  } else if is_comment(text) {
-    @bar.above.push(:remark(text))
-  } else if split_label(text, at) is some(label) {
-    @read_labeled_line(label, text, at)
+  } else if is_comment(line.text) {
+    @bar.above.push(:remark(line.text))
+  } else if split_label(line) is some(label) {
+    @read_labeled_line(label, line)
   } else {
-    @read_row(text, at)
+    @read_row(line)
   }
 }
 
@@ -72,44 +70,38 @@ fn is_comment(line: Str) -> Bool {
 }
 
 // A line that begins with `[name]` or `name:`.
-type Label { name: Str, is_bracketed: Bool, rest: Str, rest_at: Position }
+type Label { name: Str, is_bracketed: Bool, rest: Excerpt }
 
 const not_in_field_names = ascii_set("|[]")
 
-fn split_label(line: Str, at: Position) -> Label? {
-  if line.strip_prefix("[") is some(inside) {
+fn split_label(line: Excerpt) -> Label? {
+  if line.text.strip_prefix("[") is some(inside) {
     (name, after) = inside.cut(']')
-    if name.is_blank() or name.has('|') { return none }
-    return Label {
-      name: name.trim(),
-      is_bracketed: true,
-      rest: try after,
-      rest_at: at.after("[{name}]"),
-    }
+    if after is none or name.is_blank() or name.has('|') { return none }
+    return Label { name: name.trim(), is_bracketed: true, rest: line.skip(name.size + 2).trim() }
   }
 
-  (name, after) = line.cut(':')
-  rest = try after
+  (name, after) = line.text.cut(':')
   if name.is_empty() or name.bytes.find_in(not_in_field_names) is not none { return none }
 
   // In `C F:|`, the colon is a repeat sign's.
-  if rest.starts_with("|") { return none }
-  Label { name: name.trim(), is_bracketed: false, rest, rest_at: at.after("{name}:") }
+  if (try after).starts_with("|") { return none }
+  Label { name: name.trim(), is_bracketed: false, rest: line.skip(name.size + 1).trim() }
 }
 
-fn Reader.read_labeled_line(edit self, label: Label, line: Str, at: Position) fails Mistake {
-  value_at = label.rest_at.after_spaces(label.rest)
-  if not label.is_bracketed and label.name.bytes.equals_no_case_ascii("key") {
-    if @sheet.key is not none { fail Mistake { problem: :second_key, at } }
-    @sheet.key = read_key(label.rest) else fail Mistake { problem: :unknown_key, at: value_at }
-    @add_field(:key, at)
-  } else if label.is_bracketed or label.rest.is_blank() or label.rest.has('|') {
-    @add_heading(label.name, at)
-    if not label.rest.is_blank() { @read_row(label.rest, label.rest_at) }
-  } else if is_chord_list(label.rest) {
-    fail Mistake { problem: :unknown_line, at: value_at }
+fn Reader.read_labeled_line(edit self, label: Label, line: Excerpt) fails Mistake {
+  Label { name, is_bracketed, rest } = label
+  if not is_bracketed and name.bytes.equals_no_case_ascii("key") {
+    if @sheet.key is not none { fail Mistake { problem: :second_key, at: line.at } }
+    @sheet.key = read_key(rest.text) else fail Mistake { problem: :unknown_key, at: rest.at }
+    @add_field(:key, line.at)
+  } else if is_bracketed or rest.text.is_empty() or rest.text.has('|') {
+    @add_heading(name, line.at)
+    if not rest.text.is_empty() { @read_row(rest) }
+  } else if is_chord_list(rest.text) {
+    fail Mistake { problem: :unknown_line, at: rest.at }
   } else {
-    @add_field(:remark(line), at)
+    @add_field(:remark(line.text), line.at)
   }
 }
 
@@ -143,21 +135,18 @@ fn Reader.refuse_empty_section(self) fails Mistake {
 }
 
 // The start and the end of a row count as bar lines, whether or not they're typed.
-fn Reader.read_row(edit self, row: Str, start: Position) fails Mistake {
-  tokens = split_tokens(row, start)
-  if not row.has('|') and tokens.first() is some(first) {
-    fail Mistake { problem: :unknown_line, at: first.at }
-  }
+fn Reader.read_row(edit self, row: Excerpt) fails Mistake {
+  if not row.text.has('|') { fail Mistake { problem: :unknown_line, at: row.at } }
 
   @bar.starts_row = true
   var last_line: (BarLine, Position)? = none  // This is none once a bar has followed it.
-  for token in tokens {
-    if token.bar_line() is some(line) {
+  for token in split_tokens(row) {
+    if bar_line_of(token.text) is some(line) {
       if last_line is some((before, at)) and is_bar_between(before, line) {
         fail Mistake { problem: :empty_bar, at }
       }
 
-      @read_bar_line(line, token.at)
+      @read_bar_line(line, token)
       last_line = (line, token.at)
     } else if count_digits(token.text) is some(digits) {
       if not (last_line is some((before, _)) and before.closes and not before.opens) {
@@ -166,7 +155,7 @@ fn Reader.read_row(edit self, row: Str, start: Position) fails Mistake {
 
       @read_count(digits, token.at)
     } else {
-      if token.is_ending_mark() { @read_ending_mark(token) } else { @read_word(token) }
+      if is_ending_mark(token.text) { @read_ending_mark(token) } else { @read_word(token) }
       last_line = none
     }
   }
@@ -180,7 +169,8 @@ fn is_bar_between(first: BarLine, second: BarLine) -> Bool {
   not (first.closes or (first.is_double and second.opens))
 }
 
-fn Reader.read_bar_line(edit self, line: BarLine, at: Position) fails Mistake {
+fn Reader.read_bar_line(edit self, line: BarLine, token: Excerpt) fails Mistake {
+  at = token.at
   @end_bar()
   @refuse_empty_ending()
   if line.closes {
@@ -194,7 +184,7 @@ fn Reader.read_bar_line(edit self, line: BarLine, at: Position) fails Mistake {
     if @bar.opens is some(open_at) { fail Mistake { problem: :unclosed_repeat, at: open_at } }
 
     // In :|: the sign that opens begins after the first colon.
-    @bar.opens = if line.closes { at.after(":") } else { at }
+    @bar.opens = if line.closes { token.skip(1).at } else { at }
   } else if line.is_double and edit @sheet.bars.last() is some(bar) {
     bar.has_double_line = true
   }
@@ -207,7 +197,7 @@ fn Reader.read_count(edit self, digits: Str, at: Position) fails Mistake {
   close.times = read_times(digits) else fail Mistake { problem: :bad_count, at }
 }
 
-fn Reader.read_ending_mark(edit self, mark: Token) fails Mistake {
+fn Reader.read_ending_mark(edit self, mark: Excerpt) fails Mistake {
   mistake = Mistake { problem: :bad_ending, at: mark.at }
   if not @bar.is_empty() or @bar.ending is not none { fail mistake }
   @bar.ending = EndingMark { at: mark.at, passes: read_passes(mark.text) else fail mistake }
@@ -243,7 +233,7 @@ fn Reader.end_bar(edit self) {
 }
 
 // Beats may follow a chord with no space, as in C///.
-fn Reader.read_word(edit self, word: Token) fails Mistake {
+fn Reader.read_word(edit self, word: Excerpt) fails Mistake {
   if @bar.is_empty() { @bar.at = word.at }
   if word.text == "%" or @bar.is_simile {
     if not @bar.is_empty() or @sheet.bars.is_empty() {

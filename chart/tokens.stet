@@ -1,41 +1,34 @@
 // Splits a row of bars into bar lines and words.
 
-import ./mistakes { Position }
-
-pub data Token { text: Str, at: Position }
+import ./excerpt { Excerpt }
 
 // One or more strokes, with a colon on the side where there's a repeat.
 pub data BarLine { closes: Bool, is_double: Bool, opens: Bool }
 
-pub fn Token.bar_line(self) -> BarLine? {
-  if not @text.has('|') { return none }
+pub fn bar_line_of(token: Str) -> BarLine? {
+  if not token.has('|') { return none }
   BarLine {
-    closes: @text.starts_with(":"),
-    is_double: @text.contains("||"),
-    opens: @text.ends_with(":"),
+    closes: token.starts_with(":"),
+    is_double: token.contains("||"),
+    opens: token.ends_with(":"),
   }
 }
 
-pub fn split_tokens(row: Str, start: Position) -> List<Token> {
-  var tokens = List<Token>(), rest = row, at = start
-  loop {
-    visible = rest.trim_start()
-    if visible.is_empty() { return tokens }
-    at = at.after_spaces(rest)
-
-    (text, after) = split_at(visible, first_token_size(visible))
-    tokens.push(Token { text, at })
-    at = at.after(text)
-    rest = after
+pub fn split_tokens(row: Excerpt) -> List<Excerpt> {
+  var tokens = List<Excerpt>(), rest = row.trim()
+  while not rest.text.is_empty() {
+    (token, after) = rest.split_at(first_token_size(rest.text))
+    tokens.push(token)
+    rest = after.trim()
   }
-}
 
-fn split_at(text: Str, size: Int) -> (Str, Str) { (text[..size], text[size..]) }
+  tokens
+}
 
 const word_ends = ascii_set_where(c => c.is_space() or c == '|')
 
 // A bar line needs no space around it, so |:C|F:| is five tokens.
-fn first_token_size(text: Str) -> Int {
+fn first_token_size(text: Str) -> Size {
   if text.starts_with("|") or text.starts_with(":|") {
     end = text.bytes.skip(1, "|")
     return if text.get(end) == ':' { end + 1 } else { end }
@@ -48,9 +41,9 @@ fn first_token_size(text: Str) -> Int {
 
 // An ending's mark runs from a digit to a full stop, as in `1.` or `1, 3.`, and needs no space
 // after it.
-fn ending_mark_size(text: Str) -> Int? {
+fn ending_mark_size(text: Str) -> Size? {
   if text.get(0) is not some('0'..='9') { return none }
-  var size: Int? = none
+  var size: Size? = none
   for index, c in text.bytes {
     match c {
       '.' => size = index + 1
@@ -63,7 +56,7 @@ fn ending_mark_size(text: Str) -> Int? {
   size
 }
 
-pub fn Token.is_ending_mark(self) -> Bool { ending_mark_size(@text) is not none }
+pub fn is_ending_mark(token: Str) -> Bool { ending_mark_size(token) is not none }
 
 // Returns the digits of a count, which is typed as x3, 3x or (x3).
 pub fn count_digits(word: Str) -> Str? {

@@ -1,5 +1,5 @@
 fn tokens_of(row: Str) -> Text {
-  tokens = split_tokens(row, Position { line: 1, column: 1 })
+  tokens = split_tokens(Excerpt.of_line(row, 1))
   tokens.map(token => "{token.text}@{token.at.column}").join(" ")
 }
 
