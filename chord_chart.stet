@@ -1,6 +1,9 @@
 // Reads a typed chord chart, unfolds it into played bars, and rewrites it in another key or as
 // numbers.
 
+// A panic would end the archive program.
+must not panic
+
 import ./chart/form { Form }
 import ./chart/mistakes { Mistake, Position, Problem }
 import ./chart/reader { read_sheet }
@@ -28,6 +31,8 @@ pub table Refusal | message: Str {
 
 // Reads a chart from the bytes of its file, or fails with a mistake that it has.
 export fn Chart.read(source: [u8]) -> Chart fails Mistake {
+  claim terminates
+
   sheet = read_sheet(source)
   form = find_form(sheet.bars)
   Chart { sheet, form }

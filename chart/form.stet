@@ -8,6 +8,7 @@ pub fn Span.size(self) -> Size { @end - @start }
 
 pub spec fn Span.has(self, index: Int) -> Bool { @start <= index < @end }
 
+type Count = Int where it >= 0
 pub type Times = Int where it >= 1
 
 // A body and then an ending, which are played a number of times in a row.
@@ -15,9 +16,9 @@ pub data Run { body: Span, ending: Span = Span { start: 0, end: 0 }, times: Time
 
 pub spec fn Run.plays(self, index: Int) -> Bool { @body.has(index) or @ending.has(index) }
 
-spec fn Run.played_count(self) -> Int { @times * (@body.size() + @ending.size()) }
+pub spec fn Run.played_count(self) -> Int { @times * (@body.size() + @ending.size()) }
 
-pub type Form { runs: List<Run> = [], pub readonly played_count: Int = 0 }
+pub type Form { runs: List<Run> = [], pub readonly played_count: Count = 0 }
   claim @played_count == @runs.sum(run => run.played_count())
 
 pub spec fn Form.plays(self, index: Int) -> Bool {
@@ -33,6 +34,7 @@ pub fn Form.new() -> Form { Form {} }
 
 // Adds a run at the end. Returns false if the played bars would be too many to count.
 pub fn Form.add(edit self, run: Run) -> Bool {
+  claim if result { @played_count == old @played_count + run.played_count() }
   claim if result {
     every index: Int {
       @plays(index) == ((old self).plays(index) or run.plays(index))

@@ -122,7 +122,7 @@ fn turns_in_order(endings: [Ending]) -> List<Turn> {
 
 // Plays through a repeat that has endings. They have to name each pass once, with no gaps.
 fn add_passes(edit form: Form, body: Span, endings: [Ending]) fails Mistake {
-  require endings.size > 0
+  require body.size() > 0 and endings.size > 0
   claim if succeeds {
     every index: Int {
       form.plays(index) == ((old form).plays(index) or body.has(index) or has_bar(endings, index))
@@ -132,6 +132,7 @@ fn add_passes(edit form: Form, body: Span, endings: [Ending]) fails Mistake {
   turns = turns_in_order(endings)
   var last_pass = 0, goes_back = true
   for done, turn in turns {
+    invariant 0 <= last_pass <= form.played_count
     invariant every index: Int {
       form.plays(index)
         == ((old form).plays(index) or any taken in turns[..done] {

@@ -17,6 +17,8 @@ pub fn bar_line_of(token: Str) -> BarLine? {
 pub fn split_tokens(row: Excerpt) -> List<Excerpt> {
   var tokens = List<Excerpt>(), rest = row.trim()
   while not rest.text.is_empty() {
+    decreases rest.text.size
+
     (token, after) = rest.split_at(first_token_size(rest.text))
     tokens.push(token)
     rest = after.trim()
@@ -29,22 +31,29 @@ const word_ends = ascii_set_where(c => c.is_space() or c == '|')
 
 // A bar line needs no space around it, so |:C|F:| is five tokens.
 fn first_token_size(text: Str) -> Size {
+  require not text.is_empty()
+  claim 0 < result <= text.size and text.is_boundary(result)
+
   if text.starts_with("|") or text.starts_with(":|") {
     end = text.bytes.skip(1, "|")
     return if text.get(end) == ':' { end + 1 } else { end }
   }
 
   if ending_mark_size(text) is some(size) { return size }
-  end = text.bytes.find_in_or_end(word_ends)
+  end = 1 + text.bytes[1..].find_in_or_end(word_ends)
   if text.get(end) == '|' and text.get(end - 1) == ':' { end - 1 } else { end }
 }
 
 // An ending's mark runs from a digit to a full stop, as in `1.` or `1, 3.`, and needs no space
 // after it.
 fn ending_mark_size(text: Str) -> Size? {
+  claim if result is some(size) { 0 < size <= text.size and text[size - 1] == '.' }
+
   if text.get(0) is not some('0'..='9') { return none }
   var size: Size? = none
   for index, c in text.bytes {
+    invariant if size is some(found) { 0 < found <= text.size and text[found - 1] == '.' }
+
     match c {
       '.' => size = index + 1
       '0'..='9' | ',' | '-' => {}

@@ -71,6 +71,8 @@ fn mark_text(mark: EndingMark) -> Text {
 }
 
 fn measure(rows: [Row]) -> List<Column> {
+  claim every row in rows { row.cells.size <= result.size }
+
   var columns = List<Column>()
   for row in rows {
     for index, cell in row.cells {
@@ -87,6 +89,8 @@ fn measure(rows: [Row]) -> List<Column> {
 }
 
 fn row_text(row: Row, columns: [Column]) -> Text {
+  require row.cells.size <= columns.size
+
   var text: Text = "|"
   for index, cell in row.cells {
     column = columns[index]

@@ -23,9 +23,11 @@ fn split_bass(text: Str) -> (Str, Note?) {
   (text, none)
 }
 
+type Piece = Text where it.size > 0
+
 // Where one piece begins with another, the longer comes first. There's no bare "ma", which would
 // split madd9 in the wrong place.
-const quality_pieces: List<Text> = [
+const quality_pieces: List<Piece> = [
   "major", "minor", "omit3", "omit5", "maj", "Maj", "MAJ", "ma7", "ma9", "ma11", "ma13", "min",
   "mi", "dim", "aug", "sus", "add", "alt", "no3", "no5", "6/9", "11", "13", "m", "M", "o", "°", "º",
   "ø", "Ø", "Δ", "△", "+", "-", "#", "♯", "b", "♭", "2", "4", "5", "6", "7", "9", "(", ",", ")",
@@ -39,6 +41,8 @@ fn is_quality(text: Str) -> Bool {
 
   var rest = text, is_in_brackets = false
   while not rest.is_empty() {
+    decreases rest.size
+
     piece = quality_pieces.first_where(piece => rest.starts_with(piece)) else return false
     match piece[..] {
       "(" if not is_in_brackets => is_in_brackets = true
