@@ -6,7 +6,7 @@ import ./excerpt { Excerpt }
 import ./form { Times }
 import ./mistakes { Mistake, Position }
 import ./sheet { Bar, EndingMark, Line, Passes, RepeatEnd, Sheet, Symbol }
-import ./tokens { BarLine, bar_line_of, count_digits, is_ending_mark, split_tokens }
+import ./tokens { BarLine, bar_line_of, count_digits, is_ending_mark, next_token }
 
 type Reader {
   sheet: Sheet = Sheet {},
@@ -140,7 +140,8 @@ fn Reader.read_row(edit self, row: Excerpt) fails Mistake {
 
   @bar.starts_row = true
   var last_line: (BarLine, Position)? = none  // This is none once a bar has followed it.
-  for token in split_tokens(row) {
+  var rest = row
+  while next_token(edit rest) is some(token) {
     if bar_line_of(token.text) is some(line) {
       if last_line is some((before, at)) and is_bar_between(before, line) {
         fail Mistake { problem: :empty_bar, at }

@@ -14,17 +14,15 @@ pub fn bar_line_of(token: Str) -> BarLine? {
   }
 }
 
-pub fn split_tokens(row: Excerpt) -> List<Excerpt> {
-  var tokens = List<Excerpt>(), rest = row.trim()
-  while not rest.text.is_empty() {
-    decreases rest.text.size
+// Takes the first token off a row that's been trimmed. Finding one can mean looking far ahead, as
+// in `1, 1, 1, …`, so a row isn't split in advance, and the first bad token ends the work.
+pub fn next_token(edit row: Excerpt) -> Excerpt? {
+  claim result is none or row.text.size < old row.text.size
 
-    (token, after) = rest.split_at(first_token_size(rest.text))
-    tokens.push(token)
-    rest = after.trim()
-  }
-
-  tokens
+  if row.text.is_empty() { return none }
+  (token, rest) = row.split_at(first_token_size(row.text))
+  row = rest.trim()
+  token
 }
 
 const word_ends = ascii_set_where(c => c.is_space() or c == '|')

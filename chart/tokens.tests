@@ -1,5 +1,6 @@
 fn tokens_of(row: Str) -> Text {
-  tokens = split_tokens(Excerpt.of_line(row, 1))
+  var rest = Excerpt.of_line(row, 1).trim(), tokens = List<Excerpt>()
+  while next_token(edit rest) is some(token) { tokens.push(token) }
   tokens.map(token => "{token.text}@{token.at.column}").join(" ")
 }
 

@@ -17,7 +17,7 @@ check() {
   expected=$1
   shift
   status=0
-  ./chart "$@" >printed 2>&1 </dev/null || status=$?
+  timeout 60 ./chart "$@" >printed 2>&1 </dev/null || status=$?
   diff - printed
   [ "$status" = "$expected" ] || { echo "chart $*: status $status, not $expected"; exit 1; }
 }
@@ -93,4 +93,31 @@ END
 
 check 1 numbers vamp.txt <<'END'
 vamp.txt: the chart has no Key: line
+END
+
+# Large and awkward charts. Work that grew with the square of their size would run out of time.
+repeated() { yes "$1" | head -n "$2"; }
+{ echo 'Key: Bb'; repeated '|: Bb | Cm7 |1. Eb Edim | F7 :|2. Ab Eb/G | % ||' 30000; } >long.txt
+{ echo 'Key: Bb'; repeated '|C' 200000 | tr -d '\n'; } >one-row.txt
+{ echo 'Key: Bb'; repeated 'C ' 100000 | tr -d '\n'; echo '|'; repeated '| F |' 99999; } >wide.txt
+{ echo 'Key: Bb'; printf '|: C '; seq 99999 | sed 's/.*/|&. D :/' | tr -d '\n'; echo '|100000. E'; } >endings.txt
+
+# Every form of a chart has to unfold to the same number of bars.
+check_count() {
+  timeout 60 ./chart key F# "$1" >moved.txt
+  timeout 60 ./chart numbers "$1" >numbered.txt
+  for file in "$1" moved.txt numbered.txt; do
+    count=$(timeout 60 ./chart bars "$file" | wc -l)
+    [ "$count" -eq "$2" ] || { echo "$1, as $file: $count bars, not $2"; exit 1; }
+  done
+}
+
+check_count long.txt 240000
+check_count one-row.txt 200000
+check_count wide.txt 100000
+check_count endings.txt 200000
+
+{ printf '| '; repeated '1, ' 2000000 | tr -d '\n'; } >commas.txt
+check 1 bars commas.txt <<'END'
+commas.txt:1:3: this isn't a chord or a sign that a chart can have
 END
