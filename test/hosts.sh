@@ -1,15 +1,19 @@
 #!/bin/sh
-# Builds the library and its C caller, and checks what the caller prints. It runs in the package's folder.
+# Builds the library and the C programs, and checks what they do. It runs in the package's folder.
 set -eu
 
 work=$(mktemp -d)
 trap 'rm -rf "$work"' EXIT
 
 stet build --lib c chord_chart.stet -o "$work/lib"
-cc -O2 -Wall -Wextra -Werror -iquote "$work/lib" hosts/c/chart.c "$work/lib/libchord_chart.a" \
-  -pthread -o "$work/chart"
+for program in chart library_test; do
+  cc -O2 -Wall -Wextra -Werror -iquote "$work/lib" "hosts/c/$program.c" \
+    "$work/lib/libchord_chart.a" -pthread -o "$work/$program"
+done
 cp samples/harbour-street.txt "$work"
 cd "$work"
+
+./library_test
 
 # Runs the caller with the arguments after the first, which is the status that it has to end with.
 # What it prints, on both streams, has to match standard input.
