@@ -67,3 +67,22 @@ test "the nth bar of every row ends in the same column" (parts: Parts, fillings:
     }
   }
 }
+
+// Pieces of the notation, to be strung together in any order.
+const scraps: List<Text> = [
+  " | C ", " | F#m7/A ", "|: G ", " Bb :|", "|", "||", "|:", ":|", " ", "\n", "\n", " 1. ", " 2. ",
+  "1,2.", " x3", " % ", "/", " . ", "N.C.", "[A]", "B: ", "Key: D\n", "#", "5", "b7", ":", "\r",
+]
+
+test "any text that can be read can be rewritten" (picks: List<u8>) {
+  source = picks.map(pick => scraps[Int(pick) % scraps.size]).join("")
+
+  // Its starts are tried too, since most long texts have a mistake somewhere.
+  for size in 0..=min(source.size, 80) {
+    chart = Chart.read("| N.C. " + source[..size]) catch _ { continue }
+    again = Chart.read(chart.write())
+    expect bars_of(again) == bars_of(chart)
+    expect unfolded(again).map(bar => bar.section) == unfolded(chart).map(bar => bar.section)
+    expect again.write() == chart.write()
+  }
+}
