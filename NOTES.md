@@ -20,3 +20,35 @@ Whatever isn't understood is reported at its position, and never skipped.
 4. A rewritten chart, in letters or in numbers, unfolds to the same bars as the one it came from.
 5. An unmatched repeat or an unreachable ending is reported at its line and column.
 6. No file, however damaged, brings down the archive program.
+
+## Other rules
+Reading
+- Only one mistake is reported. One in the typing comes before one in how repeats and endings match.
+- A column counts characters from 1, and a tab is one. A line ends at LF, CR LF or CR.
+- A bar doesn't run on from one line to the next. A blank bar is a mistake, but `:|` and the bar line
+  after it count as one, and so do `|| |:`.
+- A heading with no bars, or with a count as in `[Chorus x2]`, is a mistake, and so is a field after
+  the first bar. A field that's two or more letter chords, as in `Intro: C F G`, is one too.
+  `Intro: Am` can't be told from `Side: A`, so it's a field.
+- A chart is all letters or all numbers. A chord's quality has to be made of known pieces, and can't
+  begin with a sharp or a flat, so F#b5 has to be typed as F#(b5).
+- `%` copies the bar on its left, except that at the start of an ending it copies the last bar before
+  the endings. A rewritten chart keeps the `%`.
+
+Endings
+- A repeat's endings have to name each pass once, with no gaps, and each pass but the last needs a
+  `:|` to go back by. The highest number is the last pass.
+- If there's only one ending, the band goes round once more and skips it.
+- A `:|` that only the last of several endings' passes meets is unmatched.
+- A count on an ending's `:|` has to equal the number of passes.
+
+Rewriting
+- A major chart goes only to a major key, and a minor one to a minor key.
+- A key that has no signature, such as A#, is written as the one that sounds the same, Bb.
+- How a note was typed doesn't affect its new spelling. Outside the scale, a root is a lowered degree
+  (Db Eb Gb Ab Bb, in C), but a diminished chord's is a raised one, and a minor chord's is C#, Eb, F#,
+  Ab or Bb. A bass note is spelled from its root, as in E/G#. Cb, Fb, E# and B# appear only in keys
+  that have them.
+- A chart in numbers keeps its `Key:` line, so it can be read and transposed like any other.
+- The typist's rows are kept, except that a count ends its row. A bar of over 80 characters doesn't
+  widen its column.

@@ -1,4 +1,108 @@
 # chord_chart
 
 A library for C programs. It reads a typed chord chart, unfolds its repeats and endings into played
-bars, and rewrites it in another key or as numbers.
+bars, and rewrites it in another key or as numbers. It opens no files and keeps no global state.
+
+## Try it
+
+    stet release chord_chart.stet --lib c -o dist/c
+    cc -O2 -iquote dist/c hosts/c/chart.c dist/c/libchord_chart.a -pthread -o dist/chart
+
+    dist/chart bars samples/harbour-street.txt
+    dist/chart numbers samples/harbour-street.txt
+    dist/chart key D samples/harbour-street.txt
+
+The last of those turns this verse, in Bb,
+
+    |: Bb | Cm7 | Bb/D D7/F# | Gm |
+    |1. Eb Edim | F7 :|2. Ab Eb | Bb ||
+
+into this:
+
+    |: D          | Em7       | D/F# F#7/A# | Bm  |
+    |  1. G G#dim | A7       :| 2. C G      | D  ||
+
+## Calling it from C
+
+```c
+#include <stdio.h>
+#include <string.h>
+#include "chord_chart.h"
+
+static chord_chart_Bytes bytes(const char *text) {
+  return (chord_chart_Bytes){(const uint8_t *)text, strlen(text)};
+}
+
+int main(void) {
+  chord_chart_ChartOrMistake chart = chord_chart_Chart_read(bytes("Key: Am\n|: Am | G/B :|"));
+  if (chart.kind == chord_chart_ChartOrMistake_failed) {
+    chord_chart_Str why = chord_chart_describe_problem(chart.failed.problem);
+    printf("line %lld: %.*s\n", (long long)chart.failed.at.line, (int)why.size, why.data);
+    return 1;
+  }
+
+  chord_chart_ChartOrRefusal moved = chord_chart_Chart_in_key(&chart.ok, bytes("Cm"));
+  chord_chart_drop_Chart(&chart.ok);
+  if (moved.kind == chord_chart_ChartOrRefusal_failed) return 1;
+
+  chord_chart_Text text = chord_chart_Chart_write(&moved.ok);
+  fwrite(text.data, 1, text.size, stdout);  // Key: Cm, and then |: Cm | Bb/D :|
+  chord_chart_drop_Text(&text);
+  chord_chart_drop_Chart(&moved.ok);
+}
+```
+
+Each name begins with `chord_chart_`, and dist/c/chord_chart.h has the details.
+
+| Call | Gives | Free it with |
+|-|-|-|
+| `Chart_read(bytes)` | a chart, or a mistake with its line and column | `drop_Chart` |
+| `Chart_unfold(&chart, max_bars)` | the bars in playing order, each with its section, position and chords, or none if there are more than `max_bars` | `drop_PlayedBarList` |
+| `Chart_played_count(&chart)` | how many bars that is | |
+| `Chart_in_key(&chart, key)`, `Chart_in_numbers(&chart)` | a new chart, or a refusal | `drop_Chart` |
+| `Chart_write(&chart)` | the chart as aligned text | `drop_Text` |
+| `Chart_key_name(&chart)`, `Symbol_name(&symbol)` | a name, such as Bb or Cm7/G | `drop_Text` |
+| `describe_problem(problem)`, `describe_refusal(refusal)` | a message | |
+
+Text has a size and no zero byte. Played bars point into their chart, so keep it while you use them.
+A chart takes up to about 1 KB for each written bar. Running out of memory aborts the process, unless
+the call is inside `chord_chart_TRY`, as hosts/c/library_test.c shows.
+
+## The notation
+
+A chart is UTF-8 text.
+
+| Type | For |
+|-|-|
+| `Key: Bb`, `Key: F#m`, `Key: A minor` | the key, before the first bar |
+| `Title: Slow Train` | any other field, before the first bar. It's copied and not transposed |
+| `# horns in` | a comment, on a line of its own |
+| `[Verse]` or `Verse:` | a section. Bars may follow on the same line |
+| `\| C \| F G \|\|` | bars. A row needs at least one bar line |
+| `F#m7b5`, `G7(b9)/B`, `C6/9`, `E♭Δ7` | chords, with a bass note after a slash |
+| `1`, `6m7`, `b7`, `4/6`, `5^7` | chords in numbers. `5^7` is a seventh chord on the fifth degree |
+| `/` or `.`, `N.C.`, `%` | a beat, no chord, and the bar before over again |
+| `\|: C \| F :\|` | a repeat, which is played twice |
+| `\|: C \| F :\| x4` | a repeat that's played four times in all |
+| `\|: C \|1. F :\|2. G \|` | endings. One can serve several passes, as `1,3.` or `1-3.` |
+
+NOTES.md has the finer rules.
+
+## What's proved
+
+- Transposing moves every root and bass note as many semitones as the key moves, and numbering keeps
+  every pitch. Neither changes anything else about a chord or a bar, or the order of play.
+- After transposing, a note of the new key's scale is spelled as its key signature has it, and no
+  note has a double sharp or flat.
+- Unfolding plays every written bar at least once, and gives exactly `played_count` bars.
+- No chart makes the library panic, and reading one always ends. It can still run out of memory.
+
+## What's only tested
+
+The first two proofs are about a chart once it's been read, and before it's written. Reading and
+writing text are tested, on generated charts among others: the rewritten text has to read back as the
+same bars, with each note moved, and its bar lines have to be aligned.
+
+The playing order, and which repeats and endings are refused, are tested against a separate model of
+a band. The positions of mistakes, `%`, the spelling of numbers and of notes outside the scale, and
+the C interface are tested by examples. test/hosts.sh builds and runs the C programs.
