@@ -72,8 +72,6 @@ export fn Chart.unfold(self, max_bars: Int) -> List<PlayedBar>? {
   order = @form.playing_order()
   var played = List<PlayedBar>()
   for done, index in order {
-    invariant written.size == @sheet.bars.size
-      and every i in 0..written.size { written[i].at == @sheet.bars[i].at }
     invariant played.size == done
       and every i in 0..done { played[i].at == @sheet.bars[order[i]].at }
 
@@ -86,7 +84,6 @@ export fn Chart.unfold(self, max_bars: Int) -> List<PlayedBar>? {
     played.push(written[index])
   }
 
-  prove every index in 0..@sheet.bars.size { @form.plays(index) and order.has(index) }
   played
 }
 

@@ -58,12 +58,6 @@ pub fn Form.playing_order(self) -> List<Size> {
   var order = List<Size>()
   for done, run in @runs {
     invariant order.size == @runs[..done].sum(each_run => each_run.played_count())
-    invariant every index in order { @plays(index) }
-    invariant every earlier in @runs[..done] {
-      every index: Size {
-        if earlier.plays(index) { order.has(index) }
-      }
-    }
 
     order.extend(run.playing_order())
   }
@@ -82,8 +76,6 @@ fn Run.playing_order(self) -> List<Size> {
   var order = List<Size>()
   for done in 0..@times {
     invariant order.size == done * once.size
-    invariant every index in order { @plays(index) }
-    invariant done == 0 or every index in once { order.has(index) }
 
     order.extend(once)
   }

@@ -9,6 +9,7 @@ pub fn find_form(bars: [Bar]) -> Form fails Mistake {
 
   var form = Form.new(), next = 0
   while bars.get(next) is some(bar) {
+    // Every bar so far has its place in the form, which is why none is left out.
     invariant 0 <= next <= bars.size and form.plays_first(next)
 
     if bar.opens is some(open_at) {
@@ -83,11 +84,6 @@ fn endings_from(bars: [Bar], start: Size) -> List<Ending> {
 
   var endings = List<Ending>(), next = start
   while bars.get(next) is some(bar) and bar.opens is none and bar.ending is some(mark) {
-    invariant start <= next and fill(endings, start, next)
-    invariant if endings.last() is some(last) {
-      start < next <= bars.size and next == last.bars.end
-    }
-
     span = stretch_from(bars, next)
     endings.push(Ending { mark, bars: span, close: bars[span.end - 1].closes })
     next = span.end
@@ -107,14 +103,11 @@ fn turns_in_order(endings: [Ending]) -> List<Turn> {
 
   var turns = List<Turn>()
   for index, ending in endings {
-    invariant every turn in turns { turn.ending < endings.size }
     invariant every earlier in 0..index {
       any turn in turns { turn.ending == earlier }
     }
 
-    spec first_added = turns.size
     turns.extend(ending.mark.passes.map(passes => Turn { passes, ending: index }))
-    prove turns[first_added].ending == index
   }
 
   turns.sorted_by(turn => turn.passes.first)

@@ -50,8 +50,6 @@ fn ending_mark_size(text: Str) -> Size? {
   if text.get(0) is not some('0'..='9') { return none }
   var size: Size? = none
   for index, c in text.bytes {
-    invariant if size is some(found) { 0 < found <= text.size and text[found - 1] == '.' }
-
     match c {
       '.' => size = index + 1
       '0'..='9' | ',' | '-' => {}

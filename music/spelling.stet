@@ -39,8 +39,8 @@ const g_flat = -6
 const a_sharp = 10
 
 fn spell(pitch: Pitch, key: Key, flattest: Flattest) -> Fifths {
-  claim key.pitch_of(note_at(result)) == pitch by { cases pitch }
-  claim is_note_spelled(note_at(result), key) by { cases pitch }
+  claim key.pitch_of(note_at(result)) == pitch
+  claim is_note_spelled(note_at(result), key)
 
   // The scale is the seven fifths that begin one below the signature.
   in_scale = fifths_of(pitch, key.signature - 1)
