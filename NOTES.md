@@ -39,7 +39,7 @@ Endings
 - A repeat's endings have to name each pass once, with no gaps, and each pass but the last needs a
   `:|` to go back by. The highest number is the last pass.
 - If there's only one ending, the band goes round once more and skips it.
-- A `:|` that only the last of several endings' passes meets is unmatched.
+- A `:|` that would never send the band back, as the second in `|: C |1. F :|2. G :|`, is unmatched.
 - A count on an ending's `:|` has to equal the number of passes.
 
 Rewriting

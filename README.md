@@ -99,9 +99,9 @@ NOTES.md has the finer rules.
 
 ## What's only tested
 
-The first two proofs are about a chart once it's been read, and before it's written. Reading and
-writing text are tested, on generated charts among others: the rewritten text has to read back as the
-same bars, with each note moved, and its bar lines have to be aligned.
+The first three proofs are about a chart once it's been read, and before it's written. Reading and
+writing text, which includes a key's name, are tested, on generated charts among others: the rewritten
+text has to read back as the same bars, with each note moved, and its bar lines have to be aligned.
 
 The playing order, and which repeats and endings are refused, are tested against a separate model of
 a band. The positions of mistakes, `%`, the spelling of numbers and of notes outside the scale, and
