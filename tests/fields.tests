@@ -1,7 +1,7 @@
 // A field is copied, and never played or transposed, so a line of chords mustn't pass for one.
 
 import ../chord_chart { Chart }
-import ./helpers { bars_of, played }
+import ./helpers { bars_of, played, unfolded }
 
 fn with_intro(text: Str) -> Text { "Key: Am\nIntro: {text}\n| Am | G |\n" }
 
@@ -39,4 +39,95 @@ test "fields that only look like chords are copied" {
     """
   expect Chart.read("{fields}\nKey: Am\n| Am | G |").in_key("Cm").write()
     == "{fields}\nKey: Cm\n| Cm | Bb |\n"
+}
+
+type Kind = chord | other_item | stray
+
+// Some chords have a hyphen or a comma of their own. No stray word could be a part of its neighbor.
+table Word     | typed: Str  | kind: Kind {
+  plain        | "G"         | :chord
+  minor        | "Am"        | :chord
+  hyphen       | "C-"        | :chord
+  inner_hyphen | "Bb-7"      | :chord
+  hyphen_bass  | "F#-/C#"    | :chord
+  inner_comma  | "G7(b9,-5)" | :chord
+  six_nine     | "E♭6/9"     | :chord
+  slash        | "/"         | :other_item
+  dot          | "."         | :other_item
+  silence      | "N.C."      | :other_item
+  bare_silence | "NC"        | :other_item
+  simile       | "%"         | :other_item
+  count        | "x4"        | :other_item
+  count_after  | "4X"        | :other_item
+  bracketed    | "(×12)"     | :other_item
+  spaced       | "x 4"       | :other_item
+  spaced_after | "(2 x)"     | :other_item
+  direction    | "Coda"      | :stray
+  initial      | "A."        | :stray
+  number_chord | "1m"        | :stray
+  lower_case   | "em"        | :stray
+}
+
+table Gap       | typed: Str {
+  space         | " "
+  tab           | "\t"
+  no_break      | "\u{a0}"
+  comma         | ","
+  comma_space   | ", "
+  hyphen        | "-"
+  spaced_hyphen | " - "
+  dash          | "--"
+}
+
+// The gap comes before the word, and the beats straight after it, if it's a chord.
+type Beats = Int where 0 <= it <= 2
+data Entry { gap: Gap, word: Word, beats: Beats }
+type Entries = List<Entry> where 1 <= it.size <= 5
+
+fn expect_reported_or_copied(entries: [Entry]) {
+  var text = "", items = 0
+  for index, entry in entries {
+    beats = if entry.word.kind == :chord { entry.beats } else { 0 }
+    if index > 0 { text.add(entry.gap.typed) }
+    text.add("{entry.word.typed}{"/".repeat(beats)}")
+    items += 1 + beats
+  }
+
+  kinds = entries.map(entry => entry.word.kind)
+  if items >= 2 and kinds.has(:chord) and not kinds.has(:stray) {
+    expect played(with_intro(text)) == "unknown_line at 2:8"
+  } else {
+    expect Chart.read(with_intro(text)).in_key("Cm").write()
+      == "Key: Cm\nIntro: {text}\n| Cm | Bb |\n"
+  }
+}
+
+test "a line of chords is reported, and any other field is copied" (entries: Entries) {
+  for size in 1..=entries.size { expect_reported_or_copied(entries[..size]) }
+}
+
+test "every pair of words is reported or copied, whatever is between them" {
+  for gap in Gap.all {
+    entries = Word.all.map(word => Entry { gap, word, beats: 0 })
+    for first in entries {
+      for second in entries { expect_reported_or_copied([first, second]) }
+    }
+  }
+}
+
+const scraps: List<Text> = [
+  " Am", " C-", " G7(b9,#11)", " ", " ", "7", "-", "/", "/", "/E", " .", " N.C.", " N.C", " NC",
+]
+
+// The reader of rows is the judge here, so that the two can't come to differ on what a bar holds.
+test "what would be a bar of several symbols isn't copied as a field" (picks: List<u8>) {
+  for size in 1..=min(picks.size, 8) {
+    text = picks[..size].map(pick => scraps[Int(pick) % scraps.size]).join("").trim()
+    row = Chart.read("| {text} |") catch _ { continue }
+    symbols = unfolded(row)[0].symbols
+    has_letters = symbols.any(symbol => symbol is :chord(chord) and not chord.root.is_number())
+    if symbols.size >= 2 and has_letters {
+      expect played(with_intro(text)) == "unknown_line at 2:8"
+    }
+  }
 }
