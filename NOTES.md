@@ -20,6 +20,8 @@ Whatever isn't understood is reported at its position, and never skipped.
 4. A rewritten chart, in letters or in numbers, unfolds to the same bars as the one it came from.
 5. An unmatched repeat or an unreachable ending is reported at its line and column.
 6. No file, however damaged, brings down the archive program.
+7. A line of chords is either played and transposed, or reported at its position, apart from the
+   limits that README.md gives.
 
 ## Other rules
 Reading
@@ -28,8 +30,9 @@ Reading
 - A bar doesn't run on from one line to the next. A blank bar is a mistake, but `:|` and the bar line
   after it count as one, and so do `|| |:`.
 - A heading with no bars, or with a count as in `[Chorus x2]`, is a mistake, and so is a field after
-  the first bar. A field that's two or more letter chords, as in `Intro: C F G`, is one too.
-  `Intro: Am` can't be told from `Side: A`, so it's a field.
+  the first bar.
+- In a field, a comma or hyphen that isn't part of a chord counts as a space even at either end, as in
+  `Intro: Am - G -`, and a count may have spaces by its x, as in `Intro: Am x 4`. Both are mistakes.
 - A chart is all letters or all numbers. A chord's quality has to be made of known pieces, and can't
   begin with a sharp or a flat, so F#b5 has to be typed as F#(b5).
 - `%` copies the bar on its left, except that at the start of an ending it copies the last bar before

@@ -88,6 +88,19 @@ A chart is UTF-8 text.
 
 NOTES.md has the finer rules.
 
+## Limits
+
+**A field is copied, and never played or transposed.** To have an intro played, give it bar lines, as
+in `Intro: |: Am G :| x4`. Without them it's reported as a mistake if it's two or more items, each a
+letter chord, a beat, `N.C.`, `%` or a count, and at least one is a chord. Spaces, commas or hyphens
+come between items, and each beat after a chord is one, so `Am-G`, `Am x4` and `E7///` are reported.
+Every other field is copied with no warning, and that includes:
+
+- a single chord, since `Intro: Am` can't be told from `Side: B2`
+- chords in numbers, since `Intro: 1, 4` can't be told from `Takes: 1, 2`
+- chords with any other word or mark, as in `Intro: Am G twice`, `Intro: Am G...` or `Intro: Am G(x4)`
+- a field with no chord, such as `Chorus: x2`
+
 ## What's proved
 
 - Transposing moves every root and bass note as many semitones as the key moves, and numbering keeps

@@ -3,10 +3,11 @@
 import ../music/chords { read_chord }
 import ../music/keys { read_key }
 import ./excerpt { Excerpt }
+import ./fields { is_chord_list }
 import ./form { Times }
 import ./mistakes { Mistake, Position }
 import ./sheet { Bar, EndingMark, Line, Passes, RepeatEnd, Sheet, Symbol }
-import ./tokens { BarLine, bar_line_of, count_digits, is_ending_mark, next_token }
+import ./tokens { BarLine, bar_line_of, count_digits, is_ending_mark, next_token, sign_of }
 
 type Reader {
   sheet: Sheet = Sheet {},
@@ -103,12 +104,6 @@ fn Reader.read_labeled_line(edit self, label: Label, line: Excerpt) fails Mistak
   } else {
     @add_field(:remark(line.text), line.at)
   }
-}
-
-// As a field, `Intro: C F G` would be neither played nor transposed. `Side: A` is fine.
-fn is_chord_list(text: Str) -> Bool {
-  text.words().count() >= 2
-    and text.words().all(word => read_chord(word) is some(chord) and not chord.root.is_number())
 }
 
 // Among the bars, a line such as `Chorus: as before` is a direction, which can't be followed.
@@ -251,8 +246,7 @@ fn Reader.read_word(edit self, word: Excerpt) fails Mistake {
 }
 
 fn Reader.read_symbol(edit self, name: Str, at: Position) -> Symbol fails Mistake {
-  if name == "." { return :beat }
-  if name is "N.C." | "N.C" | "NC" { return :no_chord }
+  if sign_of(name) is some(sign) { return sign }
   chord = read_chord(name) else fail Mistake { problem: :unknown_symbol, at }
 
   // Among letters, a number is more likely an ending that lacks its full stop than a chord.

@@ -1,6 +1,7 @@
 // Splits a row of bars into bar lines and words.
 
 import ./excerpt { Excerpt }
+import ./sheet { Symbol }
 
 // One or more strokes, with a colon on the side where there's a repeat.
 pub data BarLine { closes: Bool, is_double: Bool, opens: Bool }
@@ -63,11 +64,17 @@ fn ending_mark_size(text: Str) -> Size? {
 
 pub fn is_ending_mark(token: Str) -> Bool { ending_mark_size(token) is not none }
 
-// Returns the digits of a count, which is typed as x3, 3x or (x3).
+pub table sign_of(word: Str) -> Symbol? {
+  "."                     => :beat
+  "N.C." or "N.C" or "NC" => :no_chord
+  else                    => none
+}
+
+// Returns the digits of a count, which is typed as x3, 3x or (x3). In a field it may be `x 3`.
 pub fn count_digits(word: Str) -> Str? {
   bare = word.strip_prefix("(")?.strip_suffix(")") else word
   for sign in ["x", "X", "×"] {
-    if (bare.strip_prefix(sign) else bare.strip_suffix(sign)) is some(digits)
+    if (bare.strip_prefix(sign) else bare.strip_suffix(sign))?.trim() is some(digits)
         and not digits.is_empty()
         and digits.bytes.all(c => c.is_digit()) {
       return digits

@@ -125,3 +125,11 @@ check_count endings.txt 200000
 check 1 bars commas.txt <<'END'
 commas.txt:1:3: this isn't a chord or a sign that a chart can have
 END
+
+{ printf 'Intro: '; repeated 'C-7-G//, x 4 ' 300000 | tr -d '\n'; printf '\n| C |\n'; } >intro.txt
+check 1 bars intro.txt <<'END'
+intro.txt:1:8: this line has no bar lines, and isn't a heading or a # comment
+END
+
+{ echo 'Key: C'; printf 'Takes: C-'; repeated '7-' 2000000 | tr -d '\n'; printf '\n| C |\n'; } >takes.txt
+check_count takes.txt 1
