@@ -22,6 +22,7 @@ Whatever isn't understood is reported at its position, and never skipped.
 6. No file, however damaged, brings down the archive program.
 7. A line of chords is either played and transposed, or reported at its position, apart from the
    limits that README.md gives.
+8. A count in a row or a heading is either obeyed or reported, and never ignored.
 
 ## Other rules
 Reading
@@ -29,8 +30,7 @@ Reading
 - A column counts characters from 1, and a tab is one. A line ends at LF, CR LF or CR.
 - A bar doesn't run on from one line to the next. A blank bar is a mistake, but `:|` and the bar line
   after it count as one, and so do `|| |:`.
-- A heading with no bars, or with a count as in `[Chorus x2]`, is a mistake, and so is a field after
-  the first bar.
+- A heading with no bars is a mistake, and so is a field after the first bar.
 - In a field, a comma or hyphen that isn't part of a chord counts as a space even at either end, as in
   `Intro: Am - G -`, and a count may have spaces by its x, as in `Intro: Am x 4`. Both are mistakes.
 - A chart is all letters or all numbers. A chord's quality has to be made of known pieces, and can't

@@ -101,6 +101,12 @@ Every other field is copied with no warning, and that includes:
 - chords with any other word or mark, as in `Intro: Am G twice`, `Intro: Am G...` or `Intro: Am G(x4)`
 - a field with no chord, such as `Chorus: x2`
 
+**A heading's words never repeat anything.** Only `|:` and `:|` do. A heading is reported as a mistake
+if it has a count, which is x, X or × before or after a number, with or without spaces between them,
+as in `[Chorus x 2]` or `[Chorus-2x]`. An x or X that touches another letter is part of a word, so
+`[Mix 2]` is just a name. Words aren't read, so `[Chorus twice]` is played once, with no warning.
+Nor are chords in a heading or a comment played or transposed.
+
 ## What's proved
 
 - Transposing moves every root and bass note as many semitones as the key moves, and numbering keeps

@@ -7,7 +7,9 @@ import ./fields { is_chord_list }
 import ./form { Times }
 import ./mistakes { Mistake, Position }
 import ./sheet { Bar, EndingMark, Line, Passes, RepeatEnd, Sheet, Symbol }
-import ./tokens { BarLine, bar_line_of, count_digits, is_ending_mark, next_token, sign_of }
+import ./tokens {
+  BarLine, bar_line_of, count_digits, has_count, is_ending_mark, next_token, sign_of,
+}
 
 type Reader {
   sheet: Sheet = Sheet {},
@@ -116,9 +118,7 @@ fn Reader.add_heading(edit self, name: Str, at: Position) fails Mistake {
   @refuse_empty_section()
 
   // Otherwise [Chorus x2] would be played once.
-  if name.words().any(word => count_digits(word) is not none) {
-    fail Mistake { problem: :stray_count, at }
-  }
+  if has_count(name) { fail Mistake { problem: :stray_count, at } }
 
   @bar.above.push(:heading(name))
   @waiting_heading = at

@@ -1,5 +1,6 @@
 // Splits a row of bars into bar lines and words.
 
+import unicode
 import ./excerpt { Excerpt }
 import ./sheet { Symbol }
 
@@ -83,3 +84,23 @@ pub fn count_digits(word: Str) -> Str? {
 
   none
 }
+
+// Looks for a count anywhere in a heading's name, as in `Chorus-2x` or `Chorus (x 2)`.
+pub fn has_count(name: Str) -> Bool {
+  chars = name.char_list()
+  for index, c in chars {
+    if c is not 'x' | 'X' | '×' { continue }
+    (before, after) = (chars[..index], chars[index + 1..])
+
+    // The x of `Mix 2` is part of a word, which × never is.
+    if c != '×' and (is_letter(before.last()) or is_letter(after.first())) { continue }
+    if before.last_where(other => not other.is_space()) is some('0'..='9')
+        or after.first_where(other => not other.is_space()) is some('0'..='9') {
+      return true
+    }
+  }
+
+  false
+}
+
+fn is_letter(neighbor: Char?) -> Bool { neighbor is some(c) and unicode.is_letter(c) }
