@@ -35,8 +35,8 @@ Reading
   `Intro: Am - G -`, and a count may have spaces by its x, as in `Intro: Am x 4`. Both are mistakes.
 - A chart is all letters or all numbers. A chord's quality has to be made of known pieces, and can't
   begin with a sharp or a flat, so F#b5 has to be typed as F#(b5).
-- `%` copies the bar on its left, except that at the start of an ending it copies the last bar before
-  the endings. A rewritten chart keeps the `%`.
+- `%` copies the bar that was played just before the `%` is first reached, and keeps it on later
+  passes. So in `|: C | F |1. G :| % |` it's F. A rewritten chart keeps the `%`.
 
 Endings
 - A repeat's endings have to name each pass once, with no gaps, and each pass but the last needs a

@@ -68,6 +68,7 @@ test "% is played as the bar before it" {
   expect played("| C G | % |\n| % | F |") == "C G|C G|C G|F"
   expect played("| C |: % | F :|") == "C|C|F|C|F"
   expect played("|: C | F |1. G :|2. % |") == "C|F|G|C|F|F"
+  expect played("|: C | F |1. G :| % |") == "C|F|G|C|F|F"
 }
 
 test "a % with nothing to repeat, or with company, is reported" {
