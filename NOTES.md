@@ -1,16 +1,8 @@
 # Notes
 
 ## Open questions
-SPEC.md gives no sample of the archive's charts, so the notation is a guess at common practice.
-Whatever isn't understood is reported at its position, and never skipped.
-
-- **Do any charts put one repeat inside another, or use D.C., D.S. or a coda sign?** They're refused.
-  A `|:` that's still open at the next `|:` is reported as unmatched.
-- **Does a `:|` with no `|:` ever mean "from the top"?** It's reported as unmatched.
-- **How does the studio number a minor key?** Here it's by the natural minor scale, so in A minor,
-  Am is `1m`, C is `3` and G is `7`. Some players would write `b3` and `b7`, or call Am `6m`.
-- **Do any charts lack a key, or change key?** The key is never guessed. A chart without one can be
-  unfolded, but not transposed or numbered. A second `Key:` line is refused.
+- **Should `Chorus: x2` before the first bar be reported?** It's a field with no chord, so it's copied
+  like `Speed: 2x`, and its count repeats nothing. So is `Intro x2: Am`, whose count is in its name.
 
 ## Rules that must always hold
 1. The bars come out in the order that a band would play them, and no written bar is left out.
@@ -26,6 +18,12 @@ Whatever isn't understood is reported at its position, and never skipped.
 
 ## Other rules
 Reading
+- Whatever isn't understood in a row is reported at its position, and never skipped.
+- Nested repeats, D.C., D.S. and coda signs are refused at their position. A `|:` that's still open at
+  the next `|:` is unmatched.
+- A `:|` with no `|:` is unmatched, and never means "from the top".
+- A key is never guessed. A chart without one can be unfolded, but not transposed or numbered. A second
+  `Key:` line is refused.
 - Only one mistake is reported. One in the typing comes before one in how repeats and endings match.
 - A column counts characters from 1, and a tab is one. A line ends at LF, CR LF or CR.
 - A bar doesn't run on from one line to the next. A blank bar is a mistake, but `:|` and the bar line
@@ -52,6 +50,7 @@ Rewriting
   (Db Eb Gb Ab Bb, in C), but a diminished chord's is a raised one, and a minor chord's is C#, Eb, F#,
   Ab or Bb. A bass note is spelled from its root, as in E/G#. Cb, Fb, E# and B# appear only in keys
   that have them.
+- Minor keys are numbered by the natural minor scale, so in A minor, Am is `1m`, C is `3` and G is `7`.
 - A chart in numbers keeps its `Key:` line, so it can be read and transposed like any other.
 - The typist's rows are kept, except that a count ends its row. A bar of over 80 characters doesn't
   widen its column.

@@ -125,3 +125,6 @@ text has to read back as the same bars, with each note moved, and its bar lines 
 The playing order, and which repeats and endings are refused, are tested against a separate model of
 a band. The positions of mistakes, `%`, the spelling of numbers and of notes outside the scale, and
 the C interface are tested by examples. test/hosts.sh builds and runs the C programs.
+
+Which fields are reported as lines of chords, and which headings as having a count, are tested on
+generated ones. So is the rule that a count anywhere in a row or a heading is obeyed or reported.
