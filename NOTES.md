@@ -48,8 +48,9 @@ Rewriting
 - A key that has no signature, such as A#, is written as the one that sounds the same, Bb.
 - How a note was typed doesn't affect its new spelling. Outside the scale, a root is a lowered degree
   (Db Eb Gb Ab Bb, in C), but a diminished chord's is a raised one, and a minor chord's is C#, Eb, F#,
-  Ab or Bb. A bass note is spelled from its root, as in E/G#. Cb, Fb, E# and B# appear only in keys
-  that have them.
+  Ab or Bb. A minor key goes by the same distances above its own note, so in Am a major chord's root
+  is Bb, C#, Eb, F# or G#. A bass note is spelled from its root, as in E/G#. Cb, Fb, E# and B# appear
+  only in keys that have them. Numbers outside the scale are spelled by the same rules.
 - Minor keys are numbered by the natural minor scale, so in A minor, Am is `1m`, C is `3` and G is `7`.
 - A chart in numbers keeps its `Key:` line, so it can be read and transposed like any other.
 - The typist's rows are kept, except that a count ends its row. A bar of over 80 characters doesn't

@@ -123,7 +123,7 @@ export fn Chart.in_numbers(self) -> Chart fails Refusal {
       and only_chords_differ(
         @sheet,
         result.sheet,
-        (before, after) => is_moved(before, own, after, own) and is_numbered(after),
+        (before, after) => is_moved(before, own, after, own) and is_numbered(after, own),
       )
   }
 

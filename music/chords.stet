@@ -58,6 +58,18 @@ fn is_quality(text: Str) -> Bool {
   not is_in_brackets
 }
 
+// The kind of chord, as far as it matters to how its root is spelled.
+pub type Flavor = major | minor | diminished
+
+pub fn flavor_of(quality: Str) -> Flavor {
+  if quality.starts_with("omit") { return :major }
+  if ["dim", "o", "°", "º", "ø", "Ø"].any(sign => quality.starts_with(sign)) { return :diminished }
+
+  says_major = ["maj", "ma7", "ma9", "ma1"].any(sign => quality.starts_with(sign))
+  if says_major or quality.get(0) is not some('m' | '-') { return :major }
+  if ["b5", "♭5", "7-5"].any(sign => quality.contains(sign)) { :diminished } else { :minor }
+}
+
 // Returns the chord as a chart writes it. A caret keeps a number apart from a quality that begins
 // with a digit, as in 5^7.
 pub fn Chord.name(self) -> Text {

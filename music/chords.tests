@@ -50,3 +50,18 @@ test "whatever root a quality is put on, the chord reads back" (root: Note, has_
     }
   }
 }
+
+// The claims on spelling take a chord's flavor from this function, so it needs examples of its own.
+test "a chord's flavor is told from its quality" {
+  major = [
+    "", "7", "M7", "Maj7", "maj7", "major", "ma7", "ma9", "ma11", "ma13", "Δ7", "7b5", "+", "aug",
+    "sus4", "add9", "omit3", "omit5",
+  ]
+  minor = ["m", "m7", "mi", "min7", "minor", "-", "-7", "madd9", "mM7", "m(maj7)", "m7b9"]
+  diminished = [
+    "dim", "dim7", "o", "o7", "°", "º7", "ø", "Ø7", "m7b5", "m7♭5", "m7-5", "-7b5", "m7(b5)",
+  ]
+  expect major.filter(quality => flavor_of(quality) != :major).is_empty()
+  expect minor.filter(quality => flavor_of(quality) != :minor).is_empty()
+  expect diminished.filter(quality => flavor_of(quality) != :diminished).is_empty()
+}

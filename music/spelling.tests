@@ -30,6 +30,11 @@ test "a root outside the scale is spelled by its kind of chord" {
   expect moved("Bb G#dim7 F#m7b5", "Am", "Dm") == "Eb C#dim7 Bm7b5"
 }
 
+test "a minor key's roots are spelled by their distance above its own note too" {
+  expect moved("A# Db D# Gb Ab", "Am", "Am") == "Bb C# Eb F# G#"
+  expect moved("Bbm Dbm Ebm Gbm Abm", "Am", "Am") == "A#m C#m D#m F#m G#m"
+}
+
 test "a bass note outside the scale is spelled from its root" {
   expect moved("E/Ab Fm/G# C/A# D/Gb Ab/F#", "C", "C") == "E/G# Fm/Ab C/Bb D/F# Ab/Gb"
 }
