@@ -8,7 +8,7 @@ import ./chart/form { Form }
 import ./chart/mistakes { Mistake, Position, Problem }
 import ./chart/reader { read_sheet }
 import ./chart/repeats { find_form }
-import ./chart/sheet { Sheet, Symbol, only_chords_differ }
+import ./chart/sheet { Sheet, Symbol, only_chords_differ, section_of }
 import ./chart/writer { write_sheet }
 import ./music/keys { read_key }
 import ./music/rules { is_moved, is_numbered, is_spelled }
@@ -59,11 +59,21 @@ export fn Chart.unfold(self, max_bars: Int) -> List<PlayedBar>? {
     }
   }
 
+  spec indexes = @form.order()
+  claim if result is some(bars) {
+    every i, played in bars {
+      played.at == @sheet.bars[indexes[i]].at
+        and played.section == section_of(@sheet.bars, indexes[i])
+    }
+  }
+
   if @form.played_count > max_bars { return none }
 
   var written = List<PlayedBar>(), section: Str = ""
   for done, bar in @sheet.bars {
     invariant written.size == done and every i in 0..done { written[i].at == @sheet.bars[i].at }
+    invariant section == section_of(@sheet.bars, done - 1)
+    invariant every i in 0..done { written[i].section == section_of(@sheet.bars, i) }
 
     if bar.heading() is some(name) { section = name }
     written.push(PlayedBar { section, at: bar.at, symbols: bar.symbols })
@@ -74,6 +84,8 @@ export fn Chart.unfold(self, max_bars: Int) -> List<PlayedBar>? {
   for done, index in order {
     invariant played.size == done
       and every i in 0..done { played[i].at == @sheet.bars[order[i]].at }
+    invariant every i in 0..done { played[i].section == section_of(@sheet.bars, order[i]) }
+    invariant every i in 0..written.size { written[i].section == section_of(@sheet.bars, i) }
 
     // A % takes its symbols the first time that it's reached, and keeps them. So after a |: it
     // copies the bar on its left, and at the start of any ending, the last bar before the endings.

@@ -8,6 +8,8 @@ pub fn Span.size(self) -> Size { @end - @start }
 
 pub spec fn Span.has(self, index: Int) -> Bool { @start <= index < @end }
 
+pub spec fn Span.order(self) -> [Int] { range_list(@start, @end) }
+
 type Count = Int where it >= 0
 pub type Times = Int where it >= 1
 
@@ -18,11 +20,27 @@ pub spec fn Run.plays(self, index: Int) -> Bool { @body.has(index) or @ending.ha
 
 pub spec fn Run.played_count(self) -> Int { @times * (@body.size() + @ending.size()) }
 
+pub spec fn Run.order(self) -> [Int] { repeated(@body.order() + @ending.order(), @times) }
+
+pub spec fn repeated(once: [Int], times: Int) -> [Int] {
+  claim result.size == max(times, 0) * once.size
+
+  if times <= 0 { [] } else { repeated(once, times - 1) + once }
+}
+
 pub type Form { runs: List<Run> = [], pub readonly played_count: Count = 0 }
   claim @played_count == @runs.sum(run => run.played_count())
+  claim @played_count == @runs.flat_map(run => run.order()).size
 
 pub spec fn Form.plays(self, index: Int) -> Bool {
   any run in @runs { run.plays(index) }
+}
+
+// The index of the written bar, for each bar that's played.
+pub spec fn Form.order(self) -> [Int] {
+  claim result.size == @played_count
+
+  @runs.flat_map(run => run.order())
 }
 
 // It plays each of so many written bars, and no others.
@@ -34,7 +52,9 @@ pub fn Form.new() -> Form { Form {} }
 
 // Adds a run at the end. Returns false if the played bars would be too many to count.
 pub fn Form.add(edit self, run: Run) -> Bool {
+  claim result == (old @played_count + run.played_count() <= Int.max_value())
   claim if result { @played_count == old @played_count + run.played_count() }
+  claim if result { @order() == (old self).order() + run.order() }
   claim if result {
     every index: Int {
       @plays(index) == ((old self).plays(index) or run.plays(index))
@@ -49,6 +69,7 @@ pub fn Form.add(edit self, run: Run) -> Bool {
 
 // Returns the index of the written bar for each bar that's played.
 pub fn Form.playing_order(self) -> List<Size> {
+  claim result == @order()
   claim result.size == @played_count
   claim every index in result { @plays(index) }
   claim every index: Size {
@@ -58,6 +79,7 @@ pub fn Form.playing_order(self) -> List<Size> {
   var order = List<Size>()
   for done, run in @runs {
     invariant order.size == @runs[..done].sum(each_run => each_run.played_count())
+    invariant order == @runs[..done].flat_map(each_run => each_run.order())
 
     order.extend(run.playing_order())
   }
@@ -66,6 +88,7 @@ pub fn Form.playing_order(self) -> List<Size> {
 }
 
 fn Run.playing_order(self) -> List<Size> {
+  claim result == @order()
   claim result.size == @played_count()
   claim every index in result { @plays(index) }
   claim every index: Size {
@@ -75,7 +98,7 @@ fn Run.playing_order(self) -> List<Size> {
   once = @body.indexes() + @ending.indexes()
   var order = List<Size>()
   for done in 0..@times {
-    invariant order.size == done * once.size
+    invariant order.size == done * once.size and order == repeated(once, done)
 
     order.extend(once)
   }
@@ -84,6 +107,7 @@ fn Run.playing_order(self) -> List<Size> {
 }
 
 fn Span.indexes(self) -> List<Size> {
+  claim result == @order()
   claim result.size == @size()
   claim every index in result { @has(index) }
   claim every index: Size {

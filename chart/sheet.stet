@@ -52,11 +52,22 @@ pub fn Bar.is_empty(self) -> Bool { @symbols.is_empty() and not @is_simile }
 
 // Returns the name of the section that begins at this bar, if one does.
 pub fn Bar.heading(self) -> Str? {
+  claim (result is none) == @above.all(line => line is not :heading(_))
+  claim if result is some(name) {
+    any line in @above { line is :heading(own) and own == name }
+  }
+
   for line in @above {
     if line is :heading(name) { return name[..] }
   }
 
   none
+}
+
+// The nearest heading above a bar on the page. It's empty before the first.
+pub spec fn section_of(bars: [Bar], index: Int) -> [u8] {
+  bar = bars.get(index) else return []
+  if bar.heading() is some(name) { name.bytes } else { section_of(bars, index - 1) }
 }
 
 pub data Sheet { key: Key? = none, bars: List<Bar> = [], below: List<Line> = [] }
