@@ -4,6 +4,7 @@
 // A panic would end the archive program.
 must not panic
 
+import ./chart/band { band_order, signs_decide_order }
 import ./chart/form { Form }
 import ./chart/mistakes { Mistake, Position, Problem }
 import ./chart/reader { read_sheet }
@@ -17,6 +18,7 @@ import ./music/spelling { in_numbers, transpose }
 // A chart that has been read and found playable.
 pub type Chart { sheet: Sheet, form: Form }
   claim @form.plays_first(@sheet.bars.size)
+  claim @form.order() == band_order(@sheet.bars)
 
 // `section` is empty before the first heading, and `at` is where the bar is written in the text
 // that was read. The section and the symbols are borrowed from the chart, so don't free that first.
@@ -59,7 +61,7 @@ export fn Chart.unfold(self, max_bars: Int) -> List<PlayedBar>? {
     }
   }
 
-  spec indexes = @form.order()
+  spec indexes = band_order(@sheet.bars)
   claim if result is some(bars) {
     every i, played in bars {
       played.at == @sheet.bars[indexes[i]].at
@@ -122,6 +124,7 @@ export fn Chart.in_key(self, key_name: [u8]) -> Chart fails Refusal {
 
   var sheet = @sheet.map_chords(chord => transpose(chord, from, to))
   sheet.key = to
+  proof signs_decide_order(@sheet.bars, sheet.bars)
   Chart { sheet, form: @form }
 }
 
@@ -140,7 +143,9 @@ export fn Chart.in_numbers(self) -> Chart fails Refusal {
   }
 
   key = @sheet.key else fail :no_key
-  Chart { sheet: @sheet.map_chords(chord => in_numbers(chord, key)), form: @form }
+  sheet = @sheet.map_chords(chord => in_numbers(chord, key))
+  proof signs_decide_order(@sheet.bars, sheet.bars)
+  Chart { sheet, form: @form }
 }
 
 // Writes the chart afresh, with its bar lines aligned. `read` accepts what this writes.

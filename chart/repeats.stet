@@ -1,16 +1,24 @@
 // Matches up a chart's repeat signs and endings, to work out its form.
 
-import ./form { Form, Run, Span }
+part proofs/repeats
+
+import ./band {
+  band_order, band_order_before, ending_over, goes_back, has_ending_for, has_one_ending,
+  is_in_repeat, is_played, last_pass_from, names, pass_order, passes_order, top_over,
+}
+import ./form { repeated, Form, Run, Span }
 import ./mistakes { Mistake, Position }
 import ./sheet { Bar, EndingMark, Passes, RepeatEnd }
 
 pub fn find_form(bars: [Bar]) -> Form fails Mistake {
   claim if succeeds { result.plays_first(bars.size) }
+  claim if succeeds { result.order() == band_order(bars) }
 
   var form = Form.new(), next = 0
   while bars.get(next) is some(bar) {
     // Every bar so far has its place in the form, which is why none is left out.
     invariant 0 <= next <= bars.size and form.plays_first(next)
+    invariant is_outside(bars, next) and form.order() == band_order_before(bars, next)
 
     if bar.opens is some(open_at) {
       next = add_repeat(edit form, bars, next, open_at)
@@ -30,11 +38,17 @@ fn add_repeat(edit form: Form, bars: [Bar], start: Size, open_at: Position) -> S
   require start < bars.size
   claim if succeeds { start < result <= bars.size }
   claim if succeeds and (old form).plays_first(start) { form.plays_first(result) }
+  proved require bars[start].opens == open_at and form.order() == band_order_before(bars, start)
+  claim if succeeds {
+    is_outside(bars, result) and form.order() == band_order_before(bars, result)
+  }
 
   if bars[start].ending is some(mark) { fail Mistake { problem: :empty_repeat, at: mark.at } }
   body = stretch_from(bars, start)
   if bars[body.end - 1].closes is some(close) {
-    add_run(edit form, Run { body, times: close.times else 2 }, close.at)
+    run = Run { body, times: close.times else 2 }
+    proof plain_repeat_is_run(bars, run)
+    add_run(edit form, run, close.at)
     return body.end
   }
 
@@ -43,7 +57,9 @@ fn add_repeat(edit form: Form, bars: [Bar], start: Size, open_at: Position) -> S
     fail Mistake { problem: :unclosed_repeat, at: open_at }
   }
 
-  add_passes(edit form, body, endings)
+  proof endings_are_laid_out(bars, body, endings)
+  add_passes(edit form, body, endings, proof_only(bars))
+  proof repeat_is_played_at_top(bars, start, end_of(body, endings))
   endings[endings.size - 1].bars.end
 }
 
@@ -51,6 +67,7 @@ fn add_repeat(edit form: Form, bars: [Bar], start: Size, open_at: Position) -> S
 fn stretch_from(bars: [Bar], start: Size) -> Span {
   require start < bars.size
   claim result.start == start and start < result.end <= bars.size
+  claim is_stretch(bars, result)
 
   var end = start + 1
   while bars.get(end) is some(next) {
@@ -82,8 +99,16 @@ fn endings_from(bars: [Bar], start: Size) -> List<Ending> {
     start < last.bars.end <= bars.size and fill(result, start, last.bars.end)
   }
 
+  claim are_endings(bars, start, result)
+  claim if bars.get(if result.last() is some(last) { last.bars.end } else { start }) is some(bar) {
+    bar.opens is not none or bar.ending is none
+  }
+
   var endings = List<Ending>(), next = start
   while bars.get(next) is some(bar) and bar.opens is none and bar.ending is some(mark) {
+    invariant are_endings(bars, start, endings)
+      and next == if endings.last() is some(last) { last.bars.end } else { start }
+
     span = stretch_from(bars, next)
     endings.push(Ending { mark, bars: span, close: bars[span.end - 1].closes })
     next = span.end
@@ -101,11 +126,15 @@ fn turns_in_order(endings: [Ending]) -> List<Turn> {
     any turn in result { turn.ending == index }
   }
 
+  claim are_turns(result, endings)
+
   var turns = List<Turn>()
   for index, ending in endings {
     invariant every earlier in 0..index {
       any turn in turns { turn.ending == earlier }
     }
+
+    invariant are_turns(turns, endings[..index])
 
     turns.extend(ending.mark.passes.map(passes => Turn { passes, ending: index }))
   }
@@ -113,19 +142,50 @@ fn turns_in_order(endings: [Ending]) -> List<Turn> {
   turns.sorted_by(turn => turn.passes.first)
 }
 
-// Plays through a repeat that has endings. They have to name each pass once, with no gaps.
-fn add_passes(edit form: Form, body: Span, endings: [Ending]) fails Mistake {
+// The endings have to name each pass once, with no gaps, and the band has to be sent back for it.
+fn check_turns(turns: [Turn], endings: [Ending]) fails Mistake {
+  require every turn in turns { turn.ending < endings.size }
+  claim if succeeds { is_chain(turns, endings) }
+
+  var last_pass = 0, is_sent_back = true
+  for done, turn in turns {
+    invariant is_chain(turns[..done], endings) and last_pass == passes_in(turns[..done])
+    invariant is_sent_back == (done == 0 or endings[turns[done - 1].ending].close is not none)
+
+    (passes, ending) = (turn.passes, endings[turn.ending])
+    is_reached = is_sent_back and passes.first - 1 == last_pass
+    is_sent_back = ending.close is not none
+    if not is_reached or (passes.last > passes.first and not is_sent_back) {
+      fail Mistake { problem: :unreachable_ending, at: ending.mark.at }
+    }
+
+    last_pass = passes.last
+  }
+}
+
+// Plays through a repeat that has endings.
+fn add_passes(edit form: Form, body: Span, endings: [Ending], bars: ProofOnly<List<Bar>>)
+    fails Mistake {
   require body.size() > 0 and endings.size > 0
+  proved require is_laid_out(bars, body, endings)
   claim if succeeds {
     every index: Int {
       form.plays(index) == ((old form).plays(index) or body.has(index) or has_bar(endings, index))
     }
   }
 
+  claim if succeeds {
+    form.order()
+      == (old form).order() + passes_order(bars, body.start, last_pass_from(bars, body.start, 1))
+  }
+
   turns = turns_in_order(endings)
-  var last_pass = 0, goes_back = true
+  check_turns(turns, endings)
+  proof last_pass_of_chain(bars, body, endings, turns)
+
+  var last_pass = 0
   for done, turn in turns {
-    invariant 0 <= last_pass <= form.played_count
+    invariant 0 <= last_pass <= form.played_count and last_pass == passes_in(turns[..done])
     invariant every index: Int {
       form.plays(index)
         == ((old form).plays(index) or any taken in turns[..done] {
@@ -133,21 +193,20 @@ fn add_passes(edit form: Form, body: Span, endings: [Ending]) fails Mistake {
         })
     }
 
-    (passes, ending) = (turn.passes, endings[turn.ending])
-    times = passes.last - passes.first + 1
-    is_reached = goes_back and passes.first - 1 == last_pass
-    goes_back = ending.close is not none
-    if not is_reached or (times > 1 and not goes_back) {
-      fail Mistake { problem: :unreachable_ending, at: ending.mark.at }
-    }
+    invariant form.order() == (old form).order() + passes_order(bars, body.start, last_pass)
 
-    add_run(edit form, Run { body, ending: ending.bars, times }, ending.mark.at)
+    (passes, ending) = (turn.passes, endings[turn.ending])
+    run = Run { body, ending: ending.bars, times: passes.last - passes.first + 1 }
+    proof turn_is_run(bars, body, endings, turns, done, run)
+    add_run(edit form, run, ending.mark.at)
     last_pass = passes.last
   }
 
   // With only a first ending, the band goes round once more and skips it.
   if endings is [only] {
-    add_run(edit form, Run { body, times: 1 }, only.mark.at)
+    run = Run { body, times: 1 }
+    proof skipping_is_run(bars, body, endings, turns, run)
+    add_run(edit form, run, only.mark.at)
     last_pass += 1
   }
 
@@ -174,6 +233,8 @@ fn add_run(edit form: Form, run: Run, at: Position) fails Mistake {
       form.plays(index) == ((old form).plays(index) or run.plays(index))
     }
   }
+
+  claim if succeeds { form.order() == (old form).order() + run.order() }
 
   if not form.add(run) { fail Mistake { problem: :too_many_bars, at } }
 }
