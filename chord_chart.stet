@@ -5,6 +5,7 @@
 must not panic
 
 import ./chart/band { band_order, signs_decide_order }
+import ./chart/faults { has_mistake, is_playable }
 import ./chart/form { Form }
 import ./chart/mistakes { Mistake, Position, Problem }
 import ./chart/reader { read_sheet }
@@ -34,6 +35,14 @@ pub table Refusal | message: Str {
 // Reads a chart from the bytes of its file, or fails with a mistake that it has.
 export fn Chart.read(source: [u8]) -> Chart fails Mistake {
   claim terminates
+
+  // If its typing can be read, a chart is refused just when a sign is at fault or it has too many
+  // bars to count. The mistake is one that it has, at the position that was read for that sign.
+  claim if read_sheet(source) returns page {
+    succeeds == is_playable(page.bars)
+      and (if succeeds { result.sheet == page })
+      and if fails mistake { has_mistake(page.bars, mistake) }
+  }
 
   sheet = read_sheet(source)
   form = find_form(sheet.bars)

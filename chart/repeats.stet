@@ -1,10 +1,14 @@
 // Matches up a chart's repeat signs and endings, to work out its form.
 
-part proofs/repeats
+part proofs/repeats, proofs/faults
 
 import ./band {
   band_order, band_order_before, ending_over, goes_back, has_ending_for, has_one_ending,
   is_in_repeat, is_played, last_pass_from, names, pass_order, passes_order, top_over,
+}
+import ./faults {
+  has_mistake, has_sound_endings, is_miscounted, is_named_again, is_playable, is_sound, is_to_blame,
+  is_unclosed, is_unopened, is_unreachable,
 }
 import ./form { repeated, Form, Run, Span }
 import ./mistakes { Mistake, Position }
@@ -13,18 +17,22 @@ import ./sheet { Bar, EndingMark, Passes, RepeatEnd }
 pub fn find_form(bars: [Bar]) -> Form fails Mistake {
   claim if succeeds { result.plays_first(bars.size) }
   claim if succeeds { result.order() == band_order(bars) }
+  claim succeeds == is_playable(bars)
+  claim if fails mistake { has_mistake(bars, mistake) }
 
   var form = Form.new(), next = 0
   while bars.get(next) is some(bar) {
     // Every bar so far has its place in the form, which is why none is left out.
     invariant 0 <= next <= bars.size and form.plays_first(next)
     invariant is_outside(bars, next) and form.order() == band_order_before(bars, next)
+    invariant are_sound(bars, 0, next)
 
     if bar.opens is some(open_at) {
       next = add_repeat(edit form, bars, next, open_at)
     } else {
       if bar.ending is some(mark) { fail Mistake { problem: :unreachable_ending, at: mark.at } }
       if bar.closes is some(close) { fail Mistake { problem: :unopened_repeat, at: close.at } }
+      proof order_only_grows(bars, next + 1, bars.size)
       add_run(edit form, Run { body: Span { start: next, end: next + 1 }, times: 1 }, bar.at)
       next += 1
     }
@@ -43,21 +51,27 @@ fn add_repeat(edit form: Form, bars: [Bar], start: Size, open_at: Position) -> S
     is_outside(bars, result) and form.order() == band_order_before(bars, result)
   }
 
+  claim if succeeds { are_sound(bars, start, result) }
+  claim if fails mistake { has_mistake(bars, mistake) }
+
   if bars[start].ending is some(mark) { fail Mistake { problem: :empty_repeat, at: mark.at } }
   body = stretch_from(bars, start)
   if bars[body.end - 1].closes is some(close) {
     run = Run { body, times: close.times else 2 }
     proof plain_repeat_is_run(bars, run)
+    proof plain_repeat_is_sound(bars, body)
+    proof order_only_grows(bars, body.end, bars.size)
     add_run(edit form, run, close.at)
     return body.end
   }
 
   endings = endings_from(bars, body.end)
+  proof endings_are_laid_out(bars, body, endings)
   if endings.all(ending => ending.close is none) {
+    proof no_close_is_unclosed(bars, body, endings)
     fail Mistake { problem: :unclosed_repeat, at: open_at }
   }
 
-  proof endings_are_laid_out(bars, body, endings)
   add_passes(edit form, body, endings, proof_only(bars))
   proof repeat_is_played_at_top(bars, start, end_of(body, endings))
   endings[endings.size - 1].bars.end
@@ -126,7 +140,7 @@ fn turns_in_order(endings: [Ending]) -> List<Turn> {
     any turn in result { turn.ending == index }
   }
 
-  claim are_turns(result, endings)
+  claim are_turns(result, endings) and are_counted(result, endings) and is_in_order(result)
 
   var turns = List<Turn>()
   for index, ending in endings {
@@ -134,7 +148,7 @@ fn turns_in_order(endings: [Ending]) -> List<Turn> {
       any turn in turns { turn.ending == earlier }
     }
 
-    invariant are_turns(turns, endings[..index])
+    invariant are_turns(turns, endings[..index]) and are_counted(turns, endings[..index])
 
     turns.extend(ending.mark.passes.map(passes => Turn { passes, ending: index }))
   }
@@ -146,6 +160,13 @@ fn turns_in_order(endings: [Ending]) -> List<Turn> {
 fn check_turns(turns: [Turn], endings: [Ending]) fails Mistake {
   require every turn in turns { turn.ending < endings.size }
   claim if succeeds { is_chain(turns, endings) }
+  claim if fails mistake {
+    mistake.problem is :unreachable_ending and any nth, turn in turns {
+      is_chain(turns[..nth], endings)
+        and not follows(turns, endings, nth)
+        and mistake.at == endings[turn.ending].mark.at
+    }
+  }
 
   var last_pass = 0, is_sent_back = true
   for done, turn in turns {
@@ -168,6 +189,10 @@ fn add_passes(edit form: Form, body: Span, endings: [Ending], bars: ProofOnly<Li
     fails Mistake {
   require body.size() > 0 and endings.size > 0
   proved require is_laid_out(bars, body, endings)
+    and any ending in endings { ending.close is not none }
+  proved require form.order() == band_order_before(bars, body.start)
+  claim if succeeds { are_sound(bars, body.start, end_of(body, endings)) }
+  claim if fails mistake { has_mistake(bars, mistake) }
   claim if succeeds {
     every index: Int {
       form.plays(index) == ((old form).plays(index) or body.has(index) or has_bar(endings, index))
@@ -180,8 +205,17 @@ fn add_passes(edit form: Form, body: Span, endings: [Ending], bars: ProofOnly<Li
   }
 
   turns = turns_in_order(endings)
+  prove every nth, turn in turns {
+    if is_chain(turns[..nth], endings) and not follows(turns, endings, nth) {
+      is_unreachable(bars, endings[turn.ending].bars.start)
+    }
+  } by {
+    break_is_unreachable(bars, body, endings, turns, nth)
+  }
+
   check_turns(turns, endings)
   proof last_pass_of_chain(bars, body, endings, turns)
+  proof chain_is_reachable(bars, body, endings, turns)
 
   var last_pass = 0
   for done, turn in turns {
@@ -198,6 +232,7 @@ fn add_passes(edit form: Form, body: Span, endings: [Ending], bars: ProofOnly<Li
     (passes, ending) = (turn.passes, endings[turn.ending])
     run = Run { body, ending: ending.bars, times: passes.last - passes.first + 1 }
     proof turn_is_run(bars, body, endings, turns, done, run)
+    proof passes_are_counted(bars, body.start, passes.last)
     add_run(edit form, run, ending.mark.at)
     last_pass = passes.last
   }
@@ -206,11 +241,18 @@ fn add_passes(edit form: Form, body: Span, endings: [Ending], bars: ProofOnly<Li
   if endings is [only] {
     run = Run { body, times: 1 }
     proof skipping_is_run(bars, body, endings, turns, run)
+    proof passes_are_counted(bars, body.start, last_pass + 1)
     add_run(edit form, run, only.mark.at)
     last_pass += 1
   }
 
-  for ending in endings { check_close(ending, last_pass) }
+  prove makes_passes(bars, body, endings, last_pass)
+  for k, ending in endings {
+    proof close_is_judged(bars, body, endings, last_pass, k)
+    check_close(ending, last_pass)
+  }
+
+  proof endings_are_sound(bars, body, endings, last_pass)
 }
 
 fn check_close(ending: Ending, last_pass: Int) fails Mistake {
@@ -235,6 +277,10 @@ fn add_run(edit form: Form, run: Run, at: Position) fails Mistake {
   }
 
   claim if succeeds { form.order() == (old form).order() + run.order() }
+  claim if fails mistake {
+    mistake.problem is :too_many_bars
+      and (old form).order().size + run.order().size > Int.max_value()
+  }
 
   if not form.add(run) { fail Mistake { problem: :too_many_bars, at } }
 }

@@ -55,4 +55,5 @@ test "a mark that can't be followed is reported" {
   expect played("|: C |1. :|") == "empty_bar at 1:7"
   expect played("|: C |1. D :|2.") == "empty_bar at 1:14"
   expect played("|: C |1-9223372036854775807. D :|") == "too_many_bars at 1:7"
+  expect played("|: C |1-9223372036854775806. D :|1. E |") == "unreachable_ending at 1:34"
 }

@@ -54,6 +54,8 @@ test "a count that can't be followed is reported" {
   expect played("|: C :| x0") == "bad_count at 1:9"
   expect played("|: C :| x99999999999999999999") == "bad_count at 1:9"
   expect played("|: C | F :| x9223372036854775807") == "too_many_bars at 1:10"
+  expect played("| C |: F :| x9223372036854775807") == "too_many_bars at 1:10"
+  expect played("|: C :| x9223372036854775807 F") == "too_many_bars at 1:30"
 }
 
 test "a huge repeat is counted, and only unfolded up to the caller's limit" {

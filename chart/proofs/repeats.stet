@@ -48,7 +48,7 @@ spec fn is_repeat(bars: [Bar], top: Int, end: Int) -> Bool {
     and every index in 0..bars.size { is_in_repeat(bars, top, index) == (top <= index < end) }
 }
 
-// The band sees the same body and endings that the code found, and some ending has a :|.
+// The band sees the same body and endings that the code found.
 spec fn is_laid_out(bars: [Bar], body: Span, endings: [Ending]) -> Bool {
   is_repeat(bars, body.start, end_of(body, endings))
     and body.start < body.end <= end_of(body, endings)
@@ -64,7 +64,6 @@ spec fn is_laid_out(bars: [Bar], body: Span, endings: [Ending]) -> Bool {
     and (every j in 0..endings.size {
       every i in 0..j { endings[i].bars.end <= endings[j].bars.start }
     })
-    and any ending in endings { ending.close is not none }
 }
 
 spec fn is_under(bars: [Bar], ending: Ending) -> Bool {
@@ -125,7 +124,6 @@ proof fn endings_are_laid_out(bars: [Bar], body: Span, endings: [Ending]) {
     bar.opens is not none or bar.ending is none
   }
 
-  require any ending in endings { ending.close is not none }
   claim is_laid_out(bars, body, endings)
 
   stretch_is_alike(bars, body)
@@ -192,7 +190,7 @@ proof fn plain_repeat_is_run(bars: [Bar], run: Run) {
     and run.times == (close.times else 2)
     and run.ending.end == 0
 
-  claim is_repeat(bars, body.start, body.end)
+  claim is_repeat(bars, body.start, body.end) and last_pass_from(bars, body.start, 1) == run.times
   claim band_order_before(bars, body.end) == band_order_before(bars, body.start) + run.order()
 
   stretch_is_alike(bars, body)
@@ -294,6 +292,7 @@ proof fn marks_are_endings(bars: [Bar], body: Span, endings: [Ending], index: In
 
 proof fn one_ending_is_one(bars: [Bar], body: Span, endings: [Ending]) {
   require is_laid_out(bars, body, endings)
+  require endings.size > 0
   claim has_one_ending(bars, body.start) == (endings.size == 1)
 
   if endings.size == 1 {
@@ -335,7 +334,7 @@ proof fn pass_goes_back(bars: [Bar], body: Span, endings: [Ending], turns: [Turn
     == ((any turn in turns { turn.has(pass) and endings[turn.ending].close is not none })
       and (endings.size == 1 or any turn in turns { turn.has(pass + 1) }))
 
-  one_ending_is_one(bars, body, endings)
+  if endings.size > 0 { one_ending_is_one(bars, body, endings) }
   pass_has_turn(bars, body, endings, turns, pass + 1)
   pass_meets_close(bars, body, endings, turns, pass)
   prove every index, bar in bars {
@@ -374,6 +373,7 @@ proof fn last_pass_of_chain(bars: [Bar], body: Span, endings: [Ending], turns: [
     and are_turns(turns, endings)
     and is_chain(turns, endings)
     and turns.size > 0
+  require any ending in endings { ending.close is not none }
 
   spec last = passes_in(turns) + if endings.size == 1 { 1 } else { 0 }
   claim last_pass_from(bars, body.start, 1) == last
