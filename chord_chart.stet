@@ -4,13 +4,13 @@
 // A panic would end the archive program.
 must not panic
 
-import ./chart/band { band_order, signs_decide_order }
+import ./chart/band { band_order, band_starts_at_top, signs_decide_order, source_of }
 import ./chart/faults { has_mistake, is_playable }
 import ./chart/form { Form }
 import ./chart/mistakes { Mistake, Position, Problem }
 import ./chart/reader { read_sheet }
 import ./chart/repeats { find_form }
-import ./chart/sheet { Sheet, Symbol, only_chords_differ, section_of }
+import ./chart/sheet { Bar, Sheet, Symbol, are_filled, only_chords_differ, section_of }
 import ./chart/writer { write_sheet }
 import ./music/keys { read_key }
 import ./music/rules { is_moved, is_numbered, is_spelled }
@@ -20,10 +20,24 @@ import ./music/spelling { in_numbers, transpose }
 pub type Chart { sheet: Sheet, form: Form }
   claim @form.plays_first(@sheet.bars.size)
   claim @form.order() == band_order(@sheet.bars)
+  claim are_filled(@sheet.bars) and @form.order().first() == 0
 
 // `section` is empty before the first heading, and `at` is where the bar is written in the text
 // that was read. The section and the symbols are borrowed from the chart, so don't free that first.
 pub data PlayedBar { section: Str, at: Position, symbols: [Symbol] }
+
+// It has the position and the section of that written bar.
+spec fn PlayedBar.is_placed_as(self, bars: [Bar], index: Int) -> Bool {
+  bars.get(index)?.at == @at and @section == section_of(bars, index)
+}
+
+// It's the written bar at that place in the order, with its own symbols or those that its % copies.
+spec fn PlayedBar.is_nth_of(self, bars: [Bar], order: [Int], nth: Int) -> Bool {
+  order.get(nth) is some(index)
+    and @is_placed_as(bars, index)
+    and bars.get(source_of(bars, order, nth)) is some(source)
+    and @symbols == source.symbols
+}
 
 // Why a chart can't be rewritten.
 pub table Refusal | message: Str {
@@ -46,6 +60,7 @@ export fn Chart.read(source: [u8]) -> Chart fails Mistake {
 
   sheet = read_sheet(source)
   form = find_form(sheet.bars)
+  proof band_starts_at_top(sheet.bars)
   Chart { sheet, form }
 }
 
@@ -70,11 +85,11 @@ export fn Chart.unfold(self, max_bars: Int) -> List<PlayedBar>? {
     }
   }
 
-  spec indexes = band_order(@sheet.bars)
+  // They're the bars that a band plays, in its order, and none of them is blank.
+  claim if result is some(bars) { bars.size == band_order(@sheet.bars).size }
   claim if result is some(bars) {
-    every i, played in bars {
-      played.at == @sheet.bars[indexes[i]].at
-        and played.section == section_of(@sheet.bars, indexes[i])
+    every nth, played in bars {
+      played.is_nth_of(@sheet.bars, band_order(@sheet.bars), nth) and not played.symbols.is_empty()
     }
   }
 
@@ -82,9 +97,10 @@ export fn Chart.unfold(self, max_bars: Int) -> List<PlayedBar>? {
 
   var written = List<PlayedBar>(), section: Str = ""
   for done, bar in @sheet.bars {
-    invariant written.size == done and every i in 0..done { written[i].at == @sheet.bars[i].at }
-    invariant section == section_of(@sheet.bars, done - 1)
-    invariant every i in 0..done { written[i].section == section_of(@sheet.bars, i) }
+    invariant written.size == done and section == section_of(@sheet.bars, done - 1)
+    invariant every i, each_bar in written {
+      each_bar.is_placed_as(@sheet.bars, i) and each_bar.symbols == @sheet.bars[i].symbols
+    }
 
     if bar.heading() is some(name) { section = name }
     written.push(PlayedBar { section, at: bar.at, symbols: bar.symbols })
@@ -93,10 +109,17 @@ export fn Chart.unfold(self, max_bars: Int) -> List<PlayedBar>? {
   order = @form.playing_order()
   var played = List<PlayedBar>()
   for done, index in order {
-    invariant played.size == done
-      and every i in 0..done { played[i].at == @sheet.bars[order[i]].at }
-    invariant every i in 0..done { played[i].section == section_of(@sheet.bars, order[i]) }
-    invariant every i in 0..written.size { written[i].section == section_of(@sheet.bars, i) }
+    invariant played.size == done and every i, each_bar in played {
+      each_bar.is_nth_of(@sheet.bars, order, i)
+        and not each_bar.symbols.is_empty()
+        and each_bar.symbols == written[order[i]].symbols
+    }
+
+    invariant every i, each_bar in written {
+      each_bar.is_placed_as(@sheet.bars, i)
+        and (each_bar.symbols == @sheet.bars[i].symbols
+          or (@sheet.bars[i].is_simile and order[..done].has(i)))
+    }
 
     // A % takes its symbols the first time that it's reached, and keeps them. So after a |: it
     // copies the bar on its left, and at the start of any ending, the last bar before the endings.

@@ -77,6 +77,7 @@ pub spec fn goes_back(bars: [Bar], top: Int, pass: Int) -> Bool {
 // The pass on which a band that has reached this one leaves the repeat.
 pub spec fn last_pass_from(bars: [Bar], top: Int, pass: Int) -> Int {
   decreases Int.max_value() + 1 - pass
+  claim result >= pass
 
   if goes_back(bars, top, pass) { last_pass_from(bars, top, pass + 1) } else { pass }
 }
@@ -109,6 +110,23 @@ pub spec fn band_order_before(bars: [Bar], end: Int) -> [Int] {
 }
 
 pub spec fn band_order(bars: [Bar]) -> [Int] { band_order_before(bars, bars.size) }
+
+// The bar whose symbols are played at a place in the order. A % stands for what was played just
+// before the band first reached it.
+pub spec fn source_of(bars: [Bar], order: [Int], nth: Int) -> Int {
+  index = order.get(nth) else return 0
+  if bars.get(index)?.is_simile != true { return index }
+  source_of(bars, order, (order.find_where(other => other == index) else nth) - 1)
+}
+
+// A band starts at the first bar, unless that's an ending.
+pub proof fn band_starts_at_top(bars: [Bar]) {
+  require bars.first() is some(bar) and bar.ending is none
+
+  claim band_order(bars).first() == 0
+
+  order_starts_at_top(bars, bars.size)
+}
 
 // The pages have the same repeat signs, counts and endings on the same bars.
 pub spec fn have_same_signs(one: [Bar], other: [Bar]) -> Bool {

@@ -6,7 +6,7 @@ import ./excerpt { Excerpt }
 import ./fields { is_chord_list }
 import ./form { Times }
 import ./mistakes { Mistake, Position }
-import ./sheet { Bar, EndingMark, Line, Passes, RepeatEnd, Sheet, Symbol }
+import ./sheet { Bar, EndingMark, Line, Passes, RepeatEnd, Sheet, Symbol, are_filled }
 import ./tokens {
   BarLine, bar_line_of, count_digits, has_count, is_ending_mark, next_token, sign_of,
 }
@@ -23,11 +23,15 @@ type Reader {
   // This is none until the first chord.
   has_numbers: Bool? = none,
 }
+  claim are_filled(@sheet.bars)
+  claim if @bar.is_simile { @bar.symbols.is_empty() and not @sheet.bars.is_empty() }
 
 const byte_order_mark = "\u{feff}"
 const line_ends = ascii_set("\r\n")
 
 pub fn read_sheet(source: [u8]) -> Sheet fails Mistake {
+  claim if succeeds { not result.bars.is_empty() and are_filled(result.bars) }
+
   content = source.replace(byte_order_mark, "").replace("\r\n", "\n")
   var reader = Reader {}
   for index, bytes in content.split_in(line_ends) {

@@ -64,6 +64,13 @@ pub fn Bar.heading(self) -> Str? {
   none
 }
 
+// Each bar has either symbols or a %, and the first has symbols.
+pub spec fn are_filled(bars: [Bar]) -> Bool {
+  every index, bar in bars {
+    if bar.is_simile { index > 0 and bar.symbols.is_empty() } else { not bar.symbols.is_empty() }
+  }
+}
+
 // The nearest heading above a bar on the page. It's empty before the first.
 pub spec fn section_of(bars: [Bar], index: Int) -> [u8] {
   bar = bars.get(index) else return []

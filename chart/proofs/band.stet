@@ -1,6 +1,30 @@
-// Two pages with the same signs agree on each of the band's rules in turn.
+// The steps of band.stet's lemmas.
 
 part of band
+
+// The first bar is played first
+
+proof fn order_starts_at_top(bars: [Bar], end: Int) {
+  require bars.first() is some(bar) and bar.ending is none and end > 0
+  claim band_order_before(bars, end).first() == 0
+
+  if end > 1 {
+    order_starts_at_top(bars, end - 1)
+  } else if bars[0].opens is not none {
+    passes_start_at_top(bars, last_pass_from(bars, 0, 1))
+  }
+}
+
+proof fn passes_start_at_top(bars: [Bar], count: Int) {
+  require bars.first() is some(bar) and bar.ending is none and bar.opens is not none and count > 0
+  claim passes_order(bars, 0, count).first() == 0
+
+  if count > 1 { passes_start_at_top(bars, count - 1) }
+  prove range_list(0, bars.size) == [0] + range_list(1, bars.size)
+  prove is_played(bars, 0, 1, 0)
+}
+
+// Pages with the same signs agree on each of the band's rules in turn
 
 proof fn same_place(one: [Bar], other: [Bar], index: Int) {
   require have_same_signs(one, other)
