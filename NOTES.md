@@ -28,7 +28,9 @@ Reading
 - A column counts characters from 1, and a tab is one. A line ends at LF, CR LF or CR.
 - A bar doesn't run on from one line to the next. A blank bar is a mistake, but `:|` and the bar line
   after it count as one, and so do `|| |:`.
-- A heading with no bars is a mistake, and so is a field after the first bar.
+- A heading with no bars is a mistake, and so is a field after the first bar. The name of either can't
+  be blank, even if it's a no-break space.
+- A byte order mark is ignored wherever it is, and takes no column.
 - In a field, a comma or hyphen that isn't part of a chord counts as a space even at either end, as in
   `Intro: Am - G -`, and a count may have spaces by its x, as in `Intro: Am x 4`. Both are mistakes.
 - A chart is all letters or all numbers. A chord's quality has to be made of known pieces, and can't

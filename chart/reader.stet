@@ -42,8 +42,14 @@ pub fn read_sheet(source: [u8]) -> Sheet fails Mistake {
 }
 
 fn decode(bytes: [u8], line: Int) -> Excerpt fails Mistake {
-  if bytes.utf8() is some(text) { return Excerpt.of_line(text, line) }
-  valid_part = bytes.first_items(bytes.find_invalid_utf8() else bytes.size).utf8_lossy()
+  // A mark that's left was made by taking another out of the middle of it, so the file is damaged.
+  // If it were kept, it would be written out, and then dropped when that's read.
+  unspliced = bytes.first_items(bytes.find_bytes(byte_order_mark) else bytes.size)
+  if unspliced.size == bytes.size and bytes.utf8() is some(text) {
+    return Excerpt.of_line(text, line)
+  }
+
+  valid_part = bytes.first_items(unspliced.find_invalid_utf8() else unspliced.size).utf8_lossy()
   fail Mistake { problem: :not_utf8, at: Position { line, column: valid_part.char_count() + 1 } }
 }
 
@@ -89,7 +95,7 @@ fn split_label(line: Excerpt) -> Label? {
   }
 
   (name, after) = line.text.cut(':')
-  if name.is_empty() or name.bytes.find_in(not_in_field_names) is not none { return none }
+  if name.is_blank() or name.bytes.find_in(not_in_field_names) is not none { return none }
 
   // In `C F:|`, the colon is a repeat sign's.
   if (try after).starts_with("|") { return none }

@@ -1,6 +1,6 @@
 import ../chord_chart { Chart }
 import ./drafts { Fillings, Parts, typed_in_full }
-import ./helpers { bars_of, unfolded }
+import ./helpers { bars_of, played, unfolded }
 
 fn rewritten(source: Str) -> Text { Chart.read(source).write() }
 
@@ -78,11 +78,53 @@ test "any text that can be read can be rewritten" (picks: List<u8>) {
   source = picks.map(pick => scraps[Int(pick) % scraps.size]).join("")
 
   // Its starts are tried too, since most long texts have a mistake somewhere.
-  for size in 0..=min(source.size, 80) {
-    chart = Chart.read("| N.C. " + source[..size]) catch _ { continue }
-    again = Chart.read(chart.write())
-    expect bars_of(again) == bars_of(chart)
-    expect unfolded(again).map(bar => bar.section) == unfolded(chart).map(bar => bar.section)
-    expect again.write() == chart.write()
+  for size in 0..=min(source.size, 80) { expect_read_back("| N.C. " + source[..size]) }
+}
+
+fn expect_read_back(source: [u8]) {
+  chart = Chart.read(source) catch _ { return }
+  again = Chart.read(chart.write())
+  expect bars_of(again) == bars_of(chart) and again.key_name() == chart.key_name()
+  expect unfolded(again).map(bar => bar.section) == unfolded(chart).map(bar => bar.section)
+  expect again.write() == chart.write()
+}
+
+// What can't be seen, and what the reader of lines goes by.
+const odd_texts: List<Text> = [
+  "",
+  " ",
+  "\u{a0}",
+  "\u{b}",
+  "\u{c}",
+  "\u{200b}",
+  "\u{feff}",
+  "\r",
+  "[",
+  "]",
+  ":",
+  "|",
+  "#",
+  "4",
+  "x",
+  "A",
+  "Key",
+]
+
+// A byte order mark with another inside it.
+const spliced_mark: List<u8> = [0xef, 0xef, 0xbb, 0xbf, 0xbb, 0xbf]
+
+test "an odd heading, field or comment reads back, or else is refused" {
+  (before, after) =
+    each(("", ": | C |"), ("[", "] | C |"), ("", ": D\n| C |"), ("A:", "\n| C |"), ("| C |\n#", ""))
+  odd_scraps = odd_texts.map(text => copy text.bytes) + [spliced_mark]
+  for a in odd_scraps {
+    for b in odd_scraps {
+      for c in odd_scraps { expect_read_back(concat([before, a, b, c, after])) }
+    }
   }
+}
+
+test "a name that wouldn't read back is refused" {
+  expect played("\u{a0}: | C |") == "unknown_symbol at 1:1"
+  expect played(concat(["Ke", spliced_mark, "y: D\n| C |"])) == "not_utf8 at 1:3"
 }
