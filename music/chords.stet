@@ -1,6 +1,8 @@
 // Chord names, such as Bbm7/F, or 6m7/3 in numbers.
 
-import ./notes { Note, read_note, starts_with_accidental }
+part proofs/chords
+
+import ./notes { Note, has_accidental_first, note_reads_back, read_note, starts_with_accidental }
 
 // `quality` is what's typed between the root and the bass note, such as "m7b5". It's empty for a
 // major chord.
@@ -8,6 +10,8 @@ pub data Chord { root: Note, quality: Text, bass: Note? }
 
 // Reads a whole word as a chord. Its root and bass are both letters or both numbers.
 pub fn read_chord(word: Str) -> Chord? {
+  claim if result is some(chord) { chord.is_writable() }
+
   (root, after_root) = try read_note(word)
   rest = if root.is_number() { after_root.trim_prefix("^") } else { after_root }
   (quality, bass) = split_bass(rest)
@@ -36,12 +40,23 @@ const quality_pieces: List<Piece> = [
 // Only known pieces are accepted, or a direction such as Coda or Fine would be transposed as a
 // chord.
 fn is_quality(text: Str) -> Bool {
+  claim never panics
+  claim terminates
+  claim if result {
+    is_plain(text) and not has_accidental_first(text) and text.bytes.last() != ','
+  }
+
   // F#b5 would be Gb5 a semitone higher, which is another chord. F#(b5) is safe.
   if starts_with_accidental(text) { return false }
 
   var rest = text, is_in_brackets = false
   while not rest.is_empty() {
     decreases rest.size
+
+    spec done = text.bytes[..text.size - rest.size]
+
+    invariant rest.size <= text.size and text == done + rest.bytes and is_plain(done)
+    invariant is_in_brackets or done.last() != ','
 
     piece = quality_pieces.first_where(piece => rest.starts_with(piece)) else return false
     match piece[..] {
@@ -73,9 +88,37 @@ pub fn flavor_of(quality: Str) -> Flavor {
 // Returns the chord as a chart writes it. A caret keeps a number apart from a quality that begins
 // with a digit, as in 5^7.
 pub fn Chord.name(self) -> Text {
+  claim result == @text()
+
   var name = @root.name()
   if @root.is_number() and @quality.get(0) is some(first) and first.is_digit() { name.push('^') }
   name.add(@quality)
   if @bass is some(bass) { name.add("/{bass.name()}") }
   name
+}
+
+pub spec fn Chord.text(self) -> [u8] {
+  needs_caret = @root.is_number() and @quality.get(0) is some('0'..='9')
+  caret: [u8] = if needs_caret { "^" } else { "" }
+  slash_bass: [u8] = if @bass is some(bass) { "/" + bass.text() } else { "" }
+  @root.text() + caret + @quality.bytes + slash_bass
+}
+
+// It's a chord that could have been read.
+pub spec fn Chord.is_writable(self) -> Bool {
+  is_quality(@quality) and if @bass is some(bass) { bass.is_number() == @root.is_number() }
+}
+
+// A chord reads back from its name, so no root and quality can run together as another chord.
+pub proof fn chord_reads_back(chord: Chord, word: Str) {
+  require chord.is_writable() and word == chord.text()
+
+  claim read_chord(word) == chord
+
+  after_root = word.bytes[chord.root.text().size..]
+  note_reads_back(chord.root, after_root, word)
+  if chord.bass is some(bass) {
+    name = word[word.size - bass.text().size..]
+    note_reads_back(bass, [], name)
+  }
 }

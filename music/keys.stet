@@ -1,6 +1,6 @@
 // Major and minor keys, and the pitch that a note has in one.
 
-import ./notes { Degree, Note, note_at, read_note }
+import ./notes { Degree, Note, note_at, note_reads_back, read_note }
 
 // `tonic_fifths` is how far the key's own note is along the line of fifths from its signature.
 pub table Mode | tonic_fifths: Int | suffix: Str {
@@ -37,7 +37,21 @@ fn read_mode(text: Str) -> Mode? {
   }
 }
 
-pub fn Key.name(self) -> Text { "{note_at(@tonic_fifths()).name()}{@mode.suffix}" }
+pub fn Key.name(self) -> Text {
+  claim result == @text()
+
+  "{note_at(@tonic_fifths()).name()}{@mode.suffix}"
+}
+
+pub proof fn key_reads_back(key: Key, text: Str) {
+  require text == key.text()
+
+  claim read_key(text) == key
+
+  note_reads_back(note_at(key.tonic_fifths()), key.mode.suffix, text)
+}
+
+pub spec fn Key.text(self) -> [u8] { note_at(@tonic_fifths()).text() + @mode.suffix.bytes }
 
 pub fn Key.tonic_fifths(self) -> Int { @signature + @mode.tonic_fifths }
 

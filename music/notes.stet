@@ -70,7 +70,11 @@ fn read_accidental(text: Str) -> (Sharps, Str) {
   (0, text)
 }
 
-pub fn starts_with_accidental(text: Str) -> Bool { read_accidental(text).0 != 0 }
+pub fn starts_with_accidental(text: Str) -> Bool {
+  claim result == has_accidental_first(text)
+
+  read_accidental(text).0 != 0
+}
 
 table accidental_name(sharps: Sharps) -> Str {
   -2 => "bb"
@@ -82,10 +86,31 @@ table accidental_name(sharps: Sharps) -> Str {
 
 // Returns the note as a chart writes it, such as F# or b7.
 pub fn Note.name(self) -> Text {
+  claim result == @text()
+
   match @step {
     :letter(letter) => "{letter.name.upper_ascii()}{accidental_name(@sharps)}"
     :number(degree) => "{accidental_name(@sharps)}{degree}"
   }
+}
+
+pub spec fn Note.text(self) -> [u8] {
+  signs = accidental_name(@sharps).bytes
+  match @step {
+    :letter(letter) => ["CDEFGAB".bytes[Int(letter)]] + signs
+    :number(degree) => signs + [u8('0' + degree)]
+  }
+}
+
+pub spec fn has_accidental_first(text: [u8]) -> Bool {
+  text.starts_with("#") or text.starts_with("b") or text.starts_with("♯") or text.starts_with("♭")
+}
+
+// A note reads back from its name, whatever follows it, unless that's another sharp or flat.
+pub proof fn note_reads_back(note: Note, rest: [u8], text: Str) {
+  require text == note.text() + rest and not has_accidental_first(rest)
+
+  claim read_note(text) is some((found, after)) and found == note and after == rest
 }
 
 pub fn Note.is_number(self) -> Bool { @step is :number(_) }
