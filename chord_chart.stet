@@ -8,9 +8,9 @@ import ./chart/band { band_order, band_starts_at_top, signs_decide_order, source
 import ./chart/faults { has_mistake, is_playable }
 import ./chart/form { Form }
 import ./chart/mistakes { Mistake, Position, Problem }
-import ./chart/reader { read_sheet }
+import ./chart/reader { is_writable, read_sheet, rewritten_is_writable }
 import ./chart/repeats { find_form }
-import ./chart/sheet { Bar, Sheet, Symbol, are_filled, only_chords_differ, section_of }
+import ./chart/sheet { Bar, Sheet, Symbol, only_chords_differ, section_of }
 import ./chart/writer { write_sheet }
 import ./music/keys { read_key }
 import ./music/rules { is_moved, is_numbered, is_spelled }
@@ -20,7 +20,7 @@ import ./music/spelling { in_numbers, transpose }
 pub type Chart { sheet: Sheet, form: Form }
   claim @form.plays_first(@sheet.bars.size)
   claim @form.order() == band_order(@sheet.bars)
-  claim are_filled(@sheet.bars) and @form.order().first() == 0
+  claim is_writable(@sheet) and @form.order().first() == 0
 
 // `section` is empty before the first heading, and `at` is where the bar is written in the text
 // that was read. The section and the symbols are borrowed from the chart, so don't free that first.
@@ -156,6 +156,7 @@ export fn Chart.in_key(self, key_name: [u8]) -> Chart fails Refusal {
 
   var sheet = @sheet.map_chords(chord => transpose(chord, from, to))
   sheet.key = to
+  proof rewritten_is_writable(@sheet, sheet, false)
   proof signs_decide_order(@sheet.bars, sheet.bars)
   Chart { sheet, form: @form }
 }
@@ -176,6 +177,7 @@ export fn Chart.in_numbers(self) -> Chart fails Refusal {
 
   key = @sheet.key else fail :no_key
   sheet = @sheet.map_chords(chord => in_numbers(chord, key))
+  proof rewritten_is_writable(@sheet, sheet, true)
   proof signs_decide_order(@sheet.bars, sheet.bars)
   Chart { sheet, form: @form }
 }

@@ -1,12 +1,16 @@
 // Reads a chart's text into a Sheet.
 
+part proofs/writable
+
 import ../music/chords { read_chord }
 import ../music/keys { read_key }
 import ./excerpt { Excerpt }
 import ./fields { is_chord_list }
 import ./form { Times }
 import ./mistakes { Mistake, Position }
-import ./sheet { Bar, EndingMark, Line, Passes, RepeatEnd, Sheet, Symbol, are_filled }
+import ./sheet {
+  Bar, EndingMark, Line, Passes, RepeatEnd, Sheet, Symbol, are_filled, only_chords_differ,
+}
 import ./tokens {
   BarLine, bar_line_of, count_digits, has_count, is_ending_mark, next_token, sign_of,
 }
@@ -25,16 +29,19 @@ type Reader {
 }
   claim are_filled(@sheet.bars)
   claim if @bar.is_simile { @bar.symbols.is_empty() and not @sheet.bars.is_empty() }
+  claim have_writable_lines(@sheet.bars) and has_writable_lines(@bar, @sheet.bars.is_empty())
+  claim (@waiting_heading is not none) == has_heading(@bar.above)
+  claim (@sheet.key is not none) == (@sheet.bars.first() else @bar).above.has(:key)
+  claim have_chords_in(@sheet.bars, @has_numbers) and has_chords_in(@bar, @has_numbers)
 
 const byte_order_mark = "\u{feff}"
-const line_ends = ascii_set("\r\n")
 
 pub fn read_sheet(source: [u8]) -> Sheet fails Mistake {
-  claim if succeeds { not result.bars.is_empty() and are_filled(result.bars) }
+  claim if succeeds { is_writable(result) }
 
-  content = source.replace(byte_order_mark, "").replace("\r\n", "\n")
+  content = source.replace(byte_order_mark, "").replace("\r\n", "\n").replace("\r", "\n")
   var reader = Reader {}
-  for index, bytes in content.split_in(line_ends) {
+  for index, bytes in content.split('\n').list() {
     reader.read_line(decode(bytes, index + 1).trim())
   }
 
@@ -42,6 +49,8 @@ pub fn read_sheet(source: [u8]) -> Sheet fails Mistake {
 }
 
 fn decode(bytes: [u8], line: Int) -> Excerpt fails Mistake {
+  claim if succeeds { result.text == bytes and not bytes.contains(byte_order_mark) }
+
   // A mark that's left was made by taking another out of the middle of it, so the file is damaged.
   // If it were kept, it would be written out, and then dropped when that's read.
   unspliced = bytes.first_items(bytes.find_bytes(byte_order_mark) else bytes.size)
@@ -65,10 +74,12 @@ fn Reader.finish(take self) -> Sheet fails Mistake {
 }
 
 fn Reader.read_line(edit self, line: Excerpt) fails Mistake {
+  proved require is_clean(line.text) and is_trimmed(line.text)
+
   if line.text.is_empty() {
-    @bar.above.push(:blank)
+    @bar.add_above(:blank)
   } else if is_comment(line.text) {
-    @bar.above.push(:remark(line.text))
+    @bar.add_above(:remark(line.text))
   } else if split_label(line) is some(label) {
     @read_labeled_line(label, line)
   } else {
@@ -90,12 +101,12 @@ const not_in_field_names = ascii_set("|[]")
 fn split_label(line: Excerpt) -> Label? {
   if line.text.strip_prefix("[") is some(inside) {
     (name, after) = inside.cut(']')
-    if after is none or name.is_blank() or name.has('|') { return none }
+    if after is none or name.trim().is_blank() or name.has('|') { return none }
     return Label { name: name.trim(), is_bracketed: true, rest: line.skip(name.size + 2).trim() }
   }
 
   (name, after) = line.text.cut(':')
-  if name.is_blank() or name.bytes.find_in(not_in_field_names) is not none { return none }
+  if name.trim().is_blank() or name.bytes.find_in(not_in_field_names) is not none { return none }
 
   // In `C F:|`, the colon is a repeat sign's.
   if (try after).starts_with("|") { return none }
@@ -103,34 +114,40 @@ fn split_label(line: Excerpt) -> Label? {
 }
 
 fn Reader.read_labeled_line(edit self, label: Label, line: Excerpt) fails Mistake {
+  proved require is_line(line.text) and split_label(line) is some(own) and identical(own, label)
+
   Label { name, is_bracketed, rest } = label
   if not is_bracketed and name.bytes.equals_no_case_ascii("key") {
     if @sheet.key is not none { fail Mistake { problem: :second_key, at: line.at } }
-    @sheet.key = read_key(rest.text) else fail Mistake { problem: :unknown_key, at: rest.at }
-    @add_field(:key, line.at)
+    key = read_key(rest.text) else fail Mistake { problem: :unknown_key, at: rest.at }
+    @refuse_late_field(line.at)
+    @sheet.key = key
+    @bar.add_above(:key)
   } else if is_bracketed or rest.text.is_empty() or rest.text.has('|') {
     @add_heading(name, line.at)
     if not rest.text.is_empty() { @read_row(rest) }
   } else if is_chord_list(rest.text) {
     fail Mistake { problem: :unknown_line, at: rest.at }
   } else {
-    @add_field(:remark(line.text), line.at)
+    @refuse_late_field(line.at)
+    @bar.add_above(:remark(line.text))
   }
 }
 
 // Among the bars, a line such as `Chorus: as before` is a direction, which can't be followed.
-fn Reader.add_field(edit self, take field: Line, at: Position) fails Mistake {
+fn Reader.refuse_late_field(self, at: Position) fails Mistake {
   if not @sheet.bars.is_empty() { fail Mistake { problem: :late_field, at } }
-  @bar.above.push(field)
 }
 
 fn Reader.add_heading(edit self, name: Str, at: Position) fails Mistake {
+  proved require is_line(name) and not (name.is_blank() or name.has(']') or name.has('|'))
+
   @refuse_empty_section()
 
   // Otherwise [Chorus x2] would be played once.
   if has_count(name) { fail Mistake { problem: :stray_count, at } }
 
-  @bar.above.push(:heading(name))
+  @bar.add_above(:heading(name))
   @waiting_heading = at
 }
 

@@ -50,6 +50,12 @@ pub data Bar {
 
 pub fn Bar.is_empty(self) -> Bool { @symbols.is_empty() and not @is_simile }
 
+// The writer only looks for lines above a row's first bar.
+pub fn Bar.add_above(edit self, take line: Line) {
+  @above.push(line)
+  @starts_row = true
+}
+
 // Returns the name of the section that begins at this bar, if one does.
 pub fn Bar.heading(self) -> Str? {
   claim (result is none) == @above.all(line => line is not :heading(_))
