@@ -10,8 +10,18 @@ pub type Symbol = chord(Chord) | beat | no_chord
 
 // Returns the symbol as a chart writes it, such as Bbm7/F, / or N.C.
 export fn Symbol.name(self) -> Text {
+  claim result == @text()
+
   match self {
     :chord(chord) => chord.name()
+    :beat => "/"
+    :no_chord => "N.C."
+  }
+}
+
+pub spec fn Symbol.text(self) -> [u8] {
+  match self {
+    :chord(chord) => chord.text()
     :beat => "/"
     :no_chord => "N.C."
   }

@@ -34,7 +34,7 @@ spec fn has_writable_lines(bar: Bar, is_first: Bool) -> Bool {
 }
 
 // The lines between two bars have at most one heading. Fields only come before the first bar.
-spec fn are_writable(lines: [Line], is_first: Bool) -> Bool {
+pub spec fn are_writable(lines: [Line], is_first: Bool) -> Bool {
   every index, line in lines {
     match line {
       :blank => true
@@ -45,12 +45,12 @@ spec fn are_writable(lines: [Line], is_first: Bool) -> Bool {
   }
 }
 
-spec fn has_heading(lines: [Line]) -> Bool {
+pub spec fn has_heading(lines: [Line]) -> Bool {
   any line in lines { line is :heading(_) }
 }
 
 // It has nothing that's taken out of a file before its lines are read.
-spec fn is_clean(text: [u8]) -> Bool {
+pub spec fn is_clean(text: [u8]) -> Bool {
   every i, c in text {
     c is not '\r' | '\n' and not (c == 0xef and text.get(i + 1) == 0xbb and text.get(i + 2) == 0xbf)
   }
@@ -60,7 +60,9 @@ spec fn is_trimmed(text: [u8]) -> Bool {
   text.is_empty() or not (text[0].is_space() or text[text.size - 1].is_space())
 }
 
-spec fn is_line(text: [u8]) -> Bool { not text.is_empty() and is_clean(text) and is_trimmed(text) }
+pub spec fn is_line(text: [u8]) -> Bool {
+  not text.is_empty() and is_clean(text) and is_trimmed(text)
+}
 
 spec fn is_heading_name(name: Str) -> Bool {
   opaque

@@ -14,3 +14,13 @@ spec fn is_plain(quality: [u8]) -> Bool {
     is_plain_byte(c) and if c == '/' { quality.get(i + 1) == '9' }
   }
 }
+
+// A chord's name can't be taken for any other word of a row, or for more than one.
+pub proof fn chord_is_one_word(chord: Chord) {
+  require chord.is_writable()
+
+  spec word = chord.text()
+  claim word.first() is some(first) and first is not '/' | '%' | 'N' | ':'
+  claim word.last() is some(last) and last is not '/' | ','
+  claim every c in word { c == '^' or is_plain_byte(c) }
+}
