@@ -19,6 +19,8 @@ pub fn Excerpt.split_at(self, size: Size) -> (Excerpt, Excerpt) {
 pub fn Excerpt.skip(self, size: Size) -> Excerpt { @split_at(size).1 }
 
 pub fn Excerpt.trim(self) -> Excerpt {
+  claim result.text == @text.trim()
+
   visible = @skip(@text.size - @text.trim_start().size)
   Excerpt { text: visible.text.trim_end(), at: visible.at }
 }

@@ -1,12 +1,16 @@
 // Reads a chart's text into a Sheet.
 
-part proofs/writable
+part proofs/writable, proofs/words
 
 import ../music/chords { read_chord }
 import ../music/keys { read_key }
 import ./excerpt { Excerpt }
 import ./fields { is_chord_list }
 import ./form { Times }
+import ./layout {
+  are_digits, are_numbers, decimal_is_digits, mark_word, range_is_numbers, range_word,
+  ranges_are_numbers,
+}
 import ./mistakes { Mistake, Position }
 import ./sheet {
   Bar, EndingMark, Line, Passes, RepeatEnd, Sheet, Symbol, are_filled, only_chords_differ,
@@ -230,21 +234,46 @@ fn Reader.refuse_empty_ending(self) fails Mistake {
   if @bar.ending is some(mark) { fail Mistake { problem: :empty_bar, at: mark.at } }
 }
 
-const pass_separators = ascii_set(",.")
-
 // Each number may have its own full stop, as in `1.2.`, `1., 2.` and `1.-3.`.
 fn read_passes(mark: Str) -> List<Passes>? {
-  numbers = mark.trim_suffix(".").replace(".,", ",").replace(".-", "-")
+  claim every own: EndingMark {
+    if mark == mark_word(own.passes) { result == own.passes }
+  }
+
+  numbers = mark.trim_suffix(".").replace(".,", ",").replace(".-", "-").replace(".", ",")
+  ranges = numbers.split(',').list()
+  prove every own: EndingMark {
+    if mark == mark_word(own.passes) { are_ranges(ranges, own.passes) }
+  } by {
+    mark_has_one_stop(own.passes, mark)
+    mark_splits_again(own.passes)
+    prove numbers == own.passes.map(passes => range_word(passes)).join(",")
+  }
+
   var passes = List<Passes>()
-  for range in numbers.split_in(pass_separators) {
-    (from, to) = range.trim().cut('-')
-    first = try read_times(from)
-    last = try read_times(to else from)
-    if last < first { return none }
-    passes.push(Passes { first, last })
+  for done, range in ranges {
+    invariant every own: EndingMark {
+      if mark == mark_word(own.passes) { passes == own.passes[..done] }
+    }
+
+    passes.push(try read_range(range))
   }
 
   passes
+}
+
+fn read_range(range: Str) -> Passes? {
+  claim every own: Passes {
+    if range == range_word(own) { result == own }
+  } by {
+    range_cuts_again(own)
+  }
+
+  (from, to) = range.trim().cut('-')
+  first = try read_times(from)
+  last = try read_times(to else from)
+  if last < first { return none }
+  Passes { first, last }
 }
 
 fn read_times(digits: Str) -> Times? { Times.of(try digits.bytes.parse_digits(10)) }

@@ -1,7 +1,13 @@
 // Splits a row of bars into bar lines and words.
 
+part proofs/tokens
+
 import unicode
 import ./excerpt { Excerpt }
+import ./layout {
+  are_numbers, decimal_is_digits, has_row_bytes, is_word, space_parts_words, spaces_add_no_word,
+  word_is_one, words_of,
+}
 import ./sheet { Symbol }
 
 // One or more strokes, with a colon on the side where there's a repeat.
@@ -20,8 +26,13 @@ pub fn bar_line_of(token: Str) -> BarLine? {
 // in `1, 1, 1, …`, so a row isn't split in advance, and the first bad token ends the work.
 pub fn next_token(edit row: Excerpt) -> Excerpt? {
   claim result is none or row.text.size < old row.text.size
+  claim (result is none) == (old row.text).is_empty()
+  claim if are_tokens(old row.text) and result is some(token) {
+    are_tokens(row.text) and words_of(old row.text) == [token.text.bytes] + words_of(row.text)
+  }
 
   if row.text.is_empty() { return none }
+  prove if are_tokens(row.text) { comes_off(row.text) } by { first_word_comes_off(row.text) }
   (token, rest) = row.split_at(first_token_size(row.text))
   row = rest.trim()
   token
@@ -33,6 +44,7 @@ const word_ends = ascii_set_where(c => c.is_space() or c == '|')
 fn first_token_size(text: Str) -> Size {
   require not text.is_empty()
   claim 0 < result <= text.size and text.is_boundary(result)
+  claim if has_row_bytes(text) and is_token(first_word(text)) { result == first_word(text).size }
 
   if text.starts_with("|") or text.starts_with(":|") {
     end = text.bytes.skip(1, "|")
@@ -48,10 +60,19 @@ fn first_token_size(text: Str) -> Size {
 // after it.
 fn ending_mark_size(text: Str) -> Size? {
   claim if result is some(size) { 0 < size <= text.size and text[size - 1] == '.' }
+  spec word = first_word(text)
+  claim if is_mark(word) { result == word.size }
+  claim if is_plain_word(word) { result is none }
 
   if text.get(0) is not some('0'..='9') { return none }
   var size: Size? = none
   for index, c in text.bytes {
+    invariant if is_mark(word) {
+      index <= word.size and if index == word.size { size == word.size }
+    }
+
+    invariant if is_plain_word(word) { index <= word.size and size is none }
+
     match c {
       '.' => size = index + 1
       '0'..='9' | ',' | '-' => {}
@@ -63,7 +84,12 @@ fn ending_mark_size(text: Str) -> Size? {
   size
 }
 
-pub fn is_ending_mark(token: Str) -> Bool { ending_mark_size(token) is not none }
+pub fn is_ending_mark(token: Str) -> Bool {
+  claim if is_mark(token) { result }
+  claim if is_plain_word(token) { not result }
+
+  ending_mark_size(token) is not none
+}
 
 pub table sign_of(word: Str) -> Symbol? {
   "."                     => :beat

@@ -1,0 +1,60 @@
+// Why each word of a written row is read as what it was written for.
+
+part of reader
+
+proof fn number_reads_again(number: Times) {
+  claim are_digits(decimal(number)) and decimal(number).parse_digits(10) == number
+
+  decimal_is_digits(number)
+  decimal_back(number)
+}
+
+proof fn range_cuts_again(passes: Passes) {
+  spec halves = range_word(passes).cut('-')
+  claim range_word(passes).trim() == range_word(passes)
+  claim halves.0.parse_digits(10) == passes.first
+    and (halves.1 else halves.0).parse_digits(10) == passes.last
+
+  range_is_numbers(passes)
+  number_reads_again(passes.first)
+  number_reads_again(passes.last)
+  if passes.first < passes.last { cut_join(decimal(passes.first), '-', decimal(passes.last)) }
+}
+
+spec fn are_ranges(words: [Str], ranges: [Passes]) -> Bool {
+  words.size == ranges.size and every i, word in words { word == range_word(ranges[i]) }
+}
+
+proof fn mark_splits_again(ranges: [Passes]) {
+  require ranges.size > 0
+
+  spec words = ranges.map(passes => range_word(passes))
+  claim are_numbers(words.join(",")) and words.join(",").parts(',') == words
+
+  ranges_are_numbers(ranges)
+  range_is_numbers(ranges[ranges.size - 1])
+  before = ranges[..ranges.size - 1]
+  prove words[..before.size] == before.map(passes => range_word(passes))
+  parts_join(words[..before.size].join(","), ',', words[before.size])
+  if ranges.size > 1 { mark_splits_again(before) }
+}
+
+proof fn nothing_is_replaced(text: [u8], part: [u8], by: [u8]) {
+  require part.first() is some(first) and not text.has(first)
+  claim text.replace(part, by) == text
+}
+
+proof fn mark_has_one_stop(ranges: [Passes], mark: Str) {
+  require ranges.size > 0 and mark == mark_word(ranges)
+
+  spec numbers = ranges.map(passes => range_word(passes)).join(",")
+  claim mark.trim_suffix(".") == numbers
+  claim numbers.replace(".,", ",") == numbers
+    and numbers.replace(".-", "-") == numbers
+    and numbers.replace(".", ",") == numbers
+
+  ranges_are_numbers(ranges)
+  nothing_is_replaced(numbers, ".,", ",")
+  nothing_is_replaced(numbers, ".-", "-")
+  nothing_is_replaced(numbers, ".", ",")
+}
