@@ -1,22 +1,24 @@
 // Reads a chart's text into a Sheet.
 
-part proofs/writable, proofs/words
+part proofs/writable, proofs/words, proofs/rows
 
-import ../music/chords { read_chord }
+import ../music/chords { Chord, chord_is_one_word, chord_reads_back, read_chord }
 import ../music/keys { read_key }
 import ./excerpt { Excerpt }
 import ./fields { is_chord_list }
 import ./form { Times }
 import ./layout {
-  are_digits, are_numbers, decimal_is_digits, mark_word, range_is_numbers, range_word,
-  ranges_are_numbers,
+  are_digits, are_numbers, bar_words, count_words, ends_row, line_after, lines_above, opening_of,
+  row_end, row_words, shown, sign_words, words_after, words_of, decimal_is_digits, mark_word,
+  range_is_numbers, range_word, ranges_are_numbers,
 }
 import ./mistakes { Mistake, Position }
 import ./sheet {
   Bar, EndingMark, Line, Passes, RepeatEnd, Sheet, Symbol, are_filled, only_chords_differ,
 }
 import ./tokens {
-  BarLine, bar_line_of, count_digits, has_count, is_ending_mark, next_token, sign_of,
+  BarLine, are_tokens, count_reads_back, is_bar_line, is_in_bar, is_mark, is_plain_word, is_token,
+  word_is_in_bar, bar_line_of, count_digits, has_count, is_ending_mark, next_token, sign_of,
 }
 
 type Reader {
@@ -160,34 +162,71 @@ fn Reader.refuse_empty_section(self) fails Mistake {
   if @waiting_heading is some(at) { fail Mistake { problem: :empty_section, at } }
 }
 
+// The bar line that was just read. It's none once a bar has followed it.
+type LastLine = (BarLine, Position)?
+
 // The start and the end of a row count as bar lines, whether or not they're typed.
 fn Reader.read_row(edit self, row: Excerpt) fails Mistake {
-  if not row.text.has('|') { fail Mistake { problem: :unknown_line, at: row.at } }
-
-  @bar.starts_row = true
-  var last_line: (BarLine, Position)? = none  // This is none once a bar has followed it.
-  var rest = row
-  while next_token(edit rest) is some(token) {
-    if bar_line_of(token.text) is some(line) {
-      if last_line is some((before, at)) and is_bar_between(before, line) {
-        fail Mistake { problem: :empty_bar, at }
-      }
-
-      @read_bar_line(line, token)
-      last_line = (line, token.at)
-    } else if count_digits(token.text) is some(digits) {
-      if not (last_line is some((before, _)) and before.closes and not before.opens) {
-        fail Mistake { problem: :stray_count, at: token.at }
-      }
-
-      @read_count(digits, token.at)
-    } else {
-      if is_ending_mark(token.text) { @read_ending_mark(token) } else { @read_word(token) }
-      last_line = none
+  claim every page: Sheet {
+    if (old self).expects_row(page, row.text) {
+      succeeds
+        and @is_between_rows(page)
+        and @sheet.bars.size == row_end(page.bars, old @sheet.bars.size)
+        and @bar.above.is_empty()
     }
   }
 
+  if not row.text.has('|') { fail Mistake { problem: :unknown_line, at: row.at } }
+
+  @bar.starts_row = true
+  var last_line: LastLine = none, rest = row
+  while next_token(edit rest) is some(token) {
+    invariant every page: Sheet {
+      if (old self).expects_row(page, row.text) {
+        @is_in_row(page, last_line)
+          and @end_of_row(page) == row_end(page.bars, old @sheet.bars.size)
+          and are_tokens(rest.text)
+          and words_of(rest.text) == @words_left(page, last_line)
+      }
+    }
+
+    @read_token(token, edit last_line)
+  }
+
+  proof parts_one([], ' ')
   @end_bar()
+}
+
+fn Reader.read_token(edit self, token: Excerpt, edit last_line: LastLine) fails Mistake {
+  claim every page: Sheet {
+    if (old self).expects(page, old last_line, token.text) {
+      succeeds and is_step(page, old self, old last_line, self, last_line)
+    }
+  }
+
+  prove every page: Sheet {
+    if @expects(page, last_line, token.text) { @is_due(page, @due(page, last_line), token.text) }
+  } by {
+    word_is_due(self, page, last_line, token.text)
+  }
+
+  if bar_line_of(token.text) is some(line) {
+    if last_line is some((before, at)) and is_bar_between(before, line) {
+      fail Mistake { problem: :empty_bar, at }
+    }
+
+    @read_bar_line(line, token)
+    last_line = (line, token.at)
+  } else if count_digits(token.text) is some(digits) {
+    if not (last_line is some((before, _)) and before.closes and not before.opens) {
+      fail Mistake { problem: :stray_count, at: token.at }
+    }
+
+    @read_count(digits, token.at)
+  } else {
+    if is_ending_mark(token.text) { @read_ending_mark(token) } else { @read_word(token) }
+    last_line = none
+  }
 }
 
 // Two bar lines in a row are one if the first ends a part and the second starts the next.
@@ -286,6 +325,25 @@ fn Reader.end_bar(edit self) {
 
 // Beats may follow a chord with no space, as in C///.
 fn Reader.read_word(edit self, word: Excerpt) fails Mistake {
+  claim every symbol: Symbol {
+    if word.text == symbol.text() and (old self).can_take(symbol) and not old @bar.is_simile {
+      succeeds and @has_added(old self, symbol)
+    }
+  }
+
+  claim if word.text == "%" and (old @bar).is_empty() and not (old @sheet.bars).is_empty() {
+    succeeds
+      and @sheet == old @sheet
+      and @has_numbers == old @has_numbers
+      and @bar == Bar { ..old @bar, at: word.at, is_simile: true }
+  }
+
+  prove every chord: Chord {
+    if chord.is_writable() and word.text == chord.text() { is_read_as(word.text, chord) }
+  } by {
+    chord_is_read(chord, word.text)
+  }
+
   if @bar.is_empty() { @bar.at = word.at }
   if word.text == "%" or @bar.is_simile {
     if not @bar.is_empty() or @sheet.bars.is_empty() {

@@ -58,3 +58,19 @@ proof fn mark_has_one_stop(ranges: [Passes], mark: Str) {
   nothing_is_replaced(numbers, ".-", "-")
   nothing_is_replaced(numbers, ".", ",")
 }
+
+// Every word of a row is a token
+
+proof fn symbol_is_plain(symbol: Symbol) {
+  require if symbol is :chord(chord) { chord.is_writable() }
+  claim is_plain_word(symbol.text()) and is_in_bar(symbol.text())
+
+  if symbol is :chord(chord) { chord_is_one_word(chord) }
+}
+
+proof fn mark_is_mark(ranges: [Passes]) {
+  require ranges.size > 0
+  claim is_mark(mark_word(ranges)) and is_in_bar(mark_word(ranges))
+
+  ranges_are_numbers(ranges)
+}
