@@ -1,16 +1,17 @@
 // Reads a chart's text into a Sheet.
 
-part proofs/writable, proofs/words, proofs/rows
+part proofs/writable, proofs/words, proofs/rows, proofs/lines
 
 import ../music/chords { Chord, chord_is_one_word, chord_reads_back, read_chord }
-import ../music/keys { read_key }
+import ../music/keys { Key, key_reads_back, read_key }
 import ./excerpt { Excerpt }
 import ./fields { is_chord_list }
 import ./form { Times }
 import ./layout {
-  are_digits, are_numbers, bar_words, count_words, ends_row, line_after, lines_above, opening_of,
-  row_end, row_words, shown, sign_words, words_after, words_of, decimal_is_digits, mark_word,
-  range_is_numbers, range_word, ranges_are_numbers,
+  Progress, advance, is_written, progress_of, shown_are_writable, are_digits, are_numbers,
+  bar_words, count_words, ends_row, line_after, lines_above, opening_of, row_end, row_words, shown,
+  sign_words, words_after, words_of, decimal_is_digits, mark_word, range_is_numbers, range_word,
+  ranges_are_numbers,
 }
 import ./mistakes { Mistake, Position }
 import ./sheet {
@@ -45,17 +46,44 @@ const byte_order_mark = "\u{feff}"
 pub fn read_sheet(source: [u8]) -> Sheet fails Mistake {
   claim if succeeds { is_writable(result) }
 
+  // A text that was written for a sheet is read as that sheet.
+  claim every page: Sheet {
+    if is_writable(page) and is_written(source, page) { succeeds and is_copy_of(result, page) }
+  }
+
   content = source.replace(byte_order_mark, "").replace("\r\n", "\n").replace("\r", "\n")
+  proof nothing_is_taken_out(source)
+  spec lines = source.parts('\n')
+
   var reader = Reader {}
   for index, bytes in content.split('\n').list() {
+    invariant every page: Sheet {
+      if is_writable(page) and is_written(source, page) {
+        reader.is_between_rows(page) and progress_of(page, lines[..index]) == reader.progress()
+      }
+    }
+
+    prove every page: Sheet {
+      if is_written(source, page) { comes_next(page, lines, index) and lines[index] == bytes }
+    } by {
+      line_is_expected(page, lines, index)
+    }
+
     reader.read_line(decode(bytes, index + 1).trim())
+  }
+
+  prove every page: Sheet {
+    if is_writable(page) and is_written(source, page) { reader.has_read(page) }
+  } by {
+    all_is_read(reader, page)
   }
 
   reader.finish()
 }
 
 fn decode(bytes: [u8], line: Int) -> Excerpt fails Mistake {
-  claim if succeeds { result.text == bytes and not bytes.contains(byte_order_mark) }
+  claim succeeds == (is_utf8(bytes) and not bytes.contains(byte_order_mark))
+  claim if succeeds { result.text == bytes }
 
   // A mark that's left was made by taking another out of the middle of it, so the file is damaged.
   // If it were kept, it would be written out, and then dropped when that's read.
@@ -81,6 +109,19 @@ fn Reader.finish(take self) -> Sheet fails Mistake {
 
 fn Reader.read_line(edit self, line: Excerpt) fails Mistake {
   proved require is_clean(line.text) and is_trimmed(line.text)
+  claim every page: Sheet {
+    if (old self).expects_line(page, line.text) {
+      succeeds
+        and @is_between_rows(page)
+        and advance(page, (old self).progress(), line.text) == @progress()
+    }
+  }
+
+  prove every page: Sheet {
+    if @expects_line(page, line.text) and not line.text.is_empty() { @takes_line(page, line) }
+  } by {
+    line_is_taken(self, page, line)
+  }
 
   if line.text.is_empty() {
     @bar.add_above(:blank)
@@ -121,6 +162,13 @@ fn split_label(line: Excerpt) -> Label? {
 
 fn Reader.read_labeled_line(edit self, label: Label, line: Excerpt) fails Mistake {
   proved require is_line(line.text) and split_label(line) is some(own) and identical(own, label)
+  claim every page: Sheet {
+    if (old self).takes_line(page, line)
+        and not is_comment(line.text)
+        and (old self).next_line(page) is some(next) {
+      succeeds and @has_added_line(old self, next, page.key)
+    }
+  }
 
   Label { name, is_bracketed, rest } = label
   if not is_bracketed and name.bytes.equals_no_case_ascii("key") {

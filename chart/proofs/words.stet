@@ -74,3 +74,27 @@ proof fn mark_is_mark(ranges: [Passes]) {
 
   ranges_are_numbers(ranges)
 }
+
+proof fn bar_has_tokens(sheet: Sheet, index: Int) {
+  require is_writable(sheet) and 0 <= index < sheet.bars.size
+
+  spec bar = sheet.bars[index]
+  claim every word in bar_words(bar) { is_token(word) }
+
+  if bar.ending is some(mark) { mark_is_mark(mark.passes) }
+  prove every symbol in bar.symbols { is_token(symbol.text()) } by { symbol_is_plain(symbol) }
+}
+
+proof fn row_has_tokens(sheet: Sheet, index: Int) {
+  require is_writable(sheet) and 0 <= index < sheet.bars.size
+  decreases sheet.bars.size - index
+  claim every word in words_after(sheet.bars, index) { is_token(word) }
+
+  prove is_bar_line(line_after(sheet.bars, index))
+
+  if sheet.bars[index].closes?.times is some(times) { decimal_is_digits(times) }
+  if not ends_row(sheet.bars, index) {
+    bar_has_tokens(sheet, index + 1)
+    row_has_tokens(sheet, index + 1)
+  }
+}
