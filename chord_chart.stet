@@ -4,14 +4,22 @@
 // A panic would end the archive program.
 must not panic
 
-import ./chart/band { band_order, band_starts_at_top, signs_decide_order, source_of }
-import ./chart/faults { has_mistake, is_playable }
+part rewriting
+
+import ./chart/band {
+  band_order, have_same_signs, band_starts_at_top, signs_decide_order, source_of,
+}
+import ./chart/faults { has_mistake, is_playable, signs_decide_faults }
 import ./chart/form { Form }
+import ./chart/layout { is_written }
 import ./chart/mistakes { Mistake, Position, Problem }
-import ./chart/reader { is_writable, read_sheet, rewritten_is_writable }
+import ./chart/reader {
+  copy_has_heading, is_copy_of, is_writable, read_sheet, rewritten_is_writable,
+}
 import ./chart/repeats { find_form }
 import ./chart/sheet { Bar, Sheet, Symbol, only_chords_differ, section_of }
 import ./chart/writer { write_sheet }
+import ./music/chords { Chord }
 import ./music/keys { read_key }
 import ./music/rules { is_moved, is_numbered, is_spelled }
 import ./music/spelling { in_numbers, transpose }
@@ -19,7 +27,7 @@ import ./music/spelling { in_numbers, transpose }
 // A chart that has been read and found playable.
 pub type Chart { sheet: Sheet, form: Form }
   claim @form.plays_first(@sheet.bars.size)
-  claim @form.order() == band_order(@sheet.bars)
+  claim is_playable(@sheet.bars) and @form.order() == band_order(@sheet.bars)
   claim is_writable(@sheet) and @form.order().first() == 0
 
 // `section` is empty before the first heading, and `at` is where the bar is written in the text
@@ -58,7 +66,21 @@ export fn Chart.read(source: [u8]) -> Chart fails Mistake {
       and if fails mistake { has_mistake(page.bars, mistake) }
   }
 
+  // A text that was written for a chart's sheet is accepted, and has that sheet's lines, bars and
+  // signs.
+  claim every page: Sheet {
+    if is_written(source, page) and is_writable(page) and is_playable(page.bars) {
+      succeeds and is_copy_of(result.sheet, page)
+    }
+  }
+
   sheet = read_sheet(source)
+  prove every page: Sheet {
+    if is_copy_of(sheet, page) { is_playable(sheet.bars) == is_playable(page.bars) }
+  } by {
+    signs_decide_faults(sheet.bars, page.bars)
+  }
+
   form = find_form(sheet.bars)
   proof band_starts_at_top(sheet.bars)
   Chart { sheet, form }
@@ -158,6 +180,7 @@ export fn Chart.in_key(self, key_name: [u8]) -> Chart fails Refusal {
   sheet.key = to
   proof rewritten_is_writable(@sheet, sheet, false)
   proof signs_decide_order(@sheet.bars, sheet.bars)
+  proof signs_decide_faults(@sheet.bars, sheet.bars)
   Chart { sheet, form: @form }
 }
 
@@ -179,8 +202,13 @@ export fn Chart.in_numbers(self) -> Chart fails Refusal {
   sheet = @sheet.map_chords(chord => in_numbers(chord, key))
   proof rewritten_is_writable(@sheet, sheet, true)
   proof signs_decide_order(@sheet.bars, sheet.bars)
+  proof signs_decide_faults(@sheet.bars, sheet.bars)
   Chart { sheet, form: @form }
 }
 
 // Writes the chart afresh, with its bar lines aligned. `read` accepts what this writes.
-export fn Chart.write(self) -> Text { write_sheet(@sheet) }
+export fn Chart.write(self) -> Text {
+  claim is_written(result, @sheet)
+
+  write_sheet(@sheet)
+}

@@ -1,7 +1,10 @@
 // What can be wrong with a page's repeat signs and endings, in terms of how a band would play it.
 // Only claims use these.
 
-import ./band { band_order, ending_over, goes_back, is_in_repeat, last_pass_from, names, top_over }
+import ./band {
+  band_order, ending_over, goes_back, is_in_repeat, have_same_signs, last_pass_from, names,
+  same_last_pass, same_pass, same_place, signs_decide_order, top_over,
+}
 import ./mistakes { Mistake, Position, Problem }
 import ./sheet { Bar }
 
@@ -92,4 +95,55 @@ pub spec fn is_to_blame(bars: [Bar], index: Int, mistake: Mistake) -> Bool {
 pub spec fn has_mistake(bars: [Bar], mistake: Mistake) -> Bool {
   if mistake.problem is :too_many_bars { return is_too_long(bars) }
   any index in 0..bars.size { is_to_blame(bars, index, mistake) }
+}
+
+// Neither the chords nor where the bars are on the page affect whether it's playable.
+pub proof fn signs_decide_faults(one: [Bar], other: [Bar]) {
+  require have_same_signs(one, other)
+
+  claim is_playable(one) == is_playable(other)
+
+  signs_decide_order(one, other)
+  prove every index in 0..one.size { is_sound(one, index) == is_sound(other, index) } by {
+    same_faults(one, other, index)
+  }
+}
+
+proof fn same_unreachable(one: [Bar], other: [Bar], index: Int) {
+  require have_same_signs(one, other) and 0 <= index < one.size
+  claim is_unreachable(one, index) == is_unreachable(other, index)
+
+  prove every i in 0..one.size { top_over(one, i) == top_over(other, i) } by {
+    same_place(one, other, i)
+  }
+
+  if top_over(one, index) is some(top) { same_last_pass(one, other, top, 1) }
+  prove every pass: Int {
+    is_named_again(one, index, pass) == is_named_again(other, index, pass)
+  }
+}
+
+proof fn same_faults(one: [Bar], other: [Bar], index: Int) {
+  require have_same_signs(one, other) and 0 <= index < one.size
+  claim is_sound(one, index) == is_sound(other, index)
+
+  prove every i in 0..one.size {
+    top_over(one, i) == top_over(other, i)
+      and ending_over(one, i) == ending_over(other, i)
+      and is_unreachable(one, i) == is_unreachable(other, i)
+  } by {
+    same_place(one, other, i)
+    same_unreachable(one, other, i)
+  }
+
+  if top_over(one, index) is some(top) {
+    same_last_pass(one, other, top, 1)
+    prove has_sound_endings(one, top) == has_sound_endings(other, top)
+    prove every pass: Int { goes_back(one, top, pass) == goes_back(other, top, pass) } by {
+      same_pass(one, other, top, pass)
+    }
+  }
+
+  prove is_unclosed(one, index) == is_unclosed(other, index)
+  prove is_unopened(one, index) == is_unopened(other, index)
 }

@@ -26,7 +26,7 @@ proof fn passes_start_at_top(bars: [Bar], count: Int) {
 
 // Pages with the same signs agree on each of the band's rules in turn
 
-proof fn same_place(one: [Bar], other: [Bar], index: Int) {
+pub proof fn same_place(one: [Bar], other: [Bar], index: Int) {
   require have_same_signs(one, other)
   claim ending_over(one, index) == ending_over(other, index)
     and top_over(one, index) == top_over(other, index)
@@ -34,7 +34,7 @@ proof fn same_place(one: [Bar], other: [Bar], index: Int) {
   if index > 0 { same_place(one, other, index - 1) }
 }
 
-proof fn same_pass(one: [Bar], other: [Bar], top: Int, pass: Int) {
+pub proof fn same_pass(one: [Bar], other: [Bar], top: Int, pass: Int) {
   require have_same_signs(one, other)
   claim pass_order(one, top, pass) == pass_order(other, top, pass)
   claim goes_back(one, top, pass) == goes_back(other, top, pass)
@@ -54,7 +54,7 @@ proof fn same_pass(one: [Bar], other: [Bar], top: Int, pass: Int) {
   prove has_ending_for(one, top, pass + 1) == has_ending_for(other, top, pass + 1)
 }
 
-proof fn same_last_pass(one: [Bar], other: [Bar], top: Int, pass: Int) {
+pub proof fn same_last_pass(one: [Bar], other: [Bar], top: Int, pass: Int) {
   require have_same_signs(one, other)
   decreases Int.max_value() + 1 - pass
   claim last_pass_from(one, top, pass) == last_pass_from(other, top, pass)

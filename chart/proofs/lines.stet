@@ -164,3 +164,23 @@ spec fn Reader.has_added_line(self, before: Reader, line: Line, key: Key?) -> Bo
     and @bar.above == before.bar.above + [line]
     and Bar { ..@bar, above: before.bar.above, starts_row: before.bar.starts_row } == before.bar
 }
+
+pub proof fn copy_has_heading(sheet: Sheet, page: Sheet, index: Int) {
+  require is_copy_of(sheet, page) and is_writable(page) and 0 <= index < page.bars.size
+  claim sheet.bars[index].heading() == page.bars[index].heading()
+
+  (bar, own) = (sheet.bars[index], page.bars[index])
+  prove every line in bar.above { line is :blank or own.above.has(line) } by {
+    prove line is :blank or shown(own.above).has(line)
+  }
+
+  prove has_heading(shown(own.above)) == has_heading(own.above)
+    and has_heading(shown(bar.above)) == has_heading(bar.above)
+  prove every j in 0..own.above.size {
+    every i in 0..j {
+      not (own.above[i] is :heading(_) and own.above[j] is :heading(_))
+    }
+  } by {
+    prove own.above[..j][i] == own.above[i]
+  }
+}

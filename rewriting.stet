@@ -1,0 +1,89 @@
+// What a caller can rely on across several calls: a rewritten chart is played as its source is.
+
+part of chord_chart
+
+// Whatever chart is written, the text can be read. It has the same key, and unfolds to as many
+// bars, with the same chords and sections in the same order.
+pub proof fn written_chart_reads_back(chart: Chart, text: Text, max_bars: Int) {
+  require chart.write() returns _ and text == chart.write()
+
+  claim Chart.read(text) succeeds
+  claim if Chart.read(text) returns again {
+    again.sheet.key == chart.sheet.key
+      and are_played_alike(chart.unfold(max_bars), again.unfold(max_bars), (a, b) => a == b)
+  }
+
+  if Chart.read(text) returns again {
+    prove every index in 0..chart.sheet.bars.size {
+      chart.sheet.bars[index].heading() == again.sheet.bars[index].heading()
+    } by {
+      copy_has_heading(again.sheet, chart.sheet, index)
+    }
+
+    same_play(chart.sheet.bars, again.sheet.bars)
+  }
+}
+
+// In every played bar of a transposed chart, each chord has moved as far as the key has.
+pub proof fn transposed_chart_plays_alike(chart: Chart, key_name: [u8], max_bars: Int) {
+  claim if chart.in_key(key_name) returns moved {
+    chart.sheet.key is some(from)
+      and moved.sheet.key is some(to)
+      and are_played_alike(
+        chart.unfold(max_bars),
+        moved.unfold(max_bars),
+        (a, b) => is_moved(a, from, b, to),
+      )
+  }
+
+  if chart.in_key(key_name) returns moved { same_play(chart.sheet.bars, moved.sheet.bars) }
+}
+
+// In every played bar of a numbered chart, each chord sounds as it did.
+pub proof fn numbered_chart_plays_alike(chart: Chart, max_bars: Int) {
+  claim if chart.in_numbers() returns numbered {
+    chart.sheet.key is some(key)
+      and are_played_alike(
+        chart.unfold(max_bars),
+        numbered.unfold(max_bars),
+        (a, b) => is_moved(a, key, b, key),
+      )
+  }
+
+  if chart.in_numbers() returns numbered { same_play(chart.sheet.bars, numbered.sheet.bars) }
+}
+
+// Both are over the caller's limit, or else they have the same sections, beats and silences, and
+// each pair of chords in the same place is related as the function says.
+spec fn are_played_alike(
+  before: List<PlayedBar>?,
+  after: List<PlayedBar>?,
+  are_related: pure fn(Chord, Chord) -> Bool,
+) -> Bool {
+  one = before else return after is none
+  other = after else return false
+  one.size == other.size and every i, bar in one {
+    other[i].section == bar.section
+      and other[i].symbols.size == bar.symbols.size
+      and every j, symbol in bar.symbols {
+        match (symbol, other[i].symbols[j]) {
+          (:chord(a), :chord(b)) => are_related(a, b)
+          (a, b) => a == b
+        }
+      }
+  }
+}
+
+proof fn same_play(one: [Bar], other: [Bar]) {
+  require have_same_signs(one, other)
+  require every i, bar in one {
+    bar.is_simile == other[i].is_simile and bar.heading() == other[i].heading()
+  }
+
+  spec order = band_order(one)
+  claim band_order(other) == order
+  claim every index in 0..one.size { section_of(one, index) == section_of(other, index) }
+  claim every nth in 0..order.size { source_of(one, order, nth) == source_of(other, order, nth) }
+
+  signs_decide_order(one, other)
+}
