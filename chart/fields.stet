@@ -11,6 +11,9 @@ const gaps = ascii_set(" ,-")
 
 // As a field, `Intro: C F x4` would be neither played nor transposed. `Side: A` is fine.
 pub fn is_chord_list(text: Str) -> Bool {
+  claim never panics
+  claim terminates
+
   spaced = unicode.words(text).join(" ")
   var rest = spaced.trim_end_chars(gaps), items = List<Item>()
   while not rest.is_empty() {

@@ -146,6 +146,9 @@ type Label { name: Str, is_bracketed: Bool, rest: Excerpt }
 const not_in_field_names = ascii_set("|[]")
 
 fn split_label(line: Excerpt) -> Label? {
+  claim never panics
+  claim terminates
+
   if line.text.strip_prefix("[") is some(inside) {
     (name, after) = inside.cut(']')
     if after is none or name.trim().is_blank() or name.has('|') { return none }

@@ -113,6 +113,9 @@ pub fn count_digits(word: Str) -> Str? {
 
 // Looks for a count anywhere in a heading's name, as in `Chorus-2x` or `Chorus (x 2)`.
 pub fn has_count(name: Str) -> Bool {
+  claim never panics
+  claim terminates
+
   chars = name.char_list()
   for index, c in chars {
     if c is not 'x' | 'X' | '×' { continue }

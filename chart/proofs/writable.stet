@@ -66,10 +66,7 @@ pub spec fn is_line(text: [u8]) -> Bool {
 
 spec fn is_heading_name(name: Str) -> Bool {
   opaque
-  is_line(name)
-    and not (name.is_blank() or name.has(']') or name.has('|'))
-    and has_count(name) returns _
-    and not has_count(name)
+  is_line(name) and not (name.is_blank() or name.has(']') or name.has('|')) and not has_count(name)
 }
 
 spec fn is_field(text: Str) -> Bool {
@@ -77,7 +74,6 @@ spec fn is_field(text: Str) -> Bool {
   split_label(Excerpt.of_line(text, 1)) is some(label)
     and not (label.is_bracketed or label.name.bytes.equals_no_case_ascii("key"))
     and not (label.rest.text.is_empty() or label.rest.text.has('|'))
-    and is_chord_list(label.rest.text) returns _
     and not is_chord_list(label.rest.text)
 }
 
