@@ -19,6 +19,7 @@ test "a key with no signature is written as the one that sounds the same" {
 test "a chart isn't transposed by guesswork" {
   expect Chart.read("| C |").in_key("D") fails :no_key
   expect Chart.read("Key: C\n| C |").in_key(each("", "H", "5", "D7")) fails :unknown_key
+  expect Chart.read("Key: C\n| C |").in_key([0xff]) fails :unknown_key
   expect Chart.read("Key: C\n| C |").in_key("Am") fails :other_mode
   expect Chart.read("Key: Am\n| Am |").in_key("C") fails :other_mode
 }

@@ -39,6 +39,10 @@ test "a count ends its row" {
   expect rewritten("|: C :| 3x F | G") == "|: C :| x3\n|  F  | G |\n"
 }
 
+test "an ending's mark is written in one way" {
+  expect rewritten("|: C |1.-3., 5. D :|4. E :|") == "|: C | 1-3,5. D :| 4. E :|\n"
+}
+
 test "a bar that's wider than a page doesn't widen the others" {
   wide = "C ".repeat(50)
   expect rewritten("| {wide}| F |\n| Am | G |") == "| {wide}| F |\n| Am | G |\n"
