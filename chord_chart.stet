@@ -7,7 +7,7 @@ must not panic
 part rewriting
 
 import ./chart/band {
-  band_order, have_same_signs, band_starts_at_top, signs_decide_order, source_of,
+  band_order, band_starts_at_top, have_same_signs, signs_decide_order, source_of,
 }
 import ./chart/faults { has_mistake, is_playable, signs_decide_faults }
 import ./chart/form { Form }

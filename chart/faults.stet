@@ -2,7 +2,7 @@
 // Only claims use these.
 
 import ./band {
-  band_order, ending_over, goes_back, is_in_repeat, have_same_signs, last_pass_from, names,
+  band_order, ending_over, goes_back, have_same_signs, is_in_repeat, last_pass_from, names,
   same_last_pass, same_pass, same_place, signs_decide_order, top_over,
 }
 import ./mistakes { Mistake, Position, Problem }
@@ -113,14 +113,9 @@ proof fn same_unreachable(one: [Bar], other: [Bar], index: Int) {
   require have_same_signs(one, other) and 0 <= index < one.size
   claim is_unreachable(one, index) == is_unreachable(other, index)
 
-  prove every i in 0..one.size { top_over(one, i) == top_over(other, i) } by {
-    same_place(one, other, i)
-  }
+  prove every i in 0..one.size { top_over(one, i) == top_over(other, i) }
 
   if top_over(one, index) is some(top) { same_last_pass(one, other, top, 1) }
-  prove every pass: Int {
-    is_named_again(one, index, pass) == is_named_again(other, index, pass)
-  }
 }
 
 proof fn same_faults(one: [Bar], other: [Bar], index: Int) {
@@ -132,18 +127,12 @@ proof fn same_faults(one: [Bar], other: [Bar], index: Int) {
       and ending_over(one, i) == ending_over(other, i)
       and is_unreachable(one, i) == is_unreachable(other, i)
   } by {
-    same_place(one, other, i)
     same_unreachable(one, other, i)
   }
 
   if top_over(one, index) is some(top) {
-    same_last_pass(one, other, top, 1)
-    prove has_sound_endings(one, top) == has_sound_endings(other, top)
     prove every pass: Int { goes_back(one, top, pass) == goes_back(other, top, pass) } by {
       same_pass(one, other, top, pass)
     }
   }
-
-  prove is_unclosed(one, index) == is_unclosed(other, index)
-  prove is_unopened(one, index) == is_unopened(other, index)
 }

@@ -77,13 +77,7 @@ pub fn Form.playing_order(self) -> List<Size> {
   }
 
   var order = List<Size>()
-  for done, run in @runs {
-    invariant order.size == @runs[..done].sum(each_run => each_run.played_count())
-    invariant order == @runs[..done].flat_map(each_run => each_run.order())
-
-    order.extend(run.playing_order())
-  }
-
+  for run in @runs { order.extend(run.playing_order()) }
   order
 }
 

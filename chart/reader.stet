@@ -1,4 +1,7 @@
 // Reads a chart's text into a Sheet.
+//
+// Each claim about `every page` is a step in the proof that a written chart reads back. It says
+// that if the text was written for that sheet, the reader keeps pace with it and refuses nothing.
 
 part proofs/writable, proofs/words, proofs/rows, proofs/lines
 
@@ -8,18 +11,18 @@ import ./excerpt { Excerpt }
 import ./fields { is_chord_list }
 import ./form { Times }
 import ./layout {
-  Progress, advance, is_written, progress_of, shown_are_writable, are_digits, are_numbers,
-  bar_words, count_words, ends_row, line_after, lines_above, opening_of, row_end, row_words, shown,
-  sign_words, words_after, words_of, decimal_is_digits, mark_word, range_is_numbers, range_word,
-  ranges_are_numbers,
+  Progress, advance, are_digits, are_numbers, bar_words, count_words, decimal_is_digits, ends_row,
+  is_written, line_after, lines_above, mark_word, opening_of, progress_of, range_is_numbers,
+  range_word, ranges_are_numbers, row_end, row_words, shown, shown_are_writable, sign_words,
+  words_after, words_of,
 }
 import ./mistakes { Mistake, Position }
 import ./sheet {
   Bar, EndingMark, Line, Passes, RepeatEnd, Sheet, Symbol, are_filled, only_chords_differ,
 }
 import ./tokens {
-  BarLine, are_tokens, count_reads_back, is_bar_line, is_in_bar, is_mark, is_plain_word, is_token,
-  word_is_in_bar, bar_line_of, count_digits, has_count, is_ending_mark, next_token, sign_of,
+  BarLine, are_tokens, bar_line_of, count_digits, count_reads_back, has_count, is_bar_line,
+  is_ending_mark, is_in_bar, is_mark, is_plain_word, is_token, next_token, sign_of, word_is_in_bar,
 }
 
 type Reader {
@@ -337,7 +340,6 @@ fn read_passes(mark: Str) -> List<Passes>? {
   } by {
     mark_has_one_stop(own.passes, mark)
     mark_splits_again(own.passes)
-    prove numbers == own.passes.map(passes => range_word(passes)).join(",")
   }
 
   var passes = List<Passes>()

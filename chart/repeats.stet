@@ -10,7 +10,7 @@ import ./faults {
   has_mistake, has_sound_endings, is_miscounted, is_named_again, is_playable, is_sound, is_to_blame,
   is_unclosed, is_unopened, is_unreachable,
 }
-import ./form { repeated, Form, Run, Span }
+import ./form { Form, Run, Span, repeated }
 import ./mistakes { Mistake, Position }
 import ./sheet { Bar, EndingMark, Passes, RepeatEnd }
 
@@ -171,7 +171,6 @@ fn check_turns(turns: [Turn], endings: [Ending]) fails Mistake {
   var last_pass = 0, is_sent_back = true
   for done, turn in turns {
     invariant is_chain(turns[..done], endings) and last_pass == passes_in(turns[..done])
-    invariant is_sent_back == (done == 0 or endings[turns[done - 1].ending].close is not none)
 
     (passes, ending) = (turn.passes, endings[turn.ending])
     is_reached = is_sent_back and passes.first - 1 == last_pass
@@ -184,7 +183,7 @@ fn check_turns(turns: [Turn], endings: [Ending]) fails Mistake {
   }
 }
 
-// Plays through a repeat that has endings.
+// Plays through a repeat that has endings. Only its claims need the page's bars.
 fn add_passes(edit form: Form, body: Span, endings: [Ending], bars: ProofOnly<List<Bar>>)
     fails Mistake {
   require body.size() > 0 and endings.size > 0
@@ -246,7 +245,6 @@ fn add_passes(edit form: Form, body: Span, endings: [Ending], bars: ProofOnly<Li
     last_pass += 1
   }
 
-  prove makes_passes(bars, body, endings, last_pass)
   for k, ending in endings {
     proof close_is_judged(bars, body, endings, last_pass, k)
     check_close(ending, last_pass)

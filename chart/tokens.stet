@@ -71,8 +71,6 @@ fn ending_mark_size(text: Str) -> Size? {
       index <= word.size and if index == word.size { size == word.size }
     }
 
-    invariant if is_plain_word(word) { index <= word.size and size is none }
-
     match c {
       '.' => size = index + 1
       '0'..='9' | ',' | '-' => {}

@@ -103,7 +103,6 @@ fn mark_text(mark: EndingMark) -> Text {
     if passes.first == passes.last { "{passes.first}" } else { "{passes.first}-{passes.last}" }
   })
 
-  prove bytes_of(ranges) == mark.passes.map(passes => range_word(passes))
   "{ranges.join(",")}."
 }
 
@@ -152,7 +151,6 @@ fn row_text(row: Row, columns: [Column]) -> Text {
   proof word_follows_gap(head, row.closing_before(row.cells.size) + "|")
 
   if row.count is some(count) {
-    proof decimal_is_digits(count)
     proof word_is_one("x" + decimal(count))
     proof space_parts_words(text, "x" + decimal(count))
     text.add(" x{count}")

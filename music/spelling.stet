@@ -7,8 +7,8 @@ import ./chords { Chord, Flavor, flavor_of }
 import ./keys { Key, Mode, Pitch }
 import ./notes { Fifths, Note, note_at }
 import ./rules {
-  is_moved, is_note_moved, is_note_spelled, is_numbered, is_spelled, is_spelled_from,
-  is_numbered_from,
+  is_moved, is_note_moved, is_note_spelled, is_numbered, is_numbered_from, is_spelled,
+  is_spelled_from,
 }
 
 // How a root that's outside the scale is spelled, from the tonic. The examples are in C.

@@ -42,16 +42,11 @@ pub proof fn same_pass(one: [Bar], other: [Bar], top: Int, pass: Int) {
   prove every index in 0..one.size {
     ending_over(one, index) == ending_over(other, index)
       and top_over(one, index) == top_over(other, index)
-  } by {
-    same_place(one, other, index)
   }
 
   prove every index in 0..one.size {
     is_played(one, top, pass, index) == is_played(other, top, pass, index)
   }
-
-  prove has_one_ending(one, top) == has_one_ending(other, top)
-  prove has_ending_for(one, top, pass + 1) == has_ending_for(other, top, pass + 1)
 }
 
 pub proof fn same_last_pass(one: [Bar], other: [Bar], top: Int, pass: Int) {

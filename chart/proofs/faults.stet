@@ -44,22 +44,11 @@ proof fn plain_repeat_is_sound(bars: [Bar], body: Span) {
   claim are_sound(bars, body.start, body.end)
 
   stretch_is_alike(bars, body)
-  prove is_in_repeat(bars, body.start, body.end - 1)
-  prove every index in body.start..body.end { is_sound(bars, index) } by {
-    prove is_in_repeat(bars, body.start, index)
-    prove if index + 1 < body.end { not has_sign_before(bars, index + 1) }
-  }
 }
 
 proof fn no_close_is_unclosed(bars: [Bar], body: Span, endings: [Ending]) {
   require is_laid_out(bars, body, endings) and every ending in endings { ending.close is none }
   claim is_unclosed(bars, body.start)
-
-  prove every index, bar in bars {
-    if is_in_repeat(bars, body.start, index) { bar.closes is none }
-  } by {
-    marks_are_endings(bars, body, endings, index)
-  }
 }
 
 // Unreachable endings
@@ -86,19 +75,6 @@ spec fn is_closed(turns: [Turn], endings: [Ending], pass: Int) -> Bool {
   }
 }
 
-proof fn two_turns_count(turns: [Turn], i: Int, j: Int, k: Int, pass: Int) {
-  require 0 <= i < j < turns.size
-    and turns[i].ending == k
-    and turns[j].ending == k
-    and turns[i].has(pass)
-    and turns[j].has(pass)
-  claim turns.count(turn => turn.ending == k and turn.has(pass)) > 1
-
-  prove turns == turns[..j] + turns[j..]
-  prove turns[..j].count(turn => turn.ending == k and turn.has(pass)) > 0
-  prove turns[j..].count(turn => turn.ending == k and turn.has(pass)) > 0
-}
-
 proof fn shared_is_unreachable(
   bars: [Bar],
   body: Span,
@@ -123,11 +99,6 @@ proof fn shared_is_unreachable(
   mark_names_turns(bars, endings, turns, j, pass)
   prove is_in_repeat(bars, body.start, endings[k].bars.start)
     and is_in_repeat(bars, body.start, endings[j].bars.start)
-  if k == j {
-    two_turns_count(turns, min(nth, other), max(nth, other), k, pass)
-  }
-
-  prove is_named_again(bars, endings[k].bars.start, pass)
 }
 
 proof fn band_leaves_by(bars: [Bar], top: Int, from: Int, pass: Int) {
@@ -153,10 +124,8 @@ proof fn unclosed_pass_is_last(
     and not is_closed(turns, endings, pass - 1)
   claim is_unreachable(bars, endings[turns[nth].ending].bars.start)
 
-  pass_goes_back(bars, body, endings, turns, pass - 1)
   band_leaves_by(bars, body.start, 1, pass - 1)
   mark_names_turns(bars, endings, turns, turns[nth].ending, pass)
-  prove is_in_repeat(bars, body.start, endings[turns[nth].ending].bars.start)
 }
 
 // The turn comes next in a chain.
@@ -180,21 +149,15 @@ proof fn break_is_unreachable(bars: [Bar], body: Span, endings: [Ending], turns:
   claim is_unreachable(bars, endings[turns[nth].ending].bars.start)
 
   first = turns[nth].passes.first
-  prove every i in 0..nth - 1 { turns[i].passes.last < turns[nth - 1].passes.first } by {
-    prove turns[..nth][i] == turns[i]
-  }
 
   if range_list(0, turns.size).first_where(i => i != nth and turns[i].has(first)) is some(other) {
     shared_is_unreachable(bars, body, endings, turns, nth, other, first)
   } else {
-    prove every i in 0..turns.size { i == nth or not turns[i].has(first) } by {
-      prove range_list(0, turns.size)[i] == i
-    }
+    prove every i in 0..turns.size { i == nth or not turns[i].has(first) }
 
     if first > 1 and not is_closed(turns, endings, first - 1) {
       unclosed_pass_is_last(bars, body, endings, turns, nth, first)
     } else {
-      prove first < turns[nth].passes.last and endings[turns[nth].ending].close is none
       unclosed_pass_is_last(bars, body, endings, turns, nth, first + 1)
     }
   }
@@ -210,9 +173,6 @@ proof fn chain_counts_once(turns: [Turn], k: Int, pass: Int) {
   if turns.last() is some(last) {
     before = turns[..turns.size - 1]
     chain_counts_once(before, k, pass)
-    prove if last.has(pass) {
-      every turn in before { not turn.has(pass) }
-    }
   }
 }
 
@@ -231,16 +191,11 @@ proof fn pass_is_named_once(
   require 0 <= k < endings.size and names(bars[endings[k].bars.start], pass)
   claim pass <= passes_in(turns) and not is_named_again(bars, endings[k].bars.start, pass)
 
-  mark_names_turns(bars, endings, turns, k, pass)
   chain_counts_once(turns, k, pass)
-  prove is_in_repeat(bars, body.start, endings[k].bars.start)
   prove every other, bar in bars {
     if is_in_repeat(bars, body.start, other) and names(bar, pass) { other == endings[k].bars.start }
   } by {
     marks_are_endings(bars, body, endings, other)
-    if endings.find_where(ending => ending.bars.start == other) is some(j) {
-      mark_names_turns(bars, endings, turns, j, pass)
-    }
   }
 }
 
@@ -255,7 +210,6 @@ proof fn chain_is_reachable(bars: [Bar], body: Span, endings: [Ending], turns: [
   prove every index in 0..bars.size {
     if is_in_repeat(bars, body.start, index) { not is_unreachable(bars, index) }
   } by {
-    marks_are_endings(bars, body, endings, index)
     if endings.find_where(ending => ending.bars.start == index) is some(k) {
       prove every pass: Int {
         if names(bars[index], pass) {
@@ -300,7 +254,6 @@ proof fn close_is_judged(bars: [Bar], body: Span, endings: [Ending], last: Int, 
     == (ending.close is not none and ending.is_only_for(last))
   claim is_miscounted(bars, ending.bars.end - 1) == ending.has_other_count(last)
 
-  prove is_under(bars, ending) and is_in_repeat(bars, body.start, ending.bars.end - 1)
   if ending.mark.passes.first_where(passes => passes.first != last) is some(passes) {
     prove names(bars[ending.bars.start], passes.first) and goes_back(bars, body.start, passes.first)
   }
@@ -315,13 +268,7 @@ proof fn endings_are_sound(bars: [Bar], body: Span, endings: [Ending], last: Int
 
   claim are_sound(bars, body.start, end_of(body, endings))
 
-  if endings.first_where(ending => ending.close is not none) is some(ending) {
-    prove is_under(bars, ending) and is_in_repeat(bars, body.start, ending.bars.end - 1)
-  }
-
-  prove not is_unclosed(bars, body.start)
   prove every index in body.start..end_of(body, endings) { is_sound(bars, index) } by {
-    prove is_in_repeat(bars, body.start, index)
     marks_are_endings(bars, body, endings, index)
     if endings.find_where(ending => ending.bars.end == index + 1) is some(k) {
       close_is_judged(bars, body, endings, last, k)

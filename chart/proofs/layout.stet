@@ -9,14 +9,10 @@ pub spec fn is_word(text: [u8]) -> Bool {
 pub proof fn word_is_one(word: [u8]) {
   require is_word(word)
   claim words_of(word) == [word]
-
-  parts_one(word, ' ')
 }
 
 pub proof fn space_parts_words(left: [u8], right: [u8]) {
   claim words_of(left + " " + right) == words_of(left) + words_of(right)
-
-  parts_join(left, ' ', right)
 }
 
 pub proof fn spaces_add_no_word(text: [u8], spaces: [u8]) {
@@ -24,7 +20,6 @@ pub proof fn spaces_add_no_word(text: [u8], spaces: [u8]) {
   decreases spaces.size
   claim words_of(spaces + text) == words_of(text) and words_of(text + spaces) == words_of(text)
 
-  parts_one([], ' ')
   if not spaces.is_empty() {
     fewer = spaces[1..]
     spaces_add_no_word(text, fewer)
@@ -50,21 +45,15 @@ pub spec fn are_numbers(text: [u8]) -> Bool {
 
 pub proof fn range_is_numbers(passes: Passes) {
   claim are_numbers(range_word(passes)) and not range_word(passes).has(',')
-
-  decimal_is_digits(passes.first)
-  decimal_is_digits(passes.last)
 }
 
 pub proof fn ranges_are_numbers(ranges: [Passes]) {
   require ranges.size > 0
   claim are_numbers(ranges.map(passes => range_word(passes)).join(","))
 
-  range_is_numbers(ranges[ranges.size - 1])
   if ranges.size > 1 {
     before = ranges[..ranges.size - 1]
     ranges_are_numbers(before)
-    prove ranges.map(passes => range_word(passes))[..before.size]
-      == before.map(passes => range_word(passes))
   }
 }
 
@@ -74,11 +63,6 @@ pub proof fn shown_are_writable(lines: [Line], is_first: Bool) {
 
   if lines.last() is some(last) {
     before = lines[..lines.size - 1]
-    prove every index in 0..before.size { before[..index] == lines[..index] }
     shown_are_writable(before, is_first)
-    prove shown(lines) == shown(before) + shown([last])
-    prove every index in 0..shown(before).size + 1 {
-      shown(lines)[..index] == shown(before)[..index]
-    }
   }
 }

@@ -73,7 +73,6 @@ proof fn heading_line_is_read(line: Excerpt, name: Str) {
   require is_heading_name(name) and line.text == "[" + name.bytes + "]"
   claim is_heading_line(line, name)
 
-  cut_join(name, ']', [])
   prove name.trim() == name
 }
 
@@ -94,28 +93,12 @@ proof fn line_is_taken(reader: Reader, page: Sheet, line: Excerpt) {
     bar_has_tokens(page, index)
     row_has_tokens(page, index)
     prove are_tokens(line.text)
-    prove split_label(line) is none
-  }
-}
-
-proof fn progress_is_gradual(page: Sheet, lines: [[u8]], count: Int) {
-  require progress_of(page, lines) is not none and 0 <= count <= lines.size
-  decreases lines.size - count
-  claim progress_of(page, lines[..count]) is not none
-
-  if count < lines.size {
-    progress_is_gradual(page, lines, count + 1)
-    prove lines[..count + 1][..count] == lines[..count]
   }
 }
 
 proof fn line_is_expected(page: Sheet, lines: [[u8]], index: Int) {
   require progress_of(page, lines) is not none and 0 <= index < lines.size
   claim comes_next(page, lines, index)
-
-  progress_is_gradual(page, lines, index + 1)
-  prove lines[..index + 1][..index] == lines[..index]
-  prove is_clean(lines[index])
 }
 
 spec fn comes_next(page: Sheet, lines: [[u8]], index: Int) -> Bool {
@@ -133,10 +116,7 @@ proof fn nothing_is_taken_out(text: [u8]) {
     text.replace(byte_order_mark, "").replace("\r\n", "\n").replace("\r", "\n") == text
   }
 
-  if not text.has('\r') {
-    nothing_is_replaced(text, "\r\n", "\n")
-    nothing_is_replaced(text, "\r", "\n")
-  }
+  if not text.has('\r') { nothing_is_replaced(text, "\r\n", "\n") }
 }
 
 proof fn all_is_read(reader: Reader, page: Sheet) {
@@ -144,11 +124,8 @@ proof fn all_is_read(reader: Reader, page: Sheet) {
   require reader.progress() == Progress { bars: page.bars.size, lines: shown(page.below).size }
   claim reader.has_read(page)
 
-  prove shown(reader.bar.above) == shown(page.below)
   prove has_heading(shown(page.below)) == has_heading(page.below)
     and has_heading(shown(reader.bar.above)) == has_heading(reader.bar.above)
-  prove shown(page.bars[0].above).has(:key) == page.bars[0].above.has(:key)
-    and shown(reader.sheet.bars[0].above).has(:key) == reader.sheet.bars[0].above.has(:key)
 }
 
 spec fn Reader.has_read(self, page: Sheet) -> Bool {
@@ -170,17 +147,11 @@ pub proof fn copy_has_heading(sheet: Sheet, page: Sheet, index: Int) {
   claim sheet.bars[index].heading() == page.bars[index].heading()
 
   (bar, own) = (sheet.bars[index], page.bars[index])
-  prove every line in bar.above { line is :blank or own.above.has(line) } by {
-    prove line is :blank or shown(own.above).has(line)
-  }
+  prove every line in bar.above { line is :blank or own.above.has(line) }
 
-  prove has_heading(shown(own.above)) == has_heading(own.above)
-    and has_heading(shown(bar.above)) == has_heading(bar.above)
   prove every j in 0..own.above.size {
     every i in 0..j {
       not (own.above[i] is :heading(_) and own.above[j] is :heading(_))
     }
-  } by {
-    prove own.above[..j][i] == own.above[i]
   }
 }

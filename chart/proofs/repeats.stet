@@ -102,16 +102,7 @@ proof fn endings_share_top(bars: [Bar], body: Span, endings: [Ending], count: In
     every i in 0..j { endings[i].bars.end <= endings[j].bars.start }
   }
 
-  if count == 0 {
-    stretch_is_alike(bars, body)
-  } else {
-    endings_share_top(bars, body, endings, count - 1)
-    span = endings[count - 1].bars
-    prove is_in_repeat(bars, body.start, span.start - 1)
-    prove count == 1 or ending_over(bars, span.start - 1) is not none
-    prove is_in_repeat(bars, body.start, span.start)
-    stretch_is_alike(bars, span)
-  }
+  if count > 0 { endings_share_top(bars, body, endings, count - 1) }
 }
 
 proof fn endings_are_laid_out(bars: [Bar], body: Span, endings: [Ending]) {
@@ -126,10 +117,7 @@ proof fn endings_are_laid_out(bars: [Bar], body: Span, endings: [Ending]) {
 
   claim is_laid_out(bars, body, endings)
 
-  stretch_is_alike(bars, body)
   endings_share_top(bars, body, endings, endings.size)
-  repeat_has_ended(bars, body.start, end_of(body, endings))
-  prove is_repeat(bars, body.start, end_of(body, endings))
 }
 
 // What's played on each pass
@@ -157,7 +145,6 @@ proof fn passes_are_run(bars: [Bar], top: Int, done: Int, run: Run, count: Int) 
   if count > 0 {
     passes_are_run(bars, top, done, run, count - 1)
     pass_is_run_before(bars, top, done + count, run, bars.size)
-    prove pass_order(bars, top, done + count) == run.body.order() + run.ending.order()
   }
 }
 
@@ -174,8 +161,6 @@ proof fn repeat_is_played_at_top(bars: [Bar], top: Int, end: Int) {
   require 0 <= top < end and every index in top..end { is_in_repeat(bars, top, index) }
   claim band_order_before(bars, end)
     == band_order_before(bars, top) + passes_order(bars, top, last_pass_from(bars, top, 1))
-
-  prove is_in_repeat(bars, top, end - 1)
 
   if end > top + 1 { repeat_is_played_at_top(bars, top, end - 1) }
 }
@@ -195,10 +180,6 @@ proof fn plain_repeat_is_run(bars: [Bar], run: Run) {
 
   stretch_is_alike(bars, body)
   repeat_has_ended(bars, body.start, body.end)
-  prove is_repeat(bars, body.start, body.end)
-  prove every pass in 1..run.times { goes_back(bars, body.start, pass) } by {
-    prove is_played(bars, body.start, pass, body.end - 1)
-  }
 
   last_pass_is(bars, body.start, 1, run.times)
   passes_are_run(bars, body.start, 0, run, run.times)
@@ -253,27 +234,6 @@ proof fn mark_names_turns(bars: [Bar], endings: [Ending], turns: [Turn], k: Int,
     == any turn in turns { turn.ending == k and turn.has(pass) }
 }
 
-// On any pass, the band plays the body, and the endings of the turns that have that pass.
-proof fn pass_plays(
-  bars: [Bar],
-  body: Span,
-  endings: [Ending],
-  turns: [Turn],
-  pass: Int,
-  index: Int,
-) {
-  require is_laid_out(bars, body, endings) and are_turns(turns, endings) and 0 <= index < bars.size
-  claim is_played(bars, body.start, pass, index)
-    == (body.has(index)
-      or any turn in turns { turn.has(pass) and endings[turn.ending].bars.has(index) })
-
-  if endings.find_where(ending => ending.bars.has(index)) is some(k) {
-    mark_names_turns(bars, endings, turns, k, pass)
-    prove is_played(bars, body.start, pass, index) == names(bars[endings[k].bars.start], pass)
-    prove every j in 0..endings.size { j == k or not endings[j].bars.has(index) }
-  }
-}
-
 proof fn marks_are_endings(bars: [Bar], body: Span, endings: [Ending], index: Int) {
   require is_laid_out(bars, body, endings) and 0 <= index < bars.size
   claim (is_in_repeat(bars, body.start, index) and bars[index].ending is not none)
@@ -283,11 +243,6 @@ proof fn marks_are_endings(bars: [Bar], body: Span, endings: [Ending], index: In
       ending.bars.end == index + 1 and ending.close == bars[index].closes
     }
   }
-
-  if endings.first_where(ending => ending.bars.has(index)) is some(ending) {
-    prove is_under(bars, ending)
-    prove if index + 1 < ending.bars.end { not has_sign_before(bars, index + 1) }
-  }
 }
 
 proof fn one_ending_is_one(bars: [Bar], body: Span, endings: [Ending]) {
@@ -295,37 +250,14 @@ proof fn one_ending_is_one(bars: [Bar], body: Span, endings: [Ending]) {
   require endings.size > 0
   claim has_one_ending(bars, body.start) == (endings.size == 1)
 
-  if endings.size == 1 {
-    prove every index in 0..bars.size {
-      if is_in_repeat(bars, body.start, index) and bars[index].ending is not none {
-        index == endings[0].bars.start
-      }
-    } by {
-      marks_are_endings(bars, body, endings, index)
-    }
-  } else {
+  if endings.size > 1 {
     marks_are_endings(bars, body, endings, endings[0].bars.start)
-    marks_are_endings(bars, body, endings, endings[1].bars.start)
   }
 }
 
 proof fn pass_has_turn(bars: [Bar], body: Span, endings: [Ending], turns: [Turn], pass: Int) {
   require is_laid_out(bars, body, endings) and are_turns(turns, endings)
   claim has_ending_for(bars, body.start, pass) == any turn in turns { turn.has(pass) }
-
-  if turns.first_where(turn => turn.has(pass)) is some(turn) {
-    mark_names_turns(bars, endings, turns, turn.ending, pass)
-    marks_are_endings(bars, body, endings, endings[turn.ending].bars.start)
-  } else {
-    prove every index, bar in bars {
-      not (is_in_repeat(bars, body.start, index) and names(bar, pass))
-    } by {
-      marks_are_endings(bars, body, endings, index)
-      if endings.find_where(ending => ending.bars.start == index) is some(k) {
-        mark_names_turns(bars, endings, turns, k, pass)
-      }
-    }
-  }
 }
 
 proof fn pass_goes_back(bars: [Bar], body: Span, endings: [Ending], turns: [Turn], pass: Int) {
@@ -337,11 +269,6 @@ proof fn pass_goes_back(bars: [Bar], body: Span, endings: [Ending], turns: [Turn
   if endings.size > 0 { one_ending_is_one(bars, body, endings) }
   pass_has_turn(bars, body, endings, turns, pass + 1)
   pass_meets_close(bars, body, endings, turns, pass)
-  prove every index, bar in bars {
-    if is_in_repeat(bars, body.start, index) and bar.closes is not none {
-      ending_over(bars, index) is not none
-    }
-  }
 }
 
 proof fn pass_meets_close(bars: [Bar], body: Span, endings: [Ending], turns: [Turn], pass: Int) {
@@ -349,23 +276,6 @@ proof fn pass_meets_close(bars: [Bar], body: Span, endings: [Ending], turns: [Tu
   claim (any index, bar in bars {
     is_played(bars, body.start, pass, index) and bar.closes is not none
   }) == any turn in turns { turn.has(pass) and endings[turn.ending].close is not none }
-
-  if turns.first_where(turn => turn.has(pass) and endings[turn.ending].close is not none)
-      is some(turn) {
-    prove is_under(bars, endings[turn.ending])
-    pass_plays(bars, body, endings, turns, pass, endings[turn.ending].bars.end - 1)
-  } else {
-    prove every index, bar in bars {
-      if is_played(bars, body.start, pass, index) { bar.closes is none }
-    } by {
-      pass_plays(bars, body, endings, turns, pass, index)
-      if turns.first_where(turn => turn.has(pass) and endings[turn.ending].bars.has(index))
-          is some(turn) {
-        prove is_under(bars, endings[turn.ending])
-        prove if index + 1 < endings[turn.ending].bars.end { not has_sign_before(bars, index + 1) }
-      }
-    }
-  }
 }
 
 proof fn last_pass_of_chain(bars: [Bar], body: Span, endings: [Ending], turns: [Turn]) {
@@ -377,21 +287,15 @@ proof fn last_pass_of_chain(bars: [Bar], body: Span, endings: [Ending], turns: [
 
   spec last = passes_in(turns) + if endings.size == 1 { 1 } else { 0 }
   claim last_pass_from(bars, body.start, 1) == last
-  claim every pass in 1..last { goes_back(bars, body.start, pass) } by {
-    pass_goes_back(bars, body, endings, turns, pass)
-    chain_has_no_gap(turns, endings, turns.size, pass)
-    if endings.size > 1 { chain_has_no_gap(turns, endings, turns.size, pass + 1) }
-  }
+  claim every pass in 1..last { goes_back(bars, body.start, pass) }
 
   claim not goes_back(bars, body.start, last)
 
   prove every pass in 1..last { goes_back(bars, body.start, pass) } by {
     pass_goes_back(bars, body, endings, turns, pass)
     chain_has_no_gap(turns, endings, turns.size, pass)
-    if endings.size > 1 { chain_has_no_gap(turns, endings, turns.size, pass + 1) }
   }
 
-  prove every turn in turns { turn.passes.last <= passes_in(turns) }
   pass_goes_back(bars, body, endings, turns, last)
   last_pass_is(bars, body.start, 1, last)
 }
@@ -418,13 +322,6 @@ proof fn turn_is_run(
   claim passes_order(bars, body.start, passes.last)
     == passes_order(bars, body.start, passes.first - 1) + run.order()
 
-  prove every pass in passes.first..passes.last + 1 {
-    every index in 0..bars.size { is_played(bars, body.start, pass, index) == run.plays(index) }
-  } by {
-    prove every i, turn in turns { turn.has(pass) == (i == nth) }
-    pass_plays(bars, body, endings, turns, pass, index)
-  }
-
   passes_are_run(bars, body.start, passes.first - 1, run, run.times)
 }
 
@@ -437,13 +334,6 @@ proof fn skipping_is_run(bars: [Bar], body: Span, endings: [Ending], turns: [Tur
   spec done = passes_in(turns)
   claim passes_order(bars, body.start, done + 1)
     == passes_order(bars, body.start, done) + run.order()
-
-  prove every turn in turns { turn.passes.last <= done }
-  prove every index in 0..bars.size {
-    is_played(bars, body.start, done + 1, index) == run.plays(index)
-  } by {
-    pass_plays(bars, body, endings, turns, done + 1, index)
-  }
 
   passes_are_run(bars, body.start, done, run, 1)
 }

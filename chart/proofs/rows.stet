@@ -189,10 +189,7 @@ proof fn word_is_due(reader: Reader, page: Sheet, last_line: LastLine, word: Str
       mark_is_mark(mark.passes)
       word_is_in_bar(word)
     }
-    :simile => {
-      prove word == "%"
-      word_is_in_bar(word)
-    }
+    :simile => { prove word == "%" }
     :symbol => {
       symbol = page.bars[index].symbols[reader.bar.symbols.size]
       prove word == symbol.text()

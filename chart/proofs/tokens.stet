@@ -47,17 +47,12 @@ proof fn first_word_comes_off(text: [u8]) {
 
   prove rest == text[word.size..].trim()
   word_is_one(word)
-  parts_one([], ' ')
   if word.size < text.size {
     spaces = text[word.size + 1..text.size - rest.size]
     prove text == word + " " + (spaces + rest)
     space_parts_words(word, spaces + rest)
     spaces_add_no_word(rest, spaces)
   }
-
-  prove words_of(text) == [word] + words_of(rest)
-  prove words_of(text)[0] == word
-    and every i, other in words_of(rest) { words_of(text)[i + 1] == other }
 }
 
 // It has no stroke and no sign for a count.
@@ -75,6 +70,4 @@ pub proof fn count_reads_back(count: Int, word: Str) {
   claim bar_line_of(word) is none
     and count_digits(word) is some(digits)
     and digits == decimal(count)
-
-  decimal_is_digits(count)
 }

@@ -4,9 +4,6 @@ part of reader
 
 proof fn number_reads_again(number: Times) {
   claim are_digits(decimal(number)) and decimal(number).parse_digits(10) == number
-
-  decimal_is_digits(number)
-  decimal_back(number)
 }
 
 proof fn range_cuts_again(passes: Passes) {
@@ -14,11 +11,6 @@ proof fn range_cuts_again(passes: Passes) {
   claim range_word(passes).trim() == range_word(passes)
   claim halves.0.parse_digits(10) == passes.first
     and (halves.1 else halves.0).parse_digits(10) == passes.last
-
-  range_is_numbers(passes)
-  number_reads_again(passes.first)
-  number_reads_again(passes.last)
-  if passes.first < passes.last { cut_join(decimal(passes.first), '-', decimal(passes.last)) }
 }
 
 spec fn are_ranges(words: [Str], ranges: [Passes]) -> Bool {
@@ -32,10 +24,7 @@ proof fn mark_splits_again(ranges: [Passes]) {
   claim are_numbers(words.join(",")) and words.join(",").parts(',') == words
 
   ranges_are_numbers(ranges)
-  range_is_numbers(ranges[ranges.size - 1])
   before = ranges[..ranges.size - 1]
-  prove words[..before.size] == before.map(passes => range_word(passes))
-  parts_join(words[..before.size].join(","), ',', words[before.size])
   if ranges.size > 1 { mark_splits_again(before) }
 }
 
@@ -53,10 +42,7 @@ proof fn mark_has_one_stop(ranges: [Passes], mark: Str) {
     and numbers.replace(".-", "-") == numbers
     and numbers.replace(".", ",") == numbers
 
-  ranges_are_numbers(ranges)
   nothing_is_replaced(numbers, ".,", ",")
-  nothing_is_replaced(numbers, ".-", "-")
-  nothing_is_replaced(numbers, ".", ",")
 }
 
 // Every word of a row is a token
@@ -64,8 +50,6 @@ proof fn mark_has_one_stop(ranges: [Passes], mark: Str) {
 proof fn symbol_is_plain(symbol: Symbol) {
   require if symbol is :chord(chord) { chord.is_writable() }
   claim is_plain_word(symbol.text()) and is_in_bar(symbol.text())
-
-  if symbol is :chord(chord) { chord_is_one_word(chord) }
 }
 
 proof fn mark_is_mark(ranges: [Passes]) {
@@ -82,7 +66,7 @@ proof fn bar_has_tokens(sheet: Sheet, index: Int) {
   claim every word in bar_words(bar) { is_token(word) }
 
   if bar.ending is some(mark) { mark_is_mark(mark.passes) }
-  prove every symbol in bar.symbols { is_token(symbol.text()) } by { symbol_is_plain(symbol) }
+  prove every symbol in bar.symbols { is_token(symbol.text()) }
 }
 
 proof fn row_has_tokens(sheet: Sheet, index: Int) {
@@ -90,9 +74,6 @@ proof fn row_has_tokens(sheet: Sheet, index: Int) {
   decreases sheet.bars.size - index
   claim every word in words_after(sheet.bars, index) { is_token(word) }
 
-  prove is_bar_line(line_after(sheet.bars, index))
-
-  if sheet.bars[index].closes?.times is some(times) { decimal_is_digits(times) }
   if not ends_row(sheet.bars, index) {
     bar_has_tokens(sheet, index + 1)
     row_has_tokens(sheet, index + 1)

@@ -88,6 +88,4 @@ pub proof fn rewritten_is_writable(before: Sheet, after: Sheet, has_numbers: Boo
       and if b.bass is some(bass) { bass.is_number() == has_numbers },
   )
   claim is_writable(after)
-
-  prove have_chords_in(after.bars, has_numbers)
 }

@@ -14,12 +14,10 @@ proof fn joined_words(words: [[u8]]) {
   require every word in words { is_word(word) }
   claim words_of(words.join(" ")) == words and has_row_bytes(words.join(" "))
 
-  parts_one([], ' ')
   if words.last() is some(last) {
     before = words[..words.size - 1]
     joined_words(before)
     word_is_one(last)
-    space_parts_words(before.join(" "), last)
   }
 }
 
@@ -27,11 +25,6 @@ proof fn bar_words_join(bar: Bar) {
   require has_writable_symbols(bar)
   claim words_of(bar_words(bar).join(" ")) == bar_words(bar)
     and has_row_bytes(bar_words(bar).join(" "))
-
-  if bar.ending is some(mark) { ranges_are_numbers(mark.passes) }
-  prove every symbol in bar.symbols { is_word(symbol.text()) } by {
-    if symbol is :chord(chord) { chord_is_one_word(chord) }
-  }
 
   joined_words(bar_words(bar))
 }
@@ -102,13 +95,9 @@ proof fn word_follows_gap(head: [u8], word: [u8]) {
   require ends_in_gap(head) and is_word(word)
   claim words_of(head + word) == words_of(head) + [word]
 
-  word_is_one(word)
-  parts_one([], ' ')
   if not head.is_empty() {
     before = head[..head.size - 1]
     prove head == before + " " + [] and head + word == before + " " + word
-    space_parts_words(before, word)
-    space_parts_words(before, [])
   }
 }
 
@@ -119,8 +108,6 @@ proof fn cell_adds_words(head: [u8], line: [u8], left: [u8], content: [u8], righ
 
   word_follows_gap(head, line)
   spaces_add_no_word(head + line, left)
-  space_parts_words(head + line + left, content)
-  spaces_add_no_word(head + line + left + " " + content, right)
 }
 
 proof fn row_has_words(row: Row, bars: [Bar], first: Int, count: Int) {
@@ -128,13 +115,7 @@ proof fn row_has_words(row: Row, bars: [Bar], first: Int, count: Int) {
   claim row.words_before(count) + words_after(bars, first + count - 1) == row_words(bars, first)
   claim row_end(bars, first + count - 1) == row_end(bars, first)
 
-  prove row.cells[count - 1].shows(bars, first + count - 1)
-
-  if count > 1 {
-    row_has_words(row, bars, first, count - 1)
-    prove row.cells[count - 2].shows(bars, first + count - 2)
-      and not ends_row(bars, first + count - 2)
-  }
+  if count > 1 { row_has_words(row, bars, first, count - 1) }
 }
 
 proof fn row_is_next(sheet: Sheet, row: Row, first: Int, text: [u8]) {
@@ -143,9 +124,6 @@ proof fn row_is_next(sheet: Sheet, row: Row, first: Int, text: [u8]) {
     == Progress { bars: first + row.cells.size, lines: 0 }
 
   row_has_words(row, sheet.bars, first, row.cells.size)
-  prove row.cells[row.cells.size - 1].shows(sheet.bars, first + row.cells.size - 1)
-  prove words_of(text) == row_words(sheet.bars, first)
-  prove is_line(text)
 }
 
 spec fn is_row_text(text: [u8], row: Row) -> Bool {
@@ -168,7 +146,6 @@ proof fn line_is_next(sheet: Sheet, index: Int, nth: Int) {
   claim shown(lines).get(shown(lines[..nth]).size) == lines[nth]
   claim is_line(line_text(lines[nth], sheet.key))
 
-  prove lines == lines[..nth] + [lines[nth]] + lines[nth + 1..]
   prove are_writable(lines, index == 0)
 }
 
@@ -181,13 +158,5 @@ proof fn lines_split_again(sheet: Sheet, lines: [[u8]]) {
   (before, last) = (lines[..lines.size - 1], lines[lines.size - 1])
   prove is_clean(last)
   prove not last.contains("\u{feff}")
-  parts_join(before.join("\n"), '\n', last)
-  if lines.size > 1 {
-    lines_split_again(sheet, before)
-    head = before.join("\n")
-    prove every at in 0..text.size + 1 { not appears_at(text, "\u{feff}", at) } by {
-      prove not appears_at(head, "\u{feff}", at)
-        and not appears_at(last, "\u{feff}", at - head.size - 1)
-    }
-  }
+  if lines.size > 1 { lines_split_again(sheet, before) }
 }
