@@ -37,11 +37,13 @@ test "a minor key's roots are spelled by their distance above its own note too" 
 
 test "a bass note outside the scale is spelled from its root" {
   expect moved("E/Ab Fm/G# C/A# D/Gb Ab/F#", "C", "C") == "E/G# Fm/Ab C/Bb D/F# Ab/Gb"
+  expect moved("Cdim/F#", "C", "C") == "Cdim/Gb"
 }
 
 test "outside the scale, a note gets its plain name" {
   expect moved("Ab Bb Eb", "C", "Db") == "A B E"
   expect moved("E/G# D#dim", "C", "B") == "D#/G Ddim"
+  expect moved("C#dim", "C", "E") == "Fdim"
 }
 
 test "a number is read in the old key" {

@@ -39,6 +39,10 @@ test "a count ends its row" {
   expect rewritten("|: C :| 3x F | G") == "|: C :| x3\n|  F  | G |\n"
 }
 
+test "a repeat sign takes the place of a double line" {
+  expect rewritten("| C || |: F :|") == "| C |: F :|\n"
+}
+
 test "an ending's mark is written in one way" {
   expect rewritten("|: C |1.-3., 5. D :|4. E :|") == "|: C | 1-3,5. D :| 4. E :|\n"
 }
