@@ -25,11 +25,12 @@ Reading
 - A key is never guessed. A chart without one can be unfolded, but not transposed or numbered. A second
   `Key:` line is refused.
 - Only one mistake is reported. One in the typing comes before one in how repeats and endings match.
+- A chart that would play 2^63 bars or more is refused.
 - A column counts characters from 1, and a tab is one. A line ends at LF, CR LF or CR.
 - A bar doesn't run on from one line to the next. A blank bar is a mistake, but `:|` and the bar line
   after it count as one, and so do `|| |:`.
 - A heading with no bars is a mistake, and so is a field after the first bar. The name of either can't
-  be blank, even if it's a no-break space.
+  be blank, and a no-break space counts as blank.
 - A byte order mark is ignored wherever it is, and takes no column.
 - In a field, a comma or hyphen that isn't part of a chord counts as a space even at either end, as in
   `Intro: Am - G -`, and a count may have spaces by its x, as in `Intro: Am x 4`. Both are mistakes.
@@ -41,6 +42,7 @@ Reading
 Endings
 - A repeat's endings have to name each pass once, with no gaps, and each pass but the last needs a
   `:|` to go back by. The highest number is the last pass.
+- A repeat needs a bar before its first ending.
 - If there's only one ending, the band goes round once more and skips it.
 - A `:|` that would never send the band back, as the second in `|: C |1. F :|2. G :|`, is unmatched.
 - A count on an ending's `:|` has to equal the number of passes.

@@ -109,22 +109,47 @@ Nor are chords in a heading or a comment played or transposed.
 
 ## What's proved
 
+**Playing.** These start from the bars, signs and positions that were read from the text.
+
+- The bars come out in the order that a band plays them, as chart/band.stet defines it. Every written
+  bar is played at least once, and there are exactly `played_count`.
+- Each played bar has the position and the chords of its written bar, and the nearest heading above it.
+  A `%` has the chords that were played just before it was first reached. No played bar is blank.
+- A chart whose typing can be read is refused just when it has an unmatched repeat, an unreachable
+  ending, an ending on a repeat's first bar, a count that disagrees with its endings, or too many bars
+  to count. chart/faults.stet defines those. The mistake that's reported is one that the chart has,
+  and but for too many bars, its position is that of a sign which is at fault in that way.
+
+**Rewriting.** music/rules.stet has the rules, and rewriting.stet the claims about several calls.
+
 - Transposing moves every root and bass note as many semitones as the key moves, and numbering keeps
   every pitch. Neither changes anything else about a chord or a bar, or the order of play.
-- After transposing, a note of the new key's scale is spelled as its key signature has it, and no
-  note has a double sharp or flat.
-- Unfolding plays every written bar at least once, and gives exactly `played_count` bars.
-- No chart makes the library panic, and reading one always ends. It can still run out of memory.
+- After transposing, a note of the new key's scale is spelled as its key signature has it, and after
+  numbering it's a bare number. Any other is spelled as NOTES.md says for its kind of chord, with no
+  double sharp or flat. How a note was typed makes no difference.
+- Whatever `write` gives, `read` accepts. The text reads back with the same key, fields, comments,
+  headings, bars, repeats and endings, and unfolds to the same chords and sections in the same order.
+  That holds for every chart, whether it was read, transposed or numbered.
+
+**Safety.** No chart makes the library panic, and reading one always ends. It can still run out of
+memory, and the proofs say nothing of a call that does.
+
+No rule is left to a check at run time. The steps of the proofs are in chart/proofs and music/proofs.
 
 ## What's only tested
 
-The first three proofs are about a chart once it's been read, and before it's written. Reading and
-writing text, which includes a key's name, are tested, on generated charts among others: the rewritten
-text has to read back as the same bars, with each note moved, and its bar lines have to be aligned.
-
-The playing order, and which repeats and endings are refused, are tested against a separate model of
-a band. The positions of mistakes, `%`, the spelling of numbers and of notes outside the scale, and
-the C interface are tested by examples. test/hosts.sh builds and runs the C programs.
-
-Which fields are reported as lines of chords, and which headings as having a count, are tested on
-generated ones. So is the rule that a count anywhere in a row or a heading is obeyed or reported.
+- **Reading what a typist typed.** The proofs show that the library reads its own writing rightly, but
+  not other ways to type a chart, such as `|:C|F:|3x`, `B♭` or `Key: A minor`. Nor do they show that a
+  position is the right line and column. Generated charts test each bar's and sign's position, with
+  tabs, accents and every kind of line end. They're also played against a separate model of a band.
+- **Mistakes in the typing,** which include a `|:` or `:|` that has no bar of its own. A few kinds are
+  tested on generated charts, and the rest by examples. So is where too many bars are reported, and
+  which sign is reported when several are at fault, as when two endings name one pass.
+- **Whether a chord is major, minor or diminished,** which decides how a root outside the scale is
+  spelled. It's tested by examples.
+- **How the written page looks.** Its bar lines are tested for alignment on generated charts. That it
+  keeps the typist's rows, double lines and blank lines is tested by examples.
+- **Which fields are reported as lines of chords, and which headings as having a count.** These are
+  tested on generated ones. So is the rule that a count anywhere in a row or a heading is obeyed or
+  reported.
+- **The C interface, and very large charts.** test/hosts.sh builds and runs the C programs.

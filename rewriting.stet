@@ -2,14 +2,14 @@
 
 part of chord_chart
 
-// Whatever chart is written, the text can be read. It has the same key, and unfolds to as many
-// bars, with the same chords and sections in the same order.
+// Whatever chart is written, the text can be read. It has the same key, lines, bars and signs, and
+// unfolds to as many bars, with the same chords and sections in the same order.
 pub proof fn written_chart_reads_back(chart: Chart, text: Text, max_bars: Int) {
   require chart.write() returns _ and text == chart.write()
 
   claim Chart.read(text) succeeds
   claim if Chart.read(text) returns again {
-    again.sheet.key == chart.sheet.key
+    is_copy_of(again.sheet, chart.sheet)
       and are_played_alike(chart.unfold(max_bars), again.unfold(max_bars), (a, b) => a == b)
   }
 
