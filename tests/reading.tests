@@ -44,6 +44,10 @@ test "fields and comments aren't bars" {
   expect played("#4dim | 5") == "#4dim|5"
 }
 
+test "a row that begins with a double sharp isn't a comment" {
+  expect played("| 1 |\n##4 | 6m |") == "1|##4|6m"
+}
+
 test "a heading or a field that would hide bars is reported" {
   expect played("[Verse]\n| C |\n [Chorus]\n[Out]\n| C |") == "empty_section at 3:2"
   expect played("| C |\nChorus:\n") == "empty_section at 2:1"
