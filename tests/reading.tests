@@ -1,5 +1,5 @@
 import ../chord_chart { Chart }
-import ./helpers { played, unfolded }
+import ./helpers { bars_of, played, unfolded }
 
 test "bars are read with or without spaces and outer bar lines" {
   expect played(each("| C | F G7/B |", "|C|F G7/B|", "C | F\tG7/B", "|| C ||\n\n| F G7/B"))
@@ -46,6 +46,18 @@ test "fields and comments aren't bars" {
 
 test "a row that begins with a double sharp isn't a comment" {
   expect played("| 1 |\n##4 | 6m |") == "1|##4|6m"
+}
+
+test "a row is played alike without its first bar line, whatever chord it begins with" {
+  quality = each("", "m7", "dim", "6/9")
+  for sign in ["", "#", "##", "b", "bb", "♯", "♯♯", "♭", "♭♭"] {
+    letters = "ABCDEFG".char_list().map(letter => "{letter}{sign}")
+    numbers = "1234567".char_list().map(degree => "{sign}{degree}")
+    for root in letters + numbers {
+      row = "{root}{quality} | N.C. |"
+      expect played("| N.C. |\n{row}") == bars_of(Chart.read("| N.C. |\n| {row}"))
+    }
+  }
 }
 
 test "a heading or a field that would hide bars is reported" {
