@@ -7,6 +7,7 @@ part proofs/writable, proofs/words, proofs/rows, proofs/lines
 
 import ../music/chords { Chord, chord_is_one_word, chord_reads_back, read_chord }
 import ../music/keys { Key, key_reads_back, read_key }
+import ../music/notes { read_note }
 import ./excerpt { Excerpt }
 import ./fields { is_chord_list }
 import ./form { Times }
@@ -139,8 +140,7 @@ fn Reader.read_line(edit self, line: Excerpt) fails Mistake {
 
 // A row in numbers may begin with a chord such as #4dim.
 fn is_comment(line: Str) -> Bool {
-  text = line.strip_prefix("#") else return false
-  not (text.get(0) is some('1'..='7') and text.has('|'))
+  line.starts_with("#") and not (read_note(line) is not none and line.has('|'))
 }
 
 // A line that begins with `[name]` or `name:`.
