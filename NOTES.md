@@ -20,7 +20,7 @@
 Reading
 - Whatever isn't understood in a row is reported at its position, and never skipped.
 - Nested repeats, D.C., D.S. and coda signs are refused at their position. A `|:` that's still open at
-  the next `|:` is unmatched.
+  the next `|:` is unmatched. A count or a jump in a heading is reported at the heading's start.
 - A `:|` with no `|:` is unmatched, and never means "from the top".
 - A key is never guessed. A chart without one can be unfolded, but not transposed or numbered. A second
   `Key:` line is refused.

@@ -107,6 +107,10 @@ as in `[Chorus x 2]` or `[Chorus-2x]`. An x or X that touches another letter is 
 `[Mix 2]` is just a name. Words aren't read, so `[Chorus twice]` is played once, with no warning.
 Nor are chords in a heading or a comment played or transposed.
 
+**Jumps aren't followed,** so write their bars out. One in a row is a mistake, and so is a heading
+with 𝄋, 𝄌, D.C., D.S., Da Capo, Dal Segno, al Coda, al Fine or To Coda, in capitals or not. `[Coda]`
+is just a name.
+
 ## What's proved
 
 **Playing.** These start from the bars, signs and positions that were read from the text.
@@ -149,7 +153,7 @@ No rule is left to a check at run time. The steps of the proofs are in chart/pro
   spelled. It's tested by examples.
 - **How the written page looks.** Its bar lines are tested for alignment on generated charts. That it
   keeps the typist's rows, double lines and blank lines is tested by examples.
-- **Which fields are reported as lines of chords, and which headings as having a count.** These are
-  tested on generated ones. So is the rule that a count anywhere in a row or a heading is obeyed or
-  reported.
+- **Which fields are reported as lines of chords, and which headings as having a count or a jump.**
+  These are tested on generated ones. So are the rules that a count anywhere in a row or a heading is
+  obeyed or reported, and that a jump there is reported.
 - **The C interface, and very large charts.** test/hosts.sh builds and runs the C programs.

@@ -22,8 +22,9 @@ import ./sheet {
   Bar, EndingMark, Line, Passes, RepeatEnd, Sheet, Symbol, are_filled, only_chords_differ,
 }
 import ./tokens {
-  BarLine, are_tokens, bar_line_of, count_digits, count_reads_back, has_count, is_bar_line,
-  is_ending_mark, is_in_bar, is_mark, is_plain_word, is_token, next_token, sign_of, word_is_in_bar,
+  BarLine, are_tokens, bar_line_of, count_digits, count_reads_back, has_count, has_jump,
+  is_bar_line, is_ending_mark, is_in_bar, is_mark, is_plain_word, is_token, next_token, sign_of,
+  word_is_in_bar,
 }
 
 type Reader {
@@ -204,8 +205,9 @@ fn Reader.add_heading(edit self, name: Str, at: Position) fails Mistake {
 
   @refuse_empty_section()
 
-  // Otherwise [Chorus x2] would be played once.
+  // Otherwise [Chorus x2] would be played once, and [D.C.] played straight through.
   if has_count(name) { fail Mistake { problem: :stray_count, at } }
+  if has_jump(name) { fail Mistake { problem: :unknown_symbol, at } }
 
   @bar.add_above(:heading(name))
   @waiting_heading = at

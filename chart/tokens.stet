@@ -130,4 +130,29 @@ pub fn has_count(name: Str) -> Bool {
   false
 }
 
+const jumps: List<Text> = ["d.c", "d.s", "da capo", "dal segno", "al coda", "al fine", "to coda"]
+
+// Looks for a jump anywhere in a heading's name. `Coda` by itself only names a section.
+pub fn has_jump(name: Str) -> Bool {
+  claim never panics
+  claim terminates
+
+  if name.contains("𝄋") or name.contains("𝄌") { return true }
+  chars = unicode.words(name).join(" ").lower_ascii().char_list()
+  jumps.any(jump => has_phrase(chars, jump.char_list()))
+}
+
+// A phrase that touches another letter doesn't count, as `al fine` in `real fine`.
+fn has_phrase(chars: [Char], phrase: [Char]) -> Bool {
+  for start in 0..chars.size {
+    if chars[start..].starts_with(phrase)
+        and not is_letter(chars.get(start - 1))
+        and not is_letter(chars.get(start + phrase.size)) {
+      return true
+    }
+  }
+
+  false
+}
+
 fn is_letter(neighbor: Char?) -> Bool { neighbor is some(c) and unicode.is_letter(c) }

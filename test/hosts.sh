@@ -134,6 +134,9 @@ END
 { echo 'Key: C'; printf 'Takes: C-'; repeated '7-' 2000000 | tr -d '\n'; printf '\n| C |\n'; } >takes.txt
 check_count takes.txt 1
 
+{ printf 'Key: C\n['; repeated 'Ltd.Co real fine ' 300000 | tr -d '\n'; printf ']\n| C |\n'; } >name.txt
+check_count name.txt 1
+
 { printf '['; repeated 'x  Mix 2, ' 500000 | tr -d '\n'; printf 'x 2]\n| C |\n'; } >heading.txt
 check 1 bars heading.txt <<'END'
 heading.txt:1:1: a count such as x3 has to come straight after a :|

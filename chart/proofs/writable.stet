@@ -66,7 +66,9 @@ pub spec fn is_line(text: [u8]) -> Bool {
 
 spec fn is_heading_name(name: Str) -> Bool {
   opaque
-  is_line(name) and not (name.is_blank() or name.has(']') or name.has('|')) and not has_count(name)
+  is_line(name)
+    and not (name.is_blank() or name.has(']') or name.has('|'))
+    and not (has_count(name) or has_jump(name))
 }
 
 spec fn is_field(text: Str) -> Bool {
