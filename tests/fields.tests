@@ -27,6 +27,10 @@ test "a comma or a hyphen at either end doesn't hide a line of chords" {
   expect played(with_intro(each("Am,", "- Am", "-"))) == "Am|G"
 }
 
+test "an intro with only beats between its chords is reported" {
+  expect played(with_intro(each("Am///G///", "Am/Dm/", "C/E//F//"))) == "unknown_line at 2:8"
+}
+
 test "an intro with bar lines is played and transposed" {
   chart = Chart.read(with_intro("|: Am G :| x4"))
   expect chart.played_count() == 6
