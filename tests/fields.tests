@@ -124,6 +124,25 @@ test "every pair of words is reported or copied, whatever is between them" {
   }
 }
 
+test "a space after a beat makes no difference, unless it parts a chord from its bass" {
+  beats = each("/", "//", "///")
+  end = each("", "/", "/Dm")
+  for first in Word.all.filter(word => word.kind == :chord) {
+    for second in Word.all {
+      // A hyphen at the end counts as a space.
+      is_bass = beats == "/" and second is :plain | :hyphen and end == ""
+      is_one_chord = is_bass and first != :hyphen_bass
+      spaced = played(with_intro("{first.typed}{beats} {second.typed}{end}"))
+      expect played(with_intro("{first.typed}{beats}{second.typed}{end}"))
+        == if is_one_chord { "Am|G" } else { spaced }
+    }
+  }
+}
+
+test "a field with a slash that isn't a beat is copied" {
+  expect played(with_intro(each("A/B", "- A/B,", "AC/DC", "N/A", "A/7", "12/3/68"))) == "Am|G"
+}
+
 const scraps: List<Text> = [
   " Am", " C-", " G7(b9,#11)", " ", " ", "7", "-", "/", "/", "/E", " .", " N.C.", " N.C", " NC",
 ]
