@@ -93,7 +93,7 @@ NOTES.md has the finer rules.
 **A field is copied, and never played or transposed.** To have an intro played, give it bar lines, as
 in `Intro: |: Am G :| x4`. Without them it's reported as a mistake if it's two or more items, each a
 letter chord, a beat, `N.C.`, `%` or a count, and at least one is a chord. Spaces, commas or hyphens
-come between items, and each beat after a chord is one, so `Am-G`, `Am x4` and `E7///` are reported.
+come between items, but a `/` beat needs none, so `Am-G`, `Am x4`, `E7///` and `Am//G//` are reported.
 Every other field is copied with no warning, and that includes:
 
 - a single chord, since `Intro: Am` can't be told from `Side: B2`

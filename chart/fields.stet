@@ -15,6 +15,10 @@ pub fn is_chord_list(text: Str) -> Bool {
   claim terminates
 
   spaced = unicode.words(text).join(" ")
+
+  // Below, a bass note passes for a beat and a chord, which only matters if its chord is alone.
+  if read_chord(spaced.trim_chars(gaps)) is not none { return false }
+
   var rest = spaced.trim_end_chars(gaps), items = List<Item>()
   while not rest.is_empty() {
     decreases rest.size
@@ -34,7 +38,7 @@ fn split_last_item(text: Str) -> (Str, Item)? {
 
   if text.strip_suffix("/") is some(before) { return (before, :other) }
   for start in reverse 0..text.size {
-    if start > 0 and not gaps.has(text[start - 1]) { continue }
+    if start > 0 and not (gaps.has(text[start - 1]) or text[start - 1] == '/') { continue }
     (before, last) = (text[..start], text[start..])
     if last[0] is 'A'..='G' { return read_chord(last).map(_ => (before, Item.chord)) }
     if last == "%" or sign_of(last) is not none or count_digits(last) is not none {
