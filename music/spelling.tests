@@ -30,6 +30,11 @@ test "a root outside the scale is spelled by its kind of chord" {
   expect moved("Bb G#dim7 F#m7b5", "Am", "Dm") == "Eb C#dim7 Bm7b5"
 }
 
+test "a chord's kind decides its root, however its quality is typed" {
+  expect moved("C#m7(-5) C#m9-5 C#(dim) F#(m7)", "C", "D") == "D#m7(-5) D#m9-5 D#(dim) G#(m7)"
+  expect moved("D#m7(-5) D#m9-5", "C", "G") == "A#m7(-5) A#m9-5"
+}
+
 test "a minor key's roots are spelled by their distance above its own note too" {
   expect moved("A# Db D# Gb Ab", "Am", "Am") == "Bb C# Eb F# G#"
   expect moved("Bbm Dbm Ebm Gbm Abm", "Am", "Am") == "A#m C#m D#m F#m G#m"
