@@ -65,3 +65,36 @@ test "a chord's flavor is told from its quality" {
   expect minor.filter(quality => flavor_of(quality) != :minor).is_empty()
   expect diminished.filter(quality => flavor_of(quality) != :diminished).is_empty()
 }
+
+test "a minor chord is diminished just when its fifth is flat, however that's typed" {
+  third = each("m", "mi", "min", "-", "M", "maj", "")
+  for top in ["7", "9", "11", "13"] {
+    for sign in ["b", "♭", "-", "#", "♯", "+"] {
+      for degree in [5, 9] {
+        is_flat_fifth = degree == 5 and sign is "b" | "♭" | "-"
+        right: Flavor = if third is "M" | "maj" | "" {
+          :major
+        } else if is_flat_fifth {
+          :diminished
+        } else {
+          :minor
+        }
+
+        for (left, end) in [("", ""), ("(", ")"), ("(11,", ")")] {
+          expect flavor_of("{third}{top}{left}{sign}{degree}{end}") == right
+        }
+      }
+    }
+  }
+}
+
+test "brackets don't change a chord's flavor, except that a hyphen in them is a flat" {
+  for first in quality_pieces {
+    for second in quality_pieces {
+      bracketed = "({first}{second})"
+      if not is_quality(bracketed) { continue }
+      expect flavor_of(bracketed)
+        == if first == "-" { :major } else { flavor_of("{first}{second}") }
+    }
+  }
+}
