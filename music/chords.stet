@@ -76,13 +76,15 @@ fn is_quality(text: Str) -> Bool {
 // The kind of chord, as far as it matters to how its root is spelled.
 pub type Flavor = major | minor | diminished
 
+// A hyphen means minor if it comes first, and a flat anywhere else, as in C(-5) and Cm9-5.
 pub fn flavor_of(quality: Str) -> Flavor {
-  if quality.starts_with("omit") { return :major }
-  if ["dim", "o", "°", "º", "ø", "Ø"].any(sign => quality.starts_with(sign)) { return :diminished }
+  bare = quality.trim_prefix("(")
+  if bare.starts_with("omit") { return :major }
+  if ["dim", "o", "°", "º", "ø", "Ø"].any(sign => bare.starts_with(sign)) { return :diminished }
+  if ["maj", "ma7", "ma9", "ma1"].any(sign => bare.starts_with(sign)) { return :major }
 
-  says_major = ["maj", "ma7", "ma9", "ma1"].any(sign => quality.starts_with(sign))
-  if says_major or quality.get(0) is not some('m' | '-') { return :major }
-  if ["b5", "♭5", "7-5"].any(sign => quality.contains(sign)) { :diminished } else { :minor }
+  after_minor = bare.strip_prefix("m") else quality.strip_prefix("-") else return :major
+  if ["b5", "♭5", "-5"].any(sign => after_minor.contains(sign)) { :diminished } else { :minor }
 }
 
 // Returns the chord as a chart writes it. A caret keeps a number apart from a quality that begins
