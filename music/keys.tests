@@ -19,6 +19,17 @@ test key_named {
   "D dorian" => "no key"
 }
 
+test "every way to type a mode is read as that mode" {
+  space = each("", " ")
+  for word in ["", "M", "maj", "Maj", "major", "MAJOR"] {
+    expect key_named("E{space}{word}") == "E"
+  }
+
+  for word in ["m", "-", "min", "Min", "minor", "MINOR"] {
+    expect key_named("E{space}{word}") == "Em"
+  }
+}
+
 test "every key reads back from its name" (key: Key) { expect read_key(key.name()) == key }
 
 fn pitch_in(key: Str, note: Str) -> Int? { (try read_key(key)).pitch_of((try read_note(note)).0) }

@@ -24,6 +24,11 @@ test "every note reads back from its name" (note: Note) {
   expect read_note(name) == (note, "")
 }
 
+test "the signs ♯ and ♭ are read as # and b are" (note: Note) {
+  name = note.name().replace("#", "♯").replace("b", "♭")
+  expect read_note(name) == (note, "")
+}
+
 test "the line of fifths runs from Fb to B#" {
   var names = List<Text>()
   for fifths in -8..=12 { names.push(note_at(fifths).name()) }

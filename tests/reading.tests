@@ -10,6 +10,10 @@ test "a bar can have beats and silence" {
   expect played("| C / . G | F/A/// | N.C. | NC // |") == "C / / G|F/A / / /|N.C.|N.C. / /"
 }
 
+test "silence can be typed in three ways" {
+  expect played("| C {each("N.C.", "N.C", "NC")} |") == "C N.C."
+}
+
 test "a chart can be in numbers" { expect played("| 1 6m | 4/6 57 | b7 |") == "1 6m|4/6 5^7|b7" }
 
 test "each bar knows where it's written, whatever ends the lines" {
