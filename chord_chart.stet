@@ -92,7 +92,12 @@ export fn describe_problem(problem: Problem) -> Str { problem.message }
 export fn describe_refusal(refusal: Refusal) -> Str { refusal.message }
 
 // Returns the chart's key, such as Bb or F#m, or none if it has no Key line.
-export fn Chart.key_name(self) -> Text? { @sheet.key.map(key => key.name()) }
+export fn Chart.key_name(self) -> Text? {
+  claim (result is none) == (@sheet.key is none)
+  claim if result is some(name) and @sheet.key is some(key) { name == key.text() }
+
+  @sheet.key.map(key => key.name())
+}
 
 // Returns how many bars are played, without unfolding them.
 export fn Chart.played_count(self) -> Int { @form.played_count }
