@@ -3,6 +3,22 @@
 ## Open questions
 - **Should `Chorus: x2` before the first bar be reported?** It's a field with no chord, so it's copied
   like `Speed: 2x`, and its count repeats nothing. So is `Intro x2: Am`, whose count is in its name.
+- **Should a heading that looks like an ending be reported?** `[1.]`, `1:` and `[1st ending]` name
+  sections, so the bars under them are played on every pass. Reporting them would refuse a chart whose
+  verses are numbered that way.
+- **Should a heading that has a key or chords be reported?** `[Key: D]` is copied unchanged into any
+  key. So is the `Am G` of `Am G : | F |`, which isn't played, though it may be a bar with a mistyped
+  `:|`. Reporting chords would refuse `[A-B]` too.
+- **Should other marks between a field's chords count as spaces?** `Intro: Am – G`, with a word
+  processor's dash, and `Intro: Am; G` are copied in the old key. They could be reported like `Am - G`.
+- **Should a comment need a space after its `#`?** Now `#2nd time: | F |` is played as a section, and
+  `#4dim 5` is a comment. If it did, both could be reported, but so would `#horns in`.
+- **Should numbers that can be read two ways be refused?** `45` is a power chord on 4, `2-5` is one
+  minor chord, `4/4` has a bass note, and `| 1. . . |` is a first ending. They may mean two chords, a
+  time signature, and a chord with its beats.
+- **Should a minor key spell more of its roots with flats?** In Am, Bbm is rewritten as A#m, and the Ab
+  of `Am Ab G` as G#. They could be spelled as in C major, but then the major chord on the leading
+  note would be Ab too.
 
 ## Rules that must always hold
 1. The bars come out in the order that a band would play them, and no written bar is left out.
@@ -31,6 +47,10 @@ Reading
   after it count as one, and so do `|| |:`.
 - A heading with no bars is a mistake, and so is a field after the first bar. The name of either can't
   be blank, and a no-break space counts as blank.
+- A line that begins with `#` is a comment, unless it has a bar line and begins with a sharpened
+  number, as `#4dim | 5` and `##4 | 6m` do.
+- `Name:` is a heading if nothing follows it or the line has a bar line. So a field can't be empty,
+  and `Side: A | B` is two bars.
 - A byte order mark is ignored wherever it is, and takes no column.
 - In a field, a comma or hyphen that isn't part of a chord counts as a space even at either end, as in
   `Intro: Am - G -`, and a count may have spaces by its x, as in `Intro: Am x 4`. Both are mistakes.
@@ -55,6 +75,8 @@ Rewriting
   Ab or Bb. A minor key goes by the same distances above its own note, so in Am a major chord's root
   is Bb, C#, Eb, F# or G#. A bass note is spelled from its root, as in E/G#. Cb, Fb, E# and B# appear
   only in keys that have them. Numbers outside the scale are spelled by the same rules.
+- For spelling, a minor chord with a flat fifth is diminished. A hyphen means minor straight after the
+  root, and a flat anywhere else, so C-5 is minor and C(-5) is major.
 - Minor keys are numbered by the natural minor scale, so in A minor, Am is `1m`, C is `3` and G is `7`.
 - A chart in numbers keeps its `Key:` line, so it can be read and transposed like any other.
 - The typist's rows are kept, except that a count ends its row. A bar of over 80 characters doesn't

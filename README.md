@@ -65,8 +65,9 @@ Each name begins with `chord_chart_`, and dist/c/chord_chart.h has the details.
 | `describe_problem(problem)`, `describe_refusal(refusal)` | a message | |
 
 Text has a size and no zero byte. Played bars point into their chart, so keep it while you use them.
-A chart takes up to about 1 KB for each written bar. Running out of memory aborts the process, unless
-the call is inside `chord_chart_TRY`, as hosts/c/library_test.c shows.
+Reading and rewriting a chart takes about 1 KB for each written bar, and 0.3 KB for each chord or beat.
+Running out of memory aborts the process, unless the call is inside `chord_chart_TRY`, as
+hosts/c/library_test.c shows.
 
 ## The notation
 
@@ -98,14 +99,15 @@ Every other field is copied with no warning, and that includes:
 
 - a single chord, since `Intro: Am` can't be told from `Side: B2`
 - chords in numbers, since `Intro: 1, 4` can't be told from `Takes: 1, 2`
-- chords with any other word or mark, as in `Intro: Am G twice`, `Intro: Am G...` or `Intro: Am G(x4)`
+- chords with any other word or mark, as in `Intro: Am G twice`, `Intro: Am – G` (a dash),
+  `Intro: Am G...` or `Intro: Am G(x4)`
 - a field with no chord, such as `Chorus: x2`
 
 **A heading's words never repeat anything.** Only `|:` and `:|` do. A heading is reported as a mistake
 if it has a count, which is x, X or × before or after a number, with or without spaces between them,
 as in `[Chorus x 2]` or `[Chorus-2x]`. An x or X that touches another letter is part of a word, so
 `[Mix 2]` is just a name. Words aren't read, so `[Chorus twice]` is played once, with no warning.
-Nor are chords in a heading or a comment played or transposed.
+Nor are chords or a key in a heading or a comment played or transposed, and `[1.]` isn't an ending.
 
 **Jumps aren't followed,** so write their bars out. One in a row is a mistake, and so is a heading
 with 𝄋, 𝄌, D.C., D.S., Da Capo, Dal Segno, al Coda, al Fine or To Coda, in capitals or not. `[Coda]`
@@ -134,18 +136,23 @@ is just a name.
 - Whatever `write` gives, `read` accepts. The text reads back with the same key, fields, comments,
   headings, bars, repeats and endings, and unfolds to the same chords and sections in the same order.
   That holds for every chart, whether it was read, transposed or numbered.
+- `key_name` gives the key that `write` puts on the `Key:` line.
 
 **Safety.** No chart makes the library panic, and reading one always ends. It can still run out of
-memory, and the proofs say nothing of a call that does.
+memory, and the proofs say nothing of a call that does. They assume that the checks on fields and
+headings return, which build lists and are proved to end without a panic.
 
 No rule is left to a check at run time. The steps of the proofs are in chart/proofs and music/proofs.
 
 ## What's only tested
 
 - **Reading what a typist typed.** The proofs show that the library reads its own writing rightly, but
-  not other ways to type a chart, such as `|:C|F:|3x`, `B♭` or `Key: A minor`. Nor do they show that a
-  position is the right line and column. Generated charts test each bar's and sign's position, with
-  tabs, accents and every kind of line end. They're also played against a separate model of a band.
+  not other ways to type a chart, such as `|:C|F:|3x`, `B♭` or `Key: A minor`. That goes for the key
+  that's given to `in_key` too, and for telling a typist's row from a comment or a heading. Nor do they
+  show that a position is the right line and column. Generated charts test each bar's and sign's
+  position, with tabs, accents and every kind of line end. They're also played against a separate
+  model of a band.
+- **Which reason is given when a chart can't be rewritten.** When it's refused is proved.
 - **Mistakes in the typing,** which include a `|:` or `:|` that has no bar of its own. A few kinds are
   tested on generated charts, and the rest by examples. So is where too many bars are reported, and
   which sign is reported when several are at fault, as when two endings name one pass.
