@@ -1,21 +1,12 @@
 # Notes
 
 ## Open questions
-- **Should `Chorus: x2` before the first bar be reported?** It's a field with no chord, so it's copied
-  like `Speed: 2x`, and its count repeats nothing. So is `Intro x2: Am`, whose count is in its name.
 - **Should a heading that looks like an ending be reported?** `[1.]`, `1:` and `[1st ending]` name
   sections, so the bars under them are played on every pass. Reporting them would refuse a chart whose
   verses are numbered that way.
 - **Should a heading that has a key or chords be reported?** `[Key: D]` is copied unchanged into any
   key. So is the `Am G` of `Am G : | F |`, which isn't played, though it may be a bar with a mistyped
   `:|`. Reporting chords would refuse `[A-B]` too.
-- **Should other marks between a field's chords count as spaces?** `Intro: Am – G`, with a word
-  processor's dash, and `Intro: Am; G` are copied in the old key. They could be reported like `Am - G`.
-- **Should a comment need a space after its `#`?** Now `#2nd time: | F |` is played as a section, and
-  `#4dim 5` is a comment. If it did, both could be reported, but so would `#horns in`.
-- **Should numbers that can be read two ways be refused?** `45` is a power chord on 4, `2-5` is one
-  minor chord, `4/4` has a bass note, and `| 1. . . |` is a first ending. They may mean two chords, a
-  time signature, and a chord with its beats.
 - **Should a minor key spell more of its roots with flats?** In Am, Bbm is rewritten as A#m, and the Ab
   of `Am Ab G` as G#. They could be spelled as in C major, but then the major chord on the leading
   note would be Ab too.
@@ -30,7 +21,8 @@
 6. No file, however damaged, brings down the archive program.
 7. A line of chords is either played and transposed, or reported at its position, apart from the
    limits that README.md gives.
-8. A count in a row or a heading is either obeyed or reported, and never ignored.
+8. A count in a row or a heading is either obeyed or reported, and never ignored. This rule
+   doesn't cover fields.
 
 ## Other rules
 Reading

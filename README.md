@@ -100,8 +100,8 @@ Every other field is copied with no warning, and that includes:
 - a single chord, since `Intro: Am` can't be told from `Side: B2`
 - chords in numbers, since `Intro: 1, 4` can't be told from `Takes: 1, 2`
 - chords with any other word or mark, as in `Intro: Am G twice`, `Intro: Am – G` (a dash),
-  `Intro: Am G...` or `Intro: Am G(x4)`
-- a field with no chord, such as `Chorus: x2`
+  `Intro: Am; G`, `Intro: Am G...` or `Intro: Am G(x4)`
+- a count with no chord, or in a field's name, as in `Chorus: x2` and `Intro x2: Am`. It repeats nothing
 
 **A heading's words never repeat anything.** Only `|:` and `:|` do. A heading is reported as a mistake
 if it has a count, which is x, X or × before or after a number, with or without spaces between them,
@@ -112,6 +112,13 @@ Nor are chords or a key in a heading or a comment played or transposed, and `[1.
 **Jumps aren't followed,** so write their bars out. One in a row is a mistake, and so is a heading
 with 𝄋, 𝄌, D.C., D.S., Da Capo, Dal Segno, al Coda, al Fine or To Coda, in capitals or not. `[Coda]`
 is just a name.
+
+**A comment needs no space after its `#`,** so a sharpened number can be taken for one, and the other
+way round. `#4dim 5` is a comment, since it has no bar line, and `#2nd time: | F |` is played.
+
+**Some numbers could be read two ways,** and there's no warning. `45` is one chord, a power chord on 4.
+So are `2-5`, which is minor, and `4/4`, which has a bass note. `1.` at the start of a bar is an ending,
+even in `| 1. . . |`.
 
 ## What's proved
 

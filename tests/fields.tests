@@ -50,6 +50,12 @@ test "fields that only look like chords are copied" {
     == "{fields}\nKey: Cm\n| Cm | Bb |\n"
 }
 
+test "a count with no chord is copied, and so are chords with other marks between them" {
+  field = each("Chorus: x2", "Intro x2: Am", "Intro: Am – G", "Intro: Am; G")
+  expect Chart.read("Key: Am\n{field}\n| Am | G |").in_key("Cm").write()
+    == "Key: Cm\n{field}\n| Cm | Bb |\n"
+}
+
 type Kind = chord | other_item | stray
 
 // Some chords have a hyphen or a comma of their own. No stray word could be a part of its neighbor.

@@ -16,6 +16,11 @@ test "silence can be typed in three ways" {
 
 test "a chart can be in numbers" { expect played("| 1 6m | 4/6 57 | b7 |") == "1 6m|4/6 5^7|b7" }
 
+test "numbers that could be read two ways are one chord, or an ending" {
+  expect played("| 45 | 2-5 | 4/4 |") == "4^5|2-5|4/4"
+  expect played("|: 4 | 1. . . :|") == "4|/ /|4"
+}
+
 test "each bar knows where it's written, whatever ends the lines" {
   end = each("\n", "\r\n", "\r")
   chart = Chart.read("\u{feff}| B♭ | F |{end}{end}  | G |{end}")
@@ -46,6 +51,10 @@ test "fields and comments aren't bars" {
   expect Chart.read(source).key_name() == "F#m"
   expect Chart.read("| C |").key_name() is none
   expect played("#4dim | 5") == "#4dim|5"
+}
+
+test "a comment needs no space after its #" {
+  expect played("#horns in\n#4dim 5\n| C |\n#2nd time: | F |") == "C|F"
 }
 
 test "a row that begins with a double sharp isn't a comment" {
