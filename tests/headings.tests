@@ -1,10 +1,85 @@
 // A heading only names a section, so an ending that's typed as one is reported.
 
-import ./helpers { played }
+import ../chord_chart { Chart }
+import ./drafts { Parts, draft_of, typed }
+import ./helpers { bars_of, played, unfolded }
 
 fn in_repeat(heading: Str) -> Text { "Key: Am\n|: Am | G |\n{heading} F :|\n[2.] E7 |" }
 
 test "a first ending that's typed as a heading is reported" {
   heading = each("[1.]", "[1]", "1:", "[1,3.]", "[1st ending]", "[First Ending]", "1st time:")
   expect played(in_repeat(heading)) == "bad_ending at 3:1"
+}
+
+test "another heading in a repeat is a name" {
+  heading = each("[Verse 2]", "[2nd verse]", "[Descending]", "[Half time]")
+  expect played(in_repeat(heading)) == "Am|G|F|Am|G|F|E7"
+}
+
+test "verses can be numbered like endings" {
+  chart = Chart.read("Key: Am\n[1.] |: Am | G :|\n[2.] | F |\n[Ending] | Am |")
+  expect bars_of(chart) == "Am|G|Am|G|F|Am"
+  expect unfolded(chart).map(bar => bar.section) == ["1.", "1.", "1.", "1.", "2.", "Ending"]
+}
+
+fn expect_ending(name: Str, is_ending: Bool) {
+  for heading in ["[{name}]", "{name}:", "[ {name.upper_ascii()} ]\n"] {
+    expect played(in_repeat(heading))
+      == if is_ending { "bad_ending at 3:1" } else { "Am|G|F|Am|G|F|E7" }
+  }
+}
+
+test "a name with a digit and no letter looks like an ending" {
+  for name in ["2", "(1)", "1-3.", "1 & 2", "№ 10"] { expect_ending(name, true) }
+  for name in ["1a", "1 é", "1st", "***", "I."] { expect_ending(name, false) }
+}
+
+test "so does one with an ending's words, if they're whole" {
+  words = each("ending", "Ending", "1st time", "First  Time", "first\ttime", "1st\u{a0}time")
+  for before in ["", "Horns, ", "(", "Verse-", "2 ", "s", "é"] {
+    for after in ["", " only", ")", ".", " 1", "1", "s", "é"] {
+      expect_ending("{before}{words}{after}", before is not "s" | "é" and after is not "s" | "é")
+    }
+  }
+}
+
+test "no other time is taken for the first" {
+  expect_ending(each("21st time", "2nd time", "Last time", "First verse"), false)
+}
+
+test "the first such heading is the one that's reported" {
+  expect played("|: C |\n[Dub] D |\n  [1.] E |\n[Out] F |\n[2.] G :|") == "bad_ending at 3:3"
+}
+
+test "such a heading doesn't hide an unmatched repeat" {
+  expect played("|: C |\n[1.] F |{each("", ": G :|")}") == "unclosed_repeat at 1:1"
+  expect played("| C |\n[1.] F :|") == "unopened_repeat at 2:8"
+}
+
+// Goes by the text alone, in which every bar is a C.
+fn is_between_first_bar_and_close(before: Str, after: Str) -> Bool {
+  [_, .., since_open] = before.split_text("|:").list() else return false
+  (until_close, rest) = after.cut_text(":|")
+  since_open.has('C')
+    and not since_open.contains(":|")
+    and rest is not none
+    and not until_close.contains("|:")
+}
+
+test "wherever [1.] is put, it's reported before a repeat's first :|, or else is a name" (
+  parts: Parts,
+) {
+  source = typed(draft_of(parts.first_items(4)))
+  for at, c in source.bytes {
+    if at > 0 and not c.is_space() { continue }
+    (before, after) = (source[..at], source[at..])
+    with_heading = "{before}\n[1.]\n{after}"
+    if is_between_first_bar_and_close(before, after) {
+      expect played(with_heading) == "bad_ending at {before.count("\n") + 2}:1"
+    } else {
+      expect played(with_heading) == played("{before}\n[Verse]\n{after}")
+      chart = Chart.read(with_heading) catch _ { continue }
+      expect played(chart.write()) == bars_of(chart)
+    }
+  }
 }
