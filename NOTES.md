@@ -1,9 +1,6 @@
 # Notes
 
 ## Open questions
-- **Should a heading that looks like an ending be reported?** `[1.]`, `1:` and `[1st ending]` name
-  sections, so the bars under them are played on every pass. Reporting them would refuse a chart whose
-  verses are numbered that way.
 - **Should a heading that has a key or chords be reported?** `[Key: D]` is copied unchanged into any
   key. So is the `Am G` of `Am G : | F |`, which isn't played, though it may be a bar with a mistyped
   `:|`. Reporting chords would refuse `[A-B]` too.
@@ -23,6 +20,8 @@
    limits that README.md gives.
 8. A count in a row or a heading is either obeyed or reported, and never ignored. This rule
    doesn't cover fields.
+9. An ending that's typed as a heading is reported at its position, apart from the limits that
+   README.md gives.
 
 ## Other rules
 Reading
@@ -58,6 +57,10 @@ Endings
 - If there's only one ending, the band goes round once more and skips it.
 - A `:|` that would never send the band back, as the second in `|: C |1. F :|2. G :|`, is unmatched.
 - A count on an ending's `:|` has to equal the number of passes.
+- A heading that looks like an ending is only a mistake once its repeat's `:|` is read. If there's none,
+  the `|:` is reported as unmatched. Of several such headings, the first is reported.
+- In a heading, a word is whole unless it's part of a longer word or number. So `[Ending1]` looks like
+  an ending, and `[21st time]` doesn't.
 
 Rewriting
 - A major chart goes only to a major key, and a minor one to a minor key.

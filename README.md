@@ -107,7 +107,13 @@ Every other field is copied with no warning, and that includes:
 if it has a count, which is x, X or × before or after a number, with or without spaces between them,
 as in `[Chorus x 2]` or `[Chorus-2x]`. An x or X that touches another letter is part of a word, so
 `[Mix 2]` is just a name. Words aren't read, so `[Chorus twice]` is played once, with no warning.
-Nor are chords or a key in a heading or a comment played or transposed, and `[1.]` isn't an ending.
+Nor are chords or a key in a heading or a comment played or transposed.
+
+**A heading is never an ending.** One that looks like an ending is reported if it stands between a
+repeat's first bar and that repeat's first `:|`. It looks like one if it has a digit and no letter, as
+`[1.]` and `1:` do, or has "ending", "1st time" or "first time" as whole words, in capitals or not.
+Anywhere else it's just a name, since verses may be numbered that way. `[1st]`, `[2nd time]` and
+`[Last time]` are names even in a repeat, so the bars under them are played on every pass.
 
 **Jumps aren't followed,** so write their bars out. One in a row is a mistake, and so is a heading
 with 𝄋, 𝄌, D.C., D.S., Da Capo, Dal Segno, al Coda, al Fine or To Coda, in capitals or not. `[Coda]`

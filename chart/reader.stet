@@ -23,9 +23,14 @@ import ./sheet {
 }
 import ./tokens {
   BarLine, are_tokens, bar_line_of, count_digits, count_reads_back, has_count, has_jump,
-  is_bar_line, is_ending_mark, is_in_bar, is_mark, is_plain_word, is_token, next_token, sign_of,
-  word_is_in_bar,
+  is_bar_line, is_ending_mark, is_in_bar, is_mark, is_plain_word, is_token, looks_like_ending,
+  next_token, sign_of, word_is_in_bar,
 }
+
+// A repeat is open from its first bar to its first :|. It's `under_ending` if that part has had a
+// heading that looks like an ending. The heading is refused at the :|, since without one it's the
+// |: that's at fault.
+type Repeat = closed | open | under_ending(Position)
 
 type Reader {
   sheet: Sheet = Sheet {},
@@ -35,6 +40,8 @@ type Reader {
 
   // Where a heading is, from when it's read until its first bar is.
   waiting_heading: Position? = none,
+
+  repeat: Repeat = :closed,
 
   // This is none until the first chord.
   has_numbers: Bool? = none,
@@ -211,6 +218,7 @@ fn Reader.add_heading(edit self, name: Str, at: Position) fails Mistake {
 
   @bar.add_above(:heading(name))
   @waiting_heading = at
+  if @repeat is :open and looks_like_ending(name) { @repeat = :under_ending(at) }
 }
 
 // A heading by itself means "play that section again", and skipping it would lose those bars.
@@ -300,7 +308,12 @@ fn Reader.read_bar_line(edit self, line: BarLine, token: Excerpt) fails Mistake 
     edit bar = @sheet.bars.last() else fail Mistake { problem: :unopened_repeat, at }
     if bar.closes is not none { fail Mistake { problem: :unopened_repeat, at } }
     bar.closes = RepeatEnd { at }
+
+    // Otherwise the bars under [1.] would be played on every pass.
+    if @repeat is :under_ending(heading) { fail Mistake { problem: :bad_ending, at: heading } }
   }
+
+  if line.closes or line.opens { @repeat = :closed }
 
   if line.opens {
     if @bar.opens is some(open_at) { fail Mistake { problem: :unclosed_repeat, at: open_at } }
@@ -374,6 +387,7 @@ fn read_times(digits: Str) -> Times? { Times.of(try digits.bytes.parse_digits(10
 
 fn Reader.end_bar(edit self) {
   if @bar.is_empty() { return }
+  if @bar.opens is not none { @repeat = :open }
   @sheet.bars.push(replace(edit @bar, Bar {}))
   @waiting_heading = none
 }

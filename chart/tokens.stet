@@ -137,22 +137,40 @@ pub fn has_jump(name: Str) -> Bool {
   claim never panics
   claim terminates
 
-  if name.contains("𝄋") or name.contains("𝄌") { return true }
-  chars = unicode.words(name).join(" ").lower_ascii().char_list()
-  jumps.any(jump => has_phrase(chars, jump.char_list()))
+  name.contains("𝄋") or name.contains("𝄌") or has_any_phrase(name, jumps)
 }
 
-// A phrase that touches another letter doesn't count, as `al fine` in `real fine`.
+const ending_phrases: List<Text> = ["ending", "1st time", "first time"]
+
+// Tests for a heading's name such as `1.` or `First ending`.
+pub fn looks_like_ending(name: Str) -> Bool {
+  claim never panics
+  claim terminates
+
+  chars = name.char_list()
+  (chars.any(c => unicode.is_digit(c)) and not chars.any(c => unicode.is_letter(c)))
+    or has_any_phrase(name, ending_phrases)
+}
+
+fn has_any_phrase(name: Str, phrases: [Text]) -> Bool {
+  chars = unicode.words(name).join(" ").lower_ascii().char_list()
+  phrases.any(phrase => has_phrase(chars, phrase.char_list()))
+}
+
+// A phrase doesn't count inside a longer word or number, as in `real fine` or `21st time`.
 fn has_phrase(chars: [Char], phrase: [Char]) -> Bool {
   for start in 0..chars.size {
     if chars[start..].starts_with(phrase)
         and not is_letter(chars.get(start - 1))
-        and not is_letter(chars.get(start + phrase.size)) {
+        and not is_letter(chars.get(start + phrase.size))
+        and not (is_digit(chars.get(start - 1)) and is_digit(phrase.first())) {
       return true
     }
   }
 
   false
 }
+
+fn is_digit(neighbor: Char?) -> Bool { neighbor is some(c) and unicode.is_digit(c) }
 
 fn is_letter(neighbor: Char?) -> Bool { neighbor is some(c) and unicode.is_letter(c) }
