@@ -1,4 +1,4 @@
-// A heading only names a section, so an ending that's typed as one is reported.
+// A heading only names a section, so an ending, chords or a key that's typed as one is reported.
 
 import ../chord_chart { Chart }
 import ./drafts { Parts, draft_of, typed }
@@ -82,4 +82,14 @@ test "wherever [1.] is put, it's reported before a repeat's first :|, or else is
       expect played(chart.write()) == bars_of(chart)
     }
   }
+}
+
+fn between_bars(heading: Str) -> Text { "Key: Am\n| Am | G |\n{heading} | F |" }
+
+test "chords that are typed as a heading are reported" {
+  expect played(between_bars(each("Am G :", "[Am G]", "[A-B]"))) == "chords_in_heading at 3:1"
+}
+
+test "a key that's typed as a heading is reported" {
+  expect played(between_bars(each("[Key: Bm]", "[key : Bm]"))) == "key_in_heading at 3:1"
 }
