@@ -1,4 +1,5 @@
 // A field is copied, and never played or transposed, so a line of chords mustn't pass for one.
+// The same goes for a heading, so the generated lines are tried as headings too.
 
 import ../chord_chart { Chart }
 import ./helpers { bars_of, played, unfolded }
@@ -56,7 +57,7 @@ test "a count with no chord is copied, and so are chords with other marks betwee
     == "Key: Cm\n{field}\n| Cm | Bb |\n"
 }
 
-type Kind = chord | other_item | stray
+type Kind = chord | count | other_item | stray
 
 // Some chords have a hyphen or a comma of their own. No stray word could be a part of its neighbor.
 table Word     | typed: Str  | kind: Kind {
@@ -72,11 +73,11 @@ table Word     | typed: Str  | kind: Kind {
   silence      | "N.C."      | :other_item
   bare_silence | "NC"        | :other_item
   simile       | "%"         | :other_item
-  count        | "x4"        | :other_item
-  count_after  | "4X"        | :other_item
-  bracketed    | "(×12)"     | :other_item
-  spaced       | "x 4"       | :other_item
-  spaced_after | "(2 x)"     | :other_item
+  count        | "x4"        | :count
+  count_after  | "4X"        | :count
+  bracketed    | "(×12)"     | :count
+  spaced       | "x 4"       | :count
+  spaced_after | "(2 x)"     | :count
   direction    | "Coda"      | :stray
   initial      | "A."        | :stray
   number_chord | "1m"        | :stray
@@ -109,11 +110,21 @@ fn expect_reported_or_copied(entries: [Entry]) {
   }
 
   kinds = entries.map(entry => entry.word.kind)
-  if items >= 2 and kinds.has(:chord) and not kinds.has(:stray) {
+  is_chords = items >= 2 and kinds.has(:chord) and not kinds.has(:stray)
+  if is_chords {
     expect played(with_intro(text)) == "unknown_line at 2:8"
   } else {
     expect Chart.read(with_intro(text)).in_key("Cm").write()
       == "Key: Cm\nIntro: {text}\n| Cm | Bb |\n"
+  }
+
+  for heading in ["[{text}]\n", "{text} :"] {
+    answer = played("| Am |\n {heading} | G |")
+    if kinds.has(:count) {
+      expect answer == "stray_count at 2:2"
+    } else {
+      expect answer == if is_chords { "chords_in_heading at 2:2" } else { "Am|G" }
+    }
   }
 }
 

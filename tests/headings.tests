@@ -93,3 +93,38 @@ test "chords that are typed as a heading are reported" {
 test "a key that's typed as a heading is reported" {
   expect played(between_bars(each("[Key: Bm]", "[key : Bm]"))) == "key_in_heading at 3:1"
 }
+
+fn expect_section(heading: Str, name: Str) {
+  chart = Chart.read(between_bars(heading))
+  expect bars_of(chart) == "Am|G|F" and unfolded(chart).map(bar => bar.section) == ["", "", name]
+  expect played(chart.in_key("Cm").write()) == "Cm|Bb|Ab"
+}
+
+test "a single chord is a name, and so are chords or a key among other words" {
+  for name in ["A", "B2", "A/B", "1 4", "Key change", "Keys solo", "Key of D"] {
+    expect_section("[{name}]", name)
+    expect_section("{name}:", name)
+  }
+
+  expect_section("[Intro: Am G]", "Intro: Am G")
+}
+
+test "a count in a heading of chords is still reported as a count" {
+  expect played(between_bars("[Am G x2]")) == "stray_count at 3:1"
+}
+
+// The reader of Key: lines is the judge here. In a chart that has a key, it refuses any other.
+test "a heading is reported just if it would be a Key: line without its brackets" {
+  word = each("Key", "KEY", "key", "Keys", "New key", "Monkey")
+  for colon in [":", ": ", " : ", "\t:", "\u{a0}:", "::", " ", " - "] {
+    for value in ["Bm", "A minor", "H", "up a tone", ""] {
+      name = "{word}{colon}{value}"
+      if played("Key: Am\n{name}\n| F |") == "second_key at 2:1" {
+        expect played(between_bars("[ {name}]")) == "key_in_heading at 3:1"
+        expect played("  [{name}]\n| F |") == "key_in_heading at 1:3"
+      } else {
+        expect_section("[{name}]", name.trim())
+      }
+    }
+  }
+}
