@@ -1,9 +1,6 @@
 # Notes
 
 ## Open questions
-- **Should a heading that has a key or chords be reported?** `[Key: D]` is copied unchanged into any
-  key. So is the `Am G` of `Am G : | F |`, which isn't played, though it may be a bar with a mistyped
-  `:|`. Reporting chords would refuse `[A-B]` too.
 - **Should a minor key spell more of its roots with flats?** In Am, Bbm is rewritten as A#m, and the Ab
   of `Am Ab G` as G#. They could be spelled as in C major, but then the major chord on the leading
   note would be Ab too.
@@ -20,14 +17,16 @@
    limits that README.md gives.
 8. A count in a row or a heading is either obeyed or reported, and never ignored. This rule
    doesn't cover fields.
-9. An ending that's typed as a heading is reported at its position, apart from the limits that
-   README.md gives.
+9. An ending, a line of chords or a key that's typed as a heading is reported at its position, apart
+   from the limits that README.md gives.
+10. Each problem keeps the value that C callers know it by.
 
 ## Other rules
 Reading
 - Whatever isn't understood in a row is reported at its position, and never skipped.
 - Nested repeats, D.C., D.S. and coda signs are refused at their position. A `|:` that's still open at
   the next `|:` is unmatched. A count or a jump in a heading is reported at the heading's start.
+- A heading of chords that has a count, such as `[Am G x2]`, is reported for its count.
 - A `:|` with no `|:` is unmatched, and never means "from the top".
 - A key is never guessed. A chart without one can be unfolded, but not transposed or numbered. A second
   `Key:` line is refused.

@@ -107,7 +107,16 @@ Every other field is copied with no warning, and that includes:
 if it has a count, which is x, X or × before or after a number, with or without spaces between them,
 as in `[Chorus x 2]` or `[Chorus-2x]`. An x or X that touches another letter is part of a word, so
 `[Mix 2]` is just a name. Words aren't read, so `[Chorus twice]` is played once, with no warning.
-Nor are chords or a key in a heading or a comment played or transposed.
+
+**Nothing in a heading or a comment is played or transposed.** A heading is reported if its name would
+be reported as a field's chords, as in `[Am G]`, `[A-B]` or `Am G : | F |`. So is one that would be a
+`Key:` line without its brackets, such as `[Key: Bm]`. Any other is just a name, and is copied into
+every key with no warning. That includes:
+
+- a single chord, as in `[A]` or `Am : | F |`
+- chords in numbers, as in `[1m 4]`
+- chords with any other word or mark, as in `[Intro: Am G]` or `[Am – G]`
+- a key in other words, as in `[Key of D]` or `[New key: D]`
 
 **A heading is never an ending.** One that looks like an ending is reported if it stands between a
 repeat's first bar and that repeat's first `:|`. It looks like one if it has a digit and no letter, as

@@ -1,4 +1,4 @@
-// Tells a line of chords that lacks its bar lines from a field, such as the title.
+// Tells a line of chords that lacks its bar lines from a field, such as the title, or a heading.
 
 import unicode
 import ../music/chords { read_chord }

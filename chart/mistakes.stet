@@ -3,6 +3,7 @@
 // Both count from 1. A column counts characters and not bytes, and a tab is one.
 pub data Position { line: Int, column: Int }
 
+// A C caller knows each problem by its place in this table, so a new one goes at the end.
 pub table Problem    | message: Str {
   not_utf8           | "this isn't UTF-8 text"
   no_bars            | "the chart has no bars"
@@ -24,6 +25,8 @@ pub table Problem    | message: Str {
   unreachable_ending | "this ending isn't reached on a pass that it names"
   wrong_count        | "the count after this :| disagrees with the repeat's endings"
   stray_simile       | "% has to be alone in its bar, with a bar before it to repeat"
+  chords_in_heading  | "this is a heading, but its name reads as chords; put them in bars, or rename it"
+  key_in_heading     | "a heading can't be a Key: line; that goes before the first bar, with no brackets"
 }
 
 pub data Mistake { problem: Problem, at: Position }

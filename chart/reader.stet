@@ -154,6 +154,14 @@ fn is_comment(line: Str) -> Bool {
 // A line that begins with `[name]` or `name:`.
 type Label { name: Str, is_bracketed: Bool, rest: Excerpt }
 
+fn Label.is_key(self) -> Bool {
+  not @is_bracketed and @name.bytes.equals_no_case_ascii("key")
+}
+
+fn has_key_label(text: Str) -> Bool {
+  split_label(Excerpt.of_line(text, 1)) is some(label) and label.is_key()
+}
+
 const not_in_field_names = ascii_set("|[]")
 
 fn split_label(line: Excerpt) -> Label? {
@@ -185,7 +193,7 @@ fn Reader.read_labeled_line(edit self, label: Label, line: Excerpt) fails Mistak
   }
 
   Label { name, is_bracketed, rest } = label
-  if not is_bracketed and name.bytes.equals_no_case_ascii("key") {
+  if label.is_key() {
     if @sheet.key is not none { fail Mistake { problem: :second_key, at: line.at } }
     key = read_key(rest.text) else fail Mistake { problem: :unknown_key, at: rest.at }
     @refuse_late_field(line.at)
@@ -215,6 +223,10 @@ fn Reader.add_heading(edit self, name: Str, at: Position) fails Mistake {
   // Otherwise [Chorus x2] would be played once, and [D.C.] played straight through.
   if has_count(name) { fail Mistake { problem: :stray_count, at } }
   if has_jump(name) { fail Mistake { problem: :unknown_symbol, at } }
+
+  // Otherwise [Am G] and [Key: Bm] would stay in the old key.
+  if is_chord_list(name) { fail Mistake { problem: :chords_in_heading, at } }
+  if has_key_label(name) { fail Mistake { problem: :key_in_heading, at } }
 
   @bar.add_above(:heading(name))
   @waiting_heading = at

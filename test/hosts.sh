@@ -45,6 +45,21 @@ check 1 bars latin1.txt <<'END'
 latin1.txt:1:11: this isn't UTF-8 text
 END
 
+printf '|: Am | G |\n[1.] F :|\n[2.] E7 |\n' >ending.txt
+check 1 bars ending.txt <<'END'
+ending.txt:2:1: an ending is marked at the start of a bar, as 1. or 1,3. or 1-3.
+END
+
+printf '| Am | G |\nAm G : | F |\n' >slip.txt
+check 1 bars slip.txt <<'END'
+slip.txt:2:1: this is a heading, but its name reads as chords; put them in bars, or rename it
+END
+
+printf '| Am | G |\n[Key: Bm] | F |\n' >new-key.txt
+check 1 bars new-key.txt <<'END'
+new-key.txt:2:1: a heading can't be a Key: line; that goes before the first bar, with no brackets
+END
+
 : >empty.txt
 check 1 bars empty.txt <<'END'
 empty.txt:1:1: the chart has no bars
@@ -141,3 +156,11 @@ check_count name.txt 1
 check 1 bars heading.txt <<'END'
 heading.txt:1:1: a count such as x3 has to come straight after a :|
 END
+
+{ printf '['; repeated 'C-7-G//, ' 300000 | tr -d '\n'; printf ']\n| C |\n'; } >chords.txt
+check 1 bars chords.txt <<'END'
+chords.txt:1:1: this is a heading, but its name reads as chords; put them in bars, or rename it
+END
+
+{ echo 'Key: C'; repeated '[1.] | C |' 200000; } >verses.txt
+check_count verses.txt 200000

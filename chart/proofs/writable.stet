@@ -68,7 +68,7 @@ spec fn is_heading_name(name: Str) -> Bool {
   opaque
   is_line(name)
     and not (name.is_blank() or name.has(']') or name.has('|'))
-    and not (has_count(name) or has_jump(name))
+    and not (has_count(name) or has_jump(name) or is_chord_list(name) or has_key_label(name))
 }
 
 spec fn is_field(text: Str) -> Bool {

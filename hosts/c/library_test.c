@@ -61,6 +61,34 @@ static void test_a_mistake_has_its_kind_and_position(void) {
   EXPECT(chart.failed.at.line == 2 && chart.failed.at.column == 2);
 }
 
+static void test_problems_keep_their_values(void) {
+  static const chord_chart_Problem in_order[] = {
+      chord_chart_Problem_not_utf8,
+      chord_chart_Problem_no_bars,
+      chord_chart_Problem_unknown_line,
+      chord_chart_Problem_unknown_symbol,
+      chord_chart_Problem_empty_bar,
+      chord_chart_Problem_mixed_notation,
+      chord_chart_Problem_empty_section,
+      chord_chart_Problem_unknown_key,
+      chord_chart_Problem_second_key,
+      chord_chart_Problem_late_field,
+      chord_chart_Problem_unclosed_repeat,
+      chord_chart_Problem_unopened_repeat,
+      chord_chart_Problem_stray_count,
+      chord_chart_Problem_bad_count,
+      chord_chart_Problem_too_many_bars,
+      chord_chart_Problem_bad_ending,
+      chord_chart_Problem_empty_repeat,
+      chord_chart_Problem_unreachable_ending,
+      chord_chart_Problem_wrong_count,
+      chord_chart_Problem_stray_simile,
+      chord_chart_Problem_chords_in_heading,
+      chord_chart_Problem_key_in_heading,
+  };
+  for (size_t i = 0; i < sizeof in_order / sizeof *in_order; i++) EXPECT(in_order[i] == i);
+}
+
 static void test_running_out_of_memory_can_be_survived(void) {
   static chord_chart_Heap heap = {.limit = 1 << 20};
   static chord_chart_ChartOrMistake chart;
@@ -88,6 +116,7 @@ int main(void) {
 
   test_a_transposed_chart_outlives_its_source();
   test_a_mistake_has_its_kind_and_position();
+  test_problems_keep_their_values();
   EXPECT(blocks_in_use == 0);
 
   test_running_out_of_memory_can_be_survived();
