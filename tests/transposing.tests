@@ -16,6 +16,22 @@ test "a key with no signature is written as the one that sounds the same" {
   expect Chart.read("Key: C\n| C | F |").in_key("G#").write() == "Key: Ab\n| Ab | Db |\n"
 }
 
+test "a minor key's lowered second has one root, whether the chord is major or minor" {
+  chart = Chart.read("Key: Am\n| Am | Bbm7 | Bb | A#dim | Ab |")
+  expect bars_of(chart.in_key("Dm")) == "Dm|Ebm7|Eb|D#dim|C#"
+  expect bars_of(chart.in_key("Ebm")) == "Ebm|Em7|E|Edim|D"
+  expect bars_of(chart.in_numbers()) == "1m|b2m7|b2|#1dim|#7"
+}
+
+test "the bass of a lowered second is spelled from that root" {
+  chart = Chart.read("Key: Am\n| A#m/C# |")
+  expect bars_of(chart.in_key("Am")) == "Bbm/Db" and bars_of(chart.in_numbers()) == "b2m/b4"
+}
+
+test "in a major key, a minor chord a semitone up is a raised first" {
+  expect bars_of(Chart.read("Key: C\n| Dbm |").in_key("D")) == "D#m"
+}
+
 test "a chart isn't transposed by guesswork" {
   expect Chart.read("| C |").in_key("D") fails :no_key
   expect Chart.read("Key: C\n| C |").in_key(each("", "H", "5", "D7")) fails :unknown_key
