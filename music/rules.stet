@@ -2,7 +2,7 @@
 // and they don't use the line of fifths, which the code does.
 
 import ./chords { Chord, Flavor, flavor_of }
-import ./keys { Key, scale_semitones }
+import ./keys { Key, Mode, scale_semitones }
 import ./notes { Degree, Letter, Note, note_at }
 
 // A key signature adds sharps in the order F C G D A E B, and flats in the opposite order.
@@ -71,22 +71,23 @@ pub spec fn is_note_spelled(note: Note, key: Key) -> Bool {
 }
 
 // How many letters, or degrees, a note is written above one that's so many semitones below it. So
-// above C, a major chord's root is Db and a minor one's is C#.
-table steps_above(semitones: Int, flavor: Flavor) -> Int {
-  0      | _           => 0
-  1      | :major      => 1
-  1      | _           => 0
-  2      | _           => 1
-  3      | :diminished => 1
-  3 or 4 | _           => 2
-  5      | _           => 3
-  6      | :major      => 4
-  6      | _           => 3
-  7      | _           => 4
-  8      | :diminished => 4
-  8 or 9 | _           => 5
-  10     | :diminished => 5
-  _      | _           => 6
+// above C, a major chord's root is Db. A minor one's is C# in C major, and Db in C minor.
+table steps_above(semitones: Int, flavor: Flavor, mode: Mode) -> Int {
+  0      | _           | _      => 0
+  1      | :major      | _      => 1
+  1      | :minor      | :minor => 1
+  1      | _           | _      => 0
+  2      | _           | _      => 1
+  3      | :diminished | _      => 1
+  3 or 4 | _           | _      => 2
+  5      | _           | _      => 3
+  6      | :major      | _      => 4
+  6      | _           | _      => 3
+  7      | _           | _      => 4
+  8      | :diminished | _      => 4
+  8 or 9 | _           | _      => 5
+  10     | :diminished | _      => 5
+  _      | _           | _      => 6
 }
 
 spec fn place_of(note: Note) -> Int {
@@ -98,7 +99,7 @@ spec fn place_of(note: Note) -> Int {
 
 spec fn is_written_above(note: Note, lower: Note, flavor: Flavor, key: Key) -> Bool {
   semitones = (sound(note, key) - sound(lower, key)).floor_mod(12)
-  (place_of(note) - place_of(lower)).floor_mod(7) == steps_above(semitones, flavor)
+  (place_of(note) - place_of(lower)).floor_mod(7) == steps_above(semitones, flavor, key.mode)
 }
 
 spec fn is_in_scale(note: Note, key: Key) -> Bool {

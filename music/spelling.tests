@@ -37,7 +37,7 @@ test "a chord's kind decides its root, however its quality is typed" {
 
 test "a minor key's roots are spelled by their distance above its own note too" {
   expect moved("A# Db D# Gb Ab", "Am", "Am") == "Bb C# Eb F# G#"
-  expect moved("Bbm Dbm Ebm Gbm Abm", "Am", "Am") == "A#m C#m D#m F#m G#m"
+  expect moved("Bbm Dbm Ebm Gbm Abm", "Am", "Am") == "Bbm C#m D#m F#m G#m"
 }
 
 test "a bass note outside the scale is spelled from its root" {
@@ -68,4 +68,12 @@ test numbered {
   "B A Gdim F/A", "Db"            => "b7 b6 #4dim 3/#5"
   "E7/G# Bb D/F#", "Am"           => "5^7/#7 b2 4/#6"
   "1 #6 57", "G"                  => "1 b7 5^7"
+}
+
+test "in any minor key, a lowered second is spelled alike for a minor chord and a major one" {
+  to = Key { signature: each(-7..=7), mode: :minor }.name()
+  for bass in ["", "/A", "/Bb", "/B", "/C", "/C#", "/D", "/Eb", "/E", "/F", "/F#", "/G", "/G#"] {
+    expect moved("A#m{bass}", "Am", to).replace("m", "") == moved("A#{bass}", "Am", to)
+    expect numbered(moved("A#m{bass}", "Am", to), to).replace("m", "") == numbered("A#{bass}", "Am")
+  }
 }
