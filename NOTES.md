@@ -1,9 +1,7 @@
 # Notes
 
 ## Open questions
-- **Should a minor key spell more of its roots with flats?** In Am, Bbm is rewritten as A#m, and the Ab
-  of `Am Ab G` as G#. They could be spelled as in C major, but then the major chord on the leading
-  note would be Ab too.
+None.
 
 ## Rules that must always hold
 1. The bars come out in the order that a band would play them, and no written bar is left out.
@@ -67,8 +65,9 @@ Rewriting
 - How a note was typed doesn't affect its new spelling. Outside the scale, a root is a lowered degree
   (Db Eb Gb Ab Bb, in C), but a diminished chord's is a raised one, and a minor chord's is C#, Eb, F#,
   Ab or Bb. A minor key goes by the same distances above its own note, so in Am a major chord's root
-  is Bb, C#, Eb, F# or G#. A bass note is spelled from its root, as in E/G#. Cb, Fb, E# and B# appear
-  only in keys that have them. Numbers outside the scale are spelled by the same rules.
+  is Bb, C#, Eb, F# or G#. But a minor chord one semitone above that note has the major chord's root, so
+  in Am it's Bbm. A bass note is spelled from its root, as in E/G#. Cb, Fb, E# and B# appear only in
+  keys that have them. Numbers outside the scale are spelled by the same rules.
 - For spelling, a minor chord with a flat fifth is diminished. A hyphen means minor straight after the
   root, and a flat anywhere else, so C-5 is minor and C(-5) is major.
 - Minor keys are numbered by the natural minor scale, so in A minor, Am is `1m`, C is `3` and G is `7`.

@@ -11,11 +11,12 @@ import ./rules {
   is_spelled_from,
 }
 
-// How a root that's outside the scale is spelled, from the tonic. The examples are in C.
-table flattest_root(flavor: Flavor) -> Int {
-  :major      => -6  // Db Eb Gb Ab Bb
-  :minor      => -4  // C#m Ebm F#m Abm Bbm
-  :diminished => -1  // C#dim D#dim F#dim G#dim A#dim
+// How a root that's outside the scale is spelled, from the tonic. The examples are in C or Cm.
+table flattest_root(flavor: Flavor, mode: Mode) -> Int {
+  :major      | _      => -6  // Db Eb Gb Ab Bb
+  :minor      | :major => -4  // C#m Ebm F#m Abm Bbm
+  :minor      | :minor => -5  // Dbm Em F#m Am Bm
+  :diminished | _      => -1  // C#dim D#dim F#dim G#dim A#dim
 }
 
 // A bass note that's outside the scale is spelled from its root, as in E/G# and Fm/Ab.
@@ -59,9 +60,9 @@ pub fn transpose(chord: Chord, from: Key, to: Key) -> Chord {
   claim is_moved(chord, from, result, to)
   claim is_spelled(result, to)
 
-  root =
-    move_note(chord.root, from, to, to.tonic_fifths() + flattest_root(flavor_of(chord.quality)))
-  proof placed_is_spelled(root, to.tonic_fifths(), flavor_of(chord.quality), to)
+  flavor = flavor_of(chord.quality)
+  root = move_note(chord.root, from, to, to.tonic_fifths() + flattest_root(flavor, to.mode))
+  proof placed_is_spelled(root, to.tonic_fifths(), flavor, to)
   bass = chord.bass.map(note => {
     fifths = move_note(note, from, to, root + flattest_bass)
     proof placed_is_spelled(fifths, root, :major, to)
@@ -137,9 +138,9 @@ spec fn is_near(flattest: Int, key: Key) -> Bool {
 
 // The line of fifths gives the letter that counting up from `lower` does.
 proof fn placed_is_spelled(fifths: Fifths, lower: Fifths, flavor: Flavor, key: Key) {
-  require is_near(lower + flattest_root(flavor), key)
+  require is_near(lower + flattest_root(flavor, key.mode), key)
   require is_note_spelled(note_at(fifths), key)
-  require is_placed(fifths, key, lower + flattest_root(flavor))
+  require is_placed(fifths, key, lower + flattest_root(flavor, key.mode))
   claim is_spelled_from(note_at(fifths), note_at(lower), flavor, key) by { cases fifths }
 }
 
