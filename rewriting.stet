@@ -7,7 +7,7 @@ part of chord_chart
 pub proof fn written_chart_reads_back(chart: Chart, text: Text, max_bars: Int) {
   require chart.write() returns _ and text == chart.write()
 
-  claim Chart.read(text) succeeds
+  claim not (Chart.read(text) fails)
   claim if Chart.read(text) returns again {
     is_copy_of(again.sheet, chart.sheet)
       and are_played_alike(chart.unfold(max_bars), again.unfold(max_bars), (a, b) => a == b)

@@ -3,7 +3,7 @@
 // Each claim about `every page` is a step in the proof that a written chart reads back. It says
 // that if the text was written for that sheet, the reader keeps pace with it and refuses nothing.
 
-part proofs/writable, proofs/words, proofs/rows, proofs/lines
+part proofs/writable, proofs/words, proofs/rows, proofs/lines, proofs/headings
 
 import ../music/chords { Chord, chord_is_one_word, chord_reads_back, read_chord }
 import ../music/keys { Key, key_reads_back, read_key }
@@ -52,6 +52,7 @@ type Reader {
   claim (@waiting_heading is not none) == has_heading(@bar.above)
   claim (@sheet.key is not none) == (@sheet.bars.first() else @bar).above.has(:key)
   claim have_chords_in(@sheet.bars, @has_numbers) and has_chords_in(@bar, @has_numbers)
+  claim @bar.closes is none and @repeat.stage() == stage_in(@bar, stage_after(@sheet.bars))
 
 const byte_order_mark = "\u{feff}"
 
@@ -319,10 +320,10 @@ fn Reader.read_bar_line(edit self, line: BarLine, token: Excerpt) fails Mistake 
     if @bar.opens is some(open_at) { fail Mistake { problem: :empty_bar, at: open_at } }
     edit bar = @sheet.bars.last() else fail Mistake { problem: :unopened_repeat, at }
     if bar.closes is not none { fail Mistake { problem: :unopened_repeat, at } }
-    bar.closes = RepeatEnd { at }
 
     // Otherwise the bars under [1.] would be played on every pass.
     if @repeat is :under_ending(heading) { fail Mistake { problem: :bad_ending, at: heading } }
+    bar.closes = RepeatEnd { at }
   }
 
   if line.closes or line.opens { @repeat = :closed }

@@ -149,6 +149,7 @@ spec fn Reader.is_due(self, page: Sheet, due: Due, word: Str) -> Bool {
   match due {
     :first_line => word == "|" + opening_of(page.bars, index)
     :next_line => word == line_after(page.bars, index)
+      and (page.bars.get(index)?.closes is none or @repeat is not :under_ending(_))
     :count => bar_line_of(word) is none
       and page.bars.get(index - 1)?.closes?.times is some(times)
       and count_digits(word) is some(digits)
@@ -179,7 +180,8 @@ proof fn word_is_due(reader: Reader, page: Sheet, last_line: LastLine, word: Str
 
   index = reader.sheet.bars.size
   match reader.due(page, last_line) {
-    :first_line | :next_line => {}
+    :first_line => {}
+    :next_line => close_is_accepted(reader, page)
     :count => if page.bars.get(index - 1)?.closes?.times is some(times) {
       count_reads_back(times, word)
       number_reads_again(times)

@@ -8,6 +8,7 @@ pub spec fn is_writable(sheet: Sheet) -> Bool {
     and have_writable_lines(sheet.bars)
     and are_writable(sheet.below, false)
     and not has_heading(sheet.below)
+    and stage_after(sheet.bars) is not :refused
     and (sheet.key is not none) == sheet.bars[0].above.has(:key)
     and (have_chords_in(sheet.bars, true) or have_chords_in(sheet.bars, false))
 }
@@ -90,4 +91,6 @@ pub proof fn rewritten_is_writable(before: Sheet, after: Sheet, has_numbers: Boo
       and if b.bass is some(bass) { bass.is_number() == has_numbers },
   )
   claim is_writable(after)
+
+  same_stage(before.bars, after.bars)
 }

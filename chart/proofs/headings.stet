@@ -1,0 +1,84 @@
+// Why a heading that was accepted isn't taken for an ending once it's written out.
+
+part of reader
+
+// The reader's `Repeat`, worked out from the bars alone. It's `refused` from a :| that's under a
+// heading that looks like an ending.
+type Stage = closed | open | under_ending | refused
+
+spec fn Repeat.stage(self) -> Stage {
+  match self {
+    :closed => :closed
+    :open => :open
+    :under_ending(_) => :under_ending
+  }
+}
+
+spec fn has_ending_heading(lines: [Line]) -> Bool {
+  any line in lines { line is :heading(name) and looks_like_ending(name) }
+}
+
+// The stage while a bar is being read.
+spec fn stage_in(bar: Bar, before: Stage) -> Stage {
+  if before is :refused { return :refused }
+  if bar.opens is not none { return :closed }
+  if before is :open and has_ending_heading(bar.above) { :under_ending } else { before }
+}
+
+spec fn stage_after(bars: [Bar]) -> Stage {
+  opaque
+  last = bars.last() else return :closed
+  stage = stage_in(last, stage_after(bars[..bars.size - 1]))
+  if stage is :refused { return :refused }
+  if last.closes is not none {
+    return if stage is :under_ending { :refused } else { :closed }
+  }
+
+  if last.opens is not none { :open } else { stage }
+}
+
+proof fn same_stage(one: [Bar], other: [Bar]) {
+  require one.size == other.size and every i, bar in one {
+    (bar.opens is none) == (other[i].opens is none)
+      and (bar.closes is none) == (other[i].closes is none)
+      and shown(bar.above) == shown(other[i].above)
+  }
+
+  claim stage_after(one) == stage_after(other)
+
+  if not one.is_empty() {
+    last = one.size - 1
+    same_stage(one[..last], other[..last])
+    same_ending_heading(one[last].above, other[last].above)
+  }
+}
+
+proof fn same_ending_heading(one: [Line], other: [Line]) {
+  require shown(one) == shown(other)
+  claim has_ending_heading(one) == has_ending_heading(other)
+
+  prove has_ending_heading(shown(one)) == has_ending_heading(one)
+  prove has_ending_heading(shown(other)) == has_ending_heading(other)
+}
+
+proof fn refusal_lasts(bars: [Bar], end: Int) {
+  require 0 <= end <= bars.size and stage_after(bars) is not :refused
+  claim stage_after(bars[..end]) is not :refused
+
+  if end < bars.size { refusal_lasts(bars[..bars.size - 1], end) }
+}
+
+proof fn close_is_accepted(reader: Reader, page: Sheet) {
+  spec index = reader.sheet.bars.size
+
+  require reader.follows(page)
+    and page.bars.get(index) is some(own)
+    and shown(reader.bar.above) == shown(own.above)
+    and (reader.bar.opens is none) == (own.opens is none)
+
+  claim page.bars[index].closes is none or reader.repeat is not :under_ending(_)
+
+  same_stage(reader.sheet.bars, page.bars[..index])
+  same_ending_heading(reader.bar.above, page.bars[index].above)
+  refusal_lasts(page.bars, index + 1)
+}
