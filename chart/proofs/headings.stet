@@ -56,9 +56,6 @@ proof fn same_stage(one: [Bar], other: [Bar]) {
 proof fn same_ending_heading(one: [Line], other: [Line]) {
   require shown(one) == shown(other)
   claim has_ending_heading(one) == has_ending_heading(other)
-
-  prove has_ending_heading(shown(one)) == has_ending_heading(one)
-  prove has_ending_heading(shown(other)) == has_ending_heading(other)
 }
 
 proof fn refusal_lasts(bars: [Bar], end: Int) {
@@ -79,6 +76,5 @@ proof fn close_is_accepted(reader: Reader, page: Sheet) {
   claim page.bars[index].closes is none or reader.repeat is not :under_ending(_)
 
   same_stage(reader.sheet.bars, page.bars[..index])
-  same_ending_heading(reader.bar.above, page.bars[index].above)
   refusal_lasts(page.bars, index + 1)
 }
