@@ -110,8 +110,8 @@ as in `[Chorus x 2]` or `[Chorus-2x]`. An x or X that touches another letter is 
 
 **Nothing in a heading or a comment is played or transposed.** A heading is reported if its name would
 be reported as a field's chords, as in `[Am G]`, `[A-B]` or `Am G : | F |`. So is one that would be a
-`Key:` line without its brackets, such as `[Key: Bm]`. Any other is just a name, and is copied into
-every key with no warning. That includes:
+`Key:` line without its brackets, such as `[Key: Bm]`. These are still only names, and are copied into
+every key with no warning:
 
 - a single chord, as in `[A]` or `Am : | F |`
 - chords in numbers, as in `[1m 4]`
@@ -161,8 +161,8 @@ even in `| 1. . . |`.
 - `key_name` gives the key that `write` puts on the `Key:` line.
 
 **Safety.** No chart makes the library panic, and reading one always ends. It can still run out of
-memory, and the proofs say nothing of a call that does. They assume that the checks on fields and
-headings return, which build lists and are proved to end without a panic.
+memory, and the proofs say nothing of a call that does. They assume that `read`, `unfold` and the checks
+on fields and headings return, since those build lists.
 
 No rule is left to a check at run time. The steps of the proofs are in chart/proofs and music/proofs.
 
@@ -182,7 +182,7 @@ No rule is left to a check at run time. The steps of the proofs are in chart/pro
   spelled. It's tested by examples.
 - **How the written page looks.** Its bar lines are tested for alignment on generated charts. That it
   keeps the typist's rows, double lines and blank lines is tested by examples.
-- **Which fields are reported as lines of chords, and which headings as having a count or a jump.**
-  These are tested on generated ones. So are the rules that a count anywhere in a row or a heading is
-  obeyed or reported, and that a jump there is reported.
+- **Which fields are reported as lines of chords, and which headings as a count, a jump, an ending,
+  chords or a key.** These are tested on generated ones. So are the rules that a count anywhere in a row
+  or a heading is obeyed or reported, that a jump there is reported, and where `[1.]` is a mistake.
 - **The C interface, and very large charts.** test/hosts.sh builds and runs the C programs.
