@@ -8,7 +8,8 @@ None.
 2. Transposing moves every root and bass note by the same number of semitones, and changes nothing
    else about a chord.
 3. Notes are spelled for the new key: a note of its scale is written as its key signature has it.
-4. A rewritten chart, in letters or in numbers, unfolds to the same bars as the one it came from.
+4. A rewritten chart, in letters or in numbers, with its calls and counts, is accepted and unfolds to
+   the same bars and sections as the one it came from.
 5. An unmatched repeat or an unreachable ending is reported at its line and column.
 6. No file, however damaged, brings down the archive program.
 7. A line of chords is either played and transposed, or reported at its position, apart from the
@@ -18,23 +19,26 @@ None.
 9. An ending, a line of chords or a key that's typed as a heading is reported at its position, apart
    from the limits that README.md gives.
 10. Each problem keeps the value that C callers know it by.
+11. A call or a heading's count plays just its section's bars, as many times as it asks, or is
+    reported at its position. None is ignored.
+12. Reading takes time and memory in step with the text, however many bars its calls play.
 
 ## Other rules
 Reading
 - Whatever isn't understood in a row is reported at its position, and never skipped.
 - Nested repeats, D.C., D.S. and coda signs are refused at their position. A `|:` that's still open at
-  the next `|:` is unmatched. A count or a jump in a heading is reported at the heading's start.
-- A heading of chords that has a count, such as `[Am G x2]`, is reported for its count.
+  the next `|:` is unmatched. A jump in a heading is reported at the heading's start.
 - A `:|` with no `|:` is unmatched, and never means "from the top".
 - A key is never guessed. A chart without one can be unfolded, but not transposed or numbered. A second
   `Key:` line is refused.
-- Only one mistake is reported. One in the typing comes before one in how repeats and endings match.
-- A chart that would play 2^63 bars or more is refused.
+- Only one mistake is reported. One in the typing comes first, then a call with no section, then one
+  in how repeats and endings match, and then a call or a count that doesn't fit the repeats.
+- A chart that would play 2^63 bars or more, with its calls and counts, is refused.
 - A column counts characters from 1, and a tab is one. A line ends at LF, CR LF or CR.
 - A bar doesn't run on from one line to the next. A blank bar is a mistake, but `:|` and the bar line
   after it count as one, and so do `|| |:`.
-- A heading with no bars is a mistake, and so is a field after the first bar. The name of either can't
-  be blank, and a no-break space counts as blank.
+- A field after the first bar is a mistake. The name of a field or a heading can't be blank, and a
+  no-break space counts as blank.
 - A line that begins with `#` is a comment, unless it has a bar line and begins with a sharpened
   number, as `#4dim | 5` and `##4 | 6m` do.
 - `Name:` is a heading if nothing follows it or the line has a bar line. So a field can't be empty,
@@ -45,7 +49,8 @@ Reading
 - A chart is all letters or all numbers. A chord's quality has to be made of known pieces, and can't
   begin with a sharp or a flat, so F#b5 has to be typed as F#(b5).
 - `%` copies the bar that was played just before the `%` is first reached, and keeps it on later
-  passes. So in `|: C | F |1. G :| % |` it's F. A rewritten chart keeps the `%`.
+  passes and in calls. So in `|: C | F |1. G :| % |` it's F, and straight after a call it's the call's
+  last bar. A rewritten chart keeps the `%`.
 
 Endings
 - A repeat's endings have to name each pass once, with no gaps, and each pass but the last needs a
@@ -58,6 +63,17 @@ Endings
   the `|:` is reported as unmatched. Of several such headings, the first is reported.
 - In a heading, a word is whole unless it's part of a longer word or number. So `[Ending1]` looks like
   an ending, and `[21st time]` doesn't.
+
+Calls and counts
+- In a name, and before or inside a heading's count, a tab or a no-break space is a space.
+- The x of `x 2` may be X or ×. `2 x` and `(x 2)` are other counts, and are refused.
+- The name is judged without its count, so `[Am x2]` is a name and `[Am G x2]` is reported as chords.
+- In `[Chorus] x2 | C |` the count is in the row, and is reported where it stands.
+- `x1` is a count like any other. It's kept in a rewritten chart, and refused on part of a repeat.
+- A repeat sign belongs to its bar's section, even if a heading is typed between them. So a section
+  holds a whole repeat if it has all of its bars. A call between a sign and its bar is inside the
+  repeat, and counts as a mistake in the typing.
+- If calls and counts make too many bars, they're reported at the heading that takes the total over.
 
 Rewriting
 - A major chart goes only to a major key, and a minor one to a minor key.
