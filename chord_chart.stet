@@ -81,7 +81,7 @@ export fn Chart.read(source: [u8]) -> Chart fails Mistake {
     signs_decide_faults(sheet.bars, page.bars)
   }
 
-  form = find_form(sheet.bars)
+  (form, _) = find_form(sheet.bars)
   proof band_starts_at_top(sheet.bars)
   Chart { sheet, form }
 }

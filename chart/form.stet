@@ -10,7 +10,7 @@ pub spec fn Span.has(self, index: Int) -> Bool { @start <= index < @end }
 
 pub spec fn Span.order(self) -> [Int] { range_list(@start, @end) }
 
-type Count = Int where it >= 0
+pub type Count = Int where it >= 0
 pub type Times = Int where it >= 1
 
 // A body and then an ending, which are played a number of times in a row.

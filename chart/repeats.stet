@@ -10,23 +10,28 @@ import ./faults {
   has_mistake, has_sound_endings, is_miscounted, is_named_again, is_playable, is_sound, is_to_blame,
   is_unclosed, is_unopened, is_unreachable,
 }
-import ./form { Form, Run, Span, repeated }
+import ./form { Count, Form, Run, Span, repeated }
 import ./mistakes { Mistake, Position }
 import ./sheet { Bar, EndingMark, Passes, RepeatEnd }
 
-pub fn find_form(bars: [Bar]) -> Form fails Mistake {
-  claim if succeeds { result.plays_first(bars.size) }
-  claim if succeeds { result.order() == band_order(bars) }
+// The place before a bar, or after the last. It's how many bars the signs play before that place,
+// or none if it's inside a repeat.
+pub type Seam = Count?
+
+pub fn find_form(bars: [Bar]) -> (Form, List<Seam>) fails Mistake {
+  claim if succeeds { result.0.plays_first(bars.size) }
+  claim if succeeds { result.0.order() == band_order(bars) }
   claim succeeds == is_playable(bars)
   claim if fails mistake { has_mistake(bars, mistake) }
 
-  var form = Form.new(), next = 0
+  var form = Form.new(), seams: List<Seam> = [0], next = 0
   while bars.get(next) is some(bar) {
     // Every bar so far has its place in the form, which is why none is left out.
     invariant 0 <= next <= bars.size and form.plays_first(next)
     invariant is_outside(bars, next) and form.order() == band_order_before(bars, next)
     invariant are_sound(bars, 0, next)
 
+    start = next
     if bar.opens is some(open_at) {
       next = add_repeat(edit form, bars, next, open_at)
     } else {
@@ -36,9 +41,28 @@ pub fn find_form(bars: [Bar]) -> Form fails Mistake {
       add_run(edit form, Run { body: Span { start: next, end: next + 1 }, times: 1 }, bar.at)
       next += 1
     }
+
+    add_seams(edit seams, bars, Span { start, end: next }, form.played_count)
   }
 
-  form
+  (form, seams)
+}
+
+// Adds the seam after each bar of a repeat, or after a plain bar. A repeat only reaches to its last
+// sign, and any bars that its way out takes in after that are the last to be played.
+fn add_seams(edit seams: List<Seam>, bars: [Bar], span: Span, played_count: Count) {
+  require span.end <= bars.size
+
+  last_sign = bars[span.start..span.end].find_last_where(
+    bar => bar.closes is not none or bar.ending is not none
+  )
+  for index in span.start..span.end {
+    if last_sign is some(offset) and index < span.start + offset {
+      seams.push(none)
+    } else {
+      seams.push(played_count - (span.end - 1 - index))
+    }
+  }
 }
 
 // Adds the repeat that opens at bar `start`, and returns the index of the bar after it.
