@@ -100,7 +100,7 @@ fn Run.playing_order(self) -> List<Size> {
   order
 }
 
-fn Span.indexes(self) -> List<Size> {
+pub fn Span.indexes(self) -> List<Size> {
   claim result == @order()
   claim result.size == @size()
   claim every index in result { @has(index) }
