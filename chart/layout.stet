@@ -5,7 +5,7 @@ part proofs/layout
 
 import ../music/keys { Key }
 import ./reader { are_writable, is_line }
-import ./sheet { Bar, Line, Passes, Sheet }
+import ./sheet { Bar, Heading, Line, Passes, Sheet }
 
 // Words
 
@@ -94,7 +94,14 @@ pub spec fn has_row_bytes(text: [u8]) -> Bool {
 
 // Lines
 
-pub spec fn shown(lines: [Line]) -> [Line] { lines.filter(line => line is not :blank) }
+pub spec fn unplaced(line: Line) -> Line {
+  if line is :heading(heading) { :heading(Heading { name: heading.name }) } else { line }
+}
+
+// What a text shows of some lines, which leaves out the blank ones and where a heading was read.
+pub spec fn shown(lines: [Line]) -> [Line] {
+  lines.filter(line => line is not :blank).map(line => unplaced(line))
+}
 
 // The lines before a bar, or after the last.
 pub spec fn lines_above(sheet: Sheet, index: Int) -> [Line] {
@@ -105,7 +112,7 @@ pub spec fn line_text(line: Line, key: Key?) -> [u8] {
   match line {
     :blank => ""
     :remark(text) => text.bytes
-    :heading(name) => "[" + name.bytes + "]"
+    :heading(heading) => "[" + heading.name.bytes + "]"
     :key => if key is some(known) { "Key: " + known.text() } else { "" }
   }
 }

@@ -15,11 +15,11 @@ import ./layout {
   Progress, advance, are_digits, are_numbers, bar_words, count_words, decimal_is_digits, ends_row,
   is_written, line_after, lines_above, mark_word, opening_of, progress_of, range_is_numbers,
   range_word, ranges_are_numbers, row_end, row_words, shown, shown_are_writable, sign_words,
-  words_after, words_of,
+  unplaced, words_after, words_of,
 }
 import ./mistakes { Mistake, Position }
 import ./sheet {
-  Bar, EndingMark, Line, Passes, RepeatEnd, Sheet, Symbol, are_filled, only_chords_differ,
+  Bar, EndingMark, Heading, Line, Passes, RepeatEnd, Sheet, Symbol, are_filled, only_chords_differ,
 }
 import ./tokens {
   BarLine, are_tokens, bar_line_of, count_digits, count_reads_back, has_count, has_jump,
@@ -229,7 +229,7 @@ fn Reader.add_heading(edit self, name: Str, at: Position) fails Mistake {
   if is_chord_list(name) { fail Mistake { problem: :chords_in_heading, at } }
   if has_key_label(name) { fail Mistake { problem: :key_in_heading, at } }
 
-  @bar.add_above(:heading(name))
+  @bar.add_above(:heading(Heading { at, name }))
   @waiting_heading = at
   if @repeat is :open and looks_like_ending(name) { @repeat = :under_ending(at) }
 }

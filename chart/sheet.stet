@@ -27,9 +27,11 @@ pub spec fn Symbol.text(self) -> [u8] {
   }
 }
 
+pub data Heading { at: Position = Position { line: 1, column: 1 }, name: Text }
+
 // A line that has no bars. A remark is a comment or a field, such as the title, and is kept as it
 // was typed.
-pub type Line = blank | remark(Text) | key | heading(Text)
+pub type Line = blank | remark(Text) | key | heading(Heading)
 
 // A range of passes through a repeat, which includes both ends.
 pub data Passes { first: Times, last: Times } where first <= last
@@ -70,11 +72,11 @@ pub fn Bar.add_above(edit self, take line: Line) {
 pub fn Bar.heading(self) -> Str? {
   claim (result is none) == @above.all(line => line is not :heading(_))
   claim if result is some(name) {
-    any line in @above { line is :heading(own) and own == name }
+    any line in @above { line is :heading(own) and own.name == name }
   }
 
   for line in @above {
-    if line is :heading(name) { return name[..] }
+    if line is :heading(own) { return own.name[..] }
   }
 
   none
@@ -94,6 +96,23 @@ pub spec fn section_of(bars: [Bar], index: Int) -> [u8] {
 }
 
 pub data Sheet { key: Key? = none, bars: List<Bar> = [], below: List<Line> = [] }
+
+// A heading, and the index of the next bar after it.
+pub data Entry { heading: Heading, start: Size }
+
+// Returns the page's headings, from the top.
+pub fn Sheet.outline(self) -> List<Entry> {
+  var outline = List<Entry>()
+  for index, bar in @bars { add_entries(edit outline, bar.above, index) }
+  add_entries(edit outline, @below, @bars.size)
+  outline
+}
+
+fn add_entries(edit outline: List<Entry>, lines: [Line], start: Size) {
+  for line in lines {
+    if line is :heading(heading) { outline.push(Entry { heading, start }) }
+  }
+}
 
 // Returns the same page with each chord replaced.
 pub fn Sheet.map_chords(self, change: pure fn(Chord) -> Chord) -> Sheet {

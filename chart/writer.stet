@@ -7,7 +7,7 @@ import ./layout {
   Progress, advance, bar_words, closing_of, count_words, decimal_is_digits, ends_row, has_row_bytes,
   is_word, is_written, line_text, lines_above, mark_word, opening_of, progress_of, range_word,
   ranges_are_numbers, row_end, row_words, shown, sign_words, space_parts_words, spaces_add_no_word,
-  word_is_one, words_after, words_of,
+  unplaced, word_is_one, words_after, words_of,
 }
 import ./reader { are_writable, is_clean, is_line, is_writable }
 import ./sheet { Bar, EndingMark, Line, Sheet }
@@ -179,7 +179,7 @@ fn add_lines(edit lines: List<Text>, added: [Line], sheet: Sheet) {
     match line {
       :blank => if lines.last() is some(last) and not last.is_empty() { lines.push("") }
       :remark(text) => lines.push(text)
-      :heading(name) => lines.push("[{name}]")
+      :heading(heading) => lines.push("[{heading.name}]")
       :key => if sheet.key is some(known) { lines.push("Key: {known.name()}") }
     }
   }

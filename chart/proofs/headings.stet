@@ -15,7 +15,9 @@ spec fn Repeat.stage(self) -> Stage {
 }
 
 spec fn has_ending_heading(lines: [Line]) -> Bool {
-  any line in lines { line is :heading(name) and looks_like_ending(name) }
+  any line in lines {
+    line is :heading(heading) and looks_like_ending(heading.name)
+  }
 }
 
 // The stage while a bar is being read.

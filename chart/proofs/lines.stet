@@ -48,8 +48,8 @@ spec fn Reader.takes_line(self, page: Sheet, line: Excerpt) -> Bool {
     :blank => false
     :remark(text) =>
       line.text == text and (is_comment(text) or (@sheet.bars.is_empty() and is_field(text)))
-    :heading(name) =>
-      not is_comment(line.text) and is_heading_line(line, name) and @waiting_heading is none
+    :heading(heading) =>
+      not is_comment(line.text) and is_heading_line(line, heading.name) and @waiting_heading is none
     :key => not is_comment(line.text)
       and is_key_line(line, page.key)
       and @sheet.key is none
@@ -87,7 +87,7 @@ proof fn line_is_taken(reader: Reader, page: Sheet, line: Excerpt) {
     prove lines[..done.size] == done and lines[done.size] == next
     prove has_heading(done) == has_heading(reader.bar.above)
       and done.has(:key) == reader.bar.above.has(:key)
-    if next is :heading(name) { heading_line_is_read(line, name) }
+    if next is :heading(heading) { heading_line_is_read(line, heading.name) }
     if next is :key and page.key is some(key) { key_line_is_read(line, key) }
   } else {
     bar_has_tokens(page, index)
@@ -138,7 +138,7 @@ spec fn Reader.has_added_line(self, before: Reader, line: Line, key: Key?) -> Bo
   @sheet.bars == before.sheet.bars
     and @sheet.key == (if line is :key { key } else { before.sheet.key })
     and @has_numbers == before.has_numbers
-    and @bar.above == before.bar.above + [line]
+    and shown(@bar.above) == shown(before.bar.above) + [line]
     and Bar { ..@bar, above: before.bar.above, starts_row: before.bar.starts_row } == before.bar
 }
 
@@ -147,7 +147,7 @@ pub proof fn copy_has_heading(sheet: Sheet, page: Sheet, index: Int) {
   claim sheet.bars[index].heading() == page.bars[index].heading()
 
   (bar, own) = (sheet.bars[index], page.bars[index])
-  prove every line in bar.above { line is :blank or own.above.has(line) }
+  prove every line in bar.above { line is :blank or shown(own.above).has(unplaced(line)) }
 
   prove every j in 0..own.above.size {
     every i in 0..j {

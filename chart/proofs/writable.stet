@@ -40,7 +40,7 @@ pub spec fn are_writable(lines: [Line], is_first: Bool) -> Bool {
     match line {
       :blank => true
       :remark(text) => is_line(text) and (is_comment(text) or (is_first and is_field(text)))
-      :heading(name) => is_heading_name(name) and not has_heading(lines[..index])
+      :heading(heading) => is_heading_name(heading.name) and not has_heading(lines[..index])
       :key => is_first and not lines[..index].has(:key)
     }
   }

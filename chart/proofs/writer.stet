@@ -143,7 +143,7 @@ proof fn line_is_next(sheet: Sheet, index: Int, nth: Int) {
   require is_writable(sheet) and 0 <= nth < lines.size and lines[nth] is not :blank
 
   claim shown(lines[..nth + 1]).size == shown(lines[..nth]).size + 1
-  claim shown(lines).get(shown(lines[..nth]).size) == lines[nth]
+  claim shown(lines).get(shown(lines[..nth]).size) == unplaced(lines[nth])
   claim is_line(line_text(lines[nth], sheet.key))
 
   prove are_writable(lines, index == 0)
