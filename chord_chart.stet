@@ -6,17 +6,17 @@ must not panic
 
 part rewriting
 
+import ./chart/arrangement { Arrangement }
 import ./chart/band {
   band_order, band_starts_at_top, have_same_signs, signs_decide_order, source_of,
 }
+import ./chart/calls { arrange }
 import ./chart/faults { has_mistake, is_playable, signs_decide_faults }
-import ./chart/form { Form }
 import ./chart/layout { is_written }
 import ./chart/mistakes { Mistake, Position, Problem }
 import ./chart/reader {
   copy_has_heading, is_copy_of, is_writable, read_sheet, rewritten_is_writable,
 }
-import ./chart/repeats { find_form }
 import ./chart/sheet { Bar, Sheet, Symbol, only_chords_differ, section_of }
 import ./chart/writer { write_sheet }
 import ./music/chords { Chord }
@@ -25,10 +25,10 @@ import ./music/rules { is_moved, is_numbered, is_spelled }
 import ./music/spelling { in_numbers, transpose }
 
 // A chart that has been read and found playable.
-pub type Chart { sheet: Sheet, form: Form }
-  claim @form.plays_first(@sheet.bars.size)
-  claim is_playable(@sheet.bars) and @form.order() == band_order(@sheet.bars)
-  claim is_writable(@sheet) and @form.order().first() == 0
+pub type Chart { sheet: Sheet, arrangement: Arrangement }
+  claim @arrangement.form.plays_first(@sheet.bars.size)
+  claim is_playable(@sheet.bars) and @arrangement.order() == band_order(@sheet.bars)
+  claim is_writable(@sheet) and @arrangement.order().first() == 0
 
 // `section` is empty before the first heading, and `at` is where the bar is written in the text
 // that was read. The section and the symbols are borrowed from the chart, so don't free that first.
@@ -81,9 +81,9 @@ export fn Chart.read(source: [u8]) -> Chart fails Mistake {
     signs_decide_faults(sheet.bars, page.bars)
   }
 
-  (form, _) = find_form(sheet.bars)
+  arrangement = arrange(sheet)
   proof band_starts_at_top(sheet.bars)
-  Chart { sheet, form }
+  Chart { sheet, arrangement }
 }
 
 // Says what's wrong, in words for whoever typed the chart.
@@ -100,7 +100,7 @@ export fn Chart.key_name(self) -> Text? {
 }
 
 // Returns how many bars are played, without unfolding them.
-export fn Chart.played_count(self) -> Int { @form.played_count }
+export fn Chart.played_count(self) -> Int { @arrangement.played_count }
 
 // Returns the bars in playing order, or none if there are more than `max_bars`. A slip such as
 // x4000000000 would otherwise take all of the caller's memory.
@@ -120,7 +120,7 @@ export fn Chart.unfold(self, max_bars: Int) -> List<PlayedBar>? {
     }
   }
 
-  if @form.played_count > max_bars { return none }
+  if @arrangement.played_count > max_bars { return none }
 
   var written = List<PlayedBar>(), section: Str = ""
   for done, bar in @sheet.bars {
@@ -133,7 +133,7 @@ export fn Chart.unfold(self, max_bars: Int) -> List<PlayedBar>? {
     written.push(PlayedBar { section, at: bar.at, symbols: bar.symbols })
   }
 
-  order = @form.playing_order()
+  order = @arrangement.playing_order()
   var played = List<PlayedBar>()
   for done, index in order {
     invariant played.size == done and every i, each_bar in played {
@@ -166,7 +166,7 @@ export fn Chart.in_key(self, key_name: [u8]) -> Chart fails Refusal {
   claim succeeds == (@sheet.key is some(a) and asked is some(some(b)) and a.mode == b.mode)
   claim if succeeds and @sheet.key is some(a) and asked is some(some(b)) {
     result.sheet.key == b
-      and identical(result.form, @form)
+      and identical(result.arrangement, @arrangement)
       and only_chords_differ(
         @sheet,
         result.sheet,
@@ -186,7 +186,7 @@ export fn Chart.in_key(self, key_name: [u8]) -> Chart fails Refusal {
   proof rewritten_is_writable(@sheet, sheet, false)
   proof signs_decide_order(@sheet.bars, sheet.bars)
   proof signs_decide_faults(@sheet.bars, sheet.bars)
-  Chart { sheet, form: @form }
+  Chart { sheet, arrangement: @arrangement }
 }
 
 // Returns the chart with its notes numbered by their place in the scale. It keeps its key, so it
@@ -195,7 +195,7 @@ export fn Chart.in_numbers(self) -> Chart fails Refusal {
   claim succeeds == (@sheet.key is not none)
   claim if succeeds and @sheet.key is some(own) {
     result.sheet.key == own
-      and identical(result.form, @form)
+      and identical(result.arrangement, @arrangement)
       and only_chords_differ(
         @sheet,
         result.sheet,
@@ -208,7 +208,7 @@ export fn Chart.in_numbers(self) -> Chart fails Refusal {
   proof rewritten_is_writable(@sheet, sheet, true)
   proof signs_decide_order(@sheet.bars, sheet.bars)
   proof signs_decide_faults(@sheet.bars, sheet.bars)
-  Chart { sheet, form: @form }
+  Chart { sheet, arrangement: @arrangement }
 }
 
 // Writes the chart afresh, with its bar lines aligned. `read` accepts what this writes.

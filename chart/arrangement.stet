@@ -1,7 +1,7 @@
 // A form, with passages put into it that are played again. It's kept folded as the form is, and a
 // passage takes the same room however many bars and repeats it has.
 
-import ./form { Count, Form, Span }
+import ./form { Count, Form, Span, repeated }
 
 // The form's played bars from `from` up to `to`, between two spans that are played straight
 // through.
@@ -12,14 +12,27 @@ pub data Passage {
   trail: Span = Span { start: 0, end: 0 },
 } where from <= to
 
+// `plain` is the form's order.
+pub spec fn Passage.order(self, plain: [Int]) -> [Int] {
+  @lead.order() + plain[min(@from, plain.size)..min(@to, plain.size)] + @trail.order()
+}
+
 type Play { passage: Passage, times: Count }
+
+spec fn Play.order(self, plain: [Int]) -> [Int] { repeated(@passage.order(plain), @times) }
 
 // After its plays comes the rest of the form, from the played bar `rest` on.
 pub type Arrangement {
-  form: Form,
+  pub readonly form: Form,
   plays: List<Play> = [],
   rest: Count = 0,
   pub readonly played_count: Count,
+}
+
+// The index of the written bar, for each bar that's played.
+pub spec fn Arrangement.order(self) -> [Int] {
+  plain = @form.order()
+  @plays.flat_map(play => play.order(plain)) + plain[min(@rest, plain.size)..]
 }
 
 pub fn Arrangement.of(take form: Form) -> Arrangement {

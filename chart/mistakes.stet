@@ -11,7 +11,7 @@ pub table Problem    | message: Str {
   unknown_symbol     | "this isn't a chord or a sign that a chart can have"
   empty_bar          | "this bar is empty; write its chord, % or N.C."
   mixed_notation     | "the chart mixes chord letters and numbers"
-  empty_section      | "this section has no bars; write them out"
+  empty_section      | "this heading has no bars, and no section above has its name; correct the name, or write the bars"
   unknown_key        | "this isn't a major or minor key, such as Bb or F#m"
   second_key         | "the chart already has a key"
   late_field         | "a Name: value line has to come before the first bar"
@@ -27,6 +27,8 @@ pub table Problem    | message: Str {
   stray_simile       | "% has to be alone in its bar, with a bar before it to repeat"
   chords_in_heading  | "this is a heading, but its name reads as chords; put them in bars, or rename it"
   key_in_heading     | "a heading can't be a Key: line; that goes before the first bar, with no brackets"
+  call_in_repeat     | "a heading with no bars can't be inside a repeat; move it out, or write its bars"
+  called_ending      | "the section of this name has an ending, but only part of its repeat; write the bars out here"
 }
 
 pub data Mistake { problem: Problem, at: Position }

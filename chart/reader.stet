@@ -38,8 +38,9 @@ type Reader {
   // The bar that's being read, which collects what's written before it too.
   bar: Bar = Bar {},
 
-  // Where a heading is, from when it's read until its first bar is.
-  waiting_heading: Position? = none,
+  // Where a heading is that stands between a repeat sign and that sign's bar, until its first bar
+  // is read. If it has none it's a call inside the repeat, which the bars alone wouldn't show.
+  enclosed_heading: Position? = none,
 
   repeat: Repeat = :closed,
 
@@ -49,7 +50,6 @@ type Reader {
   claim are_filled(@sheet.bars)
   claim if @bar.is_simile { @bar.symbols.is_empty() and not @sheet.bars.is_empty() }
   claim have_writable_lines(@sheet.bars) and has_writable_lines(@bar, @sheet.bars.is_empty())
-  claim (@waiting_heading is not none) == has_heading(@bar.above)
   claim (@sheet.key is not none) == (@sheet.bars.first() else @bar).above.has(:key)
   claim have_chords_in(@sheet.bars, @has_numbers) and has_chords_in(@bar, @has_numbers)
   claim @bar.closes is none and @repeat.stage() == stage_in(@bar, stage_after(@sheet.bars))
@@ -112,8 +112,12 @@ fn decode(bytes: [u8], line: Int) -> Excerpt fails Mistake {
 fn Reader.finish(take self) -> Sheet fails Mistake {
   if @bar.opens is some(at) { fail Mistake { problem: :unclosed_repeat, at } }
   @refuse_empty_ending()
-  @refuse_empty_section()
+  @refuse_enclosed_call()
   if @sheet.bars.is_empty() {
+    for line in @bar.above {
+      if line is :heading(call) { fail Mistake { problem: :empty_section, at: call.at } }
+    }
+
     fail Mistake { problem: :no_bars, at: Position { line: 1, column: 1 } }
   }
 
@@ -219,7 +223,7 @@ fn Reader.refuse_late_field(self, at: Position) fails Mistake {
 fn Reader.add_heading(edit self, name: Str, at: Position) fails Mistake {
   proved require is_line(name) and not (name.is_blank() or name.has(']') or name.has('|'))
 
-  @refuse_empty_section()
+  @refuse_enclosed_call()
 
   // Otherwise [Chorus x2] would be played once, and [D.C.] played straight through.
   if has_count(name) { fail Mistake { problem: :stray_count, at } }
@@ -230,13 +234,21 @@ fn Reader.add_heading(edit self, name: Str, at: Position) fails Mistake {
   if has_key_label(name) { fail Mistake { problem: :key_in_heading, at } }
 
   @bar.add_above(:heading(Heading { at, name }))
-  @waiting_heading = at
+  if @bar.opens is not none { @enclosed_heading = at }
   if @repeat is :open and looks_like_ending(name) { @repeat = :under_ending(at) }
 }
 
-// A heading by itself means "play that section again", and skipping it would lose those bars.
-fn Reader.refuse_empty_section(self) fails Mistake {
-  if @waiting_heading is some(at) { fail Mistake { problem: :empty_section, at } }
+fn Reader.refuse_enclosed_call(self) fails Mistake {
+  if @enclosed_heading is some(at) { fail Mistake { problem: :call_in_repeat, at } }
+}
+
+// A :| closes the last bar, so it takes in the headings that have been read since.
+fn Reader.enclose_headings(edit self) fails Mistake {
+  for line in @bar.above {
+    :heading(heading) = line else continue
+    @refuse_enclosed_call()
+    @enclosed_heading = heading.at
+  }
 }
 
 // The bar line that was just read. It's none once a bar has followed it.
@@ -324,6 +336,7 @@ fn Reader.read_bar_line(edit self, line: BarLine, token: Excerpt) fails Mistake 
     // Otherwise the bars under [1.] would be played on every pass.
     if @repeat is :under_ending(heading) { fail Mistake { problem: :bad_ending, at: heading } }
     bar.closes = RepeatEnd { at }
+    @enclose_headings()
   }
 
   if line.closes or line.opens { @repeat = :closed }
@@ -402,7 +415,7 @@ fn Reader.end_bar(edit self) {
   if @bar.is_empty() { return }
   if @bar.opens is not none { @repeat = :open }
   @sheet.bars.push(replace(edit @bar, Bar {}))
-  @waiting_heading = none
+  @enclosed_heading = none
 }
 
 // Beats may follow a chord with no space, as in C///.

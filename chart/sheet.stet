@@ -68,14 +68,15 @@ pub fn Bar.add_above(edit self, take line: Line) {
   @starts_row = true
 }
 
-// Returns the name of the section that begins at this bar, if one does.
+// Returns the name of the section that begins at this bar, if one does. Any earlier heading above
+// the bar is a call.
 pub fn Bar.heading(self) -> Str? {
   claim (result is none) == @above.all(line => line is not :heading(_))
   claim if result is some(name) {
     any line in @above { line is :heading(own) and own.name == name }
   }
 
-  for line in @above {
+  for line in reverse @above {
     if line is :heading(own) { return own.name[..] }
   }
 

@@ -48,8 +48,7 @@ spec fn Reader.takes_line(self, page: Sheet, line: Excerpt) -> Bool {
     :blank => false
     :remark(text) =>
       line.text == text and (is_comment(text) or (@sheet.bars.is_empty() and is_field(text)))
-    :heading(heading) =>
-      not is_comment(line.text) and is_heading_line(line, heading.name) and @waiting_heading is none
+    :heading(heading) => not is_comment(line.text) and is_heading_line(line, heading.name)
     :key => not is_comment(line.text)
       and is_key_line(line, page.key)
       and @sheet.key is none
@@ -85,8 +84,7 @@ proof fn line_is_taken(reader: Reader, page: Sheet, line: Excerpt) {
   if reader.next_line(page) is some(next) {
     shown_are_writable(lines_above(page, index), index == 0)
     prove lines[..done.size] == done and lines[done.size] == next
-    prove has_heading(done) == has_heading(reader.bar.above)
-      and done.has(:key) == reader.bar.above.has(:key)
+    prove done.has(:key) == reader.bar.above.has(:key)
     if next is :heading(heading) { heading_line_is_read(line, heading.name) }
     if next is :key and page.key is some(key) { key_line_is_read(line, key) }
   } else {
@@ -123,14 +121,11 @@ proof fn all_is_read(reader: Reader, page: Sheet) {
   require reader.is_between_rows(page)
   require reader.progress() == Progress { bars: page.bars.size, lines: shown(page.below).size }
   claim reader.has_read(page)
-
-  prove has_heading(shown(page.below)) == has_heading(page.below)
-    and has_heading(shown(reader.bar.above)) == has_heading(reader.bar.above)
 }
 
 spec fn Reader.has_read(self, page: Sheet) -> Bool {
   @is_between_bars()
-    and @waiting_heading is none
+    and @enclosed_heading is none
     and is_copy_of(Sheet { ..@sheet, below: @bar.above }, page)
 }
 

@@ -7,7 +7,6 @@ pub spec fn is_writable(sheet: Sheet) -> Bool {
     and are_filled(sheet.bars)
     and have_writable_lines(sheet.bars)
     and are_writable(sheet.below, false)
-    and not has_heading(sheet.below)
     and stage_after(sheet.bars) is not :refused
     and (sheet.key is not none) == sheet.bars[0].above.has(:key)
     and (have_chords_in(sheet.bars, true) or have_chords_in(sheet.bars, false))
@@ -34,20 +33,16 @@ spec fn has_writable_lines(bar: Bar, is_first: Bool) -> Bool {
   are_writable(bar.above, is_first) and (bar.starts_row or bar.above.is_empty())
 }
 
-// The lines between two bars have at most one heading. Fields only come before the first bar.
+// Fields only come before the first bar.
 pub spec fn are_writable(lines: [Line], is_first: Bool) -> Bool {
   every index, line in lines {
     match line {
       :blank => true
       :remark(text) => is_line(text) and (is_comment(text) or (is_first and is_field(text)))
-      :heading(heading) => is_heading_name(heading.name) and not has_heading(lines[..index])
+      :heading(heading) => is_heading_name(heading.name)
       :key => is_first and not lines[..index].has(:key)
     }
   }
-}
-
-pub spec fn has_heading(lines: [Line]) -> Bool {
-  any line in lines { line is :heading(_) }
 }
 
 // It has nothing that's taken out of a file before its lines are read.

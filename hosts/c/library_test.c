@@ -85,6 +85,8 @@ static void test_problems_keep_their_values(void) {
       chord_chart_Problem_stray_simile,
       chord_chart_Problem_chords_in_heading,
       chord_chart_Problem_key_in_heading,
+      chord_chart_Problem_call_in_repeat,
+      chord_chart_Problem_called_ending,
   };
   for (size_t i = 0; i < sizeof in_order / sizeof *in_order; i++) EXPECT(in_order[i] == i);
 }
