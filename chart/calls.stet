@@ -1,11 +1,11 @@
-// Works out what a chart's calls play. A call is a heading with no bars.
+// Works out what a chart's calls and its headings' counts play. A call is a heading with no bars.
 
 import unicode
 import ./arrangement { Arrangement, Passage }
 import ./form { Span }
 import ./mistakes { Mistake }
 import ./repeats { Seam, find_form }
-import ./sheet { Bar, Entry, Sheet }
+import ./sheet { Bar, Entry, Heading, Sheet }
 
 pub fn arrange(sheet: Sheet) -> Arrangement fails Mistake {
   outline = sheet.outline()
@@ -16,12 +16,22 @@ pub fn arrange(sheet: Sheet) -> Arrangement fails Mistake {
   var arrangement = Arrangement.of(form)
   for nth, entry in outline {
     span = span_of(outline, nth, sheet.bars.size)
-    if span.size() > 0 { continue }
+    Heading { at, times, .. } = entry.heading
+    is_call = span.size() == 0
+    if not is_call and times is none { continue }
 
-    at = entry.heading.at
-    after = seams[span.end] else fail Mistake { problem: :call_in_repeat, at }
+    (some(_), some(after)) = (seams[span.start], seams[span.end]) else fail Mistake {
+      problem: if is_call { :call_in_repeat } else { :count_splits_repeat },
+      at,
+    }
+
     passage = passages[sections[nth]] else fail Mistake { problem: :called_ending, at }
-    if not arrangement.insert(after, passage, 1) { fail Mistake { problem: :too_many_bars, at } }
+
+    // The form plays a section once where it stands.
+    added_times = (times else 1) - if is_call { 0 } else { 1 }
+    if not arrangement.insert(after, passage, added_times) {
+      fail Mistake { problem: :too_many_bars, at }
+    }
   }
 
   arrangement

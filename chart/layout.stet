@@ -95,7 +95,11 @@ pub spec fn has_row_bytes(text: [u8]) -> Bool {
 // Lines
 
 pub spec fn unplaced(line: Line) -> Line {
-  if line is :heading(heading) { :heading(Heading { name: heading.name }) } else { line }
+  if line is :heading(heading) {
+    :heading(Heading { name: heading.name, times: heading.times })
+  } else {
+    line
+  }
 }
 
 // What a text shows of some lines, which leaves out the blank ones and where a heading was read.
@@ -108,11 +112,19 @@ pub spec fn lines_above(sheet: Sheet, index: Int) -> [Line] {
   if sheet.bars.get(index) is some(bar) { bar.above } else { sheet.below }
 }
 
+pub spec fn heading_words(heading: Heading) -> [u8] {
+  if heading.times is some(times) {
+    heading.name.bytes + " x" + decimal(times)
+  } else {
+    heading.name.bytes
+  }
+}
+
 pub spec fn line_text(line: Line, key: Key?) -> [u8] {
   match line {
     :blank => ""
     :remark(text) => text.bytes
-    :heading(heading) => "[" + heading.name.bytes + "]"
+    :heading(heading) => "[" + heading_words(heading) + "]"
     :key => if key is some(known) { "Key: " + known.text() } else { "" }
   }
 }

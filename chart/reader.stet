@@ -23,8 +23,8 @@ import ./sheet {
 }
 import ./tokens {
   BarLine, are_tokens, bar_line_of, count_digits, count_reads_back, has_count, has_jump,
-  is_bar_line, is_ending_mark, is_in_bar, is_mark, is_plain_word, is_token, looks_like_ending,
-  next_token, sign_of, word_is_in_bar,
+  heading_count_digits, split_count, is_bar_line, is_ending_mark, is_in_bar, is_mark, is_plain_word,
+  is_token, looks_like_ending, next_token, sign_of, word_is_in_bar,
 }
 
 // A repeat is open from its first bar to its first :|. It's `under_ending` if that part has had a
@@ -205,8 +205,16 @@ fn Reader.read_labeled_line(edit self, label: Label, line: Excerpt) fails Mistak
     @sheet.key = key
     @bar.add_above(:key)
   } else if is_bracketed or rest.text.is_empty() or rest.text.has('|') {
-    @add_heading(name, line.at)
-    if not rest.text.is_empty() { @read_row(rest) }
+    @refuse_enclosed_call()
+    count = heading_count_digits(rest.text)
+    @add_heading(read_heading(name, count, line.at))
+    if count is none and not rest.text.is_empty() {
+      if is_miswritten_count(rest.text) {
+        fail Mistake { problem: :bad_heading_count, at: line.at }
+      }
+
+      @read_row(rest)
+    }
   } else if is_chord_list(rest.text) {
     fail Mistake { problem: :unknown_line, at: rest.at }
   } else {
@@ -220,22 +228,41 @@ fn Reader.refuse_late_field(self, at: Position) fails Mistake {
   if not @sheet.bars.is_empty() { fail Mistake { problem: :late_field, at } }
 }
 
-fn Reader.add_heading(edit self, name: Str, at: Position) fails Mistake {
-  proved require is_line(name) and not (name.is_blank() or name.has(']') or name.has('|'))
+// In `[Dub] x2 x3` it's the heading that's at fault, but `[Intro] C F x2` is a row with no bar
+// lines.
+fn is_miswritten_count(after_bracket: Str) -> Bool {
+  not after_bracket.has('|') and has_count(after_bracket) and not is_chord_list(after_bracket)
+}
 
-  @refuse_enclosed_call()
+fn read_heading(text: Str, count_after_bracket: Str?, at: Position) -> Heading fails Mistake {
+  proved require is_line(text) and not (text.is_blank() or text.has(']') or text.has('|'))
 
-  // Otherwise [Chorus x2] would be played once, and [D.C.] played straight through.
-  if has_count(name) { fail Mistake { problem: :stray_count, at } }
+  var name = text, count = count_after_bracket
+  if count is none and split_count(text) is some((before, digits)) {
+    (name, count) = (before, digits)
+  }
+
+  // Otherwise [Chorus-2x] would be played once, and [D.C.] played straight through.
+  if name.is_blank() or has_count(name) { fail Mistake { problem: :bad_heading_count, at } }
   if has_jump(name) { fail Mistake { problem: :unknown_symbol, at } }
 
   // Otherwise [Am G] and [Key: Bm] would stay in the old key.
   if is_chord_list(name) { fail Mistake { problem: :chords_in_heading, at } }
   if has_key_label(name) { fail Mistake { problem: :key_in_heading, at } }
 
-  @bar.add_above(:heading(Heading { at, name }))
-  if @bar.opens is not none { @enclosed_heading = at }
-  if @repeat is :open and looks_like_ending(name) { @repeat = :under_ending(at) }
+  digits = count else return Heading { at, name }
+
+  // Every section has a bar, so a count that's too large to read makes too many.
+  number = digits.bytes.parse_digits(10) else fail Mistake { problem: :too_many_bars, at }
+  Heading { at, name, times: Times.of(number) else fail Mistake { problem: :zero_count, at } }
+}
+
+fn Reader.add_heading(edit self, take heading: Heading) {
+  proved require is_writable_heading(heading)
+
+  if @bar.opens is not none { @enclosed_heading = heading.at }
+  if @repeat is :open and looks_like_ending(heading.name) { @repeat = :under_ending(heading.at) }
+  @bar.add_above(:heading(heading))
 }
 
 fn Reader.refuse_enclosed_call(self) fails Mistake {

@@ -27,7 +27,12 @@ pub spec fn Symbol.text(self) -> [u8] {
   }
 }
 
-pub data Heading { at: Position = Position { line: 1, column: 1 }, name: Text }
+// Its count is how many times it's played there in all, and isn't part of its name.
+pub data Heading {
+  at: Position = Position { line: 1, column: 1 },
+  name: Text,
+  times: Times? = none,
+}
 
 // A line that has no bars. A remark is a comment or a field, such as the title, and is kept as it
 // was typed.

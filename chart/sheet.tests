@@ -4,7 +4,7 @@ fn outline_of(source: Str) -> Text {
   read_sheet(source)
     .outline()
     .map(entry => {
-      Heading { at, name } = entry.heading
+      Heading { at, name, .. } = entry.heading
       "{name}@{at.line}:{at.column} before {entry.start}"
     })
     .join(", ")

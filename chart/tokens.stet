@@ -109,6 +109,43 @@ pub fn count_digits(word: Str) -> Str? {
   none
 }
 
+// Returns the digits of a heading's count, which is typed as after a :|, or as `x 3`.
+pub fn heading_count_digits(text: Str) -> Str? {
+  claim never panics
+  claim terminates
+
+  match unicode.words(text) {
+    [word] => count_digits(word)
+    [sign, digits] if is_spaced_count(sign, digits) => digits
+    else => none
+  }
+}
+
+// Returns what comes before a count that ends the text after a space, and the count's digits.
+pub fn split_count(text: Str) -> (Str, Str)? {
+  claim never panics
+  claim terminates
+
+  (before, word) = try cut_at_last_space(text)
+  if count_digits(word) is some(digits) { return (before.trim(), digits) }
+  (name, sign) = try cut_at_last_space(unicode.trim(before))
+  if is_spaced_count(sign, word) { (name.trim(), word) } else { none }
+}
+
+fn is_spaced_count(sign: Str, digits: Str) -> Bool {
+  sign is "x" | "X" | "×" and not digits.is_empty() and digits.bytes.all(c => c.is_digit())
+}
+
+fn cut_at_last_space(text: Str) -> (Str, Str)? {
+  for at in reverse 0..text.size {
+    if text.bytes.decode_char(at) is some((c, size)) and c.is_space() {
+      return (try text.slice(0, at), try text.slice(at + size, text.size))
+    }
+  }
+
+  none
+}
+
 // Looks for a count anywhere in a heading's name, as in `Chorus-2x` or `Chorus (x 2)`.
 pub fn has_count(name: Str) -> Bool {
   claim never panics

@@ -10,7 +10,7 @@ import ./layout {
   unplaced, word_is_one, words_after, words_of,
 }
 import ./reader { are_writable, is_clean, is_line, is_writable }
-import ./sheet { Bar, EndingMark, Line, Sheet }
+import ./sheet { Bar, EndingMark, Heading, Line, Sheet }
 
 // A bar that's wider than a page can't be aligned, so it juts out and doesn't widen its column.
 const page_width = 80
@@ -179,8 +179,12 @@ fn add_lines(edit lines: List<Text>, added: [Line], sheet: Sheet) {
     match line {
       :blank => if lines.last() is some(last) and not last.is_empty() { lines.push("") }
       :remark(text) => lines.push(text)
-      :heading(heading) => lines.push("[{heading.name}]")
+      :heading(heading) => lines.push(heading_text(heading))
       :key => if sheet.key is some(known) { lines.push("Key: {known.name()}") }
     }
   }
+}
+
+fn heading_text(heading: Heading) -> Text {
+  if heading.times is some(times) { "[{heading.name} x{times}]" } else { "[{heading.name}]" }
 }

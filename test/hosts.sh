@@ -152,10 +152,13 @@ check_count takes.txt 1
 { printf 'Key: C\n['; repeated 'Ltd.Co real fine ' 300000 | tr -d '\n'; printf ']\n| C |\n'; } >name.txt
 check_count name.txt 1
 
-{ printf '['; repeated 'x  Mix 2, ' 500000 | tr -d '\n'; printf 'x 2]\n| C |\n'; } >heading.txt
+{ printf '['; repeated 'x  Mix 2, ' 500000 | tr -d '\n'; printf '2 x]\n| C |\n'; } >heading.txt
 check 1 bars heading.txt <<'END'
-heading.txt:1:1: a count such as x3 has to come straight after a :|
+heading.txt:1:1: a heading can have one count, after its name and a space, as in [Chorus x2]
 END
+
+{ printf 'Key: C\n['; repeated 'x  Mix 2, ' 500000 | tr -d '\n'; printf 'x 2]\n| C |\n'; } >counted.txt
+check_count counted.txt 2
 
 { printf '['; repeated 'C-7-G//, ' 300000 | tr -d '\n'; printf ']\n| C |\n'; } >chords.txt
 check 1 bars chords.txt <<'END'

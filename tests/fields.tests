@@ -100,30 +100,48 @@ type Beats = Int where 0 <= it <= 2
 data Entry { gap: Gap, word: Word, beats: Beats }
 type Entries = List<Entry> where 1 <= it.size <= 5
 
+fn beats_of(entry: Entry) -> Int {
+  if entry.word.kind == :chord { entry.beats } else { 0 }
+}
+
+fn are_chords(entries: [Entry]) -> Bool {
+  kinds = entries.map(entry => entry.word.kind)
+  entries.sum(entry => 1 + beats_of(entry)) >= 2 and kinds.has(:chord) and not kinds.has(:stray)
+}
+
+// Returns the name that's left if the entries are a heading's, and how many times it's played.
+fn name_and_count(entries: [Entry]) -> ([Entry], Int) {
+  [_, .., last] = entries else return (entries, 1)
+  if last.gap is :comma | :hyphen | :dash { return (entries, 1) }
+  match last.word {
+    :count | :count_after | :spaced => (entries[..entries.size - 1], 4)
+    :bracketed => (entries[..entries.size - 1], 12)
+    else => (entries, 1)
+  }
+}
+
 fn expect_reported_or_copied(entries: [Entry]) {
-  var text = "", items = 0
+  var text = ""
   for index, entry in entries {
-    beats = if entry.word.kind == :chord { entry.beats } else { 0 }
     if index > 0 { text.add(entry.gap.typed) }
-    text.add("{entry.word.typed}{"/".repeat(beats)}")
-    items += 1 + beats
+    text.add("{entry.word.typed}{"/".repeat(beats_of(entry))}")
   }
 
-  kinds = entries.map(entry => entry.word.kind)
-  is_chords = items >= 2 and kinds.has(:chord) and not kinds.has(:stray)
-  if is_chords {
+  if are_chords(entries) {
     expect played(with_intro(text)) == "unknown_line at 2:8"
   } else {
     expect Chart.read(with_intro(text)).in_key("Cm").write()
       == "Key: Cm\nIntro: {text}\n| Cm | Bb |\n"
   }
 
+  (name, count) = name_and_count(entries)
   for heading in ["[{text}]\n", "{text} :"] {
     answer = played("| Am |\n {heading} | G |")
-    if kinds.has(:count) {
-      expect answer == "stray_count at 2:2"
+    if name.any(entry => entry.word.kind == :count) {
+      expect answer == "bad_heading_count at 2:2"
     } else {
-      expect answer == if is_chords { "chords_in_heading at 2:2" } else { "Am|G" }
+      expect answer
+        == if are_chords(name) { "chords_in_heading at 2:2" } else { "Am" + "|G".repeat(count) }
     }
   }
 }

@@ -109,8 +109,12 @@ test "a single chord is a name, and so are chords or a key among other words" {
   expect_section("[Intro: Am G]", "Intro: Am G")
 }
 
-test "a count in a heading of chords is still reported as a count" {
-  expect played(between_bars("[Am G x2]")) == "stray_count at 3:1"
+test "a heading's name is judged without its count" {
+  expect played(between_bars("[Am G x2]")) == "chords_in_heading at 3:1"
+  expect played(between_bars("[Key: Bm x2]")) == "key_in_heading at 3:1"
+  expect played(between_bars("[D.C. x2]")) == "unknown_symbol at 3:1"
+  expect played(in_repeat("[1. x2]")) == "bad_ending at 3:1"
+  expect played(between_bars("[Am x2]")) == "Am|G|F|F"
 }
 
 // The reader of Key: lines is the judge here. In a chart that has a key, it refuses any other.

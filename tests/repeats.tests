@@ -50,7 +50,7 @@ test "a count that can't be followed is reported" {
   expect played("|: C x2 :|") == "stray_count at 1:6"
   expect played("|: C :|: x2 F :|") == "stray_count at 1:10"
   expect played("|: C :| x2 x3") == "stray_count at 1:12"
-  expect played("[Chorus x2]\n| C |") == "stray_count at 1:1"
+  expect played("[Chorus] x2 | C |") == "stray_count at 1:10"
   expect played("|: C :| x0") == "bad_count at 1:9"
   expect played("|: C :| x99999999999999999999") == "bad_count at 1:9"
   expect played("|: C | F :| x9223372036854775807") == "too_many_bars at 1:10"

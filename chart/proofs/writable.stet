@@ -39,7 +39,7 @@ pub spec fn are_writable(lines: [Line], is_first: Bool) -> Bool {
     match line {
       :blank => true
       :remark(text) => is_line(text) and (is_comment(text) or (is_first and is_field(text)))
-      :heading(heading) => is_heading_name(heading.name)
+      :heading(heading) => is_writable_heading(heading)
       :key => is_first and not lines[..index].has(:key)
     }
   }
@@ -58,6 +58,10 @@ spec fn is_trimmed(text: [u8]) -> Bool {
 
 pub spec fn is_line(text: [u8]) -> Bool {
   not text.is_empty() and is_clean(text) and is_trimmed(text)
+}
+
+spec fn is_writable_heading(heading: Heading) -> Bool {
+  is_heading_name(heading.name) and (heading.times is not none or split_count(heading.name) is none)
 }
 
 spec fn is_heading_name(name: Str) -> Bool {

@@ -87,6 +87,9 @@ static void test_problems_keep_their_values(void) {
       chord_chart_Problem_key_in_heading,
       chord_chart_Problem_call_in_repeat,
       chord_chart_Problem_called_ending,
+      chord_chart_Problem_bad_heading_count,
+      chord_chart_Problem_zero_count,
+      chord_chart_Problem_count_splits_repeat,
   };
   for (size_t i = 0; i < sizeof in_order / sizeof *in_order; i++) EXPECT(in_order[i] == i);
 }
