@@ -65,6 +65,28 @@ check 1 bars empty.txt <<'END'
 empty.txt:1:1: the chart has no bars
 END
 
+printf 'Key: Am\nVerse: | Am | G |\n[verse] x2\n' >call.txt
+check 0 bars call.txt <<'END'
+1	Verse	2:10	Am
+2	Verse	2:15	G
+3	Verse	2:10	Am
+4	Verse	2:15	G
+5	Verse	2:10	Am
+6	Verse	2:15	G
+END
+
+check 0 key Cm call.txt <<'END'
+Key: Cm
+[Verse]
+| Cm | Bb |
+[verse x2]
+END
+
+printf '[Verse] | Am | G |\n[Vers]\n' >no-section.txt
+check 1 bars no-section.txt <<'END'
+no-section.txt:2:1: this heading has no bars, and no section above has its name; correct the name, or write the bars
+END
+
 printf '|: C | F :| x4000000000\n' >endless.txt
 check 1 bars endless.txt <<'END'
 endless.txt: 8000000000 bars are too many to print
@@ -167,3 +189,13 @@ END
 
 { echo 'Key: C'; repeated '[1.] | C |' 200000; } >verses.txt
 check_count verses.txt 200000
+
+# Calls mustn't each cost as much as their section, or look at every name above them.
+{ printf 'Key: C\n[A]\n'; repeated '|: C | F :|' 10000; repeated '[A]' 100000; } >calls.txt
+timeout 60 ./chart key F# calls.txt >moved.txt
+for file in calls.txt moved.txt; do
+  echo "$file: 4000040000 bars are too many to print" | check 1 bars "$file"
+done
+
+{ echo 'Key: C'; seq 100000 | sed 's/.*/[Part &] | C |/'; seq 100000 | sed 's/.*/[part & x2]/'; } >parts.txt
+check_count parts.txt 300000
