@@ -6,7 +6,7 @@ import ./drafts { DraftBar, Parts, draft_of, plain_bar, typed }
 import ./helpers { unfolded }
 
 // Returns the bars that the band plays, or none if it gets lost or leaves a sign unused.
-fn perform(draft: [DraftBar]) -> List<Int>? {
+pub fn perform(draft: [DraftBar]) -> List<Int>? {
   var played = List<Int>(), finger = 0
   while draft.get(finger) is some(bar) {
     if bar.opens {
@@ -22,7 +22,7 @@ fn perform(draft: [DraftBar]) -> List<Int>? {
 }
 
 // The bar after a repeat is the next that opens one, or that follows a :| and isn't an ending.
-fn end_of_repeat(draft: [DraftBar], top: Int) -> Int {
+pub fn end_of_repeat(draft: [DraftBar], top: Int) -> Int {
   for i in top + 1..draft.size {
     if draft[i].opens or (draft[i - 1].closes and draft[i].passes.is_empty()) { return i }
   }

@@ -85,7 +85,7 @@ fn typed_chord(chord: DraftChord) -> Text {
 }
 
 // The second ending needs a :| just if it's taken before the last pass.
-fn without_mistakes(part: Part) -> Part {
+pub fn without_mistakes(part: Part) -> Part {
   match part {
     :stray(_) => :plain
     :endings(size, takes_second, _) => {
