@@ -30,6 +30,16 @@ pub spec fn is_in_repeat(bars: [Bar], top: Int, index: Int) -> Bool {
   top_over(bars, index) is some(own) and own == top
 }
 
+// A repeat reaches over the place before this bar, since a :| or an ending's mark is still to come
+// before the next |:.
+pub spec fn is_inside_repeat(bars: [Bar], index: Int) -> Bool {
+  decreases bars.size - index
+
+  bar = bars.get(index) else return false
+  bar.opens is none
+    and (bar.closes is not none or bar.ending is not none or is_inside_repeat(bars, index + 1))
+}
+
 // The bar has an ending mark for this pass.
 pub spec fn names(bar: Bar, pass: Int) -> Bool {
   bar.ending is some(mark) and any passes in mark.passes { passes.first <= pass <= passes.last }
@@ -110,6 +120,11 @@ pub spec fn band_order_before(bars: [Bar], end: Int) -> [Int] {
 }
 
 pub spec fn band_order(bars: [Bar]) -> [Int] { band_order_before(bars, bars.size) }
+
+// The first `count` played bars are just those that are written before bar `index`.
+pub spec fn splits_at(order: [Int], index: Int, count: Int) -> Bool {
+  0 <= count <= order.size and every nth, played in order { (nth < count) == (played < index) }
+}
 
 // The bar whose symbols are played at a place in the order. A % stands for what was played just
 // before the band first reached it.

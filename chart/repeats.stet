@@ -1,10 +1,11 @@
 // Matches up a chart's repeat signs and endings, to work out its form.
 
-part proofs/repeats, proofs/faults
+part proofs/repeats, proofs/faults, proofs/seams
 
 import ./band {
   band_order, band_order_before, ending_over, goes_back, has_ending_for, has_one_ending,
-  is_in_repeat, is_played, last_pass_from, names, pass_order, passes_order, top_over,
+  is_in_repeat, is_inside_repeat, is_played, last_pass_from, names, pass_order, passes_order,
+  splits_at, top_over,
 }
 import ./faults {
   has_mistake, has_sound_endings, is_miscounted, is_named_again, is_playable, is_sound, is_to_blame,
@@ -18,18 +19,28 @@ import ./sheet { Bar, EndingMark, Passes, RepeatEnd }
 // or none if it's inside a repeat.
 pub type Seam = Count?
 
+pub spec fn are_seams(seams: [Seam], bars: [Bar]) -> Bool {
+  seams.size == bars.size + 1 and every index, seam in seams {
+    (seam is none) == is_inside_repeat(bars, index)
+      and if seam is some(count) { splits_at(band_order(bars), index, count) }
+  }
+}
+
 pub fn find_form(bars: [Bar]) -> (Form, List<Seam>) fails Mistake {
   claim if succeeds { result.0.plays_first(bars.size) }
   claim if succeeds { result.0.order() == band_order(bars) }
+  claim if succeeds { are_seams(result.1, bars) }
   claim succeeds == is_playable(bars)
   claim if fails mistake { has_mistake(bars, mistake) }
 
+  proof outside_is_seam(bars, 0)
   var form = Form.new(), seams: List<Seam> = [0], next = 0
   while bars.get(next) is some(bar) {
     // Every bar so far has its place in the form, which is why none is left out.
     invariant 0 <= next <= bars.size and form.plays_first(next)
     invariant is_outside(bars, next) and form.order() == band_order_before(bars, next)
     invariant are_sound(bars, 0, next)
+    invariant seams.size == next + 1 and are_first_seams(seams, bars)
 
     start = next
     if bar.opens is some(open_at) {
@@ -52,11 +63,19 @@ pub fn find_form(bars: [Bar]) -> (Form, List<Seam>) fails Mistake {
 // sign, and any bars that its way out takes in after that are the last to be played.
 fn add_seams(edit seams: List<Seam>, bars: [Bar], span: Span, played_count: Count) {
   require span.end <= bars.size
+  proved require is_block(bars, span) and played_count == band_order_before(bars, span.end).size
+  proved require seams.size == span.start + 1 and are_first_seams(seams, bars)
+  claim seams.size == span.end + 1 and are_first_seams(seams, bars)
 
   last_sign = bars[span.start..span.end].find_last_where(
     bar => bar.closes is not none or bar.ending is not none
   )
   for index in span.start..span.end {
+    invariant seams.size == index + 1 and are_first_seams(seams, bars)
+
+    prove (last_sign is some(offset) and index < span.start + offset)
+      == has_sign(bars, index + 1, span.end)
+    proof block_has_seam(bars, span, index + 1)
     if last_sign is some(offset) and index < span.start + offset {
       seams.push(none)
     } else {
@@ -72,7 +91,7 @@ fn add_repeat(edit form: Form, bars: [Bar], start: Size, open_at: Position) -> S
   claim if succeeds and (old form).plays_first(start) { form.plays_first(result) }
   proved require bars[start].opens == open_at and form.order() == band_order_before(bars, start)
   claim if succeeds {
-    is_outside(bars, result) and form.order() == band_order_before(bars, result)
+    is_repeat(bars, start, result) and form.order() == band_order_before(bars, result)
   }
 
   claim if succeeds { are_sound(bars, start, result) }
