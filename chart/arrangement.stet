@@ -25,24 +25,43 @@ spec fn Play.order(self, plain: [Int]) -> [Int] { repeated(@passage.order(plain)
 pub type Arrangement {
   pub readonly form: Form,
   plays: List<Play> = [],
-  rest: Count = 0,
+  pub readonly rest: Count = 0,
   pub readonly played_count: Count,
 }
+  claim @rest <= @form.played_count
+    and every play in @plays { play.passage.to <= @form.played_count }
+  claim @played_count == order_of(@plays, @form.order()).size + @form.played_count - @rest
+
+spec fn order_of(plays: [Play], plain: [Int]) -> [Int] { plays.flat_map(play => play.order(plain)) }
+
+// What's played up to the end of the last passage that was put in.
+pub spec fn Arrangement.head(self) -> [Int] { order_of(@plays, @form.order()) }
 
 // The index of the written bar, for each bar that's played.
 pub spec fn Arrangement.order(self) -> [Int] {
-  plain = @form.order()
-  @plays.flat_map(play => play.order(plain)) + plain[min(@rest, plain.size)..]
+  claim result.size == @played_count
+
+  @head() + @form.order()[@rest..]
 }
 
 pub fn Arrangement.of(take form: Form) -> Arrangement {
+  claim identical(result.form, old form) and result.rest == 0 and result.head().is_empty()
+
   Arrangement { played_count: form.played_count, form }
 }
 
 // Puts in a passage after so many of the form's played bars, and after any that was put in before.
 // Returns false if the played bars would be too many to count.
 pub fn Arrangement.insert(edit self, after: Count, passage: Passage, times: Count) -> Bool {
-  require @rest <= after
+  require @rest <= after <= @form.played_count and passage.to <= @form.played_count
+
+  spec plain = (old @form).order()
+  spec added = repeated(passage.order(plain), times)
+  claim result == (old @played_count + added.size <= Int.max_value())
+  claim identical(@form, old @form)
+  claim if result {
+    @rest == after and @head() == (old self).head() + plain[old @rest..after] + added
+  }
 
   size = i128(passage.to - passage.from) + i128(passage.lead.size() + passage.trail.size())
   total = i128(@played_count) + i128(times) * size
@@ -57,11 +76,19 @@ pub fn Arrangement.insert(edit self, after: Count, passage: Passage, times: Coun
 
 // Returns the index of the written bar for each bar that's played.
 pub fn Arrangement.playing_order(self) -> List<Size> {
+  claim result == @order()
+
   plain = @form.playing_order()
   var order = List<Size>()
-  for Play { passage, times } in @plays {
+  for nth, Play { passage, times } in @plays {
+    invariant order == order_of(@plays[..nth], plain)
+
     once = passage.lead.indexes() + plain[passage.from..passage.to] + passage.trail.indexes()
-    for _ in 0..times { order.extend(once) }
+    for done in 0..times {
+      invariant order == order_of(@plays[..nth], plain) + repeated(once, done)
+
+      order.extend(once)
+    }
   }
 
   order.extend(plain[@rest..])

@@ -56,7 +56,7 @@ fn find_sections(outline: [Entry], bar_count: Size) -> List<Size> fails Mistake 
 }
 
 // Names match whatever their capitals, A to Z, and however many spaces are between their words.
-fn plain_name(name: Str) -> Text { unicode.words(name).join(" ").lower_ascii() }
+pub fn plain_name(name: Str) -> Text { unicode.words(name).join(" ").lower_ascii() }
 
 // Returns what a call would play for each heading. It's worked out once, however many calls ask.
 fn find_passages(bars: [Bar], outline: [Entry], seams: [Seam]) -> List<Passage?> {

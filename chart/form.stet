@@ -24,6 +24,7 @@ pub spec fn Run.order(self) -> [Int] { repeated(@body.order() + @ending.order(),
 
 pub spec fn repeated(once: [Int], times: Int) -> [Int] {
   claim result.size == max(times, 0) * once.size
+  claim every index in result { once.has(index) }
 
   if times <= 0 { [] } else { repeated(once, times - 1) + once }
 }
@@ -46,6 +47,44 @@ pub spec fn Form.order(self) -> [Int] {
 // It plays each of so many written bars, and no others.
 pub spec fn Form.plays_first(self, count: Int) -> Bool {
   every index: Int { @plays(index) == (0 <= index < count) }
+}
+
+pub proof fn order_has_played_bars(form: Form, count: Size) {
+  require form.plays_first(count)
+
+  claim every index in form.order() { 0 <= index < count }
+  claim every index in 0..count { form.order().has(index) }
+
+  prove every run in form.runs {
+    (every index in run.order() { form.plays(index) and 0 <= index < count })
+      and every index in 0..count {
+        if run.plays(index) { run.order().has(index) }
+      }
+  } by {
+    run_has_played_bars(run)
+  }
+}
+
+proof fn run_has_played_bars(run: Run) {
+  claim every index in run.order() { run.plays(index) }
+  claim every index: Int {
+    if run.plays(index) { run.order().has(index) }
+  }
+
+  once = run.body.order() + run.ending.order()
+  prove every index: Int {
+    if run.body.has(index) { run.body.order()[index - run.body.start] == index }
+  }
+
+  prove every index: Int {
+    if run.ending.has(index) { run.ending.order()[index - run.ending.start] == index }
+  }
+
+  prove every index: Int {
+    if run.plays(index) { once.has(index) }
+  }
+
+  prove run.order() == repeated(once, run.times - 1) + once
 }
 
 pub fn Form.new() -> Form { Form {} }

@@ -106,16 +106,56 @@ pub data Sheet { key: Key? = none, bars: List<Bar> = [], below: List<Line> = [] 
 // A heading, and the index of the next bar after it.
 pub data Entry { heading: Heading, start: Size }
 
+pub spec fn entries_in(lines: [Line], start: Size) -> [Entry] {
+  claim every entry in result { entry.start == start }
+
+  last = lines.last() else return []
+  before = entries_in(lines[..lines.size - 1], start)
+  if last is :heading(heading) { before + [Entry { heading, start }] } else { before }
+}
+
+// The headings above the first `count` bars.
+pub spec fn entries_before(sheet: Sheet, count: Int) -> [Entry] {
+  claim is_outline(result, count)
+
+  bar = sheet.bars.get(count - 1) else return []
+  entries_before(sheet, count - 1) + entries_in(bar.above, count - 1)
+}
+
+pub spec fn outline_of(sheet: Sheet) -> [Entry] {
+  claim is_outline(result, sheet.bars.size)
+
+  entries_before(sheet, sheet.bars.size) + entries_in(sheet.below, sheet.bars.size)
+}
+
+// The headings are in order, on a page of so many bars.
+pub spec fn is_outline(outline: [Entry], bar_count: Int) -> Bool {
+  every j, entry in outline {
+    entry.start <= bar_count and every i in 0..j { outline[i].start <= entry.start }
+  }
+}
+
 // Returns the page's headings, from the top.
 pub fn Sheet.outline(self) -> List<Entry> {
+  claim result == outline_of(self)
+
   var outline = List<Entry>()
-  for index, bar in @bars { add_entries(edit outline, bar.above, index) }
+  for index, bar in @bars {
+    invariant outline == entries_before(self, index)
+
+    add_entries(edit outline, bar.above, index)
+  }
+
   add_entries(edit outline, @below, @bars.size)
   outline
 }
 
 fn add_entries(edit outline: List<Entry>, lines: [Line], start: Size) {
-  for line in lines {
+  claim outline == old outline + entries_in(lines, start)
+
+  for done, line in lines {
+    invariant outline == old outline + entries_in(lines[..done], start)
+
     if line is :heading(heading) { outline.push(Entry { heading, start }) }
   }
 }
