@@ -1,53 +1,105 @@
 // Works out what a chart's calls and its headings' counts play. A call is a heading with no bars.
 
+part proofs/calls
+
 import unicode
 import ./arrangement { Arrangement, Passage }
-import ./form { Span }
+import ./band { band_order, ending_over, is_inside_repeat, splits_at }
+import ./faults { has_mistake, is_playable }
+import ./form { Span, order_has_played_bars, repeated }
 import ./mistakes { Mistake }
-import ./repeats { Seam, find_form }
-import ./sheet { Bar, Entry, Heading, Sheet }
+import ./repeats { Seam, are_seams, find_form }
+import ./sheet { Bar, Entry, Heading, Sheet, is_outline, outline_of }
+import ./song {
+  added_bars_are_above, added_order, end_of, fault_of, has_heading_mistake, has_problem,
+  heading_adds_bars, is_call, is_direction, is_playable_song, last_section, order_with, plays_just,
+  section_for, section_order, song_only_grows, song_order, splits_ending, start_of, whole_end,
+  whole_start,
+}
 
 pub fn arrange(sheet: Sheet) -> Arrangement fails Mistake {
+  claim if succeeds { result.order() == song_order(sheet) }
+  claim if succeeds { plays_just(band_order(sheet.bars), 0, sheet.bars.size) }
+  claim succeeds == is_playable_song(sheet)
+  claim if fails mistake {
+    has_mistake(sheet.bars, mistake) or has_heading_mistake(sheet.bars, outline_of(sheet), mistake)
+  }
+
+  bars = sheet.bars
   outline = sheet.outline()
-  sections = find_sections(outline, sheet.bars.size)
-  (form, seams) = find_form(sheet.bars)
-  passages = find_passages(sheet.bars, outline, seams)
+  sections = find_sections(bars, outline)
+  (form, seams) = find_form(bars)
+  proof order_has_played_bars(form, bars.size)
+  passages = find_passages(bars, outline, seams)
 
   var arrangement = Arrangement.of(form)
   for nth, entry in outline {
-    span = span_of(outline, nth, sheet.bars.size)
+    invariant has_obeyed(arrangement, bars, outline, nth)
+    invariant every earlier in 0..nth { fault_of(bars, outline, earlier) is none }
+
+    span = span_of(bars, outline, nth)
     Heading { at, times, .. } = entry.heading
-    is_call = span.size() == 0
-    if not is_call and times is none { continue }
+    has_bars = span.size() > 0
+    if has_bars and times is none { continue }
 
     (some(_), some(after)) = (seams[span.start], seams[span.end]) else fail Mistake {
-      problem: if is_call { :call_in_repeat } else { :count_splits_repeat },
+      problem: if has_bars { :count_splits_repeat } else { :call_in_repeat },
       at,
     }
 
     passage = passages[sections[nth]] else fail Mistake { problem: :called_ending, at }
 
     // The form plays a section once where it stands.
-    added_times = (times else 1) - if is_call { 0 } else { 1 }
+    added_times = (times else 1) - if has_bars { 1 } else { 0 }
+    prove repeated(passage.order(band_order(bars)), added_times) == added_order(bars, outline, nth)
+    proof heading_adds_bars(bars, outline, nth)
+    proof song_only_grows(bars, outline, nth + 1, outline.size)
+    proof seam_is_ahead(arrangement, bars, outline, nth, after)
+    spec before = arrangement
     if not arrangement.insert(after, passage, added_times) {
+      prove has_problem(bars, outline, nth, :too_many_bars)
       fail Mistake { problem: :too_many_bars, at }
     }
+
+    proof heading_is_obeyed(before, arrangement, bars, outline, nth)
   }
 
   arrangement
 }
 
 // Returns the bars from a heading to the next.
-fn span_of(outline: [Entry], nth: Size, bar_count: Size) -> Span {
-  Span { start: outline[nth].start, end: outline.get(nth + 1)?.start else bar_count }
+fn span_of(bars: [Bar], outline: [Entry], nth: Size) -> Span {
+  proved require is_outline(outline, bars.size) and nth < outline.size
+  claim result.start == start_of(bars, outline, nth) and result.end == end_of(bars, outline, nth)
+
+  Span { start: outline[nth].start, end: outline.get(nth + 1)?.start else bars.size }
 }
 
 // Returns the section that each heading plays, by its place in the outline.
-fn find_sections(outline: [Entry], bar_count: Size) -> List<Size> fails Mistake {
+fn find_sections(bars: [Bar], outline: [Entry]) -> List<Size> fails Mistake {
+  proved require is_outline(outline, bars.size)
+  claim if succeeds {
+    result.size == outline.size and are_sections(result, bars, outline)
+  }
+
+  claim if fails mistake {
+    mistake.problem is :empty_section and any nth, entry in outline {
+      section_for(bars, outline, nth) is none and mistake.at == entry.heading.at
+    }
+  }
+
   var sections = List<Size>(), nearest = Map<Text, Size>()
   for nth, entry in outline {
+    invariant sections.size == nth and are_sections(sections, bars, outline)
+    invariant every name: Text {
+      match nearest.get(name) {
+        some(section) => last_section(bars, outline, name, nth) == section
+        none => last_section(bars, outline, name, nth) is none
+      }
+    }
+
     name = plain_name(entry.heading.name)
-    if span_of(outline, nth, bar_count).size() > 0 { nearest[name] = nth }
+    if span_of(bars, outline, nth).size() > 0 { nearest[name] = nth }
     section = nearest.get(name) else fail Mistake { problem: :empty_section, at: entry.heading.at }
     sections.push(section)
   }
@@ -56,21 +108,37 @@ fn find_sections(outline: [Entry], bar_count: Size) -> List<Size> fails Mistake 
 }
 
 // Names match whatever their capitals, A to Z, and however many spaces are between their words.
-pub fn plain_name(name: Str) -> Text { unicode.words(name).join(" ").lower_ascii() }
+fn plain_name(name: Str) -> Text {
+  claim never panics
+  claim terminates
+
+  unicode.words(name).join(" ").lower_ascii()
+}
 
 // Returns what a call would play for each heading. It's worked out once, however many calls ask.
 fn find_passages(bars: [Bar], outline: [Entry], seams: [Seam]) -> List<Passage?> {
+  proved require is_outline(outline, bars.size) and are_seams(seams, bars)
+  claim result.size == outline.size and every nth, passage in result {
+    is_passage(passage, bars, start_of(bars, outline, nth), end_of(bars, outline, nth))
+  }
+
   in_ending = find_endings(bars)
+  page: ProofOnly<List<Bar>> = proof_only(bars)
   List.filled_by(
     outline.size,
-    nth => passage_of(span_of(outline, nth, bars.size), seams, in_ending),
+    nth => passage_of(span_of(bars, outline, nth), seams, in_ending, page),
   )
 }
 
 // Returns whether each bar is under an ending's mark.
 fn find_endings(bars: [Bar]) -> List<Bool> {
+  claim result.size == bars.size and are_in_endings(result, bars)
+
   var in_ending = List<Bool>(), runs_on = false
-  for bar in bars {
+  for index, bar in bars {
+    invariant in_ending.size == index and are_in_endings(in_ending, bars)
+    invariant runs_on == (index > 0 and in_ending[index - 1] and bars[index - 1].closes is none)
+
     is_under = bar.ending is not none or (runs_on and bar.opens is none)
     in_ending.push(is_under)
     runs_on = is_under and bar.closes is none
@@ -81,20 +149,38 @@ fn find_endings(bars: [Bar]) -> List<Bool> {
 
 // A section's whole repeats are between its first and last seams that are outside any. Before and
 // after those it has parts of repeats, which are played once. It's none if one has an ending.
-fn passage_of(span: Span, seams: [Seam], in_ending: [Bool]) -> Passage? {
+fn passage_of(
+  span: Span,
+  seams: [Seam],
+  in_ending: [Bool],
+  bars: ProofOnly<List<Bar>>,
+) -> Passage? {
+  proved require span.end <= bars.size and are_seams(seams, bars)
+  proved require in_ending.size == bars.size and are_in_endings(in_ending, bars)
+  claim is_passage(result, bars, span.start, span.end)
+
   var passage = Passage { lead: span }, has_seam = false
   for index in span.start..span.end + 1 {
+    invariant if has_seam {
+      is_cut(passage, span, seams, index)
+    } else {
+      passage == Passage { lead: span } and every i in span.start..index { seams[i] is none }
+    }
+
     played = seams[index] else continue
     if not has_seam {
       passage = Passage { lead: Span { ..span, end: index }, from: played, to: played }
     }
 
+    proof splits_are_in_order(band_order(bars), passage.lead.end, passage.from, index, played)
     passage = Passage { ..passage, to: played, trail: Span { ..span, start: index } }
     has_seam = true
   }
 
-  for part in [passage.lead, passage.trail] {
-    if in_ending[part.start..part.end].has(true) { return none }
+  proof cut_is_passage(passage, span, seams, bars)
+  if in_ending[passage.lead.start..passage.lead.end].has(true)
+      or in_ending[passage.trail.start..passage.trail.end].has(true) {
+    return none
   }
 
   passage

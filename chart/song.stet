@@ -6,7 +6,7 @@ part proofs/song
 import ./band {
   band_order, ending_over, have_same_signs, is_inside_repeat, same_place, signs_decide_order,
 }
-import ./calls { plain_name }
+import ./calls { known_name }
 import ./faults { is_playable, signs_decide_faults }
 import ./form { repeated }
 import ./layout { lines_above, shown, unplaced }
@@ -34,7 +34,7 @@ pub spec fn last_section(bars: [Bar], outline: [Entry], name: [u8], count: Int) 
   claim if result is some(nth) { 0 <= nth < count and not is_call(bars, outline, nth) }
 
   entry = outline.get(count - 1) else return none
-  if not is_call(bars, outline, count - 1) and plain_name(entry.heading.name) == name {
+  if not is_call(bars, outline, count - 1) and known_name(entry.heading.name) == name {
     return count - 1
   }
 
@@ -44,7 +44,8 @@ pub spec fn last_section(bars: [Bar], outline: [Entry], name: [u8], count: Int) 
 // The section that a heading plays, which is its own unless it's a call.
 pub spec fn section_for(bars: [Bar], outline: [Entry], nth: Int) -> Int? {
   entry = outline.get(nth) else return none
-  last_section(bars, outline, plain_name(entry.heading.name), nth + 1)
+  name = known_name(entry.heading.name) else return none
+  last_section(bars, outline, name, nth + 1)
 }
 
 // Playing a section by itself. Its bars are those from `start` up to `end`.
