@@ -7,17 +7,19 @@ must not panic
 part rewriting
 
 import ./chart/arrangement { Arrangement }
-import ./chart/band {
-  band_order, band_starts_at_top, have_same_signs, signs_decide_order, source_of,
-}
+import ./chart/band { band_order, band_starts_at_top, source_of }
 import ./chart/calls { arrange }
-import ./chart/faults { has_mistake, is_playable, signs_decide_faults }
+import ./chart/faults { has_mistake }
 import ./chart/layout { is_written }
 import ./chart/mistakes { Mistake, Position, Problem }
 import ./chart/reader {
   copy_has_heading, is_copy_of, is_writable, read_sheet, rewritten_is_writable,
 }
-import ./chart/sheet { Bar, Sheet, Symbol, only_chords_differ, section_of }
+import ./chart/sheet { Bar, Sheet, Symbol, only_chords_differ, outline_of, section_of }
+import ./chart/song {
+  are_same_song, has_heading_mistake, is_playable_song, plays_just, signs_and_headings_decide_song,
+  song_order, song_plays_every_bar,
+}
 import ./chart/writer { write_sheet }
 import ./music/chords { Chord }
 import ./music/keys { read_key }
@@ -26,8 +28,8 @@ import ./music/spelling { in_numbers, transpose }
 
 // A chart that has been read and found playable.
 pub type Chart { sheet: Sheet, arrangement: Arrangement }
-  claim @arrangement.form.plays_first(@sheet.bars.size)
-  claim is_playable(@sheet.bars) and @arrangement.order() == band_order(@sheet.bars)
+  claim plays_just(@arrangement.order(), 0, @sheet.bars.size)
+  claim is_playable_song(@sheet) and @arrangement.order() == song_order(@sheet)
   claim is_writable(@sheet) and @arrangement.order().first() == 0
 
 // `section` is empty before the first heading, and `at` is where the bar is written in the text
@@ -58,31 +60,35 @@ pub table Refusal | message: Str {
 export fn Chart.read(source: [u8]) -> Chart fails Mistake {
   claim terminates
 
-  // If its typing can be read, a chart is refused just when a sign is at fault or it has too many
-  // bars to count. The mistake is one that it has, at the position that was read for that sign.
+  // If its typing can be read, a chart is refused just when a sign or a heading is at fault, or it
+  // has too many bars to count. The mistake is one that it has, at the position that was read for
+  // that sign or heading.
   claim if read_sheet(source) returns page {
-    succeeds == is_playable(page.bars)
+    succeeds == is_playable_song(page)
       and (if succeeds { result.sheet == page })
-      and if fails mistake { has_mistake(page.bars, mistake) }
+      and if fails mistake {
+        has_mistake(page.bars, mistake) or has_heading_mistake(page.bars, outline_of(page), mistake)
+      }
   }
 
   // A text that was written for a chart's sheet is accepted, and has that sheet's lines, bars and
   // signs.
   claim every page: Sheet {
-    if is_written(source, page) and is_writable(page) and is_playable(page.bars) {
+    if is_written(source, page) and is_writable(page) and is_playable_song(page) {
       succeeds and is_copy_of(result.sheet, page)
     }
   }
 
   sheet = read_sheet(source)
   prove every page: Sheet {
-    if is_copy_of(sheet, page) { is_playable(sheet.bars) == is_playable(page.bars) }
+    if is_copy_of(sheet, page) { is_playable_song(sheet) == is_playable_song(page) }
   } by {
-    signs_decide_faults(sheet.bars, page.bars)
+    signs_and_headings_decide_song(sheet, page)
   }
 
   arrangement = arrange(sheet)
   proof band_starts_at_top(sheet.bars)
+  proof song_plays_every_bar(sheet.bars, outline_of(sheet), outline_of(sheet).size)
   Chart { sheet, arrangement }
 }
 
@@ -113,10 +119,10 @@ export fn Chart.unfold(self, max_bars: Int) -> List<PlayedBar>? {
   }
 
   // They're the bars that a band plays, in its order, and none of them is blank.
-  claim if result is some(bars) { bars.size == band_order(@sheet.bars).size }
+  claim if result is some(bars) { bars.size == song_order(@sheet).size }
   claim if result is some(bars) {
     every nth, played in bars {
-      played.is_nth_of(@sheet.bars, band_order(@sheet.bars), nth) and not played.symbols.is_empty()
+      played.is_nth_of(@sheet.bars, song_order(@sheet), nth) and not played.symbols.is_empty()
     }
   }
 
@@ -184,8 +190,7 @@ export fn Chart.in_key(self, key_name: [u8]) -> Chart fails Refusal {
   var sheet = @sheet.map_chords(chord => transpose(chord, from, to))
   sheet.key = to
   proof rewritten_is_writable(@sheet, sheet, false)
-  proof signs_decide_order(@sheet.bars, sheet.bars)
-  proof signs_decide_faults(@sheet.bars, sheet.bars)
+  proof signs_and_headings_decide_song(@sheet, sheet)
   Chart { sheet, arrangement: @arrangement }
 }
 
@@ -206,8 +211,7 @@ export fn Chart.in_numbers(self) -> Chart fails Refusal {
   key = @sheet.key else fail :no_key
   sheet = @sheet.map_chords(chord => in_numbers(chord, key))
   proof rewritten_is_writable(@sheet, sheet, true)
-  proof signs_decide_order(@sheet.bars, sheet.bars)
-  proof signs_decide_faults(@sheet.bars, sheet.bars)
+  proof signs_and_headings_decide_song(@sheet, sheet)
   Chart { sheet, arrangement: @arrangement }
 }
 

@@ -20,7 +20,7 @@ pub proof fn written_chart_reads_back(chart: Chart, text: Text, max_bars: Int) {
       copy_has_heading(again.sheet, chart.sheet, index)
     }
 
-    same_play(chart.sheet.bars, again.sheet.bars)
+    same_play(chart.sheet, again.sheet)
   }
 }
 
@@ -36,7 +36,7 @@ pub proof fn transposed_chart_plays_alike(chart: Chart, key_name: [u8], max_bars
       )
   }
 
-  if chart.in_key(key_name) returns moved { same_play(chart.sheet.bars, moved.sheet.bars) }
+  if chart.in_key(key_name) returns moved { same_play(chart.sheet, moved.sheet) }
 }
 
 // In every played bar of a numbered chart, each chord sounds as it did.
@@ -50,7 +50,7 @@ pub proof fn numbered_chart_plays_alike(chart: Chart, max_bars: Int) {
       )
   }
 
-  if chart.in_numbers() returns numbered { same_play(chart.sheet.bars, numbered.sheet.bars) }
+  if chart.in_numbers() returns numbered { same_play(chart.sheet, numbered.sheet) }
 }
 
 // Both are over the caller's limit, or else they have the same sections, beats and silences, and
@@ -74,16 +74,19 @@ spec fn are_played_alike(
   }
 }
 
-proof fn same_play(one: [Bar], other: [Bar]) {
-  require have_same_signs(one, other)
+proof fn same_play(sheet: Sheet, rewritten: Sheet) {
+  spec one = sheet.bars
+  spec other = rewritten.bars
+
+  require are_same_song(sheet, rewritten)
   require every i, bar in one {
     bar.is_simile == other[i].is_simile and bar.heading() == other[i].heading()
   }
 
-  spec order = band_order(one)
-  claim band_order(other) == order
+  spec order = song_order(sheet)
+  claim song_order(rewritten) == order
   claim every index in 0..one.size { section_of(one, index) == section_of(other, index) }
   claim every nth in 0..order.size { source_of(one, order, nth) == source_of(other, order, nth) }
 
-  signs_decide_order(one, other)
+  signs_and_headings_decide_song(sheet, rewritten)
 }

@@ -13,18 +13,19 @@ import ./fields { is_chord_list }
 import ./form { Times }
 import ./layout {
   Progress, advance, are_digits, are_numbers, bar_words, count_words, decimal_is_digits, ends_row,
-  is_written, line_after, lines_above, mark_word, opening_of, progress_of, range_is_numbers,
-  range_word, ranges_are_numbers, row_end, row_words, shown, shown_are_writable, sign_words,
-  unplaced, words_after, words_of,
+  heading_words, is_written, line_after, lines_above, mark_word, opening_of, progress_of,
+  range_is_numbers, range_word, ranges_are_numbers, row_end, row_words, shown, shown_are_writable,
+  sign_words, unplaced, words_after, words_of,
 }
 import ./mistakes { Mistake, Position }
 import ./sheet {
   Bar, EndingMark, Heading, Line, Passes, RepeatEnd, Sheet, Symbol, are_filled, only_chords_differ,
 }
+import ./song { same_entries_in }
 import ./tokens {
   BarLine, are_tokens, bar_line_of, count_digits, count_reads_back, has_count, has_jump,
-  heading_count_digits, split_count, is_bar_line, is_ending_mark, is_in_bar, is_mark, is_plain_word,
-  is_token, looks_like_ending, next_token, sign_of, word_is_in_bar,
+  heading_count_digits, split_count, split_count_reads_back, is_bar_line, is_ending_mark, is_in_bar,
+  is_mark, is_plain_word, is_token, looks_like_ending, next_token, sign_of, word_is_in_bar,
 }
 
 // A repeat is open from its first bar to its first :|. It's `under_ending` if that part has had a
@@ -236,6 +237,12 @@ fn is_miswritten_count(after_bracket: Str) -> Bool {
 
 fn read_heading(text: Str, count_after_bracket: Str?, at: Position) -> Heading fails Mistake {
   proved require is_line(text) and not (text.is_blank() or text.has(']') or text.has('|'))
+  claim if succeeds { is_writable_heading(result) }
+  claim every own: Heading {
+    if is_text_of(text, own) and count_after_bracket is none {
+      succeeds and result.name == own.name and result.times == own.times
+    }
+  }
 
   var name = text, count = count_after_bracket
   if count is none and split_count(text) is some((before, digits)) {
@@ -269,13 +276,19 @@ fn Reader.refuse_enclosed_call(self) fails Mistake {
   if @enclosed_heading is some(at) { fail Mistake { problem: :call_in_repeat, at } }
 }
 
-// A :| closes the last bar, so it takes in the headings that have been read since.
-fn Reader.enclose_headings(edit self) fails Mistake {
-  for line in @bar.above {
+// A :| closes the last bar, so it takes in the lines that have been read since. A heading there
+// that has another after it is a call.
+fn find_enclosed_heading(lines: [Line]) -> Position? fails Mistake {
+  claim if lines.is_empty() { succeeds and result is none }
+
+  var enclosed: Position? = none
+  for line in lines {
     :heading(heading) = line else continue
-    @refuse_enclosed_call()
-    @enclosed_heading = heading.at
+    if enclosed is some(at) { fail Mistake { problem: :call_in_repeat, at } }
+    enclosed = heading.at
   }
+
+  enclosed
 }
 
 // The bar line that was just read. It's none once a bar has followed it.
@@ -362,8 +375,8 @@ fn Reader.read_bar_line(edit self, line: BarLine, token: Excerpt) fails Mistake 
 
     // Otherwise the bars under [1.] would be played on every pass.
     if @repeat is :under_ending(heading) { fail Mistake { problem: :bad_ending, at: heading } }
+    @enclosed_heading = find_enclosed_heading(@bar.above)
     bar.closes = RepeatEnd { at }
-    @enclose_headings()
   }
 
   if line.closes or line.opens { @repeat = :closed }

@@ -81,7 +81,13 @@ pub fn Bar.heading(self) -> Str? {
     any line in @above { line is :heading(own) and own.name == name }
   }
 
-  for line in reverse @above {
+  claim if result is some(name) { entries_in(@above, 0).last()?.heading.name == name }
+  claim (result is none) == entries_in(@above, 0).is_empty()
+
+  for at, line in reverse @above {
+    invariant entries_in(@above, 0) == entries_in(@above[..at], 0)
+    invariant every later in @above[at..] { later is not :heading(_) }
+
     if line is :heading(own) { return own.name[..] }
   }
 

@@ -9,7 +9,7 @@ import ./band {
 import ./calls { known_name }
 import ./faults { is_playable, signs_decide_faults }
 import ./form { repeated }
-import ./layout { lines_above, shown, unplaced }
+import ./layout { shown, unplaced }
 import ./mistakes { Mistake, Problem }
 import ./sheet {
   Bar, Entry, Heading, Line, Sheet, entries_before, entries_in, is_outline, outline_of,
@@ -205,5 +205,32 @@ pub proof fn song_plays_every_bar(bars: [Bar], outline: [Entry], count: Int) {
       end_of(bars, outline, count - 1),
       bars.size,
     )
+  }
+}
+
+// The pages have the same signs, and the same lines between their bars.
+pub spec fn are_same_song(one: Sheet, other: Sheet) -> Bool {
+  have_same_signs(one.bars, other.bars)
+    and shown(one.below) == shown(other.below)
+    and every i, bar in one.bars { shown(bar.above) == shown(other.bars[i].above) }
+}
+
+// Neither the chords nor where things are on the page affect what's played, or whether it can be.
+pub proof fn signs_and_headings_decide_song(one: Sheet, other: Sheet) {
+  require are_same_song(one, other)
+
+  claim song_order(one) == song_order(other)
+  claim is_playable_song(one) == is_playable_song(other)
+
+  (bars, outline) = (one.bars, outline_of(one))
+  same_entries_before(one, other, bars.size)
+  same_entries_in(one.below, other.below, bars.size)
+  prove are_same_headings(outline, outline_of(other))
+  same_order_with(bars, outline, other.bars, outline_of(other), outline.size)
+  signs_decide_faults(bars, other.bars)
+  prove every nth in 0..outline.size {
+    fault_of(bars, outline, nth) == fault_of(other.bars, outline_of(other), nth)
+  } by {
+    same_heading(bars, outline, other.bars, outline_of(other), nth)
   }
 }

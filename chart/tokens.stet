@@ -8,6 +8,7 @@ import ./layout {
   are_numbers, decimal_is_digits, has_row_bytes, is_word, space_parts_words, spaces_add_no_word,
   word_is_one, words_of,
 }
+import ./reader { could_be_name }
 import ./sheet { Symbol }
 
 // One or more strokes, with a colon on the side where there's a repeat.
@@ -114,6 +115,8 @@ pub fn heading_count_digits(text: Str) -> Str? {
   claim never panics
   claim terminates
 
+  claim if text.is_empty() { result is none }
+
   match unicode.words(text) {
     [word] => count_digits(word)
     [sign, digits] if is_spaced_count(sign, digits) => digits
@@ -125,6 +128,7 @@ pub fn heading_count_digits(text: Str) -> Str? {
 pub fn split_count(text: Str) -> (Str, Str)? {
   claim never panics
   claim terminates
+  claim if result is some((name, _)) and could_be_name(text) { could_be_name(name) }
 
   (before, word) = try cut_at_last_space(text)
   if count_digits(word) is some(digits) { return (before.trim(), digits) }
@@ -137,7 +141,19 @@ fn is_spaced_count(sign: Str, digits: Str) -> Bool {
 }
 
 fn cut_at_last_space(text: Str) -> (Str, Str)? {
+  claim if result is some((before, _)) {
+    before.size <= text.size and before == text[..before.size]
+  }
+
+  claim every space in 0..text.size {
+    if is_last_space(text, space) {
+      result is some((before, word)) and before == text[..space] and word == text[space + 1..]
+    }
+  }
+
   for at in reverse 0..text.size {
+    invariant every space in at..text.size { not is_last_space(text, space) }
+
     if text.bytes.decode_char(at) is some((c, size)) and c.is_space() {
       return (try text.slice(0, at), try text.slice(at + size, text.size))
     }

@@ -30,12 +30,21 @@ spec fn is_key_line(line: Excerpt, key: Key?) -> Bool {
     and read_key(label.rest.text) == known
 }
 
-spec fn is_heading_line(line: Excerpt, name: Str) -> Bool {
+// The text between a heading's brackets is taken for its name and its count.
+spec fn is_text_of(text: Str, heading: Heading) -> Bool {
+  is_heading_name(heading.name) and match (split_count(text), heading.times) {
+    (none, none) => text == heading.name
+    (some((name, digits)), some(times)) =>
+      name == heading.name and digits.bytes.parse_digits(10) == times
+    else => false
+  }
+}
+
+spec fn is_heading_line(line: Excerpt, heading: Heading) -> Bool {
   split_label(line) is some(label)
     and label.is_bracketed
-    and label.name == name
     and label.rest.text.is_empty()
-    and is_heading_name(name)
+    and is_text_of(label.name, heading)
 }
 
 // The line is taken for the one that comes next on the page, and isn't refused.
@@ -48,7 +57,10 @@ spec fn Reader.takes_line(self, page: Sheet, line: Excerpt) -> Bool {
     :blank => false
     :remark(text) =>
       line.text == text and (is_comment(text) or (@sheet.bars.is_empty() and is_field(text)))
-    :heading(heading) => not is_comment(line.text) and is_heading_line(line, heading.name)
+    :heading(heading) => not is_comment(line.text)
+      and is_heading_line(line, heading)
+      and @enclosed_heading is none
+      and @bar.opens is none
     :key => not is_comment(line.text)
       and is_key_line(line, page.key)
       and @sheet.key is none
@@ -68,11 +80,20 @@ proof fn key_line_is_read(line: Excerpt, key: Key) {
   }
 }
 
-proof fn heading_line_is_read(line: Excerpt, name: Str) {
-  require is_heading_name(name) and line.text == "[" + name.bytes + "]"
-  claim is_heading_line(line, name)
+proof fn heading_line_is_read(line: Excerpt, heading: Heading) {
+  require is_writable_heading(heading) and line.text == "[" + heading_words(heading) + "]"
+  claim is_heading_line(line, heading)
 
-  prove name.trim() == name
+  words = heading_words(heading)
+  if heading.times is some(times) { number_reads_again(times) }
+  prove heading.name.trim() == heading.name
+  prove words.trim() == words and not words.has(']') and not words.has('|')
+  cut_join(words, ']', [])
+  prove split_label(line) is not none
+  if split_label(line) is some(label) {
+    prove label.name == words
+    if heading.times is some(times) { split_count_reads_back(heading.name, times, label.name) }
+  }
 }
 
 proof fn line_is_taken(reader: Reader, page: Sheet, line: Excerpt) {
@@ -85,7 +106,7 @@ proof fn line_is_taken(reader: Reader, page: Sheet, line: Excerpt) {
     shown_are_writable(lines_above(page, index), index == 0)
     prove lines[..done.size] == done and lines[done.size] == next
     prove done.has(:key) == reader.bar.above.has(:key)
-    if next is :heading(heading) { heading_line_is_read(line, heading.name) }
+    if next is :heading(heading) { heading_line_is_read(line, heading) }
     if next is :key and page.key is some(key) { key_line_is_read(line, key) }
   } else {
     bar_has_tokens(page, index)
@@ -133,6 +154,7 @@ spec fn Reader.has_added_line(self, before: Reader, line: Line, key: Key?) -> Bo
   @sheet.bars == before.sheet.bars
     and @sheet.key == (if line is :key { key } else { before.sheet.key })
     and @has_numbers == before.has_numbers
+    and @enclosed_heading == before.enclosed_heading
     and shown(@bar.above) == shown(before.bar.above) + [line]
     and Bar { ..@bar, above: before.bar.above, starts_row: before.bar.starts_row } == before.bar
 }
@@ -141,12 +163,5 @@ pub proof fn copy_has_heading(sheet: Sheet, page: Sheet, index: Int) {
   require is_copy_of(sheet, page) and is_writable(page) and 0 <= index < page.bars.size
   claim sheet.bars[index].heading() == page.bars[index].heading()
 
-  (bar, own) = (sheet.bars[index], page.bars[index])
-  prove every line in bar.above { line is :blank or shown(own.above).has(unplaced(line)) }
-
-  prove every j in 0..own.above.size {
-    every i in 0..j {
-      not (own.above[i] is :heading(_) and own.above[j] is :heading(_))
-    }
-  }
+  same_entries_in(sheet.bars[index].above, page.bars[index].above, 0)
 }

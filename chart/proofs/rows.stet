@@ -150,6 +150,7 @@ spec fn Reader.is_due(self, page: Sheet, due: Due, word: Str) -> Bool {
   match due {
     :first_line => word == "|" + opening_of(page.bars, index)
     :next_line => word == line_after(page.bars, index)
+      and not @bar.is_empty()
       and (page.bars.get(index)?.closes is none or @repeat is not :under_ending(_))
     :count => bar_line_of(word) is none
       and page.bars.get(index - 1)?.closes?.times is some(times)

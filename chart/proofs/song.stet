@@ -42,3 +42,131 @@ pub proof fn song_only_grows(bars: [Bar], outline: [Entry], count: Int, later: I
     if is_direction(bars, outline, later - 1) { heading_adds_bars(bars, outline, later - 1) }
   }
 }
+
+// Pages with the same signs and headings agree on each rule in turn
+
+pub spec fn are_same_headings(one: [Entry], other: [Entry]) -> Bool {
+  one.size == other.size and every nth, entry in one {
+    entry.start == other[nth].start
+      and entry.heading.name == other[nth].heading.name
+      and entry.heading.times == other[nth].heading.times
+  }
+}
+
+proof fn entries_are_shown(lines: [Line], start: Size) {
+  claim are_same_headings(entries_in(lines, start), entries_in(shown(lines), start))
+
+  if lines.last() is some(last) {
+    before = lines[..lines.size - 1]
+    entries_are_shown(before, start)
+    prove lines == before + [last]
+    prove shown(lines)
+      == if last is :blank { shown(before) } else { shown(before) + [unplaced(last)] }
+  }
+}
+
+pub proof fn same_entries_in(one: [Line], other: [Line], start: Size) {
+  require shown(one) == shown(other)
+  claim are_same_headings(entries_in(one, start), entries_in(other, start))
+
+  entries_are_shown(one, start)
+  entries_are_shown(other, start)
+}
+
+proof fn same_entries_before(one: Sheet, other: Sheet, count: Int) {
+  require are_same_song(one, other)
+  claim are_same_headings(entries_before(one, count), entries_before(other, count))
+
+  if 0 < count <= one.bars.size {
+    same_entries_before(one, other, count - 1)
+    same_entries_in(one.bars[count - 1].above, other.bars[count - 1].above, count - 1)
+  }
+}
+
+proof fn same_reach(one: [Bar], other: [Bar], index: Int) {
+  require have_same_signs(one, other)
+  decreases one.size - index
+  claim is_inside_repeat(one, index) == is_inside_repeat(other, index)
+
+  if 0 <= index < one.size { same_reach(one, other, index + 1) }
+}
+
+proof fn same_whole(one: [Bar], other: [Bar], start: Int, end: Int) {
+  require have_same_signs(one, other)
+  decreases end - start
+  claim whole_start(one, start, end) == whole_start(other, start, end)
+  claim whole_end(one, start, end) == whole_end(other, start, end)
+
+  if start < end {
+    same_reach(one, other, start)
+    same_reach(one, other, end)
+    same_whole(one, other, start + 1, end)
+    same_whole(one, other, start, end - 1)
+  }
+}
+
+proof fn same_section(one: [Bar], other: [Bar], start: Int, end: Int) {
+  require have_same_signs(one, other)
+  claim section_order(one, start, end) == section_order(other, start, end)
+  claim splits_ending(one, start, end) == splits_ending(other, start, end)
+
+  signs_decide_order(one, other)
+  same_whole(one, other, start, end)
+  same_whole(one, other, whole_start(one, start, end), end)
+  prove every index in start..end { ending_over(one, index) == ending_over(other, index) } by {
+    same_place(one, other, index)
+  }
+}
+
+proof fn same_last_section(
+  bars: [Bar],
+  outline: [Entry],
+  own_bars: [Bar],
+  own: [Entry],
+  name: [u8],
+  count: Int,
+) {
+  require bars.size == own_bars.size and are_same_headings(outline, own)
+  claim last_section(bars, outline, name, count) == last_section(own_bars, own, name, count)
+
+  if count > 0 {
+    same_last_section(bars, outline, own_bars, own, name, count - 1)
+  }
+}
+
+proof fn same_heading(bars: [Bar], outline: [Entry], own_bars: [Bar], own: [Entry], nth: Int) {
+  require have_same_signs(bars, own_bars)
+    and are_same_headings(outline, own)
+    and 0 <= nth < outline.size
+  claim end_of(bars, outline, nth) == end_of(own_bars, own, nth)
+  claim is_direction(bars, outline, nth) == is_direction(own_bars, own, nth)
+  claim added_order(bars, outline, nth) == added_order(own_bars, own, nth)
+  claim fault_of(bars, outline, nth) == fault_of(own_bars, own, nth)
+
+  if known_name(outline[nth].heading.name) is some(name) {
+    same_last_section(bars, outline, own_bars, own, name, nth + 1)
+  }
+
+  prove section_for(bars, outline, nth) == section_for(own_bars, own, nth)
+  same_reach(bars, own_bars, start_of(bars, outline, nth))
+  same_reach(bars, own_bars, end_of(bars, outline, nth))
+  if section_for(bars, outline, nth) is some(section) {
+    prove start_of(bars, outline, section) == start_of(own_bars, own, section)
+      and end_of(bars, outline, section) == end_of(own_bars, own, section)
+    same_section(bars, own_bars, start_of(bars, outline, section), end_of(bars, outline, section))
+  }
+}
+
+proof fn same_order_with(bars: [Bar], outline: [Entry], own_bars: [Bar], own: [Entry], count: Int) {
+  require have_same_signs(bars, own_bars)
+    and are_same_headings(outline, own)
+    and count <= outline.size
+  claim order_with(bars, outline, count) == order_with(own_bars, own, count)
+
+  if count > 0 {
+    same_order_with(bars, outline, own_bars, own, count - 1)
+    same_heading(bars, outline, own_bars, own, count - 1)
+  } else {
+    signs_decide_order(bars, own_bars)
+  }
+}

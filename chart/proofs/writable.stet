@@ -60,6 +60,11 @@ pub spec fn is_line(text: [u8]) -> Bool {
   not text.is_empty() and is_clean(text) and is_trimmed(text)
 }
 
+// It could be written between a heading's brackets.
+pub spec fn could_be_name(text: [u8]) -> Bool {
+  is_clean(text) and is_trimmed(text) and not (text.has(']') or text.has('|'))
+}
+
 spec fn is_writable_heading(heading: Heading) -> Bool {
   is_heading_name(heading.name) and (heading.times is not none or split_count(heading.name) is none)
 }
