@@ -72,7 +72,7 @@ Calls and counts
 - `x1` is a count like any other. It's kept in a rewritten chart, and refused on part of a repeat.
 - A repeat sign belongs to its bar's section, even if a heading is typed between them. So a section
   holds a whole repeat if it has all of its bars. A call between a sign and its bar is inside the
-  repeat, and counts as a mistake in the typing.
+  repeat. It's reported before any other call, unless a sign is at fault.
 - If calls and counts make too many bars, they're reported at the heading that takes the total over.
 
 Rewriting

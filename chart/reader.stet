@@ -18,6 +18,7 @@ import ./layout {
   sign_words, unplaced, words_after, words_of,
 }
 import ./mistakes { Mistake, Position }
+import ./repeats { find_form }
 import ./sheet {
   Bar, EndingMark, Heading, Line, Passes, RepeatEnd, Sheet, Symbol, are_filled, only_chords_differ,
 }
@@ -33,16 +34,23 @@ import ./tokens {
 // |: that's at fault.
 type Repeat = closed | open | under_ending(Position)
 
+// A heading that stands between a repeat sign and that sign's bar. If no bar comes before the next
+// heading, it's a call inside the repeat, which the bars alone wouldn't show.
+type Enclosed = nothing | heading(Position) | call(Position)
+
+// `at` is where the next heading is, if that's enclosed too.
+fn Enclosed.after_heading(self, at: Position?) -> Enclosed {
+  if self is :heading(first) | :call(first) { return :call(first) }
+  if at is some(own) { :heading(own) } else { :nothing }
+}
+
 type Reader {
   sheet: Sheet = Sheet {},
 
   // The bar that's being read, which collects what's written before it too.
   bar: Bar = Bar {},
 
-  // Where a heading is that stands between a repeat sign and that sign's bar, until its first bar
-  // is read. If it has none it's a call inside the repeat, which the bars alone wouldn't show.
-  enclosed_heading: Position? = none,
-
+  enclosed: Enclosed = :nothing,
   repeat: Repeat = :closed,
 
   // This is none until the first chord.
@@ -113,13 +121,18 @@ fn decode(bytes: [u8], line: Int) -> Excerpt fails Mistake {
 fn Reader.finish(take self) -> Sheet fails Mistake {
   if @bar.opens is some(at) { fail Mistake { problem: :unclosed_repeat, at } }
   @refuse_empty_ending()
-  @refuse_enclosed_call()
   if @sheet.bars.is_empty() {
     for line in @bar.above {
       if line is :heading(call) { fail Mistake { problem: :empty_section, at: call.at } }
     }
 
     fail Mistake { problem: :no_bars, at: Position { line: 1, column: 1 } }
+  }
+
+  if @enclosed is :heading(at) | :call(at) {
+    // If the sign has no match, there's no repeat to be inside.
+    _ = find_form(@sheet.bars)
+    fail Mistake { problem: :call_in_repeat, at }
   }
 
   Sheet { ..@sheet, below: @bar.above }
@@ -206,7 +219,6 @@ fn Reader.read_labeled_line(edit self, label: Label, line: Excerpt) fails Mistak
     @sheet.key = key
     @bar.add_above(:key)
   } else if is_bracketed or rest.text.is_empty() or rest.text.has('|') {
-    @refuse_enclosed_call()
     count = heading_count_digits(rest.text)
     @add_heading(read_heading(name, count, line.at))
     if count is none and not rest.text.is_empty() {
@@ -267,25 +279,18 @@ fn read_heading(text: Str, count_after_bracket: Str?, at: Position) -> Heading f
 fn Reader.add_heading(edit self, take heading: Heading) {
   proved require is_writable_heading(heading)
 
-  if @bar.opens is not none { @enclosed_heading = heading.at }
+  @enclosed = @enclosed.after_heading(if @bar.opens is none { none } else { heading.at })
   if @repeat is :open and looks_like_ending(heading.name) { @repeat = :under_ending(heading.at) }
   @bar.add_above(:heading(heading))
 }
 
-fn Reader.refuse_enclosed_call(self) fails Mistake {
-  if @enclosed_heading is some(at) { fail Mistake { problem: :call_in_repeat, at } }
-}
+// A :| closes the last bar, so it takes in the lines that have been read since.
+fn Enclosed.after_close(self, lines: [Line]) -> Enclosed {
+  claim if lines.is_empty() { result == self }
 
-// A :| closes the last bar, so it takes in the lines that have been read since. A heading there
-// that has another after it is a call.
-fn find_enclosed_heading(lines: [Line]) -> Position? fails Mistake {
-  claim if lines.is_empty() { succeeds and result is none }
-
-  var enclosed: Position? = none
+  var enclosed = self
   for line in lines {
-    :heading(heading) = line else continue
-    if enclosed is some(at) { fail Mistake { problem: :call_in_repeat, at } }
-    enclosed = heading.at
+    if line is :heading(heading) { enclosed = enclosed.after_heading(heading.at) }
   }
 
   enclosed
@@ -375,7 +380,7 @@ fn Reader.read_bar_line(edit self, line: BarLine, token: Excerpt) fails Mistake 
 
     // Otherwise the bars under [1.] would be played on every pass.
     if @repeat is :under_ending(heading) { fail Mistake { problem: :bad_ending, at: heading } }
-    @enclosed_heading = find_enclosed_heading(@bar.above)
+    @enclosed = @enclosed.after_close(@bar.above)
     bar.closes = RepeatEnd { at }
   }
 
@@ -455,7 +460,7 @@ fn Reader.end_bar(edit self) {
   if @bar.is_empty() { return }
   if @bar.opens is not none { @repeat = :open }
   @sheet.bars.push(replace(edit @bar, Bar {}))
-  @enclosed_heading = none
+  if @enclosed is :heading(_) { @enclosed = :nothing }
 }
 
 // Beats may follow a chord with no space, as in C///.

@@ -76,6 +76,8 @@ test "a sign goes with its bar, wherever a section's heading is" {
 test "a call doesn't hide an unmatched repeat" {
   expect played_lines(["[A] |: C |", "[A]"]) == "unclosed_repeat at 1:5"
   expect played_lines(["[A] | C |", "[A]", "[B] | F :|"]) == "unopened_repeat at 3:9"
+  expect played_lines(["[A] | C |", "[A] :|"]) == "unopened_repeat at 2:5"
+  expect played_lines(["[A] | C |:", "[A]", "[B] | F |"]) == "unclosed_repeat at 1:9"
 }
 
 test "a call plays part of a repeat once, and whole repeats in full" {

@@ -59,7 +59,7 @@ spec fn Reader.takes_line(self, page: Sheet, line: Excerpt) -> Bool {
       line.text == text and (is_comment(text) or (@sheet.bars.is_empty() and is_field(text)))
     :heading(heading) => not is_comment(line.text)
       and is_heading_line(line, heading)
-      and @enclosed_heading is none
+      and @enclosed is :nothing
       and @bar.opens is none
     :key => not is_comment(line.text)
       and is_key_line(line, page.key)
@@ -146,7 +146,7 @@ proof fn all_is_read(reader: Reader, page: Sheet) {
 
 spec fn Reader.has_read(self, page: Sheet) -> Bool {
   @is_between_bars()
-    and @enclosed_heading is none
+    and @enclosed is :nothing
     and is_copy_of(Sheet { ..@sheet, below: @bar.above }, page)
 }
 
@@ -154,7 +154,7 @@ spec fn Reader.has_added_line(self, before: Reader, line: Line, key: Key?) -> Bo
   @sheet.bars == before.sheet.bars
     and @sheet.key == (if line is :key { key } else { before.sheet.key })
     and @has_numbers == before.has_numbers
-    and @enclosed_heading == before.enclosed_heading
+    and @enclosed == before.enclosed
     and shown(@bar.above) == shown(before.bar.above) + [line]
     and Bar { ..@bar, above: before.bar.above, starts_row: before.bar.starts_row } == before.bar
 }
