@@ -1,7 +1,8 @@
 # chord_chart
 
-A library for C programs. It reads a typed chord chart, unfolds its repeats and endings into played
-bars, and rewrites it in another key or as numbers. It opens no files and keeps no global state.
+A library for C programs. It reads a typed chord chart, unfolds its repeats, endings and section
+calls into played bars, and rewrites it in another key or as numbers. It opens no files and keeps no
+global state.
 
 ## Try it
 
@@ -65,7 +66,8 @@ Each name begins with `chord_chart_`, and dist/c/chord_chart.h has the details.
 | `describe_problem(problem)`, `describe_refusal(refusal)` | a message | |
 
 Text has a size and no zero byte. Played bars point into their chart, so keep it while you use them.
-Reading and rewriting a chart takes about 1 KB for each written bar, and 0.3 KB for each chord or beat.
+Reading and rewriting a chart takes about 1 KB for each written bar, 0.3 KB for each chord or beat,
+and 0.5 KB for each heading, however many bars it plays.
 Running out of memory aborts the process, unless the call is inside `chord_chart_TRY`, as
 hosts/c/library_test.c shows.
 
@@ -79,6 +81,8 @@ A chart is UTF-8 text.
 | `Title: Slow Train` | any other field, before the first bar. It's copied and not transposed |
 | `# horns in` | a comment, on a line of its own |
 | `[Verse]` or `Verse:` | a section. Bars may follow on the same line |
+| `[Verse]` or `Verse:`, with no bars | a call, which plays that section again |
+| `[Chorus x2]`, `Chorus x2:`, `[Chorus] x2` | a section or a call that's played twice in all |
 | `\| C \| F G \|\|` | bars. A row needs at least one bar line |
 | `F#m7b5`, `G7(b9)/B`, `C6/9`, `E♭Δ7` | chords, with a bass note after a slash |
 | `1`, `6m7`, `b7`, `4/6`, `5^7` | chords in numbers. `5^7` is a seventh chord on the fifth degree |
@@ -86,6 +90,34 @@ A chart is UTF-8 text.
 | `\|: C \| F :\|` | a repeat, which is played twice |
 | `\|: C \| F :\| x4` | a repeat that's played four times in all |
 | `\|: C \|1. F :\|2. G \|` | endings. One can serve several passes, as `1,3.` or `1-3.` |
+
+### Calls and counts
+
+    [Verse]
+    |: Am | G |1. F :|2. E7 |
+    [Chorus x2]
+    | C | G/B |
+    [verse]
+    [Chorus] x3
+
+That's the verse, the chorus twice, the verse again and the chorus three times, or 22 bars. In a new
+key or in numbers it stays as short, with each count written as `[Chorus x3]`.
+
+A section is a heading that has bars, and runs to the next heading. A call plays the nearest section
+above it that has its name, with its repeats and endings from their first pass, but not its count.
+Names match whatever their capitals, A to Z, and however many spaces are between their words. A called
+bar has the position of its written bar, and the name on its section's own heading.
+
+A heading may have one count, which ends its name after a space, or is all that follows its bracket.
+It's typed as after a `:|`, which is `x2`, `2x`, `(x2)` or `×2`, or as `x 2`.
+
+A repeat reaches from its `|:` to its last `:|` or its last ending's mark. If a section has only part of
+one, a call plays that part once. These are reported at the start of the heading:
+
+- a call with no section of its name above it, or inside a repeat
+- a call of a section that has a bar of an ending, but only part of that ending's repeat
+- a count on a section that has only part of a repeat
+- a count of zero, or one that's typed in any other way
 
 NOTES.md has the finer rules.
 
@@ -102,11 +134,12 @@ Every other field is copied with no warning, and that includes:
 - chords with any other word or mark, as in `Intro: Am G twice`, `Intro: Am – G` (a dash),
   `Intro: Am; G`, `Intro: Am G...` or `Intro: Am G(x4)`
 - a count with no chord, or in a field's name, as in `Chorus: x2` and `Intro x2: Am`. It repeats nothing
+- the names of sections, so `Form: Verse, Chorus` is only copied, and plays nothing
 
-**A heading's words never repeat anything.** Only `|:` and `:|` do. A heading is reported as a mistake
-if it has a count, which is x, X or × before or after a number, with or without spaces between them,
-as in `[Chorus x 2]` or `[Chorus-2x]`. An x or X that touches another letter is part of a word, so
-`[Mix 2]` is just a name. Words aren't read, so `[Chorus twice]` is played once, with no warning.
+**A heading's count has to be in figures.** Any x, X or × before or after a number is taken for one,
+with or without spaces between them, and is either obeyed or reported, as `[Chorus-2x]` is. An x or X
+that touches another letter is part of a word, so `[Mix 2]` is just a name. Words aren't read, so a
+section `[Chorus twice]` is played once, with no warning, and isn't one that `[Chorus]` can call.
 
 **Nothing in a heading or a comment is played or transposed.** A heading is reported if its name would
 be reported as a field's chords, as in `[Am G]`, `[A-B]` or `Am G : | F |`. So is one that would be a
@@ -137,16 +170,21 @@ even in `| 1. . . |`.
 
 ## What's proved
 
-**Playing.** These start from the bars, signs and positions that were read from the text.
+**Playing.** These start from the bars, signs, headings, counts and positions that were read from the text.
 
-- The bars come out in the order that a band plays them, as chart/band.stet defines it. Every written
-  bar is played at least once, and there are exactly `played_count`.
+- The bars come out in the order that a band plays them, as chart/band.stet defines it for repeats
+  and chart/song.stet for calls and counts. Every written bar is played at least once, and there are
+  exactly `played_count`.
+- A call or a heading's count plays each bar of its section and no other, as many times as it asks. A
+  chart that has neither is played by its repeat signs alone.
 - Each played bar has the position and the chords of its written bar, and the nearest heading above it.
   A `%` has the chords that were played just before it was first reached. No played bar is blank.
 - A chart whose typing can be read is refused just when it has an unmatched repeat, an unreachable
-  ending, an ending on a repeat's first bar, a count that disagrees with its endings, or too many bars
-  to count. chart/faults.stet defines those. The mistake that's reported is one that the chart has,
-  and but for too many bars, its position is that of a sign which is at fault in that way.
+  ending, an ending on a repeat's first bar, a count that disagrees with its endings, a call with no
+  section, a call or a heading's count that doesn't fit the repeats, or too many bars to count.
+  chart/faults.stet and chart/song.stet define those. The mistake that's reported is one that the chart
+  has, and but for too many bars, its position is that of a sign or a heading which is at fault in
+  that way.
 
 **Rewriting.** music/rules.stet has the rules, and rewriting.stet the claims about several calls.
 
@@ -156,13 +194,13 @@ even in `| 1. . . |`.
   numbering it's a bare number. Any other is spelled as NOTES.md says for its kind of chord, with no
   double sharp or flat. How a note was typed makes no difference.
 - Whatever `write` gives, `read` accepts. The text reads back with the same key, fields, comments,
-  headings, bars, repeats and endings, and unfolds to the same chords and sections in the same order.
-  That holds for every chart, whether it was read, transposed or numbered.
+  headings, calls, counts, bars, repeats and endings, and unfolds to the same chords and sections in the
+  same order. That holds for every chart, whether it was read, transposed or numbered.
 - `key_name` gives the key that `write` puts on the `Key:` line.
 
 **Safety.** No chart makes the library panic, and reading one always ends. It can still run out of
-memory, and the proofs say nothing of a call that does. They assume that `read`, `unfold` and the checks
-on fields and headings return, since those build lists.
+memory, and the proofs say nothing of a call that does. They assume that `read`, `unfold`, the checks
+on fields and headings and the matching of names return, since those build lists.
 
 No rule is left to a check at run time. The steps of the proofs are in chart/proofs and music/proofs.
 
@@ -174,10 +212,14 @@ No rule is left to a check at run time. The steps of the proofs are in chart/pro
   show that a position is the right line and column. Generated charts test each bar's and sign's
   position, with tabs, accents and every kind of line end. They're also played against a separate
   model of a band.
+- **Which names match, and how a heading's count may be typed.** The proofs use the library's own test
+  of two names, and cover a count only as the library writes it. Both are tested by examples. Calls and
+  counts are also compared, on generated charts, with a typist who writes them out in full.
 - **Which reason is given when a chart can't be rewritten.** When it's refused is proved.
-- **Mistakes in the typing,** which include a `|:` or `:|` that has no bar of its own. A few kinds are
-  tested on generated charts, and the rest by examples. So is where too many bars are reported, and
-  which sign is reported when several are at fault, as when two endings name one pass.
+- **Mistakes in the typing,** which include a `|:` or `:|` that has no bar of its own, and a call between
+  such a sign and its bar. A few kinds are tested on generated charts, and the rest by examples. So is
+  where too many bars are reported, and which sign is reported when several are at fault, as when two
+  endings name one pass.
 - **Whether a chord is major, minor or diminished,** which decides how a root outside the scale is
   spelled. It's tested by examples.
 - **How the written page looks.** Its bar lines are tested for alignment on generated charts. That it
@@ -185,4 +227,5 @@ No rule is left to a check at run time. The steps of the proofs are in chart/pro
 - **Which fields are reported as lines of chords, and which headings as a count, a jump, an ending,
   chords or a key.** These are tested on generated ones. So are the rules that a count anywhere in a row
   or a heading is obeyed or reported, that a jump there is reported, and where `[1.]` is a mistake.
-- **The C interface, and very large charts.** test/hosts.sh builds and runs the C programs.
+- **The C interface, and very large charts.** test/hosts.sh builds and runs the C programs. That reading
+  doesn't slow down with the bars that calls play is only tested there.
