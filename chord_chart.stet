@@ -7,7 +7,7 @@ must not panic
 part rewriting
 
 import ./chart/arrangement { Arrangement }
-import ./chart/band { band_order, band_starts_at_top, source_of }
+import ./chart/band { band_starts_at_top, source_of }
 import ./chart/calls { arrange }
 import ./chart/faults { has_mistake }
 import ./chart/layout { is_written }

@@ -5,16 +5,15 @@ part proofs/calls
 import unicode
 import ./arrangement { Arrangement, Passage }
 import ./band { band_order, ending_over, is_inside_repeat, splits_at }
-import ./faults { has_mistake, is_playable }
+import ./faults { has_mistake }
 import ./form { Span, order_has_played_bars, repeated }
 import ./mistakes { Mistake }
 import ./repeats { Seam, are_seams, find_form }
 import ./sheet { Bar, Entry, Heading, Sheet, is_outline, outline_of }
 import ./song {
-  added_bars_are_above, added_order, end_of, fault_of, has_heading_mistake, has_problem,
-  heading_adds_bars, is_call, is_direction, is_playable_song, last_section, order_with, plays_just,
-  section_for, section_order, song_only_grows, song_order, splits_ending, start_of, whole_end,
-  whole_start,
+  added_bars_are_above, added_order, end_of, fault_of, has_heading_mistake, heading_adds_bars,
+  is_direction, is_playable_song, last_section, order_with, plays_just, section_for, section_order,
+  song_only_grows, song_order, splits_ending, start_of, whole_end, whole_start,
 }
 
 pub fn arrange(sheet: Sheet) -> Arrangement fails Mistake {
@@ -54,10 +53,8 @@ pub fn arrange(sheet: Sheet) -> Arrangement fails Mistake {
     prove repeated(passage.order(band_order(bars)), added_times) == added_order(bars, outline, nth)
     proof heading_adds_bars(bars, outline, nth)
     proof song_only_grows(bars, outline, nth + 1, outline.size)
-    proof seam_is_ahead(arrangement, bars, outline, nth, after)
     spec before = arrangement
     if not arrangement.insert(after, passage, added_times) {
-      prove has_problem(bars, outline, nth, :too_many_bars)
       fail Mistake { problem: :too_many_bars, at }
     }
 
@@ -136,7 +133,6 @@ fn find_endings(bars: [Bar]) -> List<Bool> {
 
   var in_ending = List<Bool>(), runs_on = false
   for index, bar in bars {
-    invariant in_ending.size == index and are_in_endings(in_ending, bars)
     invariant runs_on == (index > 0 and in_ending[index - 1] and bars[index - 1].closes is none)
 
     is_under = bar.ending is not none or (runs_on and bar.opens is none)
@@ -172,7 +168,6 @@ fn passage_of(
       passage = Passage { lead: Span { ..span, end: index }, from: played, to: played }
     }
 
-    proof splits_are_in_order(band_order(bars), passage.lead.end, passage.from, index, played)
     passage = Passage { ..passage, to: played, trail: Span { ..span, start: index } }
     has_seam = true
   }

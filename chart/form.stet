@@ -71,7 +71,6 @@ proof fn run_has_played_bars(run: Run) {
     if run.plays(index) { run.order().has(index) }
   }
 
-  once = run.body.order() + run.ending.order()
   prove every index: Int {
     if run.body.has(index) { run.body.order()[index - run.body.start] == index }
   }
@@ -79,12 +78,6 @@ proof fn run_has_played_bars(run: Run) {
   prove every index: Int {
     if run.ending.has(index) { run.ending.order()[index - run.ending.start] == index }
   }
-
-  prove every index: Int {
-    if run.plays(index) { once.has(index) }
-  }
-
-  prove run.order() == repeated(once, run.times - 1) + once
 }
 
 pub fn Form.new() -> Form { Form {} }

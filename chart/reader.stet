@@ -15,7 +15,7 @@ import ./layout {
   Progress, advance, are_digits, are_numbers, bar_words, count_words, decimal_is_digits, ends_row,
   heading_words, is_written, line_after, lines_above, mark_word, opening_of, progress_of,
   range_is_numbers, range_word, ranges_are_numbers, row_end, row_words, shown, shown_are_writable,
-  sign_words, unplaced, words_after, words_of,
+  sign_words, words_after, words_of,
 }
 import ./mistakes { Mistake, Position }
 import ./repeats { find_form }
@@ -25,8 +25,8 @@ import ./sheet {
 import ./song { same_entries_in }
 import ./tokens {
   BarLine, are_tokens, bar_line_of, count_digits, count_reads_back, has_count, has_jump,
-  heading_count_digits, split_count, split_count_reads_back, is_bar_line, is_ending_mark, is_in_bar,
-  is_mark, is_plain_word, is_token, looks_like_ending, next_token, sign_of, word_is_in_bar,
+  heading_count_digits, is_bar_line, is_ending_mark, is_in_bar, is_mark, is_plain_word, is_token,
+  looks_like_ending, next_token, sign_of, split_count, split_count_reads_back, word_is_in_bar,
 }
 
 // A repeat is open from its first bar to its first :|. It's `under_ending` if that part has had a

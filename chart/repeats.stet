@@ -40,6 +40,8 @@ pub fn find_form(bars: [Bar]) -> (Form, List<Seam>) fails Mistake {
     invariant 0 <= next <= bars.size and form.plays_first(next)
     invariant is_outside(bars, next) and form.order() == band_order_before(bars, next)
     invariant are_sound(bars, 0, next)
+
+    // Each place up to the next bar has its seam.
     invariant seams.size == next + 1 and are_first_seams(seams, bars)
 
     start = next
@@ -73,8 +75,6 @@ fn add_seams(edit seams: List<Seam>, bars: [Bar], span: Span, played_count: Coun
   for index in span.start..span.end {
     invariant seams.size == index + 1 and are_first_seams(seams, bars)
 
-    prove (last_sign is some(offset) and index < span.start + offset)
-      == has_sign(bars, index + 1, span.end)
     proof block_has_seam(bars, span, index + 1)
     if last_sign is some(offset) and index < span.start + offset {
       seams.push(none)

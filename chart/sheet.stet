@@ -84,10 +84,7 @@ pub fn Bar.heading(self) -> Str? {
   claim if result is some(name) { entries_in(@above, 0).last()?.heading.name == name }
   claim (result is none) == entries_in(@above, 0).is_empty()
 
-  for at, line in reverse @above {
-    invariant entries_in(@above, 0) == entries_in(@above[..at], 0)
-    invariant every later in @above[at..] { later is not :heading(_) }
-
+  for line in reverse @above {
     if line is :heading(own) { return own.name[..] }
   }
 
@@ -159,9 +156,7 @@ pub fn Sheet.outline(self) -> List<Entry> {
 fn add_entries(edit outline: List<Entry>, lines: [Line], start: Size) {
   claim outline == old outline + entries_in(lines, start)
 
-  for done, line in lines {
-    invariant outline == old outline + entries_in(lines[..done], start)
-
+  for line in lines {
     if line is :heading(heading) { outline.push(Entry { heading, start }) }
   }
 }

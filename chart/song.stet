@@ -3,17 +3,13 @@
 
 part proofs/song
 
-import ./band {
-  band_order, ending_over, have_same_signs, is_inside_repeat, same_place, signs_decide_order,
-}
+import ./band { band_order, ending_over, have_same_signs, is_inside_repeat, signs_decide_order }
 import ./calls { known_name }
 import ./faults { is_playable, signs_decide_faults }
 import ./form { repeated }
-import ./layout { shown, unplaced }
+import ./layout { shown }
 import ./mistakes { Mistake, Problem }
-import ./sheet {
-  Bar, Entry, Heading, Line, Sheet, entries_before, entries_in, is_outline, outline_of,
-}
+import ./sheet { Bar, Entry, Line, Sheet, entries_before, entries_in, is_outline, outline_of }
 
 // Sections and calls. `nth` is a heading's place in the outline.
 
@@ -175,8 +171,6 @@ pub proof fn section_plays_its_bars(bars: [Bar], start: Int, end: Int) {
       prove range_list(start, from)[index - start] == index
     } else if index >= to {
       prove range_list(to, end)[index - to] == index
-    } else {
-      prove band_order(bars).filter(played => from <= played < to).has(index)
     }
   }
 }
@@ -198,7 +192,6 @@ pub proof fn song_plays_every_bar(bars: [Bar], outline: [Entry], count: Int) {
 
   if count > 0 {
     song_plays_every_bar(bars, outline, count - 1)
-    added_bars_are_above(bars, outline, count - 1)
     insertion_keeps_bars(
       order_with(bars, outline, count - 1),
       added_order(bars, outline, count - 1),
@@ -225,7 +218,6 @@ pub proof fn signs_and_headings_decide_song(one: Sheet, other: Sheet) {
   (bars, outline) = (one.bars, outline_of(one))
   same_entries_before(one, other, bars.size)
   same_entries_in(one.below, other.below, bars.size)
-  prove are_same_headings(outline, outline_of(other))
   same_order_with(bars, outline, other.bars, outline_of(other), outline.size)
   signs_decide_faults(bars, other.bars)
   prove every nth in 0..outline.size {

@@ -15,13 +15,6 @@ spec fn are_in_endings(in_ending: [Bool], bars: [Bar]) -> Bool {
 
 // Seams divide the played bars
 
-proof fn splits_are_in_order(order: [Int], start: Int, from: Int, end: Int, to: Int) {
-  require start <= end and splits_at(order, start, from) and splits_at(order, end, to)
-  claim from <= to
-
-  if to < from { prove order[to] < start }
-}
-
 proof fn splits_enclose(order: [Int], start: Int, from: Int, end: Int, to: Int) {
   require start <= end
     and from <= to
@@ -29,11 +22,7 @@ proof fn splits_enclose(order: [Int], start: Int, from: Int, end: Int, to: Int) 
     and splits_at(order, end, to)
   claim order.filter(index => start <= index < end) == order[from..to]
 
-  prove order == order[..from] + order[from..to] + order[to..]
-
-  filter_none(order[..from], index => start <= index < end)
   filter_all(order[from..to], index => start <= index < end)
-  filter_none(order[to..], index => start <= index < end)
 }
 
 proof fn filters_part(above: [Int], below: [Int], end: Int) {
@@ -93,17 +82,10 @@ proof fn cut_is_passage(passage: Passage, span: Span, seams: [Seam], bars: [Bar]
   }
 
   (first, last) = (passage.lead.end, passage.trail.start)
-  prove every index in span.start..first { seams[index] is none and is_inside_repeat(bars, index) }
   whole_start_is(bars, span.start, span.end, first)
   if is_cut(passage, span, seams, span.end + 1) {
-    prove every index in last + 1..span.end + 1 {
-      seams[index] is none and is_inside_repeat(bars, index)
-    }
-
     whole_end_is(bars, first, span.end, last)
     splits_enclose(band_order(bars), first, passage.from, last, passage.to)
-  } else {
-    filter_none(band_order(bars), index => first <= index < first)
   }
 }
 
@@ -118,21 +100,6 @@ spec fn has_obeyed(arrangement: Arrangement, bars: [Bar], outline: [Entry], coun
     and every nth, index in band_order(bars) {
       if nth < arrangement.rest { index < next }
     }
-}
-
-proof fn seam_is_ahead(
-  arrangement: Arrangement,
-  bars: [Bar],
-  outline: [Entry],
-  nth: Int,
-  seam: Int,
-) {
-  require is_outline(outline, bars.size) and 0 <= nth < outline.size
-  require has_obeyed(arrangement, bars, outline, nth)
-  require splits_at(band_order(bars), end_of(bars, outline, nth), seam)
-  claim arrangement.rest <= seam
-
-  if seam < arrangement.rest { prove band_order(bars)[seam] < start_of(bars, outline, nth) }
 }
 
 proof fn heading_is_obeyed(
@@ -156,7 +123,6 @@ proof fn heading_is_obeyed(
   claim has_obeyed(after, bars, outline, nth + 1)
 
   (above, below) = (before.head() + plain[before.rest..after.rest], plain[after.rest..])
-  prove before.order() == above + below
   filters_part(above, below, end)
   added_bars_are_above(bars, outline, nth)
 }

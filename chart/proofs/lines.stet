@@ -89,7 +89,6 @@ proof fn heading_line_is_read(line: Excerpt, heading: Heading) {
   prove heading.name.trim() == heading.name
   prove words.trim() == words and not words.has(']') and not words.has('|')
   cut_join(words, ']', [])
-  prove split_label(line) is not none
   if split_label(line) is some(label) {
     prove label.name == words
     if heading.times is some(times) { split_count_reads_back(heading.name, times, label.name) }

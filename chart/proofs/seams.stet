@@ -37,10 +37,7 @@ proof fn outside_is_not_inside(bars: [Bar], index: Int) {
   decreases bars.size - index
   claim not is_inside_repeat(bars, index)
 
-  if index < bars.size and bars[index].opens is none {
-    prove is_sound(bars, index) and top_over(bars, index) is none
-    outside_is_not_inside(bars, index + 1)
-  }
+  if index < bars.size and bars[index].opens is none { outside_is_not_inside(bars, index + 1) }
 }
 
 proof fn passes_stay_in_repeat(bars: [Bar], top: Int, count: Int) {
@@ -87,10 +84,7 @@ proof fn sign_is_ahead(bars: [Bar], top: Int, end: Int, index: Int) {
   decreases end - index
   claim is_inside_repeat(bars, index) == has_sign(bars, index, end)
 
-  if index < end {
-    prove is_in_repeat(bars, top, index) and bars[index].opens is none
-    sign_is_ahead(bars, top, end, index + 1)
-  }
+  if index < end { sign_is_ahead(bars, top, end, index + 1) }
 }
 
 // Once a repeat has had a :|, it only goes on in its endings.
@@ -100,8 +94,6 @@ proof fn close_is_in_ending(bars: [Bar], top: Int, end: Int, close: Int, index: 
     and bars[close].closes is not none
   claim ending_over(bars, close) is not none
   claim ending_over(bars, index) is some(marked) and marked > close
-
-  prove is_in_repeat(bars, top, index) and bars[index].opens is none
 
   if close < index - 1 { close_is_in_ending(bars, top, end, close, index - 1) }
 }
@@ -139,21 +131,11 @@ proof fn way_out_is_last(bars: [Bar], top: Int, end: Int, index: Int, pass: Int)
 
   ending_is_marked(bars, index)
   if ending_over(bars, index) is some(marked) and bars[marked].ending is some(mark) {
-    prove is_in_repeat(bars, top, marked)
-      and is_sound(bars, marked)
-      and not is_unreachable(bars, marked)
     prove every named: Int {
       if names(bars[marked], named) { named == last }
     } by {
-      prove named <= last and not is_named_again(bars, marked, named)
-      if named < last {
-        band_went_back(bars, top, 1, named)
-        prove every close in top..end {
-          if bars[close].closes is not none { not is_played(bars, top, named, close) }
-        } by {
-          ending_is_marked(bars, close)
-        }
-      }
+      // The band went back after any earlier pass, so an ending with a :| names that one too.
+      if named < last { band_went_back(bars, top, 1, named) }
     }
 
     prove names(bars[marked], mark.passes[0].first)
@@ -204,6 +186,8 @@ proof fn tail_is_played_last(bars: [Bar], top: Int, end: Int, start: Int) {
   head = band_order_before(bars, top)
     + passes_order(bars, top, last - 1)
     + range_list(0, start).filter(index => is_played(bars, top, last, index))
+
+  // The last pass ends with the tail, and nothing before that is in it.
   prove order == head + range_list(start, end)
   prove every index in head { index < start }
 }

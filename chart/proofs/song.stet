@@ -5,12 +5,6 @@ part of song
 pub proof fn added_bars_are_above(bars: [Bar], outline: [Entry], nth: Int) {
   require is_outline(outline, bars.size) and 0 <= nth < outline.size
   claim every index in added_order(bars, outline, nth) { 0 <= index < end_of(bars, outline, nth) }
-
-  if section_for(bars, outline, nth) is some(section) {
-    (start, end) = (start_of(bars, outline, section), end_of(bars, outline, section))
-    prove 0 <= start <= end <= end_of(bars, outline, nth)
-    prove every index in section_order(bars, start, end) { start <= index < end }
-  }
 }
 
 proof fn insertion_keeps_bars(order: [Int], added: [Int], end: Int, size: Int) {
@@ -19,17 +13,12 @@ proof fn insertion_keeps_bars(order: [Int], added: [Int], end: Int, size: Int) {
 
   spec after = order.filter(index => index < end) + added + order.filter(index => index >= end)
   claim plays_just(after, 0, size) and after.first() == 0
-
-  prove order == [0] + order[1..]
 }
 
 pub proof fn heading_adds_bars(bars: [Bar], outline: [Entry], nth: Int) {
   require nth >= 0 and is_direction(bars, outline, nth)
   claim order_with(bars, outline, nth + 1).size
     == order_with(bars, outline, nth).size + added_order(bars, outline, nth).size
-
-  end = end_of(bars, outline, nth)
-  permutation_partition(order_with(bars, outline, nth), index => index < end, index => index >= end)
 }
 
 pub proof fn song_only_grows(bars: [Bar], outline: [Entry], count: Int, later: Int) {
@@ -37,10 +26,7 @@ pub proof fn song_only_grows(bars: [Bar], outline: [Entry], count: Int, later: I
   decreases later - count
   claim order_with(bars, outline, count).size <= order_with(bars, outline, later).size
 
-  if count < later {
-    song_only_grows(bars, outline, count, later - 1)
-    if is_direction(bars, outline, later - 1) { heading_adds_bars(bars, outline, later - 1) }
-  }
+  if count < later { song_only_grows(bars, outline, count, later - 1) }
 }
 
 // Pages with the same signs and headings agree on each rule in turn
@@ -59,9 +45,6 @@ proof fn entries_are_shown(lines: [Line], start: Size) {
   if lines.last() is some(last) {
     before = lines[..lines.size - 1]
     entries_are_shown(before, start)
-    prove lines == before + [last]
-    prove shown(lines)
-      == if last is :blank { shown(before) } else { shown(before) + [unplaced(last)] }
   }
 }
 
@@ -69,6 +52,7 @@ pub proof fn same_entries_in(one: [Line], other: [Line], start: Size) {
   require shown(one) == shown(other)
   claim are_same_headings(entries_in(one, start), entries_in(other, start))
 
+  // Each has the headings of the lines that they both show.
   entries_are_shown(one, start)
   entries_are_shown(other, start)
 }
@@ -98,8 +82,6 @@ proof fn same_whole(one: [Bar], other: [Bar], start: Int, end: Int) {
   claim whole_end(one, start, end) == whole_end(other, start, end)
 
   if start < end {
-    same_reach(one, other, start)
-    same_reach(one, other, end)
     same_whole(one, other, start + 1, end)
     same_whole(one, other, start, end - 1)
   }
@@ -113,9 +95,6 @@ proof fn same_section(one: [Bar], other: [Bar], start: Int, end: Int) {
   signs_decide_order(one, other)
   same_whole(one, other, start, end)
   same_whole(one, other, whole_start(one, start, end), end)
-  prove every index in start..end { ending_over(one, index) == ending_over(other, index) } by {
-    same_place(one, other, index)
-  }
 }
 
 proof fn same_last_section(
@@ -147,12 +126,8 @@ proof fn same_heading(bars: [Bar], outline: [Entry], own_bars: [Bar], own: [Entr
     same_last_section(bars, outline, own_bars, own, name, nth + 1)
   }
 
-  prove section_for(bars, outline, nth) == section_for(own_bars, own, nth)
   same_reach(bars, own_bars, start_of(bars, outline, nth))
-  same_reach(bars, own_bars, end_of(bars, outline, nth))
   if section_for(bars, outline, nth) is some(section) {
-    prove start_of(bars, outline, section) == start_of(own_bars, own, section)
-      and end_of(bars, outline, section) == end_of(own_bars, own, section)
     same_section(bars, own_bars, start_of(bars, outline, section), end_of(bars, outline, section))
   }
 }

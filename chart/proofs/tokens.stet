@@ -81,10 +81,7 @@ pub proof fn split_count_reads_back(name: Str, count: Int, text: Str) {
   require count >= 0 and name.trim() == name and text == name.bytes + " x" + decimal(count)
   claim split_count(text) is some((own, digits)) and own == name and digits == decimal(count)
 
-  decimal_is_digits(count)
   prove is_last_space(text, name.size)
-  if cut_at_last_space(text) is some((before, word)) {
-    prove before == name and word == "x" + decimal(count)
-    count_reads_back(count, word)
-  }
+
+  if cut_at_last_space(text) is some((before, word)) { count_reads_back(count, word) }
 }
