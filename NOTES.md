@@ -8,8 +8,8 @@ None.
 2. Transposing moves every root and bass note by the same number of semitones, and changes nothing
    else about a chord.
 3. Notes are spelled for the new key: a note of its scale is written as its key signature has it.
-4. A rewritten chart, in letters or in numbers, with its calls and counts, is accepted and unfolds to
-   the same bars and sections as the one it came from.
+4. A rewritten chart, in letters, in numbers or with similes, with its calls and counts, is accepted
+   and unfolds to the same bars and sections as the one it came from.
 5. An unmatched repeat or an unreachable ending is reported at its line and column.
 6. No file, however damaged, brings down the archive program.
 7. A line of chords is either played and transposed, or reported at its position, apart from the
@@ -22,6 +22,9 @@ None.
 11. A call or a heading's count plays just its section's bars, as many times as it asks, or is
     reported at its position. None is ignored.
 12. Reading takes time and memory in step with the text, however many bars its calls play.
+13. Rewriting with similes is never refused, however many bars the chart plays. It only turns bars into
+    `%`, never a section's first, and keeps every position, row, sign and line.
+14. Rewriting with similes a second time changes nothing.
 
 ## Other rules
 Reading
@@ -90,3 +93,12 @@ Rewriting
 - A chart in numbers keeps its `Key:` line, so it can be read and transposed like any other.
 - The typist's rows are kept, except that a count ends its row. A bar of over 80 characters doesn't
   widen its column.
+
+Similes
+- A bar that's the same as the one written before it keeps its chords if a `%` there would stand for
+  other chords, by rule 4. That only happens at the start of an ending or straight after one. So
+  `|: C | F |1. G :|2. G |` and `|: C | F |1. G :| G |` stay as they are, but `|: C | G |1. G :|2. G |`
+  gives `|: C | G |1. % :|2. % |`.
+- A blank line, a comment, a double line or a repeat sign between two bars doesn't stop a `%`. So
+  `| C |: C | F :|` gives `| C |: % | F :|`.
+- A chord's quality is written as it was typed, so `C7♭9` isn't the same as `C7b9`.
