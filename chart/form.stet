@@ -29,7 +29,12 @@ pub spec fn repeated(once: [Int], times: Int) -> [Int] {
   if times <= 0 { [] } else { repeated(once, times - 1) + once }
 }
 
-pub type Form { runs: List<Run> = [], pub readonly played_count: Count = 0 }
+// A place counts played bars from 0. `starts` has the place where each run begins.
+pub type Form {
+  runs: List<Run> = [],
+  starts: List<Count> = [],
+  pub readonly played_count: Count = 0,
+}
   claim @played_count == @runs.sum(run => run.played_count())
   claim @played_count == @runs.flat_map(run => run.order()).size
 
@@ -94,9 +99,41 @@ pub fn Form.add(edit self, run: Run) -> Bool {
   }
 
   added = run.times.checked_mul(run.body.size() + run.ending.size()) else return false
-  @played_count = @played_count.checked_add(added) else return false
+  start = @played_count
+  @played_count = start.checked_add(added) else return false
   @runs.push(run)
+  @starts.push(start)
   true
+}
+
+// Returns the index of the written bar that's played at a place.
+pub fn Form.bar_at(self, place: Count) -> Size {
+  require place < @played_count
+
+  nth = @starts.partition_point(start => start <= place) - 1
+  Run { body, ending, .. } = @runs[nth]
+  offset = (place - @starts[nth]) % (body.size() + ending.size())
+  if offset < body.size() { body.start + offset } else { ending.start + (offset - body.size()) }
+}
+
+// Returns the places where a bar is played for the first time, in order.
+pub fn Form.first_places(self) -> List<Count> {
+  var places = List<Count>(), bars = Set<Size>(), spans = Set<Span>()
+  for nth, run in @runs {
+    var start = @starts[nth]
+    for span in [run.body, run.ending] {
+      // A long body can have many endings, so it mustn't be gone through for each.
+      if spans.add(span) {
+        for index in span.start..span.end {
+          if bars.add(index) { places.push(start + (index - span.start)) }
+        }
+      }
+
+      start += span.size()
+    }
+  }
+
+  places
 }
 
 // Returns the index of the written bar for each bar that's played.
