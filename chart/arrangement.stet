@@ -17,7 +17,16 @@ pub spec fn Passage.order(self, plain: [Int]) -> [Int] {
   @lead.order() + plain[min(@from, plain.size)..min(@to, plain.size)] + @trail.order()
 }
 
-type Play { passage: Passage, times: Count }
+fn Passage.last_bar(self, form: Form) -> Size? {
+  require @to <= form.played_count
+
+  if @trail.size() > 0 { return @trail.end - 1 }
+  if @from < @to { return form.bar_at(@to - 1) }
+  if @lead.size() > 0 { @lead.end - 1 } else { none }
+}
+
+// Once it's over, the form goes on from the place `rest`.
+type Play { passage: Passage, times: Count, rest: Count }
 
 spec fn Play.order(self, plain: [Int]) -> [Int] { repeated(@passage.order(plain), @times) }
 
@@ -68,8 +77,8 @@ pub fn Arrangement.insert(edit self, after: Count, passage: Passage, times: Coun
   if total > Int.max_value() { return false }
 
   @played_count = Int(total)
-  @plays.push(Play { passage: Passage { from: @rest, to: after }, times: 1 })
-  @plays.push(Play { passage, times })
+  @plays.push(Play { passage: Passage { from: @rest, to: after }, times: 1, rest: after })
+  @plays.push(Play { passage, times, rest: after })
   @rest = after
   true
 }
@@ -80,7 +89,7 @@ pub fn Arrangement.playing_order(self) -> List<Size> {
 
   plain = @form.playing_order()
   var order = List<Size>()
-  for nth, Play { passage, times } in @plays {
+  for nth, Play { passage, times, .. } in @plays {
     invariant order == order_of(@plays[..nth], plain)
 
     once = passage.lead.indexes() + plain[passage.from..passage.to] + passage.trail.indexes()
@@ -93,4 +102,23 @@ pub fn Arrangement.playing_order(self) -> List<Size> {
 
   order.extend(plain[@rest..])
   order
+}
+
+// The first time that a bar is played, and the bar that's played just before. Both are indexes of
+// written bars.
+pub data Arrival { bar: Size, previous: Size? }
+
+// Returns each bar's arrival, in playing order. It unfolds nothing, so it takes no longer for a
+// large count.
+pub fn Arrangement.arrivals(self) -> List<Arrival> {
+  // The bar that's played last before the form goes on from a place.
+  var last_bars = Map<Count, Size>()
+  for play in @plays {
+    if play.times > 0 and play.passage.last_bar(@form) is some(bar) { last_bars[play.rest] = bar }
+  }
+
+  @form.first_places().map(place => {
+    previous_in_form = if place > 0 { @form.bar_at(place - 1) } else { none }
+    Arrival { bar: @form.bar_at(place), previous: last_bars.get(place) else previous_in_form }
+  })
 }

@@ -26,3 +26,20 @@ test "a passage that would make 2^63 bars is left out" {
   expect arrangement.insert(6, bar, Int.max_value() - 6)
   expect arrangement.played_count == Int.max_value()
 }
+
+fn arrivals_of(arrangement: Arrangement) -> List<(Size?, Size)> {
+  arrangement.arrivals().map(arrival => (arrival.previous, arrival.bar))
+}
+
+test "a bar is reached from the last passage before it that plays anything" {
+  var arrangement = sample()
+  expect arrivals_of(arrangement) == [(none, 0), (0, 1), (1, 2), (2, 3)]
+
+  expect arrangement.insert(4, Passage { from: 0, to: 3 }, 4_000_000_000)
+  expect arrangement.insert(4, Passage { from: 0, to: 2 }, 0)
+  expect arrangement.insert(5, Passage { lead: Span { start: 0, end: 2 } }, 1)
+  expect arrivals_of(arrangement) == [(none, 0), (0, 1), (0, 2), (1, 3)]
+
+  expect arrangement.insert(5, Passage { from: 4, to: 5, trail: Span { start: 0, end: 1 } }, 1)
+  expect arrivals_of(arrangement) == [(none, 0), (0, 1), (0, 2), (0, 3)]
+}
