@@ -1,5 +1,5 @@
-// Reads a typed chord chart, unfolds it into played bars, and rewrites it in another key or as
-// numbers.
+// Reads a typed chord chart, unfolds it into played bars, and rewrites it in another key, as
+// numbers or with similes.
 
 // A panic would end the archive program.
 must not panic
@@ -16,6 +16,7 @@ import ./chart/reader {
   copy_has_heading, is_copy_of, is_writable, read_sheet, rewritten_is_writable,
 }
 import ./chart/sheet { Bar, Sheet, Symbol, only_chords_differ, outline_of, section_of }
+import ./chart/similes { add_similes }
 import ./chart/song {
   are_same_song, has_heading_mistake, is_playable_song, plays_just, signs_and_headings_decide_song,
   song_order, song_plays_every_bar,
@@ -212,6 +213,13 @@ export fn Chart.in_numbers(self) -> Chart fails Refusal {
   sheet = @sheet.map_chords(chord => in_numbers(chord, key))
   proof rewritten_is_writable(@sheet, sheet, true)
   proof signs_and_headings_decide_song(@sheet, sheet)
+  Chart { sheet, arrangement: @arrangement }
+}
+
+// Returns the chart with a % for each bar that's the same as the one written before it, unless it
+// begins a section or a % there would be played as other chords. Its bars keep their positions.
+export fn Chart.with_similes(self) -> Chart {
+  sheet = add_similes(@sheet, @arrangement)
   Chart { sheet, arrangement: @arrangement }
 }
 

@@ -1,0 +1,106 @@
+import ../chord_chart { Chart }
+import ./helpers { bars_of, unfolded }
+
+// Returns the chart with similes, without its padding. It has to play as its source does, and stay
+// the same if it's rewritten again.
+fn with_similes(source: Str) -> Text {
+  chart = Chart.read(source)
+  rewritten = chart.with_similes()
+  text = rewritten.write()
+  expect unfolded(rewritten) == unfolded(chart) and bars_of(Chart.read(text)) == bars_of(chart)
+  expect rewritten.played_count() == chart.played_count()
+  expect rewritten.with_similes().write() == text
+    and Chart.read(text).with_similes().write() == text
+  text.lines().map(line => line.words().list().join(" ")).join("\n")
+}
+
+test "a bar is compared with the one before it, on its row or the row above" {
+  source = """
+    Key: Am
+    [Verse]
+    | Am7 | Am7 | Am7 | G/B |
+    | G/B | Am7 | Dm | Dm ||
+    """
+  expected = """
+    Key: Am
+    [Verse]
+    | Am7 | %   | %  | G/B  |
+    | %   | Am7 | Dm | %   ||
+
+    """
+  expect Chart.read(source).with_similes().write() == expected
+}
+
+test "bars are the same if the library writes them alike" {
+  expect with_similes("| B♭ . . F | Bb / / F | Bb F | N.C. | N.C. |")
+    == "| Bb / / F | % | Bb F | N.C. | % |"
+  expect with_similes("| 57 | 5^7 | ♭7 | b7 |") == "| 5^7 | % | b7 | % |"
+
+  source = each("| A# | Bb | Cm | C- | C-/G |", "| C F | F C | F | F / | C7♭9 | C7b9 |", "| C |")
+  expect with_similes(source) == source
+}
+
+test "a typed % stays, and the next bar is compared with what it stands for" {
+  expect with_similes("| C | % | C | F | % | G |") == "| C | % | % | F | % | G |"
+  expect with_similes("|: C | F |1. G :|2. % | F |") == "|: C | F | 1. G :| 2. % | % |"
+  expect with_similes("|: C | F |1. G :|2. % | G |") == "|: C | F | 1. G :| 2. % | G |"
+}
+
+test "after a call, a typed % stands for the call's last bar" {
+  song = "[A]\n|: C | 1. D :|\n[B]\n| F |\n[A]\n[Tag]"
+  expect with_similes("{song}\n| % | C |") == "{song}\n| % | % |"
+  expect with_similes("{song}\n| % | F |") == "{song}\n| % | F |"
+}
+
+test "a section's first bar keeps its chords" {
+  chart = Chart.read("[Dub] |: Gm | Gm :| x4\n[Tag x2] | Gm | Gm |\n[Dub]")
+  expected = """
+    [Dub]
+    |: Gm | % :| x4
+    [Tag x2]
+    |  Gm | %  |
+    [Dub]
+
+    """
+  expect chart.with_similes().write() == expected
+}
+
+test "no other line or sign stops a %" {
+  expect with_similes("Title: Dub\n| C ||\n\n# horns in\n| C |\n# fade")
+    == "Title: Dub\n| C ||\n\n# horns in\n| % |\n# fade"
+  expect with_similes("| C |: C | F :| F |") == "| C |: % | F :| % |"
+}
+
+test "a bar keeps its chords if a % would be played as others" {
+  source = each(
+    "|: C | F | 1. G :| 2. G |",
+    "|: C | F | 1. G :| G |",
+    "|: C | F | 1. G :|: G :|",
+    "|: C | 2. F | 1. G :| G |",
+    "|: C | 1,3. F :| 2. G :| G |",
+  )
+  expect with_similes(source) == source
+}
+
+test "around an ending, a % needs both the bar written before and the bar played before" {
+  expect with_similes("|: C | G |1. G :|2. G |") == "|: C | G | 1. % :| 2. % |"
+  expect with_similes("|: C | G |1. F | G :| G |") == "|: C | G | 1. F | G :| % |"
+  expect with_similes("|: C |1. F :|2. G | G |") == "|: C | 1. F :| 2. G | % |"
+  expect with_similes("|: C | F |1. G :|2. F |") == "|: C | F | 1. G :| 2. F |"
+}
+
+test "a chart that's too long to unfold is rewritten" {
+  expect with_similes(
+    "[A] |: C | C |1-4000000000. G :| G |\n[B] | F |\n[A x1000000]\n[C] | % | G |"
+  ) == "[A]\n|: C | % | 1-4000000000. G :| G |\n[B]\n| F |\n[A x1000000]\n[C]\n| % | % |"
+}
+
+test "similes go with the other ways of rewriting, which add none" {
+  chart = Chart.read("Key: C\n| G7 | G7 | C |")
+  expect chart.with_similes().in_numbers().write() == "Key: C\n| 5^7 | % | 1 |\n"
+  expect chart.in_numbers().with_similes().write() == "Key: C\n| 5^7 | % | 1 |\n"
+  expect chart.with_similes().in_key("D").write() == "Key: D\n| A7 | % | D |\n"
+  expect chart.in_key("D").with_similes().write() == "Key: D\n| A7 | % | D |\n"
+  expect chart.in_key("D").write() == "Key: D\n| A7 | A7 | D |\n"
+  expect chart.in_numbers().write() == "Key: C\n| 5^7 | 5^7 | 1 |\n"
+}
