@@ -1,8 +1,8 @@
 # chord_chart
 
 A library for C programs. It reads a typed chord chart, unfolds its repeats, endings and section
-calls into played bars, and rewrites it in another key or as numbers. It opens no files and keeps no
-global state.
+calls into played bars, and rewrites it in another key, as numbers or with similes. It opens no files
+and keeps no global state.
 
 ## Try it
 
@@ -11,6 +11,7 @@ global state.
 
     dist/chart bars samples/harbour-street.txt
     dist/chart numbers samples/harbour-street.txt
+    dist/chart similes samples/harbour-street.txt
     dist/chart key D samples/harbour-street.txt
 
 The last of those turns this verse, in Bb,
@@ -22,6 +23,22 @@ into this:
 
     |: D          | Em7       | D/F# F#7/A# | Bm  |
     |  1. G G#dim | A7       :| 2. C G      | D  ||
+
+`chart similes` writes `%` for a bar that's the same as the one written before it, so it turns
+
+    | Am7 | Am7 | Am7 | G/B |
+    | G/B | Am7 | Dm | Dm ||
+
+into this:
+
+    | Am7 | %   | %  | G/B  |
+    | %   | Am7 | Dm | %   ||
+
+Two bars are the same if the library writes them alike, so `B♭ .` is `Bb /`, but `A#` isn't `Bb`. A
+typed `%` stays, and counts as the chords that it stands for. A section's first bar keeps its chords.
+So does a bar where `%` would be played as other chords, such as the last in
+`|: C | F |1. G :|2. G |`, which the band reaches from F. It works in letters or in numbers, respells
+nothing, and needs no `Key:` line.
 
 ## Calling it from C
 
@@ -61,6 +78,7 @@ Each name begins with `chord_chart_`, and dist/c/chord_chart.h has the details.
 | `Chart_unfold(&chart, max_bars)` | the bars in playing order, each with its section, position and chords, or none if there are more than `max_bars` | `drop_PlayedBarList` |
 | `Chart_played_count(&chart)` | how many bars that is | |
 | `Chart_in_key(&chart, key)`, `Chart_in_numbers(&chart)` | a new chart, or a refusal | `drop_Chart` |
+| `Chart_with_similes(&chart, &result)` | a new chart, in `result`. It's never refused | `drop_Chart` |
 | `Chart_write(&chart)` | the chart as aligned text | `drop_Text` |
 | `Chart_key_name(&chart)`, `Symbol_name(&symbol)` | a name, such as Bb or Cm7/G | `drop_Text` |
 | `describe_problem(problem)`, `describe_refusal(refusal)` | a message | |

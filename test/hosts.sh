@@ -136,6 +136,26 @@ check 1 numbers vamp.txt <<'END'
 vamp.txt: the chart has no Key: line
 END
 
+printf 'Key: Am\n[Verse]\n| Am7 | Am7 | Am7 | G/B |\n| G/B | Am7 | Dm | Dm ||\n' >steady.txt
+check 0 similes steady.txt <<'END'
+Key: Am
+[Verse]
+| Am7 | %   | %  | G/B  |
+| %   | Am7 | Dm | %   ||
+END
+
+printf '| C | C :|\n' >unopened.txt
+check 1 similes unopened.txt <<'END'
+unopened.txt:1:9: this :| has no |: to go back to
+END
+
+check 2 similes <<'END'
+usage: chart bars FILE        print the bars in playing order
+       chart key KEY FILE     rewrite the chart in a key such as Bb or F#m
+       chart numbers FILE     rewrite the chart in numbers
+       chart similes FILE     write % for each bar that's the same as the one before
+END
+
 # Large and awkward charts. Work that grew with the square of their size would run out of time.
 repeated() { yes "$1" | head -n "$2"; }
 { echo 'Key: Bb'; repeated '|: Bb | Cm7 |1. Eb Edim | F7 :|2. Ab Eb/G | % ||' 30000; } >long.txt
@@ -147,7 +167,8 @@ repeated() { yes "$1" | head -n "$2"; }
 check_count() {
   timeout 60 ./chart key F# "$1" >moved.txt
   timeout 60 ./chart numbers "$1" >numbered.txt
-  for file in "$1" moved.txt numbered.txt; do
+  timeout 60 ./chart similes "$1" >similes.txt
+  for file in "$1" moved.txt numbered.txt similes.txt; do
     count=$(timeout 60 ./chart bars "$file" | wc -l)
     [ "$count" -eq "$2" ] || { echo "$1, as $file: $count bars, not $2"; exit 1; }
   done
@@ -193,9 +214,28 @@ check_count verses.txt 200000
 # Calls mustn't each cost as much as their section, or look at every name above them.
 { printf 'Key: C\n[A]\n'; repeated '|: C | F :|' 10000; repeated '[A]' 100000; } >calls.txt
 timeout 60 ./chart key F# calls.txt >moved.txt
-for file in calls.txt moved.txt; do
+timeout 60 ./chart similes calls.txt >similes.txt
+for file in calls.txt moved.txt similes.txt; do
   echo "$file: 4000040000 bars are too many to print" | check 1 bars "$file"
 done
 
 { echo 'Key: C'; seq 100000 | sed 's/.*/[Part &] | C |/'; seq 100000 | sed 's/.*/[part & x2]/'; } >parts.txt
 check_count parts.txt 300000
+
+# With similes, the chart has to have so many % signs.
+check_similes() {
+  timeout 60 ./chart similes "$1" >similes.txt
+  count=$(tr -cd % <similes.txt | wc -c)
+  [ "$count" -eq "$2" ] || { echo "$1: $count similes, not $2"; exit 1; }
+}
+
+check_similes one-row.txt 199999
+
+# A repeat's body mustn't be gone through for each ending, or a run of % for each bar after it.
+{
+  echo '|: C |'
+  repeated '| % |' 200000
+  seq 199999 | sed 's/.*/|&. C :|/'
+  echo '|200000. C |'
+} >long-body.txt
+check_similes long-body.txt 400000

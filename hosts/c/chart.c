@@ -12,7 +12,8 @@ enum { MAX_PRINTED_BARS = 10000000 };
 static const char usage[] =
     "usage: chart bars FILE        print the bars in playing order\n"
     "       chart key KEY FILE     rewrite the chart in a key such as Bb or F#m\n"
-    "       chart numbers FILE     rewrite the chart in numbers\n";
+    "       chart numbers FILE     rewrite the chart in numbers\n"
+    "       chart similes FILE     write % for each bar that's the same as the one before\n";
 
 // The library's text has a size, and no zero byte after it.
 static void put(FILE *stream, const char *data, size_t size) {
@@ -77,26 +78,32 @@ static int print_bars(const char *path, const chord_chart_Chart *chart) {
   return OK;
 }
 
+// Prints a chart and frees it.
+static int print_chart(chord_chart_Chart *chart) {
+  chord_chart_Text text = chord_chart_Chart_write(chart);
+  put(stdout, text.data, text.size);
+  chord_chart_drop_Text(&text);
+  chord_chart_drop_Chart(chart);
+  return OK;
+}
+
 // Prints a rewritten chart and frees it, or says why there isn't one.
-static int print_chart(const char *path, chord_chart_ChartOrRefusal rewritten) {
+static int print_rewritten(const char *path, chord_chart_ChartOrRefusal rewritten) {
   if (rewritten.kind == chord_chart_ChartOrRefusal_failed) {
     chord_chart_Str message = chord_chart_describe_refusal(rewritten.failed);
     fprintf(stderr, "%s: %.*s\n", path, (int)message.size, message.data);
     return FAILED;
   }
 
-  chord_chart_Text text = chord_chart_Chart_write(&rewritten.ok);
-  put(stdout, text.data, text.size);
-  chord_chart_drop_Text(&text);
-  chord_chart_drop_Chart(&rewritten.ok);
-  return OK;
+  return print_chart(&rewritten.ok);
 }
 
 int main(int argc, char **argv) {
   bool wants_bars = argc == 3 && strcmp(argv[1], "bars") == 0;
   bool wants_key = argc == 4 && strcmp(argv[1], "key") == 0;
   bool wants_numbers = argc == 3 && strcmp(argv[1], "numbers") == 0;
-  if (!wants_bars && !wants_key && !wants_numbers) {
+  bool wants_similes = argc == 3 && strcmp(argv[1], "similes") == 0;
+  if (!wants_bars && !wants_key && !wants_numbers && !wants_similes) {
     fputs(usage, stderr);
     return BAD_USAGE;
   }
@@ -117,9 +124,13 @@ int main(int argc, char **argv) {
   int status;
   if (wants_key) {
     chord_chart_Bytes key = {(const uint8_t *)argv[2], strlen(argv[2])};
-    status = print_chart(path, chord_chart_Chart_in_key(&chart.ok, key));
+    status = print_rewritten(path, chord_chart_Chart_in_key(&chart.ok, key));
   } else if (wants_numbers) {
-    status = print_chart(path, chord_chart_Chart_in_numbers(&chart.ok));
+    status = print_rewritten(path, chord_chart_Chart_in_numbers(&chart.ok));
+  } else if (wants_similes) {
+    chord_chart_Chart rewritten;
+    chord_chart_Chart_with_similes(&chart.ok, &rewritten);
+    status = print_chart(&rewritten);
   } else {
     status = print_bars(path, &chart.ok);
   }

@@ -54,6 +54,19 @@ static void test_a_transposed_chart_outlives_its_source(void) {
   chord_chart_drop_Chart(&moved.ok);
 }
 
+static void test_a_chart_with_similes_outlives_its_source(void) {
+  chord_chart_ChartOrMistake chart = chord_chart_Chart_read(bytes("[Dub] | Am7 | Am7 |"));
+  EXPECT(chart.kind == chord_chart_ChartOrMistake_ok);
+  chord_chart_Chart rewritten;
+  chord_chart_Chart_with_similes(&chart.ok, &rewritten);
+  chord_chart_drop_Chart(&chart.ok);
+
+  chord_chart_Text text = chord_chart_Chart_write(&rewritten);
+  EXPECT(IS_TEXT(text, "[Dub]\n| Am7 | % |\n"));
+  chord_chart_drop_Text(&text);
+  chord_chart_drop_Chart(&rewritten);
+}
+
 static void test_a_mistake_has_its_kind_and_position(void) {
   chord_chart_ChartOrMistake chart = chord_chart_Chart_read(bytes("|: C |1. F :|\n|3. G |"));
   EXPECT(chart.kind == chord_chart_ChartOrMistake_failed);
@@ -120,6 +133,7 @@ int main(void) {
   chord_chart_use_allocator(&counter);
 
   test_a_transposed_chart_outlives_its_source();
+  test_a_chart_with_similes_outlives_its_source();
   test_a_mistake_has_its_kind_and_position();
   test_problems_keep_their_values();
   EXPECT(blocks_in_use == 0);
