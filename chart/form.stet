@@ -1,6 +1,8 @@
 // The order that a chart's bars are played in. It's kept folded, since a few characters can ask for
 // any number of bars.
 
+part proofs/form
+
 // The written bars from `start` up to `end`, which is left out.
 pub data Span { start: Size, end: Size } where start <= end
 
@@ -29,7 +31,27 @@ pub spec fn repeated(once: [Int], times: Int) -> [Int] {
   if times <= 0 { [] } else { repeated(once, times - 1) + once }
 }
 
-// A place counts played bars from 0. `starts` has the place where each run begins.
+// A place counts played bars from 0. If the bar is never played, this is the place after the last.
+pub spec fn first_place(order: [Int], bar: Int) -> Int {
+  claim 0 <= result <= order.size and (result == order.size or order[result] == bar)
+  claim every place in 0..result { order[place] != bar }
+
+  order.find_where(other => other == bar) else order.size
+}
+
+// They're the places before `end` where a bar is played for the first time, in order.
+pub spec fn are_first_places(places: [Int], order: [Int], end: Int) -> Bool {
+  (every nth, place in places {
+    0 <= place < end <= order.size
+      and first_place(order, order[place]) == place
+      and every earlier in 0..nth { places[earlier] < place }
+  })
+    and every bar: Int {
+      if first_place(order, bar) < end { places.has(first_place(order, bar)) }
+    }
+}
+
+// `starts` has the place where each run begins.
 pub type Form {
   runs: List<Run> = [],
   starts: List<Count> = [],
@@ -37,6 +59,7 @@ pub type Form {
 }
   claim @played_count == @runs.sum(run => run.played_count())
   claim @played_count == @runs.flat_map(run => run.order()).size
+  claim are_starts(@starts, @runs)
 
 pub spec fn Form.plays(self, index: Int) -> Bool {
   any run in @runs { run.plays(index) }
@@ -109,8 +132,11 @@ pub fn Form.add(edit self, run: Run) -> Bool {
 // Returns the index of the written bar that's played at a place.
 pub fn Form.bar_at(self, place: Count) -> Size {
   require place < @played_count
+  claim result == @order()[place]
 
   nth = @starts.partition_point(start => start <= place) - 1
+  proof run_is_placed(self, nth)
+  proof run_goes_round(@runs[nth], place - @starts[nth])
   Run { body, ending, .. } = @runs[nth]
   offset = (place - @starts[nth]) % (body.size() + ending.size())
   if offset < body.size() { body.start + offset } else { ending.start + (offset - body.size()) }
@@ -118,13 +144,30 @@ pub fn Form.bar_at(self, place: Count) -> Size {
 
 // Returns the places where a bar is played for the first time, in order.
 pub fn Form.first_places(self) -> List<Count> {
+  spec order = @order()
+  claim are_first_places(result, order, order.size)
+
   var places = List<Count>(), bars = Set<Size>(), spans = Set<Span>()
   for nth, run in @runs {
+    invariant has_met(places, bars, order, start_of(@runs, nth)) and are_within(spans, bars)
+
+    proof spans_are_placed(self, nth)
     var start = @starts[nth]
-    for span in [run.body, run.ending] {
+    for done, span in [run.body, run.ending] {
+      invariant start
+        == @starts[nth] + [0, run.body.size(), run.body.size() + run.ending.size()][done]
+      invariant has_met(places, bars, order, start) and are_within(spans, bars)
+
+      prove is_played_at(span, order, start)
+      spec earlier = spans
+
       // A long body can have many endings, so it mustn't be gone through for each.
       if spans.add(span) {
         for index in span.start..span.end {
+          invariant has_met(places, bars, order, start + (index - span.start))
+          invariant are_within(earlier, bars) and every bar in span.start..index { bars.has(bar) }
+
+          prove order[start + (index - span.start)] == index
           if bars.add(index) { places.push(start + (index - span.start)) }
         }
       }
