@@ -1,7 +1,9 @@
 // A form, with passages put into it that are played again. It's kept folded as the form is, and a
 // passage takes the same room however many bars and repeats it has.
 
-import ./form { Count, Form, Span, repeated }
+part proofs/arrangement
+
+import ./form { Count, Form, Span, are_first_places, first_place, repeated }
 
 // The form's played bars from `from` up to `to`, between two spans that are played straight
 // through.
@@ -19,6 +21,7 @@ pub spec fn Passage.order(self, plain: [Int]) -> [Int] {
 
 fn Passage.last_bar(self, form: Form) -> Size? {
   require @to <= form.played_count
+  claim result == @order(form.order()).last()
 
   if @trail.size() > 0 { return @trail.end - 1 }
   if @from < @to { return form.bar_at(@to - 1) }
@@ -40,6 +43,7 @@ pub type Arrangement {
   claim @rest <= @form.played_count
     and every play in @plays { play.passage.to <= @form.played_count }
   claim @played_count == order_of(@plays, @form.order()).size + @form.played_count - @rest
+  claim have_reached(@plays, @form.order(), @rest) and give_previous(@plays, @form.order(), @rest)
 
 spec fn order_of(plays: [Play], plain: [Int]) -> [Int] { plays.flat_map(play => play.order(plain)) }
 
@@ -59,10 +63,16 @@ pub fn Arrangement.of(take form: Form) -> Arrangement {
   Arrangement { played_count: form.played_count, form }
 }
 
+pub spec fn are_played_before(bars: [Int], plain: [Int], place: Int) -> Bool {
+  every bar in bars { first_place(plain, bar) < place }
+}
+
 // Puts in a passage after so many of the form's played bars, and after any that was put in before.
-// Returns false if the played bars would be too many to count.
+// Its bars must have been played by then. Returns false if the played bars would be too many to
+// count.
 pub fn Arrangement.insert(edit self, after: Count, passage: Passage, times: Count) -> Bool {
   require @rest <= after <= @form.played_count and passage.to <= @form.played_count
+  proved require are_played_before(passage.order(@form.order()), @form.order(), after)
 
   spec plain = (old @form).order()
   spec added = repeated(passage.order(plain), times)
@@ -77,8 +87,13 @@ pub fn Arrangement.insert(edit self, after: Count, passage: Passage, times: Coun
   if total > Int.max_value() { return false }
 
   @played_count = Int(total)
-  @plays.push(Play { passage: Passage { from: @rest, to: after }, times: 1, rest: after })
-  @plays.push(Play { passage, times, rest: after })
+  onward = Play { passage: Passage { from: @rest, to: after }, times: 1, rest: after }
+  again = Play { passage, times, rest: after }
+  prove onward.order(plain) == plain[@rest..after]
+  prove are_played_before(again.order(plain), plain, after)
+  proof plays_are_added(@plays, onward, again, plain, @rest)
+  @plays.push(onward)
+  @plays.push(again)
   @rest = after
   true
 }
@@ -108,17 +123,43 @@ pub fn Arrangement.playing_order(self) -> List<Size> {
 // written bars.
 pub data Arrival { bar: Size, previous: Size? }
 
+pub spec fn previous_of(order: [Int], bar: Int) -> Int? { order.get(first_place(order, bar) - 1) }
+
+// Each played bar has an arrival, which comes after that of the bar that it's reached from.
+pub spec fn are_arrivals(arrivals: [Arrival], order: [Int]) -> Bool {
+  (every bar in order {
+    any arrival in arrivals { arrival.bar == bar }
+  })
+    and every nth, arrival in arrivals {
+      order.has(arrival.bar)
+        and arrival.previous == previous_of(order, arrival.bar)
+        and if arrival.previous is some(previous) {
+          any earlier in 0..nth { arrivals[earlier].bar == previous }
+        }
+    }
+}
+
 // Returns each bar's arrival, in playing order. It unfolds nothing, so it takes no longer for a
 // large count.
 pub fn Arrangement.arrivals(self) -> List<Arrival> {
+  claim are_arrivals(result, @order())
+
   // The bar that's played last before the form goes on from a place.
   var last_bars = Map<Count, Size>()
-  for play in @plays {
+  for done, play in @plays {
+    invariant every place: Count {
+      last_bars.get(place) == last_before(@plays[..done], @form.order(), place)
+    }
+
     if play.times > 0 and play.passage.last_bar(@form) is some(bar) { last_bars[play.rest] = bar }
   }
 
-  @form.first_places().map(place => {
+  places = @form.first_places()
+  arrivals = places.map(place => {
     previous_in_form = if place > 0 { @form.bar_at(place - 1) } else { none }
     Arrival { bar: @form.bar_at(place), previous: last_bars.get(place) else previous_in_form }
   })
+
+  proof places_give_arrivals(self, places, arrivals)
+  arrivals
 }

@@ -3,10 +3,10 @@
 part proofs/calls
 
 import unicode
-import ./arrangement { Arrangement, Passage }
+import ./arrangement { Arrangement, Passage, are_played_before }
 import ./band { band_order, ending_over, is_inside_repeat, splits_at }
 import ./faults { has_mistake }
-import ./form { Span, order_has_played_bars, repeated }
+import ./form { Span, first_place, order_has_played_bars, repeated }
 import ./mistakes { Mistake }
 import ./repeats { Seam, are_seams, find_form }
 import ./sheet { Bar, Entry, Heading, Sheet, is_outline, outline_of }
@@ -53,6 +53,7 @@ pub fn arrange(sheet: Sheet) -> Arrangement fails Mistake {
     prove repeated(passage.order(band_order(bars)), added_times) == added_order(bars, outline, nth)
     proof heading_adds_bars(bars, outline, nth)
     proof song_only_grows(bars, outline, nth + 1, outline.size)
+    proof section_is_played_before(bars, outline, sections[nth], nth, after)
     spec before = arrangement
     if not arrangement.insert(after, passage, added_times) {
       fail Mistake { problem: :too_many_bars, at }

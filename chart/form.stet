@@ -68,6 +68,7 @@ pub spec fn Form.plays(self, index: Int) -> Bool {
 // The index of the written bar, for each bar that's played.
 pub spec fn Form.order(self) -> [Int] {
   claim result.size == @played_count
+  claim every index in result { 0 <= index <= Int.max_value() }
 
   @runs.flat_map(run => run.order())
 }

@@ -102,6 +102,28 @@ spec fn has_obeyed(arrangement: Arrangement, bars: [Bar], outline: [Entry], coun
     }
 }
 
+proof fn section_is_played_before(
+  bars: [Bar],
+  outline: [Entry],
+  section: Int,
+  nth: Int,
+  place: Int,
+) {
+  require is_outline(outline, bars.size) and 0 <= section <= nth < outline.size
+  require plays_just(band_order(bars), 0, bars.size)
+  require splits_at(band_order(bars), end_of(bars, outline, nth), place)
+
+  spec once = section_order(bars, start_of(bars, outline, section), end_of(bars, outline, section))
+  claim are_played_before(once, band_order(bars), place)
+
+  prove every index in once { 0 <= index < end_of(bars, outline, nth) }
+  prove every index in 0..end_of(bars, outline, nth) {
+    first_place(band_order(bars), index) < place
+  } by {
+    prove band_order(bars).has(index)
+  }
+}
+
 proof fn heading_is_obeyed(
   before: Arrangement,
   after: Arrangement,
