@@ -204,16 +204,21 @@ even in `| 1. . . |`.
   has, and but for too many bars, its position is that of a sign or a heading which is at fault in
   that way.
 
-**Rewriting.** music/rules.stet has the rules, and rewriting.stet the claims about several calls.
+**Rewriting.** music/rules.stet and chart/similes.stet have the rules, and rewriting.stet the claims
+about several calls.
 
 - Transposing moves every root and bass note as many semitones as the key moves, and numbering keeps
   every pitch. Neither changes anything else about a chord or a bar, or the order of play.
 - After transposing, a note of the new key's scale is spelled as its key signature has it, and after
   numbering it's a bare number. Any other is spelled as NOTES.md says for its kind of chord, with no
   double sharp or flat. How a note was typed makes no difference.
+- With similes, a bar becomes `%` just when it begins no section, and has the same chords, beats and
+  `N.C.` as both the bar written before it and the bar that it's first reached from. Nothing else in the
+  chart changes. It unfolds to the same chords, sections and positions, and doing it a second time
+  changes nothing.
 - Whatever `write` gives, `read` accepts. The text reads back with the same key, fields, comments,
   headings, calls, counts, bars, repeats and endings, and unfolds to the same chords and sections in the
-  same order. That holds for every chart, whether it was read, transposed or numbered.
+  same order. That holds for every chart, whether it was read, transposed, numbered or given similes.
 - `key_name` gives the key that `write` puts on the `Key:` line.
 
 **Safety.** No chart makes the library panic, and reading one always ends. It can still run out of
@@ -246,4 +251,4 @@ No rule is left to a check at run time. The steps of the proofs are in chart/pro
   chords or a key.** These are tested on generated ones. So are the rules that a count anywhere in a row
   or a heading is obeyed or reported, that a jump there is reported, and where `[1.]` is a mistake.
 - **The C interface, and very large charts.** test/hosts.sh builds and runs the C programs. That reading
-  doesn't slow down with the bars that calls play is only tested there.
+  and similes don't slow down with the bars that calls and repeats play is only tested.

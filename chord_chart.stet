@@ -14,9 +14,10 @@ import ./chart/layout { is_written }
 import ./chart/mistakes { Mistake, Position, Problem }
 import ./chart/reader {
   copy_has_heading, is_copy_of, is_writable, read_sheet, rewritten_is_writable,
+  similes_are_writable,
 }
 import ./chart/sheet { Bar, Sheet, Symbol, only_chords_differ, outline_of, section_of }
-import ./chart/similes { add_similes }
+import ./chart/similes { add_similes, has_added_similes, similes_change_no_sound, symbols_at }
 import ./chart/song {
   are_same_song, has_heading_mistake, is_playable_song, plays_just, signs_and_headings_decide_song,
   song_order, song_plays_every_bar,
@@ -219,7 +220,12 @@ export fn Chart.in_numbers(self) -> Chart fails Refusal {
 // Returns the chart with a % for each bar that's the same as the one written before it, unless it
 // begins a section or a % there would be played as other chords. Its bars keep their positions.
 export fn Chart.with_similes(self) -> Chart {
+  claim has_added_similes(@sheet, result.sheet, song_order(@sheet))
+  claim identical(result.arrangement, @arrangement)
+
   sheet = add_similes(@sheet, @arrangement)
+  proof similes_are_writable(@sheet, sheet)
+  proof signs_and_headings_decide_song(@sheet, sheet)
   Chart { sheet, arrangement: @arrangement }
 }
 

@@ -53,6 +53,41 @@ pub proof fn numbered_chart_plays_alike(chart: Chart, max_bars: Int) {
   if chart.in_numbers() returns numbered { same_play(chart.sheet, numbered.sheet) }
 }
 
+// A chart with similes unfolds to the very same bars, with their chords, sections and positions.
+pub proof fn chart_with_similes_plays_alike(chart: Chart, max_bars: Int) {
+  claim if chart.with_similes() returns rewritten {
+    rewritten.unfold(max_bars) == chart.unfold(max_bars)
+  }
+
+  if chart.with_similes() returns rewritten {
+    similes_change_no_sound(chart.sheet, rewritten.sheet, song_order(chart.sheet))
+    if chart.unfold(max_bars) returns some(before)
+        and rewritten.unfold(max_bars) returns some(after) {
+      same_sections(chart.sheet.bars, rewritten.sheet.bars)
+      prove every place, bar in before { after[place].symbols == bar.symbols } by {
+        prove bar.symbols == symbols_at(chart.sheet.bars, song_order(chart.sheet), place)
+        prove after[place].symbols
+          == symbols_at(rewritten.sheet.bars, song_order(chart.sheet), place)
+      }
+
+      prove every place, bar in before { after[place] == bar }
+    }
+  }
+}
+
+pub proof fn second_similes_change_nothing(chart: Chart) {
+  claim if chart.with_similes() returns once and once.with_similes() returns twice {
+    twice.sheet == once.sheet and identical(twice.arrangement, once.arrangement)
+  }
+
+  if chart.with_similes() returns once {
+    similes_change_no_sound(chart.sheet, once.sheet, song_order(chart.sheet))
+    if once.with_similes() returns twice {
+      prove every index, bar in once.sheet.bars { twice.sheet.bars[index] == bar }
+    }
+  }
+}
+
 // Both are over the caller's limit, or else they have the same sections, beats and silences, and
 // each pair of chords in the same place is related as the function says.
 spec fn are_played_alike(
@@ -89,4 +124,9 @@ proof fn same_play(sheet: Sheet, rewritten: Sheet) {
   claim every nth in 0..order.size { source_of(one, order, nth) == source_of(other, order, nth) }
 
   signs_and_headings_decide_song(sheet, rewritten)
+}
+
+proof fn same_sections(one: [Bar], other: [Bar]) {
+  require one.size == other.size and every i, bar in one { bar.heading() == other[i].heading() }
+  claim every index in 0..one.size { section_of(one, index) == section_of(other, index) }
 }

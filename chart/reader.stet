@@ -21,6 +21,7 @@ import ./mistakes { Mistake, Position }
 import ./repeats { find_form }
 import ./sheet {
   Bar, EndingMark, Heading, Line, Passes, RepeatEnd, Sheet, Symbol, are_filled, only_chords_differ,
+  only_similes_differ,
 }
 import ./song { same_entries_in }
 import ./tokens {

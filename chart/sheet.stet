@@ -196,3 +196,14 @@ pub spec fn only_chords_differ(
         }
     }
 }
+
+// The pages are the same, except that bars after the first may have become %.
+pub spec fn only_similes_differ(before: Sheet, after: Sheet) -> Bool {
+  after.key == before.key
+    and after.below == before.below
+    and after.bars.size == before.bars.size
+    and every i, bar in before.bars {
+      after.bars[i] == bar
+        or (i > 0 and after.bars[i] == Bar { ..bar, symbols: [], is_simile: true })
+    }
+}

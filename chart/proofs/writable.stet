@@ -98,3 +98,10 @@ pub proof fn rewritten_is_writable(before: Sheet, after: Sheet, has_numbers: Boo
 
   same_stage(before.bars, after.bars)
 }
+
+pub proof fn similes_are_writable(before: Sheet, after: Sheet) {
+  require is_writable(before) and only_similes_differ(before, after)
+  claim is_writable(after)
+
+  same_stage(before.bars, after.bars)
+}
