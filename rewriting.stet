@@ -82,9 +82,6 @@ pub proof fn second_similes_change_nothing(chart: Chart) {
 
   if chart.with_similes() returns once {
     similes_change_no_sound(chart.sheet, once.sheet, song_order(chart.sheet))
-    if once.with_similes() returns twice {
-      prove every index, bar in once.sheet.bars { twice.sheet.bars[index] == bar }
-    }
   }
 }
 

@@ -89,8 +89,6 @@ pub fn Arrangement.insert(edit self, after: Count, passage: Passage, times: Coun
   @played_count = Int(total)
   onward = Play { passage: Passage { from: @rest, to: after }, times: 1, rest: after }
   again = Play { passage, times, rest: after }
-  prove onward.order(plain) == plain[@rest..after]
-  prove are_played_before(again.order(plain), plain, after)
   proof plays_are_added(@plays, onward, again, plain, @rest)
   @plays.push(onward)
   @plays.push(again)

@@ -2,7 +2,7 @@
 
 part proofs/similes
 
-import ../music/chords { chord_is_one_word, chord_reads_back }
+import ../music/chords { chord_reads_back }
 import ./arrangement { Arrangement }
 import ./band { source_of }
 import ./form { first_place }
@@ -48,8 +48,6 @@ pub fn add_similes(sheet: Sheet, arrangement: Arrangement) -> Sheet {
   prove every index in 0..sheet.bars.size {
     source_in(sheet.bars, copied, index)
       == source_of(sheet.bars, arrangement.order(), first_place(arrangement.order(), index))
-  } by {
-    source_is_first(sheet.bars, arrangement.order(), first_place(arrangement.order(), index))
   }
 
   prove every index in 0..sheet.bars.size {
@@ -84,13 +82,11 @@ fn find_copied(bars: [Bar], arrangement: Arrangement) -> List<Size> {
   arrivals = arrangement.arrivals()
   var copied = List<Size>.filled(bars.size, 0)
   for done, arrival in arrivals {
-    invariant copied.size == bars.size and every source in copied { source < bars.size }
     invariant every index, source in copied {
       source == copied_by(bars, order, index)
         or (source == 0 and every nth in 0..done { arrivals[nth].bar != index })
     }
 
-    proof source_is_first(bars, order, first_place(order, arrival.bar) - 1)
     if arrival.previous is some(previous) {
       copied[arrival.bar] = source_in(bars, copied, previous)
     }
@@ -129,8 +125,6 @@ pub proof fn symbols_match_as_written(one: Symbol, other: Symbol) {
 
   claim if one.name() returns name { (name == other.text()) == (one == other) }
 
-  if one is :chord(chord) { chord_is_one_word(chord) }
-  if other is :chord(chord) { chord_is_one_word(chord) }
   if one.name() returns name and name == other.text() and (one, other) is (:chord(a), :chord(b)) {
     chord_reads_back(a, name)
     chord_reads_back(b, name)

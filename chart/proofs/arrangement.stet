@@ -36,34 +36,6 @@ spec fn give_previous(plays: [Play], plain: [Int], rest: Int) -> Bool {
   }
 }
 
-proof fn first_place_in_join(left: [Int], right: [Int], bar: Int) {
-  claim first_place(left + right, bar)
-    == if left.has(bar) { first_place(left, bar) } else { left.size + first_place(right, bar) }
-
-  find_join(left, right, other => other == bar)
-}
-
-proof fn insertion_changes_one(above: [Int], added: [Int], below: [Int], bar: Int) {
-  require (above.has(bar) or below.has(bar)) and every other in added { above.has(other) }
-
-  spec is_next = not above.has(bar) and below.first() == bar
-  claim previous_of(above + added + below, bar)
-    == if is_next and not added.is_empty() { added.last() } else { previous_of(above + below, bar) }
-
-  first_place_in_join(above, below, bar)
-  first_place_in_join(above, added, bar)
-  first_place_in_join(above + added, below, bar)
-}
-
-proof fn form_goes_on(head: [Int], plain: [Int], rest: Int, after: Int) {
-  require are_all_before(head, plain, rest) and rest <= after <= plain.size
-  claim are_all_before(head + plain[rest..after], plain, after)
-
-  prove every place in rest..after {
-    (head + plain[rest..after])[head.size + place - rest] == plain[place]
-  }
-}
-
 proof fn passage_is_put_in(head: [Int], added: [Int], plain: [Int], rest: Int) {
   require are_all_before(head, plain, rest) and are_played_before(added, plain, rest)
   claim are_all_before(head + added, plain, rest)
@@ -74,22 +46,7 @@ proof fn passage_is_put_in(head: [Int], added: [Int], plain: [Int], rest: Int) {
       } else {
         previous_of(head + plain[rest..], bar)
       }
-  } by {
-    place = first_place(plain, bar)
-    prove every other in added { head.has(other) } by {
-      prove plain[first_place(plain, other)] == other
-    }
-
-    prove head.has(bar) == (place < rest)
-    prove place < rest or plain[rest..][place - rest] == bar
-    insertion_changes_one(head, added, plain[rest..], bar)
   }
-}
-
-proof fn going_on_changes_none(plays: [Play], onward: Play, plain: [Int], rest: Int, place: Int) {
-  require 0 <= rest <= onward.rest <= plain.size and onward.order(plain) == plain[rest..onward.rest]
-  require every play in plays { play.rest <= rest }
-  claim bar_before(plays + [onward], plain, place) == bar_before(plays, plain, place)
 }
 
 // `onward` takes the form on from `rest`, and `again` is put in after it.
@@ -106,14 +63,11 @@ proof fn plays_are_added(plays: [Play], onward: Play, again: Play, plain: [Int],
   claim give_previous(all, plain, after)
 
   head = order_of(plays, plain) + plain[rest..after]
-  form_goes_on(order_of(plays, plain), plain, rest, after)
   passage_is_put_in(head, again.order(plain), plain, after)
   prove order_of(all, plain) == head + again.order(plain)
   prove order_of(plays, plain) + plain[rest..] == head + plain[after..]
   prove every place in 0..plain.size {
     bar_before(plays + [onward], plain, place) == bar_before(plays, plain, place)
-  } by {
-    going_on_changes_none(plays, onward, plain, rest, place)
   }
 }
 

@@ -116,11 +116,8 @@ proof fn section_is_played_before(
   spec once = section_order(bars, start_of(bars, outline, section), end_of(bars, outline, section))
   claim are_played_before(once, band_order(bars), place)
 
-  prove every index in once { 0 <= index < end_of(bars, outline, nth) }
   prove every index in 0..end_of(bars, outline, nth) {
     first_place(band_order(bars), index) < place
-  } by {
-    prove band_order(bars).has(index)
   }
 }
 

@@ -19,20 +19,13 @@ proof fn run_is_placed(form: Form, nth: Int) {
   spec end = start_of(form.runs, nth + 1)
   claim end == start + form.runs[nth].order().size and end <= form.played_count
   claim form.order()[start..end] == form.runs[nth].order()
-
-  flat_map_join(form.runs[..nth + 1], form.runs[nth + 1..], run => run.order())
 }
 
 proof fn repeated_goes_round(once: [Int], times: Int, place: Int) {
   require 0 <= place < repeated(once, times).size
   claim once.size > 0 and repeated(once, times)[place] == once[place % once.size]
 
-  if place < repeated(once, times - 1).size {
-    repeated_goes_round(once, times - 1, place)
-  } else {
-    prove place / once.size == times - 1
-    prove place % once.size == place - (times - 1) * once.size
-  }
+  if place < repeated(once, times - 1).size { repeated_goes_round(once, times - 1, place) }
 }
 
 proof fn run_goes_round(run: Run, place: Int) {

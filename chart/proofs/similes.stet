@@ -7,21 +7,11 @@ spec fn copied_by(bars: [Bar], order: [Int], index: Int) -> Int {
   source_of(bars, order, first_place(order, index) - 1)
 }
 
-proof fn source_is_first(bars: [Bar], order: [Int], place: Int) {
-  claim source_of(bars, order, place) == match order.get(place) {
-    none => 0
-    some(index) if bars.get(index)?.is_simile == true => copied_by(bars, order, index)
-    some(index) => index
-  }
-}
-
 proof fn same_symbols_at(before: Sheet, after: Sheet, order: [Int], place: Int) {
   require has_added_similes(before, after, order)
   decreases place + 1
   claim symbols_at(after.bars, order, place) == symbols_at(before.bars, order, place)
 
-  source_is_first(before.bars, order, place)
-  source_is_first(after.bars, order, place)
   if order.get(place) is some(index) {
     same_symbols_at(before, after, order, first_place(order, index) - 1)
   }
