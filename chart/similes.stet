@@ -6,7 +6,7 @@ import ../music/chords { chord_reads_back }
 import ./arrangement { Arrangement }
 import ./band { source_of }
 import ./form { first_place }
-import ./sheet { Bar, Sheet, Symbol, are_filled, only_similes_differ }
+import ./sheet { Bar, Sheet, Symbol, only_similes_differ }
 import ./song { plays_just }
 
 // What's played at a place in the order.
