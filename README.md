@@ -188,7 +188,12 @@ even in `| 1. . . |`.
 
 ## What's proved
 
-**Playing.** These start from the bars, signs, headings, counts and positions that were read from the text.
+The proofs of playing and rewriting start from the chart as it was read, and not from the text as it was
+typed. So they say nothing of chords on a line that was taken for a field, a heading or a comment. Nor
+do they promise the typist's own spelling: even with similes, `B♭ .` is written as `Bb /`, and `Key: A#`
+as `Key: Bb`.
+
+**Playing.**
 
 - The bars come out in the order that a band plays them, as chart/band.stet defines it for repeats
   and chart/song.stet for calls and counts. Every written bar is played at least once, and there are
@@ -197,33 +202,37 @@ even in `| 1. . . |`.
   chart that has neither is played by its repeat signs alone.
 - Each played bar has the position and the chords of its written bar, and the nearest heading above it.
   A `%` has the chords that were played just before it was first reached. No played bar is blank.
-- A chart whose typing can be read is refused just when it has an unmatched repeat, an unreachable
-  ending, an ending on a repeat's first bar, a count that disagrees with its endings, a call with no
-  section, a call or a heading's count that doesn't fit the repeats, or too many bars to count.
-  chart/faults.stet and chart/song.stet define those. The mistake that's reported is one that the chart
-  has, and but for too many bars, its position is that of a sign or a heading which is at fault in
-  that way.
+- A chart with no mistake in its typing is refused if it has one of these faults, and accepted if it has
+  none. chart/faults.stet and chart/song.stet define them.
+  - an unmatched repeat
+  - an ending that's unreachable, or is on its repeat's first bar
+  - a repeat's count that disagrees with its endings
+  - a call with no section
+  - a call or a heading's count that doesn't fit the repeats
+  - too many bars to count
+- The fault that's reported is one that the chart has. Unless it's too many bars, it's reported at a
+  sign or a heading that has that fault.
 
-**Rewriting.** music/rules.stet and chart/similes.stet have the rules, and rewriting.stet the claims
-about several calls.
+**Rewriting.** The rules are in music/rules.stet, chart/similes.stet and rewriting.stet.
 
 - Transposing moves every root and bass note as many semitones as the key moves, and numbering keeps
   every pitch. Neither changes anything else about a chord or a bar, or the order of play.
 - After transposing, a note of the new key's scale is spelled as its key signature has it, and after
   numbering it's a bare number. Any other is spelled as NOTES.md says for its kind of chord, with no
   double sharp or flat. How a note was typed makes no difference.
-- With similes, a bar becomes `%` just when it begins no section, and has the same chords, beats and
-  `N.C.` as both the bar written before it and the bar that it's first reached from. Nothing else in the
-  chart changes. It unfolds to the same chords, sections and positions, and doing it a second time
-  changes nothing.
+- With similes, a bar becomes `%` if it has the same chords, beats and `N.C.` as both the bar written
+  before it and the bar that the band first reaches it from. A section's first bar is left alone, and so
+  is everything else that was read.
+- A chart with similes unfolds to the same chords, sections and positions as before. Giving it similes a
+  second time changes nothing.
 - Whatever `write` gives, `read` accepts. The text reads back with the same key, fields, comments,
   headings, calls, counts, bars, repeats and endings, and unfolds to the same chords and sections in the
   same order. That holds for every chart, whether it was read, transposed, numbered or given similes.
 - `key_name` gives the key that `write` puts on the `Key:` line.
 
 **Safety.** No chart makes the library panic, and reading one always ends. It can still run out of
-memory, and the proofs say nothing of a call that does. They assume that `read`, `unfold`, the checks
-on fields and headings and the matching of names return, since those build lists.
+memory, and every proof here assumes that it doesn't. The rules above describe the answer of a function
+that returns, and say nothing of how long that takes.
 
 No rule is left to a check at run time. The steps of the proofs are in chart/proofs and music/proofs.
 
