@@ -46,6 +46,7 @@ Reading
   number, as `#4dim | 5` and `##4 | 6m` do.
 - `Name:` is a heading if nothing follows it or the line has a bar line. So a field can't be empty,
   and `Side: A | B` is two bars.
+- The letters and digits that decide whether a colon makes a field or a heading may be of any script.
 - A byte order mark is ignored wherever it is, and takes no column.
 - In a field, a comma or hyphen that isn't part of a chord counts as a space even at either end, as in
   `Intro: Am - G -`, and a count may have spaces by its x, as in `Intro: Am x 4`. Both are mistakes.

@@ -109,6 +109,10 @@ A chart is UTF-8 text.
 | `\|: C \| F :\| x4` | a repeat that's played four times in all |
 | `\|: C \|1. F :\|2. G \|` | endings. One can serve several passes, as `1,3.` or `1-3.` |
 
+A line's first colon makes no field or heading if it's directly between two digits, as in
+`Am G (0:15)`, or if no letter or digit comes before it, as in `‖: Am G :‖`. Such a line is read as a
+row, and so is reported. A comment or a bracketed heading can have any colon.
+
 ### Calls and counts
 
     [Verse]

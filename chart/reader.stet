@@ -26,8 +26,9 @@ import ./sheet {
 import ./song { same_entries_in }
 import ./tokens {
   BarLine, are_tokens, bar_line_of, count_digits, count_reads_back, has_count, has_jump,
-  heading_count_digits, is_bar_line, is_ending_mark, is_in_bar, is_mark, is_plain_word, is_token,
-  looks_like_ending, next_token, sign_of, split_count, split_count_reads_back, word_is_in_bar,
+  heading_count_digits, is_bar_line, is_ending_mark, is_in_bar, is_mark, is_plain_word,
+  is_stray_colon, is_token, looks_like_ending, next_token, sign_of, split_count,
+  split_count_reads_back, word_is_in_bar,
 }
 
 // A repeat is open from its first bar to its first :|. It's `under_ending` if that part has had a
@@ -199,6 +200,7 @@ fn split_label(line: Excerpt) -> Label? {
 
   // In `C F:|`, the colon is a repeat sign's.
   if (try after).starts_with("|") { return none }
+  if is_stray_colon(name, try after) { return none }
   Label { name: name.trim(), is_bracketed: false, rest: line.skip(name.size + 1).trim() }
 }
 

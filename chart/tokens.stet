@@ -183,6 +183,16 @@ pub fn has_count(name: Str) -> Bool {
   false
 }
 
+// Tests for a colon that ends no name, since it's a timing's, as in 0:15, or a sign's, as in ‖:.
+pub fn is_stray_colon(before: Str, after: Str) -> Bool {
+  claim never panics
+  claim terminates
+
+  var left = before, right = after
+  (is_digit(left.next_back()) and is_digit(right.next_char()))
+    or not before.chars.any(c => is_letter(c) or is_digit(c))
+}
+
 const jumps: List<Text> = ["d.c", "d.s", "da capo", "dal segno", "al coda", "al fine", "to coda"]
 
 // Looks for a jump anywhere in a heading's name. `Coda` by itself only names a section.

@@ -114,6 +114,12 @@ test "an x by a number is a count, unless it's part of a word" {
 
 fn expect_count(text: Str, name: Str, count: Size) {
   for heading in ["[{text}]", "{text}:"] {
+    // With no letter or digit before their colons, these are rows.
+    if heading is "×:" | "×):" {
+      expect played(with_heading(heading)) == "unknown_line at 2:1"
+      continue
+    }
+
     bars = unfolded(Chart.read(with_heading(heading)))
     expect bars.size == 2 * count and bars.all(bar => bar.section == name)
   }

@@ -137,7 +137,10 @@ fn expect_reported_or_copied(entries: [Entry]) {
   (name, count) = name_and_count(entries)
   for heading in ["[{text}]\n", "{text} :"] {
     answer = played("| Am |\n {heading} | G |")
-    if name.any(entry => entry.word.kind == :count) {
+    if heading.ends_with(":") and entries.all(entry => entry.word is :slash | :dot | :simile) {
+      // With no letter or digit before its colon, the line is a row.
+      expect answer == played("| Am |\n|{heading} | G |")
+    } else if name.any(entry => entry.word.kind == :count) {
       expect answer == "bad_heading_count at 2:2"
     } else {
       expect answer

@@ -31,7 +31,12 @@ fn expect_ending(name: Str, is_ending: Bool) {
 
 test "a name with a digit and no letter looks like an ending" {
   for name in ["2", "(1)", "1-3.", "1 & 2", "№ 10"] { expect_ending(name, true) }
-  for name in ["1a", "1 é", "1st", "***", "I."] { expect_ending(name, false) }
+  for name in ["1a", "1 é", "1st", "I."] { expect_ending(name, false) }
+}
+
+test "a name with no letter or digit needs its brackets, and doesn't look like an ending" {
+  expect played(in_repeat(each("[***]", "[ *** ]\n"))) == "Am|G|F|Am|G|F|E7"
+  expect played(in_repeat("***:")) == "unknown_symbol at 3:1"
 }
 
 test "so does one with an ending's words, if they're whole" {
