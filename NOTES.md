@@ -25,6 +25,7 @@ None.
 13. Rewriting with similes is never refused, however many bars the chart plays. It only turns bars into
     `%`, never a section's first, and keeps every position, row, sign and line.
 14. Rewriting with similes a second time changes nothing.
+15. Swapping a plain space for any Unicode space changes no answer.
 
 ## Other rules
 Reading
@@ -40,8 +41,7 @@ Reading
 - A column counts characters from 1, and a tab is one. A line ends at LF, CR LF or CR.
 - A bar doesn't run on from one line to the next. A blank bar is a mistake, but `:|` and the bar line
   after it count as one, and so do `|| |:`.
-- A field after the first bar is a mistake. The name of a field or a heading can't be blank, and a
-  no-break space counts as blank.
+- A field after the first bar is a mistake. The name of a field or a heading can't be blank.
 - A line that begins with `#` is a comment, unless it has a bar line and begins with a sharpened
   number, as `#4dim | 5` and `##4 | 6m` do.
 - `Name:` is a heading if nothing follows it or the line has a bar line. So a field can't be empty,
@@ -69,7 +69,7 @@ Endings
   an ending, and `[21st time]` doesn't.
 
 Calls and counts
-- In a name, and before or inside a heading's count, a tab or a no-break space is a space.
+- In a name, and before or inside a heading's count, a tab is a space.
 - The x of `x 2` may be X or ×. `2 x` and `(x 2)` are other counts, and are refused.
 - The name is judged without its count, so `[Am x2]` is a name and `[Am G x2]` is reported as chords.
 - In `[Chorus] x2 | C |` the count is in the row, and is reported where it stands.
@@ -80,6 +80,7 @@ Calls and counts
 - If calls and counts make too many bars, they're reported at the heading that takes the total over.
 
 Rewriting
+- Unicode spaces count as plain ones in the key that's asked for too.
 - A major chart goes only to a major key, and a minor one to a minor key.
 - A key that has no signature, such as A#, is written as the one that sounds the same, Bb.
 - How a note was typed doesn't affect its new spelling. Outside the scale, a root is a lowered degree

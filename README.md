@@ -91,7 +91,8 @@ hosts/c/library_test.c shows.
 
 ## The notation
 
-A chart is UTF-8 text.
+A chart is UTF-8 text. Each Unicode space (category Zs), such as a no-break space, is read and written
+as one plain space, and takes one column.
 
 | Type | For |
 |-|-|

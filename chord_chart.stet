@@ -22,9 +22,10 @@ import ./chart/song {
   are_same_song, has_heading_mistake, is_playable_song, plays_just, signs_and_headings_decide_song,
   song_order, song_plays_every_bar,
 }
+import ./chart/spaces { with_plain_spaces }
 import ./chart/writer { write_sheet }
 import ./music/chords { Chord }
-import ./music/keys { read_key }
+import ./music/keys { Key, read_key }
 import ./music/rules { is_moved, is_numbered, is_spelled }
 import ./music/spelling { in_numbers, transpose }
 
@@ -170,9 +171,9 @@ export fn Chart.unfold(self, max_bars: Int) -> List<PlayedBar>? {
 
 // Returns the chart in letters, in a key such as Bb or F#m. Its bars keep their positions.
 export fn Chart.in_key(self, key_name: [u8]) -> Chart fails Refusal {
-  spec asked = key_name.utf8().map(name => read_key(name))
-  claim succeeds == (@sheet.key is some(a) and asked is some(some(b)) and a.mode == b.mode)
-  claim if succeeds and @sheet.key is some(a) and asked is some(some(b)) {
+  spec asked = read_asked_key(key_name)
+  claim succeeds == (@sheet.key is some(a) and asked is some(b) and a.mode == b.mode)
+  claim if succeeds and @sheet.key is some(a) and asked is some(b) {
     result.sheet.key == b
       and identical(result.arrangement, @arrangement)
       and only_chords_differ(
@@ -183,8 +184,7 @@ export fn Chart.in_key(self, key_name: [u8]) -> Chart fails Refusal {
   }
 
   from = @sheet.key else fail :no_key
-  name = key_name.utf8() else fail :unknown_key
-  to = read_key(name) else fail :unknown_key
+  to = read_asked_key(key_name) else fail :unknown_key
 
   // For a chart in Am, C could mean C minor or the relative major.
   if to.mode != from.mode { fail :other_mode }
@@ -195,6 +195,8 @@ export fn Chart.in_key(self, key_name: [u8]) -> Chart fails Refusal {
   proof signs_and_headings_decide_song(@sheet, sheet)
   Chart { sheet, arrangement: @arrangement }
 }
+
+fn read_asked_key(name: [u8]) -> Key? { read_key(try with_plain_spaces(name).utf8()) }
 
 // Returns the chart with its notes numbered by their place in the scale. It keeps its key, so it
 // can be put back in letters.

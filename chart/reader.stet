@@ -24,6 +24,7 @@ import ./sheet {
   only_similes_differ,
 }
 import ./song { same_entries_in }
+import ./spaces { with_plain_spaces }
 import ./tokens {
   BarLine, are_tokens, bar_line_of, count_digits, count_reads_back, has_count, has_jump,
   heading_count_digits, is_bar_line, is_ending_mark, is_in_bar, is_mark, is_plain_word,
@@ -93,7 +94,7 @@ pub fn read_sheet(source: [u8]) -> Sheet fails Mistake {
       line_is_expected(page, lines, index)
     }
 
-    reader.read_line(decode(bytes, index + 1).trim())
+    reader.read_line(decode(with_plain_spaces(bytes), index + 1).trim())
   }
 
   prove every page: Sheet {

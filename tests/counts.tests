@@ -121,7 +121,7 @@ fn expect_count(text: Str, name: Str, count: Size) {
     }
 
     bars = unfolded(Chart.read(with_heading(heading)))
-    expect bars.size == 2 * count and bars.all(bar => bar.section == name)
+    expect bars.size == 2 * count and bars.all(bar => bar.section == name.replace("\u{a0}", " "))
   }
 }
 

@@ -131,7 +131,7 @@ fn expect_reported_or_copied(entries: [Entry]) {
     expect played(with_intro(text)) == "unknown_line at 2:8"
   } else {
     expect Chart.read(with_intro(text)).in_key("Cm").write()
-      == "Key: Cm\nIntro: {text}\n| Cm | Bb |\n"
+      == "Key: Cm\nIntro: {text.replace("\u{a0}", " ")}\n| Cm | Bb |\n"
   }
 
   (name, count) = name_and_count(entries)

@@ -132,7 +132,7 @@ test "a heading is reported just if it would be a Key: line without its brackets
         expect played(between_bars("[ {name}]")) == "key_in_heading at 3:1"
         expect played("  [{name}]\n| F |") == "key_in_heading at 1:3"
       } else {
-        expect_section("[{name}]", name.trim())
+        expect_section("[{name}]", name.replace("\u{a0}", " ").trim())
       }
     }
   }

@@ -133,6 +133,7 @@ test "an odd heading, field or comment reads back, or else is refused" {
 }
 
 test "a name that wouldn't read back is refused" {
-  expect played("\u{a0}: | C |") == "unknown_symbol at 1:1"
+  expect played("\u{a0}: | C |") == "unknown_symbol at 1:2"
+  expect played("\u{200b}: | C |") == "unknown_symbol at 1:1"
   expect played(concat(["Ke", spliced_mark, "y: D\n| C |"])) == "not_utf8 at 1:3"
 }
