@@ -52,6 +52,8 @@ Reading
   `Intro: Am - G -`, and a count may have spaces by its x, as in `Intro: Am x 4`. Both are mistakes.
 - A chart is all letters or all numbers. A chord's quality has to be made of known pieces, and can't
   begin with a sharp or a flat, so F#b5 has to be typed as F#(b5).
+- In telling a word from a chord, a flat is `b` or `♭`, and the letters are A to Z, including a second
+  `o`. Δ, ø, º and the hyphen are signs, so `BoΔ` and `Am-` are chords.
 - `%` copies the bar that was played just before the `%` is first reached, and keeps it on later
   passes and in calls. So in `|: C | F |1. G :| % |` it's F, and straight after a call it's the call's
   last bar. A rewritten chart keeps the `%`.

@@ -114,6 +114,10 @@ A line's first colon makes no field or heading if it's directly between two digi
 `Am G (0:15)`, or if no letter or digit comes before it, as in `‖: Am G :‖`. Such a line is read as a
 row, and so is reported. A comment or a bracketed heading can have any colon.
 
+What follows a chord's root, up to its bass note, is its quality. One with no digit can't have a flat,
+nor the `o` for diminished together with any other letter. So `Bo` and `BoM7` are chords, but `Bob` and
+`Boom` are words, which are reported in a row and copied in a field or a heading.
+
 ### Calls and counts
 
     [Verse]

@@ -49,7 +49,7 @@ fn is_quality(text: Str) -> Bool {
   // F#b5 would be Gb5 a semitone higher, which is another chord. F#(b5) is safe.
   if starts_with_accidental(text) { return false }
 
-  var rest = text, is_in_brackets = false
+  var rest = text, is_in_brackets = false, has_diminished_o = false
   while not rest.is_empty() {
     decreases rest.size
 
@@ -64,13 +64,22 @@ fn is_quality(text: Str) -> Bool {
       ")" if is_in_brackets => is_in_brackets = false
       "," if is_in_brackets => {}
       "(" | ")" | "," => return false
+      "o" => has_diminished_o = true
       else => {}
     }
 
     rest = rest.trim_prefix(piece)
   }
 
-  not is_in_brackets
+  not (is_in_brackets or spells_word(text, has_diminished_o))
+}
+
+// Known pieces also make words such as Bob and Boom, which have no digit, as BoM7 and E7b9 do.
+fn spells_word(quality: Str, has_diminished_o: Bool) -> Bool {
+  if quality.bytes.any(c => c.is_digit()) { return false }
+  quality.has('b')
+    or quality.contains("♭")
+    or (has_diminished_o and quality.bytes.count(c => c.is_letter()) > 1)
 }
 
 // The kind of chord, as far as it matters to how its root is spelled.
