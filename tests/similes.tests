@@ -65,6 +65,18 @@ test "a section's first bar keeps its chords" {
   expect chart.with_similes().write() == expected
 }
 
+test "a bar keeps its chords if it opens a repeat" {
+  expect with_similes("| C |: C | F :|") == "| C |: C | F :|"
+  expect with_similes("| C |: C | C | F :|") == "| C |: C | % | F :|"
+  expect with_similes("| C |: % | C :|") == "| C |: % | % :|"
+}
+
+test "a bar keeps its chords if it begins with a beat" {
+  expect with_similes("| F | / G | . G |") == "| F | / G | / G |"
+  expect with_similes("| F | / G | / G | G / | G / |") == "| F | / G | / G | G / | % |"
+  expect with_similes("| F | / G | % | / G |") == "| F | / G | % | / G |"
+}
+
 test "no other line or sign stops a %" {
   expect with_similes("Title: Dub\n| C ||\n\n# horns in\n| C |\n# fade")
     == "Title: Dub\n| C ||\n\n# horns in\n| % |\n# fade"
