@@ -35,11 +35,31 @@ fn copy_with_similes(bars: [TypedBar]) -> List<TypedBar> {
   page
 }
 
+// A player takes a % for what was heard in the bar just played, on every pass, and hears a beat as
+// the chord that it carries on. So each new % has to sound like the bar before, whenever it's
+// played.
+fn expect_no_misreading(bars: [TypedBar], rewritten: Chart) {
+  rows = rewritten.write().lines().filter(line => line.has('|')).map(row => "{row}")
+  var heard_before = List<Text>(), sounding = ""
+  for bar in unfolded(rewritten) {
+    var heard = List<Text>()
+    for symbol in bar.symbols {
+      if symbol is not :beat { sounding = symbol.name() }
+      heard.push(sounding)
+    }
+
+    index = typed(bars).lines()[..bar.at.line - 1].count(line => line.has('|'))
+    if rows[index].has('%') and bars[index].chords != "%" { expect heard == heard_before }
+    heard_before = heard
+  }
+}
+
 fn expect_agreement(bars: [TypedBar]) {
   chart = Chart.read(typed(bars))
   rewritten = chart.with_similes()
   expect rewritten.write() == Chart.read(typed(copy_with_similes(bars))).write()
   expect unfolded(rewritten) == unfolded(chart)
+  expect_no_misreading(bars, rewritten)
   expect rewritten.with_similes().write() == rewritten.write()
 }
 
@@ -47,6 +67,7 @@ fn expect_agreement(bars: [TypedBar]) {
 table Chords | typed: Str {
   tonic      | "C"
   fourth     | "F"
+  late       | "/ G"
   simile     | "%"
 }
 
