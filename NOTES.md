@@ -23,7 +23,8 @@ None.
     reported at its position. None is ignored.
 12. Reading takes time and memory in step with the text, however many bars its calls play.
 13. Rewriting with similes is never refused, however many bars the chart plays. It only turns bars into
-    `%`, never a section's first, and keeps every position, row, sign and line.
+    `%`, never the first of a section or a repeat, or one that begins with a beat. It keeps every
+    position, row, sign and line.
 14. Rewriting with similes a second time changes nothing.
 15. Swapping a plain space for any Unicode space changes no answer.
 
@@ -103,6 +104,6 @@ Similes
   other chords, by rule 4. That only happens at the start of an ending or straight after one. So
   `|: C | F |1. G :|2. G |` and `|: C | F |1. G :| G |` stay as they are, but `|: C | G |1. G :|2. G |`
   gives `|: C | G |1. % :|2. % |`.
-- A blank line, a comment, a double line or a repeat sign between two bars doesn't stop a `%`. So
-  `| C |: C | F :|` gives `| C |: % | F :|`.
+- A blank line, a comment, a double line or a `:|` between two bars doesn't stop a `%`. So
+  `|: C | F :| F |` gives `|: C | F :| % |`.
 - A chord's quality is written as it was typed, so `C7♭9` isn't the same as `C7b9`.

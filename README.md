@@ -35,10 +35,10 @@ into this:
     | %   | Am7 | Dm | %   ||
 
 Two bars are the same if the library writes them alike, so `B♭ .` is `Bb /`, but `A#` isn't `Bb`. A
-typed `%` stays, and counts as the chords that it stands for. A section's first bar keeps its chords.
-So does a bar where `%` would be played as other chords, such as the last in
-`|: C | F |1. G :|2. G |`, which the band reaches from F. It works in letters or in numbers, respells
-nothing, and needs no `Key:` line.
+typed `%` stays, and counts as the chords that it stands for. A bar keeps its chords if it begins a
+section, opens a repeat or begins with a beat. So does a bar where `%` would be played as other chords,
+such as the last in `|: C | F |1. G :|2. G |`, which the band reaches from F. It works in letters or in
+numbers, respells nothing, and needs no `Key:` line.
 
 ## Calling it from C
 
@@ -230,8 +230,8 @@ as `Key: Bb`.
   numbering it's a bare number. Any other is spelled as NOTES.md says for its kind of chord, with no
   double sharp or flat. How a note was typed makes no difference.
 - With similes, a bar becomes `%` if it has the same chords, beats and `N.C.` as both the bar written
-  before it and the bar that the band first reaches it from. A section's first bar is left alone, and so
-  is everything else that was read.
+  before it and the bar that the band first reaches it from. A bar that begins a section, opens a repeat
+  or begins with a beat is left alone, and so is everything else that was read.
 - A chart with similes unfolds to the same chords, sections and positions as before. Giving it similes a
   second time changes nothing.
 - Whatever `write` gives, `read` accepts. The text reads back with the same key, fields, comments,

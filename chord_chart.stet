@@ -220,7 +220,8 @@ export fn Chart.in_numbers(self) -> Chart fails Refusal {
 }
 
 // Returns the chart with a % for each bar that's the same as the one written before it, unless it
-// begins a section or a % there would be played as other chords. Its bars keep their positions.
+// begins a section or a repeat, it begins with a beat, or a % there would be played as other
+// chords. Its bars keep their positions.
 export fn Chart.with_similes(self) -> Chart {
   claim has_added_similes(@sheet, result.sheet, song_order(@sheet))
   claim identical(result.arrangement, @arrangement)

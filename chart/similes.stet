@@ -15,11 +15,13 @@ pub spec fn symbols_at(bars: [Bar], order: [Int], place: Int) -> [Symbol] {
   bar.symbols
 }
 
-// The bar begins no section, and is the same as both the bar that's written before it and the one
-// that the band first reaches it from.
+// The bar begins no section or repeat, doesn't begin with a beat, and is the same as both the bar
+// that's written before it and the one that the band first reaches it from.
 pub spec fn gets_simile(bars: [Bar], order: [Int], index: Int) -> Bool {
   0 < index < bars.size
     and bars[index].heading() is none
+    and bars[index].opens is none
+    and bars[index].symbols.first() is not some(:beat)
     and bars[index].symbols == symbols_at(bars, order, first_place(order, index - 1))
     and bars[index].symbols == symbols_at(bars, order, first_place(order, index) - 1)
 }
@@ -58,7 +60,9 @@ pub fn add_similes(sheet: Sheet, arrangement: Arrangement) -> Sheet {
 }
 
 // A % is played as the bar that the band comes from, which at an ending or after one may not be the
-// bar that's written before it. So a bar has to be the same as both.
+// bar that's written before it. So a bar has to be the same as both. Players come round to a |:
+// from another bar, and a first beat carries on another chord each time, so they'd misread a % for
+// either.
 fn can_be_simile(bars: [Bar], copied: [Size], index: Size) -> Bool {
   proved require index < bars.size and copied.size == bars.size
   proved require every source in copied { source < bars.size }
@@ -66,6 +70,8 @@ fn can_be_simile(bars: [Bar], copied: [Size], index: Size) -> Bool {
   bar = bars[index]
   index > 0
     and bar.heading() is none
+    and bar.opens is none
+    and bar.symbols.first() is not some(:beat)
     and bar.symbols == bars[source_in(bars, copied, index - 1)].symbols
     and bar.symbols == bars[copied[index]].symbols
 }

@@ -24,9 +24,9 @@ fn chords_of(bars: [TypedBar], index: Int) -> List<Text> {
 fn copy_with_similes(bars: [TypedBar]) -> List<TypedBar> {
   var page = copy bars
   for index in 1..bars.size {
-    if bars[index].above.has('[') or chords_of(bars, index) != chords_of(bars, index - 1) {
-      continue
-    }
+    (bar, chords) = (bars[index], chords_of(bars, index))
+    if bar.above.has('[') or bar.signs.opens or chords[0] == "/" { continue }
+    if chords != chords_of(bars, index - 1) { continue }
 
     page[index].chords = "%"
     if played(typed(page)) != played(typed(bars)) { page[index] = bars[index] }

@@ -80,7 +80,7 @@ test "a bar keeps its chords if it begins with a beat" {
 test "no other line or sign stops a %" {
   expect with_similes("Title: Dub\n| C ||\n\n# horns in\n| C |\n# fade")
     == "Title: Dub\n| C ||\n\n# horns in\n| % |\n# fade"
-  expect with_similes("| C |: C | F :| F |") == "| C |: % | F :| % |"
+  expect with_similes("| C |: C | F :| F |") == "| C |: C | F :| % |"
 }
 
 test "a bar keeps its chords if a % would be played as others" {
