@@ -107,6 +107,18 @@ test "a chart that's too long to unfold is rewritten" {
   ) == "[A]\n|: C | % | 1-4000000000. G :| G |\n[B]\n| F |\n[A x1000000]\n[C]\n| % | % |"
 }
 
+test "a key keeps its spelling until the chart is transposed or numbered" {
+  source = "Key: D♭ minor\n| Dbm | Dbm | Gbm | Ab7 |"
+  expect with_similes(source) == "Key: Dbm\n| Dbm | % | Gbm | Ab7 |"
+  expect Chart.read(source).key_name() == "Dbm"
+
+  for chart in [Chart.read(source).with_similes(), Chart.read(with_similes(source))] {
+    expect chart.key_name() == "Dbm"
+    expect chart.in_numbers().write() == "Key: C#m\n| 1m | % | 4m | 5^7 |\n"
+    expect chart.in_key("Dbm").write() == "Key: C#m\n| C#m | % | F#m | G#7 |\n"
+  }
+}
+
 test "similes go with the other ways of rewriting, which add none" {
   chart = Chart.read("Key: C\n| G7 | G7 | C |")
   expect chart.with_similes().in_numbers().write() == "Key: C\n| 5^7 | % | 1 |\n"
