@@ -19,6 +19,12 @@ pub type Pitch = Int where 0 <= it <= 11
 // Reads a key such as Bb, F#m or "A minor". One that has no key signature, such as A#, is taken
 // for the key that sounds the same, Bb.
 pub fn read_key(text: Str) -> Key? {
+  // It's written with the letter and the sharps or flats that were typed.
+  claim if result is some(key) {
+    read_note(text.trim()) is some((typed, _))
+      and key.text() == typed.text() + key.mode.suffix.bytes
+  }
+
   // However it's respelled, the key's own note sounds as the one that was typed.
   claim if result is some(key) {
     read_note(text.trim()) is some((typed, _)) and key.tonic() == key.pitch_of(typed)

@@ -16,6 +16,27 @@ test "a key with no signature is written as the one that sounds the same" {
   expect Chart.read("Key: C\n| C | F |").in_key("G#").write() == "Key: Ab\n| Ab | Db |\n"
 }
 
+const signed_keys: List<Text> = [
+  "Cb", "Gb", "Db", "Ab", "Eb", "Bb", "F", "C", "G", "D", "A", "E", "B", "F#", "C#", "Abm", "Ebm",
+  "Bbm", "Fm", "Cm", "Gm", "Dm", "Am", "Em", "Bm", "F#m", "C#m", "G#m", "D#m", "A#m",
+]
+
+test "every key keeps its name, unless it has no signature and the chords are respelled too" {
+  letter = each("A", "B", "C", "D", "E", "F", "G")
+  name = "{letter}{each("bb", "b", "", "#", "##")}{each("", "m")}"
+  chart = Chart.read("Key: {name}\n| {name} |")
+  for kept in [chart, chart.with_similes()] {
+    expect kept.key_name() == name and kept.write() == "Key: {name}\n| {name} |\n"
+  }
+
+  twin = bars_of(chart.in_key(name))
+  expect signed_keys.has(twin) and (twin == name) == signed_keys.has(name)
+  expect heights(twin, name) == heights(name, name)
+  for respelled in [chart.in_key(name), chart.in_numbers()] {
+    expect respelled.key_name() == twin and respelled.write().starts_with("Key: {twin}\n")
+  }
+}
+
 test "a minor key's lowered second has one root, whether the chord is major or minor" {
   chart = Chart.read("Key: Am\n| Am | Bbm7 | Bb | A#dim | Ab |")
   expect bars_of(chart.in_key("Dm")) == "Dm|Ebm7|Eb|D#dim|C#"
