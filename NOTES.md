@@ -24,7 +24,7 @@ None.
 12. Reading takes time and memory in step with the text, however many bars its calls play.
 13. Rewriting with similes is never refused, however many bars the chart plays. It only turns bars into
     `%`, never the first of a section or a repeat, or one that begins with a beat. It keeps every
-    position, row, sign and line.
+    position, row, sign and line, and renames no note or key.
 14. Rewriting with similes a second time changes nothing.
 15. Swapping a plain space for any Unicode space changes no answer.
 
@@ -85,7 +85,6 @@ Calls and counts
 Rewriting
 - Unicode spaces count as plain ones in the key that's asked for too.
 - A major chart goes only to a major key, and a minor one to a minor key.
-- A key that has no signature, such as A#, is written as the one that sounds the same, Bb.
 - How a note was typed doesn't affect its new spelling. Outside the scale, a root is a lowered degree
   (Db Eb Gb Ab Bb, in C), but a diminished chord's is a raised one, and a minor chord's is C#, Eb, F#,
   Ab or Bb. A minor key goes by the same distances above its own note, so in Am a major chord's root

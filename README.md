@@ -40,6 +40,10 @@ section, opens a repeat or begins with a beat. So does a bar where `%` would be 
 such as the last in `|: C | F |1. G :|2. G |`, which the band reaches from F. It works in letters or in
 numbers, respells nothing, and needs no `Key:` line.
 
+A chart that's only been read, or given similes, keeps its key's letter and its sharps or flats.
+Transposing and numbering write a key that has no signature, such as Dbm, as the one that sounds the
+same, C#m.
+
 ## Calling it from C
 
 ```c
@@ -199,8 +203,8 @@ even in `| 1. . . |`.
 
 The proofs of playing and rewriting start from the chart as it was read, and not from the text as it was
 typed. So they say nothing of chords on a line that was taken for a field, a heading or a comment. Nor
-do they promise the typist's own spelling: even with similes, `B♭ .` is written as `Bb /`, and `Key: A#`
-as `Key: Bb`.
+do they promise the typist's own spelling: even with similes, `B♭ .` is written as `Bb /`, and
+`Key: D♭ minor` as `Key: Dbm`.
 
 **Playing.**
 
@@ -237,7 +241,8 @@ as `Key: Bb`.
 - Whatever `write` gives, `read` accepts. The text reads back with the same key, fields, comments,
   headings, calls, counts, bars, repeats and endings, and unfolds to the same chords and sections in the
   same order. That holds for every chart, whether it was read, transposed, numbered or given similes.
-- `key_name` gives the key that `write` puts on the `Key:` line.
+- `key_name` gives the key that `write` puts on the `Key:` line. A key that's read is named with the
+  letter and the sharps or flats of the note that it was read from, and similes keep it.
 
 **Safety.** No chart makes the library panic, and reading one always ends. It can still run out of
 memory, and every proof here assumes that it doesn't. The rules above describe the answer of a function

@@ -173,8 +173,8 @@ export fn Chart.unfold(self, max_bars: Int) -> List<PlayedBar>? {
 export fn Chart.in_key(self, key_name: [u8]) -> Chart fails Refusal {
   spec asked = read_asked_key(key_name)
   claim succeeds == (@sheet.key is some(a) and asked is some(b) and a.mode == b.mode)
-  claim if succeeds and @sheet.key is some(a) and asked is some(b) {
-    result.sheet.key == b
+  claim if succeeds and @sheet.key?.sounding() is some(a) and asked is some(b) {
+    result.sheet.key == b.written()
       and identical(result.arrangement, @arrangement)
       and only_chords_differ(
         @sheet,
@@ -183,27 +183,27 @@ export fn Chart.in_key(self, key_name: [u8]) -> Chart fails Refusal {
       )
   }
 
-  from = @sheet.key else fail :no_key
+  from = @sheet.key?.sounding() else fail :no_key
   to = read_asked_key(key_name) else fail :unknown_key
 
   // For a chart in Am, C could mean C minor or the relative major.
   if to.mode != from.mode { fail :other_mode }
 
   var sheet = @sheet.map_chords(chord => transpose(chord, from, to))
-  sheet.key = to
+  sheet.key = to.written()
   proof rewritten_is_writable(@sheet, sheet, false)
   proof signs_and_headings_decide_song(@sheet, sheet)
   Chart { sheet, arrangement: @arrangement }
 }
 
-fn read_asked_key(name: [u8]) -> Key? { read_key(try with_plain_spaces(name).utf8()) }
+fn read_asked_key(name: [u8]) -> Key? { read_key(try with_plain_spaces(name).utf8())?.sounding() }
 
 // Returns the chart with its notes numbered by their place in the scale. It keeps its key, so it
 // can be put back in letters.
 export fn Chart.in_numbers(self) -> Chart fails Refusal {
   claim succeeds == (@sheet.key is not none)
-  claim if succeeds and @sheet.key is some(own) {
-    result.sheet.key == own
+  claim if succeeds and @sheet.key?.sounding() is some(own) {
+    result.sheet.key == own.written()
       and identical(result.arrangement, @arrangement)
       and only_chords_differ(
         @sheet,
@@ -212,8 +212,9 @@ export fn Chart.in_numbers(self) -> Chart fails Refusal {
       )
   }
 
-  key = @sheet.key else fail :no_key
-  sheet = @sheet.map_chords(chord => in_numbers(chord, key))
+  key = @sheet.key?.sounding() else fail :no_key
+  var sheet = @sheet.map_chords(chord => in_numbers(chord, key))
+  sheet.key = key.written()
   proof rewritten_is_writable(@sheet, sheet, true)
   proof signs_and_headings_decide_song(@sheet, sheet)
   Chart { sheet, arrangement: @arrangement }

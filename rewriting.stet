@@ -27,8 +27,8 @@ pub proof fn written_chart_reads_back(chart: Chart, text: Text, max_bars: Int) {
 // In every played bar of a transposed chart, each chord has moved as far as the key has.
 pub proof fn transposed_chart_plays_alike(chart: Chart, key_name: [u8], max_bars: Int) {
   claim if chart.in_key(key_name) returns moved {
-    chart.sheet.key is some(from)
-      and moved.sheet.key is some(to)
+    chart.sheet.key?.sounding() is some(from)
+      and moved.sheet.key?.sounding() is some(to)
       and are_played_alike(
         chart.unfold(max_bars),
         moved.unfold(max_bars),
@@ -42,7 +42,7 @@ pub proof fn transposed_chart_plays_alike(chart: Chart, key_name: [u8], max_bars
 // In every played bar of a numbered chart, each chord sounds as it did.
 pub proof fn numbered_chart_plays_alike(chart: Chart, max_bars: Int) {
   claim if chart.in_numbers() returns numbered {
-    chart.sheet.key is some(key)
+    chart.sheet.key?.sounding() is some(key)
       and are_played_alike(
         chart.unfold(max_bars),
         numbered.unfold(max_bars),

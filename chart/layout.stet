@@ -3,7 +3,7 @@
 
 part proofs/layout
 
-import ../music/keys { Key }
+import ../music/keys { WrittenKey }
 import ./reader { are_writable, is_line }
 import ./sheet { Bar, Heading, Line, Passes, Sheet }
 
@@ -120,7 +120,7 @@ pub spec fn heading_words(heading: Heading) -> [u8] {
   }
 }
 
-pub spec fn line_text(line: Line, key: Key?) -> [u8] {
+pub spec fn line_text(line: Line, key: WrittenKey?) -> [u8] {
   match line {
     :blank => ""
     :remark(text) => text.bytes

@@ -6,7 +6,7 @@
 part proofs/writable, proofs/words, proofs/rows, proofs/lines, proofs/headings
 
 import ../music/chords { Chord, chord_is_one_word, chord_reads_back, read_chord }
-import ../music/keys { Key, key_reads_back, read_key }
+import ../music/keys { WrittenKey, key_reads_back, read_key }
 import ../music/notes { read_note }
 import ./excerpt { Excerpt }
 import ./fields { is_chord_list }

@@ -1,7 +1,7 @@
 // A chart as it's written on the page.
 
 import ../music/chords { Chord }
-import ../music/keys { Key }
+import ../music/keys { WrittenKey }
 import ./form { Times }
 import ./mistakes { Position }
 
@@ -104,7 +104,7 @@ pub spec fn section_of(bars: [Bar], index: Int) -> [u8] {
   if bar.heading() is some(name) { name.bytes } else { section_of(bars, index - 1) }
 }
 
-pub data Sheet { key: Key? = none, bars: List<Bar> = [], below: List<Line> = [] }
+pub data Sheet { key: WrittenKey? = none, bars: List<Bar> = [], below: List<Line> = [] }
 
 // A heading, and the index of the next bar after it.
 pub data Entry { heading: Heading, start: Size }

@@ -1,6 +1,6 @@
 // Major and minor keys, and the pitch that a note has in one.
 
-import ./notes { Degree, Note, note_at, note_reads_back, read_note }
+import ./notes { AnyFifths, Degree, Note, note_at, note_reads_back, read_note }
 
 // `tonic_fifths` is how far the key's own note is along the line of fifths from its signature.
 pub table Mode | tonic_fifths: Int | suffix: Str {
@@ -16,9 +16,11 @@ pub data Key { signature: Signature, mode: Mode }
 // Semitones above C, in any octave.
 pub type Pitch = Int where 0 <= it <= 11
 
-// Reads a key such as Bb, F#m or "A minor". One that has no key signature, such as A#, is taken
-// for the key that sounds the same, Bb.
-pub fn read_key(text: Str) -> Key? {
+// A key as a chart names it. It may have no signature, as A# and Dbm don't.
+pub data WrittenKey { tonic_fifths: AnyFifths, mode: Mode }
+
+// Reads a key such as Bb, F#m or "A minor".
+pub fn read_key(text: Str) -> WrittenKey? {
   // It's written with the letter and the sharps or flats that were typed.
   claim if result is some(key) {
     read_note(text.trim()) is some((typed, _))
@@ -26,17 +28,13 @@ pub fn read_key(text: Str) -> Key? {
   }
 
   // However it's respelled, the key's own note sounds as the one that was typed.
-  claim if result is some(key) {
+  claim if result?.sounding() is some(key) {
     read_note(text.trim()) is some((typed, _)) and key.tonic() == key.pitch_of(typed)
   }
 
   (Note { step, sharps }, rest) = try read_note(text.trim())
   :letter(letter) = step else return none
-  mode = try read_mode(rest.trim())
-
-  fifths = letter.fifths + 7 * sharps - mode.tonic_fifths
-  signature = if fifths > 7 { fifths - 12 } else if fifths < -7 { fifths + 12 } else { fifths }
-  Key { signature: try Signature.of(signature), mode }
+  WrittenKey { tonic_fifths: letter.fifths + 7 * sharps, mode: try read_mode(rest.trim()) }
 }
 
 fn read_mode(text: Str) -> Mode? {
@@ -48,21 +46,34 @@ fn read_mode(text: Str) -> Mode? {
   }
 }
 
-pub fn Key.name(self) -> Text {
+pub fn WrittenKey.name(self) -> Text {
   claim result == @text()
 
-  "{note_at(@tonic_fifths()).name()}{@mode.suffix}"
+  "{note_at(@tonic_fifths).name()}{@mode.suffix}"
 }
 
-pub proof fn key_reads_back(key: Key, text: Str) {
+pub proof fn key_reads_back(key: WrittenKey, text: Str) {
   require text == key.text()
 
   claim read_key(text) == key
 
-  note_reads_back(note_at(key.tonic_fifths()), key.mode.suffix, text)
+  note_reads_back(note_at(key.tonic_fifths), key.mode.suffix, text)
 }
 
-pub spec fn Key.text(self) -> [u8] { note_at(@tonic_fifths()).text() + @mode.suffix.bytes }
+pub spec fn WrittenKey.text(self) -> [u8] { note_at(@tonic_fifths).text() + @mode.suffix.bytes }
+
+// A key that has no signature, such as A#, is taken for the one that sounds the same, Bb.
+pub fn WrittenKey.sounding(self) -> Key {
+  claim result.mode == @mode and every key: Key {
+    if key.written() == self { result == key }
+  }
+
+  fifths = @tonic_fifths - @mode.tonic_fifths
+  signature = if fifths > 7 { fifths - 12 } else if fifths < -7 { fifths + 12 } else { fifths }
+  Key { signature, mode: @mode }
+}
+
+pub fn Key.written(self) -> WrittenKey { WrittenKey { tonic_fifths: @tonic_fifths(), mode: @mode } }
 
 pub fn Key.tonic_fifths(self) -> Int { @signature + @mode.tonic_fifths }
 

@@ -1,4 +1,6 @@
-fn key_named(text: Str) -> Text { read_key(text).map(key => key.name()) else "no key" }
+fn key_named(text: Str) -> Text {
+  read_key(text).map(key => key.sounding().written().name()) else "no key"
+}
 
 test key_named {
   "C"        => "C"
@@ -30,9 +32,11 @@ test "every way to type a mode is read as that mode" {
   }
 }
 
-test "every key reads back from its name" (key: Key) { expect read_key(key.name()) == key }
+test "every key reads back from its name" (key: WrittenKey) { expect read_key(key.name()) == key }
 
-fn pitch_in(key: Str, note: Str) -> Int? { (try read_key(key)).pitch_of((try read_note(note)).0) }
+fn pitch_in(key: Str, note: Str) -> Int? {
+  (try read_key(key)).sounding().pitch_of((try read_note(note)).0)
+}
 
 test pitch_in {
   "G", "C"   => some(0)

@@ -118,6 +118,9 @@ pub fn Note.is_number(self) -> Bool { @step is :number(_) }
 // A place on the line of fifths, from Fb to B#. These are the notes with at most one sharp or flat.
 pub type Fifths = Int where -8 <= it <= 12
 
+// The whole line, from Fbb to B##.
+pub type AnyFifths = Int where -15 <= it <= 19
+
 table letter_at(place: Int) -> Letter {
   0    => :c
   1    => :g
@@ -128,6 +131,6 @@ table letter_at(place: Int) -> Letter {
   else => :f
 }
 
-pub fn note_at(fifths: Fifths) -> Note {
+pub fn note_at(fifths: AnyFifths) -> Note {
   Note { step: :letter(letter_at(fifths.floor_mod(7))), sharps: (fifths + 1).floor_div(7) }
 }

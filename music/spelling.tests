@@ -3,7 +3,8 @@ import ./keys { read_key }
 
 fn moved(chords: Str, from: Str, to: Str) -> Text {
   names = chords.words().filter_map(word => {
-    transpose(try read_chord(word), try read_key(from), try read_key(to)).name()
+    transpose(try read_chord(word), try read_key(from)?.sounding(), try read_key(to)?.sounding())
+      .name()
   })
 
   names.join(" ")
@@ -58,7 +59,7 @@ test "a number is read in the old key" {
 
 fn numbered(chords: Str, key: Str) -> Text {
   chords.words()
-    .filter_map(word => in_numbers(try read_chord(word), try read_key(key)).name())
+    .filter_map(word => in_numbers(try read_chord(word), try read_key(key)?.sounding()).name())
     .join(" ")
 }
 
@@ -71,7 +72,7 @@ test numbered {
 }
 
 test "in any minor key, a lowered second is spelled alike for a minor chord and a major one" {
-  to = Key { signature: each(-7..=7), mode: :minor }.name()
+  to = Key { signature: each(-7..=7), mode: :minor }.written().name()
   for bass in ["", "/A", "/Bb", "/B", "/C", "/C#", "/D", "/Eb", "/E", "/F", "/F#", "/G", "/G#"] {
     expect moved("A#m{bass}", "Am", to).replace("m", "") == moved("A#{bass}", "Am", to)
     expect numbered(moved("A#m{bass}", "Am", to), to).replace("m", "") == numbered("A#{bass}", "Am")

@@ -1,5 +1,5 @@
 import ../chord_chart { Chart }
-import ../music/keys { Key }
+import ../music/keys { Key, WrittenKey }
 import ./drafts { Fillings, Parts, typed_in_full }
 import ./helpers { bars_of, unfolded }
 
@@ -83,10 +83,10 @@ fn leading_pitch(text: Str) -> (Int, Str)? {
 test "every note of the rewritten text has moved as far as the key" (
   parts: Parts,
   fillings: Fillings,
-  from: Key,
+  from: WrittenKey,
   target: Key,
 ) {
-  to = Key { ..target, mode: from.mode }
+  to = Key { ..target, mode: from.mode }.written()
   chart = Chart.read("Key: {from.name()}\n{typed_in_full(parts, fillings)}")
   again = Chart.read(chart.in_key(to.name()).write())
   expect again.key_name() == to.name() and again.played_count() == chart.played_count()
@@ -95,17 +95,17 @@ test "every note of the rewritten text has moved as far as the key" (
 
 test "going through another key changes nothing" (fillings: Fillings, between: Key) {
   chart = Chart.read("Key: Em\n{typed_in_full([:repeat(4, none)], fillings)}")
-  detour = chart.in_key(Key { ..between, mode: :minor }.name())
+  detour = chart.in_key(Key { ..between, mode: :minor }.written().name())
   expect detour.in_key("Gm").write() == chart.in_key("Gm").write()
 }
 
 test "a chart in numbers reads back, and gives the same letters in any key" (
   parts: Parts,
   fillings: Fillings,
-  from: Key,
+  from: WrittenKey,
   target: Key,
 ) {
-  to = Key { ..target, mode: from.mode }.name()
+  to = Key { ..target, mode: from.mode }.written().name()
   chart = Chart.read("Key: {from.name()}\n{typed_in_full(parts, fillings)}")
   numbers = Chart.read(chart.in_numbers().write())
   expect numbers.played_count() == chart.played_count()

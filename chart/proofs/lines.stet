@@ -22,7 +22,7 @@ spec fn Reader.next_line(self, page: Sheet) -> Line? {
   shown(lines_above(page, @sheet.bars.size)).get(shown(@bar.above).size)
 }
 
-spec fn is_key_line(line: Excerpt, key: Key?) -> Bool {
+spec fn is_key_line(line: Excerpt, key: WrittenKey?) -> Bool {
   split_label(line) is some(label)
     and not label.is_bracketed
     and label.name.bytes.equals_no_case_ascii("key")
@@ -68,7 +68,7 @@ spec fn Reader.takes_line(self, page: Sheet, line: Excerpt) -> Bool {
   }
 }
 
-proof fn key_line_is_read(line: Excerpt, key: Key) {
+proof fn key_line_is_read(line: Excerpt, key: WrittenKey) {
   require line.text == "Key: " + key.text()
   claim is_key_line(line, key)
 
@@ -149,7 +149,7 @@ spec fn Reader.has_read(self, page: Sheet) -> Bool {
     and is_copy_of(Sheet { ..@sheet, below: @bar.above }, page)
 }
 
-spec fn Reader.has_added_line(self, before: Reader, line: Line, key: Key?) -> Bool {
+spec fn Reader.has_added_line(self, before: Reader, line: Line, key: WrittenKey?) -> Bool {
   @sheet.bars == before.sheet.bars
     and @sheet.key == (if line is :key { key } else { before.sheet.key })
     and @has_numbers == before.has_numbers
