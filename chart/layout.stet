@@ -87,9 +87,10 @@ pub spec fn row_words(bars: [Bar], first: Int) -> [[u8]] {
   ["|" + opening_of(bars, first)] + bar_words(bars[first]) + words_after(bars, first)
 }
 
-// Its only white space is the space, and no byte order mark can begin in it.
+// Its only white space is the plain space. It has neither the first byte of a byte order mark, nor
+// the second of another Unicode space.
 pub spec fn has_row_bytes(text: [u8]) -> Bool {
-  every c in text { c >= ' ' and c != 0xef }
+  every c in text { c >= ' ' and c is not 0xef | 0x80 | 0x81 | 0x9a | 0xa0 }
 }
 
 // Lines

@@ -24,7 +24,7 @@ import ./sheet {
   only_similes_differ,
 }
 import ./song { same_entries_in }
-import ./spaces { with_plain_spaces }
+import ./spaces { has_plain_spaces, with_plain_spaces }
 import ./tokens {
   BarLine, are_tokens, bar_line_of, count_digits, count_reads_back, has_count, has_jump,
   heading_count_digits, is_bar_line, is_ending_mark, is_in_bar, is_mark, is_plain_word,
@@ -94,7 +94,11 @@ pub fn read_sheet(source: [u8]) -> Sheet fails Mistake {
       line_is_expected(page, lines, index)
     }
 
-    reader.read_line(decode(with_plain_spaces(bytes), index + 1).trim())
+    plain = with_plain_spaces(bytes)
+    prove not (bytes.has('\r') or bytes.has('\n'))
+    line = decode(plain, index + 1).trim()
+    proof trimmed_is_clean(plain)
+    reader.read_line(line)
   }
 
   prove every page: Sheet {

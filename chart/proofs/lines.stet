@@ -122,6 +122,7 @@ proof fn line_is_expected(page: Sheet, lines: [[u8]], index: Int) {
 spec fn comes_next(page: Sheet, lines: [[u8]], index: Int) -> Bool {
   lines.get(index) is some(line)
     and is_utf8(line)
+    and has_plain_spaces(line)
     and not line.contains(byte_order_mark)
     and line.trim() == line
     and progress_of(page, lines[..index]) is some(done)
@@ -135,6 +136,15 @@ proof fn nothing_is_taken_out(text: [u8]) {
   }
 
   if not text.has('\r') { nothing_is_replaced(text, "\r\n", "\n") }
+}
+
+proof fn trimmed_is_clean(line: [u8]) {
+  require has_plain_spaces(line)
+  require not (line.has('\r') or line.has('\n') or line.contains(byte_order_mark))
+  claim is_clean(line.trim())
+
+  prove every i in 0..line.size - 2 { line[i..i + 3] != byte_order_mark }
+  prove is_clean(line)
 }
 
 proof fn all_is_read(reader: Reader, page: Sheet) {

@@ -45,9 +45,9 @@ pub spec fn are_writable(lines: [Line], is_first: Bool) -> Bool {
   }
 }
 
-// It has nothing that's taken out of a file before its lines are read.
+// It has nothing that's taken out of a file, or replaced, before its lines are read.
 pub spec fn is_clean(text: [u8]) -> Bool {
-  every i, c in text {
+  has_plain_spaces(text) and every i, c in text {
     c is not '\r' | '\n' and not (c == 0xef and text.get(i + 1) == 0xbb and text.get(i + 2) == 0xbf)
   }
 }

@@ -2,10 +2,10 @@
 
 part of chords
 
-// No quality has these bytes, which mean something in a row. The last two are in × and in a byte
-// order mark.
+// No quality has these bytes, which mean something in a row. Those after the X are in ×, in a byte
+// order mark and in Unicode spaces.
 spec fn is_plain_byte(c: u8) -> Bool {
-  c > ' ' and c is not '|' | '.' | '^' | 'x' | 'X' | 0x97 | 0xef
+  c > ' ' and c is not '|' | '.' | '^' | 'x' | 'X' | 0x97 | 0xef | 0x80 | 0x81 | 0x9a | 0xa0
 }
 
 // A slash is only ever that of 6/9, so it can't be taken for a bass note's.
