@@ -67,6 +67,19 @@ static void test_a_chart_with_similes_outlives_its_source(void) {
   chord_chart_drop_Chart(&rewritten);
 }
 
+// Only large blocks come from allocate_zeros.
+static void test_a_large_chart_gets_similes(void) {
+  static char source[2 * 300000 + 1];
+  for (size_t i = 0; i + 1 < sizeof source; i++) source[i] = "|C"[i % 2];
+  chord_chart_ChartOrMistake chart = chord_chart_Chart_read(bytes(source));
+  EXPECT(chart.kind == chord_chart_ChartOrMistake_ok);
+  chord_chart_Chart rewritten;
+  chord_chart_Chart_with_similes(&chart.ok, &rewritten);
+  EXPECT(chord_chart_Chart_played_count(&rewritten) == 300000);
+  chord_chart_drop_Chart(&rewritten);
+  chord_chart_drop_Chart(&chart.ok);
+}
+
 static void test_a_mistake_has_its_kind_and_position(void) {
   chord_chart_ChartOrMistake chart = chord_chart_Chart_read(bytes("|: C |1. F :|\n|3. G |"));
   EXPECT(chart.kind == chord_chart_ChartOrMistake_failed);
@@ -122,6 +135,11 @@ static void *allocate(size_t size) {
   return malloc(size);
 }
 
+static void *allocate_zeros(size_t size) {
+  blocks_in_use++;
+  return calloc(1, size);
+}
+
 static void release(void *block) {
   blocks_in_use--;
   free(block);
@@ -129,11 +147,16 @@ static void release(void *block) {
 
 int main(void) {
   static const chord_chart_Allocator counter = {
-      .allocate = allocate, .resize = realloc, .release = release};
+      .allocate = allocate,
+      .allocate_zeros = allocate_zeros,
+      .resize = realloc,
+      .release = release,
+  };
   chord_chart_use_allocator(&counter);
 
   test_a_transposed_chart_outlives_its_source();
   test_a_chart_with_similes_outlives_its_source();
+  test_a_large_chart_gets_similes();
   test_a_mistake_has_its_kind_and_position();
   test_problems_keep_their_values();
   EXPECT(blocks_in_use == 0);
