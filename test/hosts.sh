@@ -179,6 +179,9 @@ check_count one-row.txt 200000
 check_count wide.txt 100000
 check_count endings.txt 200000
 
+sed "s/ /$(printf '\302\240')/g" long.txt >no-break.txt
+check_count no-break.txt 240000
+
 { printf '| '; repeated '1, ' 2000000 | tr -d '\n'; } >commas.txt
 check 1 bars commas.txt <<'END'
 commas.txt:1:3: this isn't a chord or a sign that a chart can have
