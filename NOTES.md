@@ -1,7 +1,8 @@
 # Notes
 
 ## Open questions
-None.
+- Should a zero-width character, such as U+200B, be ignored as a byte order mark is? It isn't a Unicode
+  space, so it's kept. After the first heading's colon it makes a field, and the section is lost.
 
 ## Rules that must always hold
 1. The bars come out in the order that a band would play them, and no written bar is left out.
@@ -39,7 +40,7 @@ Reading
 - Only one mistake is reported. One in the typing comes first, then a call with no section, then one
   in how repeats and endings match, and then a call or a count that doesn't fit the repeats.
 - A chart that would play 2^63 bars or more, with its calls and counts, is refused.
-- A column counts characters from 1, and a tab is one. A line ends at LF, CR LF or CR.
+- A column counts characters from 1, and a tab is one.
 - A bar doesn't run on from one line to the next. A blank bar is a mistake, but `:|` and the bar line
   after it count as one, and so do `|| |:`.
 - A field after the first bar is a mistake. The name of a field or a heading can't be blank.
@@ -93,7 +94,6 @@ Rewriting
   keys that have them. Numbers outside the scale are spelled by the same rules.
 - For spelling, a minor chord with a flat fifth is diminished. A hyphen means minor straight after the
   root, and a flat anywhere else, so C-5 is minor and C(-5) is major.
-- Minor keys are numbered by the natural minor scale, so in A minor, Am is `1m`, C is `3` and G is `7`.
 - A chart in numbers keeps its `Key:` line, so it can be read and transposed like any other.
 - The typist's rows are kept, except that a count ends its row. A bar of over 80 characters doesn't
   widen its column.

@@ -93,6 +93,10 @@ and 0.5 KB for each heading, however many bars it plays.
 Running out of memory aborts the process, unless the call is inside `chord_chart_TRY`, as
 hosts/c/library_test.c shows.
 
+Similes can't be written over the chart that they come from, so `Chart_with_similes(&chart, &chart)`
+ends the process. An allocator that's given to `use_allocator` needs all four of its parts: `allocate`,
+`allocate_zeros`, `resize` and `release`.
+
 ## The notation
 
 A chart is UTF-8 text. Each Unicode space (category Zs), such as a no-break space, is read and written
@@ -166,11 +170,14 @@ Every other field is copied with no warning, and that includes:
   `Intro: Am; G`, `Intro: Am G...` or `Intro: Am G(x4)`
 - a count with no chord, or in a field's name, as in `Chorus: x2` and `Intro x2: Am`. It repeats nothing
 - the names of sections, so `Form: Verse, Chorus` is only copied, and plays nothing
+- a line that wasn't meant for a field, such as `I: Am G :I`, since any colon but the two kinds above
+  can make one
 
-**A heading's count has to be in figures.** Any x, X or × before or after a number is taken for one,
+**A heading's count has to be in figures, with an x.** Any x, X or × before or after a number is taken for one,
 with or without spaces between them, and is either obeyed or reported, as `[Chorus-2x]` is. An x or X
 that touches another letter is part of a word, so `[Mix 2]` is just a name. Words aren't read, so a
 section `[Chorus twice]` is played once, with no warning, and isn't one that `[Chorus]` can call.
+`[Chorus 2 times]` and `[Chorus *2]` are only names too.
 
 **Nothing in a heading or a comment is played or transposed.** A heading is reported if its name would
 be reported as a field's chords, as in `[Am G]`, `[A-B]` or `Am G : | F |`. So is one that would be a
@@ -190,14 +197,21 @@ Anywhere else it's just a name, since verses may be numbered that way. `[1st]`, 
 
 **Jumps aren't followed,** so write their bars out. One in a row is a mistake, and so is a heading
 with 𝄋, 𝄌, D.C., D.S., Da Capo, Dal Segno, al Coda, al Fine or To Coda, in capitals or not. `[Coda]`
-is just a name.
+and `[DS]` are just names.
 
 **A comment needs no space after its `#`,** so a sharpened number can be taken for one, and the other
 way round. `#4dim 5` is a comment, since it has no bar line, and `#2nd time: | F |` is played.
 
 **Some numbers could be read two ways,** and there's no warning. `45` is one chord, a power chord on 4.
 So are `2-5`, which is minor, and `4/4`, which has a bass note. `1.` at the start of a bar is an ending,
-even in `| 1. . . |`.
+even in `| 1. . . |`. An ending needs its full stop, or in numbers it's a chord. Minor keys are numbered
+by the natural minor scale, so in Am, G is `7`, and `b7` is F#.
+
+**So could some letters.** `Go` and `Ebb` are chords. Sharps and flats straight after a letter belong to
+the root, so for Bb with a flat fifth, type `Bb(b5)`.
+
+**Only LF, CR LF and CR end a line.** A page break or a word processor's soft line break doesn't. Nor is
+a zero-width character, such as U+200B, one of Unicode's spaces.
 
 ## What's proved
 
@@ -241,8 +255,9 @@ do they promise the typist's own spelling: even with similes, `B♭ .` is writte
 - Whatever `write` gives, `read` accepts. The text reads back with the same key, fields, comments,
   headings, calls, counts, bars, repeats and endings, and unfolds to the same chords and sections in the
   same order. That holds for every chart, whether it was read, transposed, numbered or given similes.
-- `key_name` gives the key that `write` puts on the `Key:` line. A key that's read is named with the
-  letter and the sharps or flats of the note that it was read from, and similes keep it.
+- `key_name` gives the key that `write` puts on the `Key:` line. A key is read with the letter and the
+  sharps or flats that its name begins with, and similes keep it. Finding that name on a typist's line is
+  only tested.
 
 **Safety.** No chart makes the library panic, and reading one always ends. It can still run out of
 memory, and every proof here assumes that it doesn't. The rules above describe the answer of a function
@@ -258,6 +273,10 @@ No rule is left to a check at run time. The steps of the proofs are in chart/pro
   show that a position is the right line and column. Generated charts test each bar's and sign's
   position, with tabs, accents and every kind of line end. They're also played against a separate
   model of a band.
+- **Which colons make a field or a heading, which words are chords, and that swapping a plain space for
+  a Unicode one changes no answer.** These are tested on generated lines and charts. Every character is
+  tried for whether it's written as a space.
+- **That a new `%` sounds like the bar just played, on every pass.** It's tested on generated charts.
 - **Which names match, and how a heading's count may be typed.** The proofs use the library's own test
   of two names, and cover a count only as the library writes it. Both are tested by examples. Calls and
   counts are also compared, on generated charts, with a typist who writes them out in full.

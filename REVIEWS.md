@@ -1,5 +1,8 @@
 # Reviews
 
+The four bugs below have since been fixed, and the owner has settled the questions. README.md and
+NOTES.md say what holds today.
+
 ## 2027-01-08, at 04188d0
 
 Two bugs, and neither is in the choice of which bars become `%`. Each piece in backquotes, in a list
