@@ -143,7 +143,6 @@ proof fn trimmed_is_clean(line: [u8]) {
   require not (line.has('\r') or line.has('\n') or line.contains(byte_order_mark))
   claim is_clean(line.trim())
 
-  prove every i in 0..line.size - 2 { line[i..i + 3] != byte_order_mark }
   prove is_clean(line)
 }
 
