@@ -170,13 +170,13 @@ Every other field is copied with no warning, and that includes:
   `Intro: Am; G`, `Intro: Am G...` or `Intro: Am G(x4)`
 - a count with no chord, or in a field's name, as in `Chorus: x2` and `Intro x2: Am`. It repeats nothing
 - the names of sections, so `Form: Verse, Chorus` is only copied, and plays nothing
-- a line that wasn't meant for a field, such as `I: Am G :I`, since any colon but the two kinds above
-  can make one
+- a line that wasn't meant for a field, such as `I: Am G :I`, since a colon with a letter or a digit
+  before it can make one, unless it's directly between two digits
 
-**A heading's count has to be in figures, with an x.** Any x, X or × before or after a number is taken for one,
-with or without spaces between them, and is either obeyed or reported, as `[Chorus-2x]` is. An x or X
-that touches another letter is part of a word, so `[Mix 2]` is just a name. Words aren't read, so a
-section `[Chorus twice]` is played once, with no warning, and isn't one that `[Chorus]` can call.
+**A heading's count has to be in figures, with an x.** Any x, X or × before or after a number is taken
+for one, with or without spaces between them, and is either obeyed or reported, as `[Chorus-2x]` is. An
+x or X that touches another letter is part of a word, so `[Mix 2]` is just a name. Words aren't read,
+so a section `[Chorus twice]` is played once, with no warning, and isn't one that `[Chorus]` can call.
 `[Chorus 2 times]` and `[Chorus *2]` are only names too.
 
 **Nothing in a heading or a comment is played or transposed.** A heading is reported if its name would
