@@ -1,9 +1,5 @@
 # Notes
 
-## Open questions
-- Should a zero-width character, such as U+200B, be ignored as a byte order mark is? It isn't a Unicode
-  space, so it's kept. After the first heading's colon it makes a field, and the section is lost.
-
 ## Rules that must always hold
 1. The bars come out in the order that a band would play them, and no written bar is left out.
 2. Transposing moves every root and bass note by the same number of semitones, and changes nothing

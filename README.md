@@ -210,8 +210,12 @@ by the natural minor scale, so in Am, G is `7`, and `b7` is F#.
 **So could some letters.** `Go` and `Ebb` are chords. Sharps and flats straight after a letter belong to
 the root, so for Bb with a flat fifth, type `Bb(b5)`.
 
-**Only LF, CR LF and CR end a line.** A page break or a word processor's soft line break doesn't. Nor is
-a zero-width character, such as U+200B, one of Unicode's spaces.
+**Only LF, CR LF and CR end a line.** A page break or a word processor's soft line break doesn't.
+
+**A zero-width character is kept,** unless it's a byte order mark. One such as U+200B isn't a space, so
+if it follows the colon of `Verse x2:`, that line is a field. Before the first bar, the section and its
+count are then lost with no warning, and its bars are played once, in no section. After the first bar,
+the line is reported.
 
 ## What's proved
 

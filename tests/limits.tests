@@ -28,3 +28,10 @@ test "a flat straight after a letter is the root's" {
 test "a page break or a soft line break doesn't end a comment" {
   expect played("# horns{each("\u{b}", "\u{c}", "\u{2028}")}| F |\n| C |") == "C"
 }
+
+test "a zero-width space after a heading's colon makes a field" {
+  chart = Chart.read("Key: Am\nVerse x2:\u{200b}\n| Am | G |")
+  expect bars_of(chart) == "Am|G" and unfolded(chart).map(bar => bar.section) == ["", ""]
+  expect chart.in_key("Cm").write() == "Key: Cm\nVerse x2:\u{200b}\n| Cm | Bb |\n"
+  expect played("| Am |\nVerse x2:\u{200b}\n| G |") == "late_field at 2:1"
+}
