@@ -9,39 +9,37 @@
    and unfolds to the same bars and sections as the one it came from.
 5. An unmatched repeat or an unreachable ending is reported at its line and column.
 6. No file, however damaged, brings down the archive program.
-7. A line of chords is either played and transposed, or reported at its position, apart from the
-   limits that README.md gives.
-8. A count in a row or a heading is either obeyed or reported, and never ignored. This rule
-   doesn't cover fields.
-9. An ending, a line of chords or a key that's typed as a heading is reported at its position, apart
-   from the limits that README.md gives.
-10. Each problem keeps the value that C callers know it by.
-11. A call or a heading's count plays just its section's bars, as many times as it asks, or is
-    reported at its position. None is ignored.
-12. Reading takes time and memory in step with the text, however many bars its calls play.
-13. Rewriting with similes is never refused, however many bars the chart plays. It only turns bars into
-    `%`, never the first of a section or a repeat, or one that begins with a beat. It keeps every
-    position, row, sign and line, and renames no note or key.
-14. Rewriting with similes a second time changes nothing.
-15. Swapping a plain space for any Unicode space changes no answer.
+7. A line of chords is either played and transposed, or reported at its position. Chords, an ending or
+   a key that's typed as a heading is reported. README.md's limits are the only exceptions.
+8. A call, or a count in a row or a heading, is either obeyed or reported at its position, and never
+   ignored. A call or a heading's count plays just its section's bars, as many times as it asks.
+9. Each problem keeps the value that C callers know it by.
+10. Reading takes time and memory in step with the text, however many bars its calls play.
+11. Rewriting with similes is never refused, however many bars the chart plays, and doing it a second
+    time changes nothing. It only turns bars into `%`, never the first of a section or a repeat, or one
+    that begins with a beat. It keeps every position, row, sign and line, and renames no note or key.
+12. Swapping a plain space for any Unicode space, in a chart or in the key that's asked for, changes no
+    answer.
 
 ## Other rules
 Reading
 - Whatever isn't understood in a row is reported at its position, and never skipped.
-- Nested repeats, D.C., D.S. and coda signs are refused at their position. A `|:` that's still open at
-  the next `|:` is unmatched. A jump in a heading is reported at the heading's start.
+- Repeats can't be nested, so a `|:` that's still open at the next `|:` is unmatched.
 - A `:|` with no `|:` is unmatched, and never means "from the top".
 - A key is never guessed. A chart without one can be unfolded, but not transposed or numbered. A second
-  `Key:` line is refused.
+  `Key:` line is refused, whatever it says. A first that names no key is reported as that, even if it's
+  after the first bar.
 - Only one mistake is reported. One in the typing comes first, then a call with no section, then one
-  in how repeats and endings match, and then a call or a count that doesn't fit the repeats.
+  in how repeats and endings match, and then a call or a count that doesn't fit the repeats. But a call
+  between a repeat sign and its bar hides every other call, so only a mistake in the typing or the
+  signs comes before it.
+- A heading's name is checked for a badly typed count, a jump, chords and a key, in that order, and then
+  its count for being zero or too large. Each is reported at the heading's start.
 - A chart that would play 2^63 bars or more, with its calls and counts, is refused.
 - A column counts characters from 1, and a tab is one.
 - A bar doesn't run on from one line to the next. A blank bar is a mistake, but `:|` and the bar line
   after it count as one, and so do `|| |:`.
 - A field after the first bar is a mistake. The name of a field or a heading can't be blank.
-- A line that begins with `#` is a comment, unless it has a bar line and begins with a sharpened
-  number, as `#4dim | 5` and `##4 | 6m` do.
 - `Name:` is a heading if nothing follows it or the line has a bar line. So a field can't be empty,
   and `Side: A | B` is two bars.
 - The letters and digits that decide whether a colon makes a field or a heading may be of any script.
@@ -70,17 +68,17 @@ Endings
 
 Calls and counts
 - In a name, and before or inside a heading's count, a tab is a space.
-- The x of `x 2` may be X or ×. `2 x` and `(x 2)` are other counts, and are refused.
+- The x of `x 2` may be X or ×. `2 x` and `(x 2)` are other counts, and are refused. A count after
+  a `:|` can't have a space in it.
 - The name is judged without its count, so `[Am x2]` is a name and `[Am G x2]` is reported as chords.
 - In `[Chorus] x2 | C |` the count is in the row, and is reported where it stands.
 - `x1` is a count like any other. It's kept in a rewritten chart, and refused on part of a repeat.
 - A repeat sign belongs to its bar's section, even if a heading is typed between them. So a section
   holds a whole repeat if it has all of its bars. A call between a sign and its bar is inside the
-  repeat. It's reported before any other call, unless a sign is at fault.
+  repeat.
 - If calls and counts make too many bars, they're reported at the heading that takes the total over.
 
 Rewriting
-- Unicode spaces count as plain ones in the key that's asked for too.
 - A major chart goes only to a major key, and a minor one to a minor key.
 - How a note was typed doesn't affect its new spelling. Outside the scale, a root is a lowered degree
   (Db Eb Gb Ab Bb, in C), but a diminished chord's is a raised one, and a minor chord's is C#, Eb, F#,
@@ -95,10 +93,9 @@ Rewriting
   widen its column.
 
 Similes
-- A bar that's the same as the one written before it keeps its chords if a `%` there would stand for
-  other chords, by rule 4. That only happens at the start of an ending or straight after one. So
-  `|: C | F |1. G :|2. G |` and `|: C | F |1. G :| G |` stay as they are, but `|: C | G |1. G :|2. G |`
-  gives `|: C | G |1. % :|2. % |`.
+- A `%` can only stand for other chords than the bar written before it at the start of an ending, or
+  straight after one. A bar there gets a `%` if it's the same as both, so `|: C | G |1. G :|2. G |` gives
+  `|: C | G |1. % :|2. % |`, but `|: C | F |1. G :| G |` stays as it is.
 - A blank line, a comment, a double line or a `:|` between two bars doesn't stop a `%`. So
   `|: C | F :| F |` gives `|: C | F :| % |`.
 - A chord's quality is written as it was typed, so `C7♭9` isn't the same as `C7b9`.

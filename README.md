@@ -200,7 +200,8 @@ with 𝄋, 𝄌, D.C., D.S., Da Capo, Dal Segno, al Coda, al Fine or To Coda, in
 and `[DS]` are just names.
 
 **A comment needs no space after its `#`,** so a sharpened number can be taken for one, and the other
-way round. `#4dim 5` is a comment, since it has no bar line, and `#2nd time: | F |` is played.
+way round. A line that begins with `#` is a comment, unless it has a bar line and begins with a
+sharpened number, as `##4 | 6m` does. So `#4dim 5` is a comment, and `#2nd time: | F |` is played.
 
 **Some numbers could be read two ways,** and there's no warning. `45` is one chord, a power chord on 4.
 So are `2-5`, which is minor, and `4/4`, which has a bass note. `1.` at the start of a bar is an ending,
