@@ -1,7 +1,7 @@
 // A heading with no bars is a call, which plays a section again.
 
 import ../chord_chart { Chart }
-import ./helpers { played, played_lines, unfolded }
+import ./helpers { places_of, played, played_lines }
 
 test "a call plays its section with its repeats and endings" {
   expect played_lines(["[Verse] |: Am | G |1. F :|2. E7 |", "[Dub] |: C :| x3", "Verse:", "[Dub]"])
@@ -10,8 +10,7 @@ test "a call plays its section with its repeats and endings" {
 
 test "a called bar has the position of its written bar, and its section's own name" {
   chart = Chart.read("[Verse] | C |\n[Dub] | G |\n[VERSE]\n[Out] | F |")
-  expect unfolded(chart).map(bar => "{bar.section} {bar.at.line}:{bar.at.column}")
-    == ["Verse 1:11", "Dub 2:9", "Verse 1:11", "Out 4:9"]
+  expect places_of(chart) == ["Verse 1:11", "Dub 2:9", "Verse 1:11", "Out 4:9"]
 }
 
 test "names match whatever their capitals and spaces, and in no other way" {

@@ -1,8 +1,8 @@
 // A count is either obeyed or reported.
 
 import ../chord_chart { Chart }
-import ./drafts { Fillings, Parts, typed_in_full }
-import ./helpers { played, played_lines, unfolded }
+import ./drafts { Fillings, Parts, typed_in_full, with_mark_at_each_place }
+import ./helpers { played, played_lines, sections_of }
 
 fn with_heading(heading: Str) -> Text { "Key: Am\n{heading}\n| Am | G |\n" }
 
@@ -10,10 +10,10 @@ test "a count ends a heading's name, or is all that follows its bracket" {
   count = each("x2", "X2", "×2", "2x", "2X", "2×", "(x2)", "(2×)", "x02", "x 2", "X  2", "×\u{a0}2")
   for space in [" ", "  ", "\t", "\u{a0}"] {
     for heading in ["[Chorus{space}{count}]", "Chorus{space}{count}:", "[Chorus]{space}{count}"] {
-      bars = unfolded(Chart.read(with_heading(heading)))
-      expect bars.map(bar => bar.section) == ["Chorus", "Chorus", "Chorus", "Chorus"]
+      chart = Chart.read(with_heading(heading))
+      expect sections_of(chart) == ["Chorus", "Chorus", "Chorus", "Chorus"]
       expect played_lines(["[Chorus] | C |", heading]) == "C C C"
-      expect Chart.read(with_heading(heading)).write() == with_heading("[Chorus x2]")
+      expect chart.write() == with_heading("[Chorus x2]")
     }
   }
 }
@@ -71,7 +71,7 @@ test "a section after a repeat's last ending can have a count" {
 
 test "a number by a word with an x isn't a count" {
   name = each("Verse 2", "Mix 2", "Sax2", "2 Xylophones")
-  expect unfolded(Chart.read(with_heading("[{name}]"))).map(bar => bar.section) == [name, name]
+  expect sections_of(Chart.read(with_heading("[{name}]"))) == [name, name]
 }
 
 // What comes before or after a count. None has a number at its edge.
@@ -120,8 +120,8 @@ fn expect_count(text: Str, name: Str, count: Size) {
       continue
     }
 
-    bars = unfolded(Chart.read(with_heading(heading)))
-    expect bars.size == 2 * count and bars.all(bar => bar.section == name.replace("\u{a0}", " "))
+    expect sections_of(Chart.read(with_heading(heading)))
+      == List.filled(2 * count, name.replace("\u{a0}", " "))
   }
 }
 
@@ -148,11 +148,8 @@ test "a count is obeyed or reported, wherever it's put" (
 ) {
   source = typed_in_full(parts.first_items(2), fillings)
   without = Chart.read(source).played_count()
-  for at in 0..=source.size {
-    before = source.slice(0, at) else continue
-    is_in_comment = before.split('\n').last()?.starts_with("#") else false
-    if is_in_comment { continue }
-    chart = Chart.read("{before}{count.typed}{source[at..]}") catch _ { continue }
+  for marked in with_mark_at_each_place(source, count.typed) {
+    chart = Chart.read(marked) catch _ { continue }
     expect chart.played_count() > without
   }
 }

@@ -124,3 +124,15 @@ pub fn typed_in_full(parts: [Part], fillings: Fillings) -> Text {
 
   text
 }
+
+// Returns a copy of the text for each place that's outside a comment, with the mark put in there.
+pub fn with_mark_at_each_place(source: Str, mark: Str) -> List<Text> {
+  var texts = List<Text>()
+  for at in 0..=source.size {
+    before = source.slice(0, at) else continue
+    is_in_comment = before.split('\n').last()?.starts_with("#") else false
+    if not is_in_comment { texts.push("{before}{mark}{source[at..]}") }
+  }
+
+  texts
+}

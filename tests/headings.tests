@@ -2,7 +2,7 @@
 
 import ../chord_chart { Chart }
 import ./drafts { Parts, draft_of, typed }
-import ./helpers { bars_of, played, unfolded }
+import ./helpers { bars_of, played, sections_of }
 
 fn in_repeat(heading: Str) -> Text { "Key: Am\n|: Am | G |\n{heading} F :|\n[2.] E7 |" }
 
@@ -19,7 +19,7 @@ test "another heading in a repeat is a name" {
 test "verses can be numbered like endings" {
   chart = Chart.read("Key: Am\n[1.] |: Am | G :|\n[2.] | F |\n[Ending] | Am |")
   expect bars_of(chart) == "Am|G|Am|G|F|Am"
-  expect unfolded(chart).map(bar => bar.section) == ["1.", "1.", "1.", "1.", "2.", "Ending"]
+  expect sections_of(chart) == ["1.", "1.", "1.", "1.", "2.", "Ending"]
 }
 
 fn expect_ending(name: Str, is_ending: Bool) {
@@ -101,7 +101,7 @@ test "a key that's typed as a heading is reported" {
 
 fn expect_section(heading: Str, name: Str) {
   chart = Chart.read(between_bars(heading))
-  expect bars_of(chart) == "Am|G|F" and unfolded(chart).map(bar => bar.section) == ["", "", name]
+  expect bars_of(chart) == "Am|G|F" and sections_of(chart) == ["", "", name]
   expect played(chart.in_key("Cm").write()) == "Cm|Bb|Ab"
 }
 

@@ -13,16 +13,30 @@ pub fn bars_of(chart: Chart) -> Text {
   unfolded(chart).map(bar => bar.symbols.map(symbol => symbol.name()).join(" ")).join("|")
 }
 
+// Returns each played bar's section.
+pub fn sections_of(chart: Chart) -> List<Text> { unfolded(chart).map(bar => "{bar.section}") }
+
+// Returns each played bar's section and position, as in "Verse 3:4".
+pub fn places_of(chart: Chart) -> List<Text> {
+  unfolded(chart).map(bar => "{bar.section} {bar.at.line}:{bar.at.column}")
+}
+
 pub fn unfolded(chart: Chart) -> List<PlayedBar> { chart.unfold(100_000) else [] }
+
+// What's written for the chart has to have its bars, sections and key, and be written alike again.
+pub fn expect_read_back(chart: Chart) {
+  text = chart.write()
+  again = Chart.read(text)
+  expect bars_of(again) == bars_of(chart) and sections_of(again) == sections_of(chart)
+  expect again.key_name() == chart.key_name() and again.write() == text
+}
 
 // Returns where a chart's lines are refused, as `played` does, or else its bars with spaces between
 // them. A chart that's accepted has to read back to the same bars and sections.
 pub fn played_lines(lines: [Text]) -> Text {
   source = lines.join("\n")
   chart = Chart.read(source) catch _ { return played(source) }
-  again = Chart.read(chart.write())
-  expect bars_of(again) == bars_of(chart) and again.write() == chart.write()
-  expect unfolded(again).map(bar => bar.section) == unfolded(chart).map(bar => bar.section)
+  expect_read_back(chart)
   expect chart.played_count() == unfolded(chart).size
   bars_of(chart).replace("|", " ")
 }

@@ -1,8 +1,8 @@
 // A jump such as D.S. can't be followed, so it's reported. Ignoring it would leave out bars.
 
 import ../chord_chart { Chart }
-import ./drafts { Fillings, Parts, typed_in_full }
-import ./helpers { played, unfolded }
+import ./drafts { Fillings, Parts, typed_in_full, with_mark_at_each_place }
+import ./helpers { played, sections_of }
 
 test "a jump in a heading is reported" {
   heading = each("[D.C.]", "[D.S. al Coda]", "D.S. al Coda:", "[To Coda]", "[𝄋 Verse]")
@@ -11,7 +11,7 @@ test "a jump in a heading is reported" {
 
 test "a name that only looks like a jump is a section's" {
   name = each("Coda", "Fine", "D", "Bobby D's solo", "Ltd.Co", "D.Scott", "Real fine", "Into coda")
-  expect unfolded(Chart.read("[{name}]\n| C |")).map(bar => bar.section) == [name]
+  expect sections_of(Chart.read("[{name}]\n| C |")) == [name]
 }
 
 table Jump      | typed: Str {
@@ -29,10 +29,5 @@ table Jump      | typed: Str {
 
 test "a jump is reported, wherever it's put" (parts: Parts, fillings: Fillings, jump: Jump) {
   source = typed_in_full(parts.first_items(2), fillings)
-  for at in 0..=source.size {
-    before = source.slice(0, at) else continue
-    is_in_comment = before.split('\n').last()?.starts_with("#") else false
-    if is_in_comment { continue }
-    expect Chart.read("{before}{jump.typed}{source[at..]}") fails _
-  }
+  for marked in with_mark_at_each_place(source, jump.typed) { expect Chart.read(marked) fails _ }
 }

@@ -1,7 +1,7 @@
 // Guesses that README.md gives as limits, and that the owner wants left as they are.
 
 import ../chord_chart { Chart }
-import ./helpers { bars_of, played, unfolded }
+import ./helpers { bars_of, played, sections_of }
 
 test "a colon after a letter makes a field, even if it was meant for a repeat" {
   expect Chart.read("Key: Am\nI: Am G :I\n| F |").in_key("Cm").write()
@@ -10,7 +10,7 @@ test "a colon after a letter makes a field, even if it was meant for a repeat" {
 
 test "a count or a jump in another form is only a name" {
   name = each("Chorus 2 times", "Chorus *2", "DS")
-  expect unfolded(Chart.read("[{name}]\n| C |")).map(bar => bar.section) == [name]
+  expect sections_of(Chart.read("[{name}]\n| C |")) == [name]
 }
 
 test "a minor key's numbers go by the natural minor scale" {
@@ -31,7 +31,7 @@ test "a page break or a soft line break doesn't end a comment" {
 
 test "a zero-width space after a heading's colon makes a field" {
   chart = Chart.read("Key: Am\nVerse x2:\u{200b}\n| Am | G |")
-  expect bars_of(chart) == "Am|G" and unfolded(chart).map(bar => bar.section) == ["", ""]
+  expect bars_of(chart) == "Am|G" and sections_of(chart) == ["", ""]
   expect chart.in_key("Cm").write() == "Key: Cm\nVerse x2:\u{200b}\n| Cm | Bb |\n"
   expect played("| Am |\nVerse x2:\u{200b}\n| G |") == "late_field at 2:1"
 }

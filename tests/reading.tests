@@ -1,5 +1,5 @@
 import ../chord_chart { Chart }
-import ./helpers { bars_of, played, unfolded }
+import ./helpers { bars_of, played, sections_of, unfolded }
 
 test "bars are read with or without spaces and outer bar lines" {
   expect played(each("| C | F G7/B |", "|C|F G7/B|", "C | F\tG7/B", "|| C ||\n\n| F G7/B"))
@@ -41,8 +41,7 @@ test "what can't be read is reported where it is" {
 
 test "each bar knows its section" {
   chart = Chart.read("| C |\n[Intro]\n| F |\n\nVerse 1:\n| G | C |\n[ Dub ] | C |\nOut: F | C")
-  expect unfolded(chart).map(bar => bar.section)
-    == ["", "Intro", "Verse 1", "Verse 1", "Dub", "Out", "Out"]
+  expect sections_of(chart) == ["", "Intro", "Verse 1", "Verse 1", "Dub", "Out", "Out"]
 }
 
 test "fields and comments aren't bars" {

@@ -1,5 +1,5 @@
 import ../chord_chart { Chart }
-import ./helpers { played, unfolded }
+import ./helpers { played, sections_of }
 
 test "a repeat is played twice" {
   expect played(each("| C |: F | G :| A |", "C ||:F|G:|| A", "| C |:\n| F | G\n:| A"))
@@ -20,7 +20,7 @@ test "a count is how many times a repeat is played in all" {
 
 test "a repeat can span sections" {
   chart = Chart.read("[A]\n|: C |\n[B]\n| F :|")
-  expect unfolded(chart).map(bar => bar.section) == ["A", "B", "A", "B"]
+  expect sections_of(chart) == ["A", "B", "A", "B"]
 }
 
 test "an unmatched repeat is reported at its sign" {

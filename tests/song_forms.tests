@@ -1,7 +1,7 @@
 // The charts that came with the request for calls and counts.
 
 import ../chord_chart { Chart }
-import ./helpers { bars_of, played_lines, unfolded }
+import ./helpers { bars_of, places_of, played_lines }
 
 const song = """
   Key: Am
@@ -17,7 +17,7 @@ const song = """
 test "a verse and a chorus are typed once" {
   chart = Chart.read(song)
   expect bars_of(chart) == "Am|G|F|Am|G|E7|C|G/B|C|G/B|Am|G|F|Am|G|E7|C|G/B|C|G/B|C|G/B"
-  places = unfolded(chart).map(bar => "{bar.section} {bar.at.line}:{bar.at.column}")
+  places = places_of(chart)
   expect places[10] == "Verse 3:4" and places[21] == "Chorus 5:7"
   expect chart.played_count() == 22 and chart.unfold(21) is none and chart.unfold(22) is not none
 }

@@ -3,18 +3,17 @@
 import unicode
 import ../chord_chart { Chart }
 import ./drafts { Fillings, Parts, typed_in_full }
-import ./helpers { bars_of, played, unfolded }
+import ./helpers { bars_of, places_of, played, sections_of }
 
 test "an invisible space loses no section or count" {
-  bars = unfolded(Chart.read("Key: Am\nVerse x2:\u{a0}\n| Am | G |"))
-  expect bars.map(bar => bar.section) == ["Verse", "Verse", "Verse", "Verse"]
+  chart = Chart.read("Key: Am\nVerse x2:\u{a0}\n| Am | G |")
+  expect sections_of(chart) == ["Verse", "Verse", "Verse", "Verse"]
 }
 
 test "a no-break space or an em space takes one column" {
   chart = Chart.read("Key:⍽Am\n⍽\nVerse x2:⍽\n|⍽Am⍽|⍽G |".replace("⍽", each("\u{a0}", "\u{2003}")))
   expect bars_of(chart) == "Am|G|Am|G"
-  expect unfolded(chart).map(bar => "{bar.section} {bar.at.line}:{bar.at.column}")
-    == ["Verse 4:3", "Verse 4:8", "Verse 4:3", "Verse 4:8"]
+  expect places_of(chart) == ["Verse 4:3", "Verse 4:8", "Verse 4:3", "Verse 4:8"]
 }
 
 fn with_line(line: Str) -> Text { played("Key: Am\n{line.replace("⍽", "\u{a0}")}\n| Am |") }
@@ -54,10 +53,9 @@ test "each Unicode space is written as a plain one, and any other character is k
 // All that a caller can learn of a text.
 fn answers(source: Str) -> List<Text> {
   chart = Chart.read(source) catch _ { return [played(source)] }
-  places = unfolded(chart).map(bar => "{bar.section} {bar.at.line}:{bar.at.column}")
   moved = chart.in_key("Cm").write() catch refusal { "{refusal.name}" }
   numbered = chart.in_numbers().write() catch refusal { "{refusal.name}" }
-  places + [bars_of(chart), chart.write(), chart.with_similes().write(), moved, numbered]
+  places_of(chart) + [bars_of(chart), chart.write(), chart.with_similes().write(), moved, numbered]
 }
 
 type Picks = List<u8> where 1 <= it.size <= 12

@@ -1,7 +1,7 @@
 import ../chord_chart { Chart }
 import ../music/keys { Key, WrittenKey }
 import ./drafts { Fillings, Parts, typed_in_full }
-import ./helpers { bars_of, unfolded }
+import ./helpers { bars_of }
 
 const sample: [u8] = embed "../samples/harbour-street.txt"
 

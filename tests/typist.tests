@@ -4,7 +4,7 @@
 import ../chord_chart { Chart }
 import ./band { end_of_repeat, perform }
 import ./drafts { DraftBar, Parts, Pass, draft_of, plain_bar, typed_bar, without_mistakes }
-import ./helpers { played, unfolded }
+import ./helpers { played, sections_of, unfolded }
 
 type Name = verse | chorus | dub
 
@@ -102,13 +102,14 @@ fn expect_agreement(draft: [DraftBar], cues: [Cue]) {
 
   order = perform(full.map(((_, bar)) => bar)) else panic("the band got lost")
   expected = order.map(nth => full[nth].0)
-  sections = expected.map(index => cues.last_where(cue => cue.start <= index)?.name.name else "")
+  sections: List<Text> =
+    expected.map(index => cues.last_where(cue => cue.start <= index)?.name.name else "")
 
   chart = Chart.read(source)
   expect unfolded(chart).map(bar => bar.at.line) == expected.map(index => bar_lines[index])
-  expect unfolded(chart).map(bar => bar.section) == sections
+  expect sections_of(chart) == sections
   expect chart.played_count() == expected.size
-  expect unfolded(Chart.read(chart.write())).map(bar => bar.section) == sections
+  expect sections_of(Chart.read(chart.write())) == sections
 }
 
 type Places = List<(u8, Name, Pass?)> where it.size <= 6

@@ -1,6 +1,6 @@
 import ../chord_chart { Chart }
 import ./drafts { Fillings, Parts, typed_in_full }
-import ./helpers { bars_of, played, unfolded }
+import ./helpers { expect_read_back, played }
 
 fn rewritten(source: Str) -> Text { Chart.read(source).write() }
 
@@ -53,12 +53,7 @@ test "a bar that's wider than a page doesn't widen the others" {
 }
 
 test "what's written reads back as the same bars" (parts: Parts, fillings: Fillings) {
-  chart = Chart.read(typed_in_full(parts, fillings))
-  text = chart.write()
-  again = Chart.read(text)
-  expect bars_of(again) == bars_of(chart)
-  expect unfolded(again).map(bar => bar.section) == unfolded(chart).map(bar => bar.section)
-  expect again.write() == text
+  expect_read_back(Chart.read(typed_in_full(parts, fillings)))
 }
 
 test "the nth bar of every row ends in the same column" (parts: Parts, fillings: Fillings) {
@@ -86,15 +81,12 @@ test "any text that can be read can be rewritten" (picks: List<u8>) {
   source = picks.map(pick => scraps[Int(pick) % scraps.size]).join("")
 
   // Its starts are tried too, since most long texts have a mistake somewhere.
-  for size in 0..=min(source.size, 80) { expect_read_back("| N.C. " + source[..size]) }
+  for size in 0..=min(source.size, 80) { expect_refused_or_read_back("| N.C. " + source[..size]) }
 }
 
-fn expect_read_back(source: [u8]) {
+fn expect_refused_or_read_back(source: [u8]) {
   chart = Chart.read(source) catch _ { return }
-  again = Chart.read(chart.write())
-  expect bars_of(again) == bars_of(chart) and again.key_name() == chart.key_name()
-  expect unfolded(again).map(bar => bar.section) == unfolded(chart).map(bar => bar.section)
-  expect again.write() == chart.write()
+  expect_read_back(chart)
 }
 
 // What can't be seen, and what the reader of lines goes by.
@@ -127,7 +119,9 @@ test "an odd heading, field or comment reads back, or else is refused" {
   odd_scraps = odd_texts.map(text => copy text.bytes) + [spliced_mark]
   for a in odd_scraps {
     for b in odd_scraps {
-      for c in odd_scraps { expect_read_back(concat([before, a, b, c, after])) }
+      for c in odd_scraps {
+        expect_refused_or_read_back(concat([before, a, b, c, after]))
+      }
     }
   }
 }
