@@ -5,7 +5,7 @@ import ./helpers { places_of, played, played_lines }
 
 test "a call plays its section with its repeats and endings" {
   expect played_lines(["[Verse] |: Am | G |1. F :|2. E7 |", "[Dub] |: C :| x3", "Verse:", "[Dub]"])
-    == "Am G F Am G E7 C C C Am G F Am G E7 C C C"
+    == "Am|G|F|Am|G|E7|C|C|C|Am|G|F|Am|G|E7|C|C|C"
 }
 
 test "a called bar has the position of its written bar, and its section's own name" {
@@ -15,7 +15,7 @@ test "a called bar has the position of its written bar, and its section's own na
 
 test "names match whatever their capitals and spaces, and in no other way" {
   for name in ["thème 2", "THèME   2", " Thème\t2 ", "Thème\u{a0}2"] {
-    expect played_lines(["[Thème 2] | C |", "[{name}]"]) == "C C"
+    expect played_lines(["[Thème 2] | C |", "[{name}]"]) == "C|C"
   }
 
   for name in ["THÈME 2", "Theme 2", "Thème2", "Thème", "Thème 2.", "Thème 02"] {
@@ -25,7 +25,7 @@ test "names match whatever their capitals and spaces, and in no other way" {
 
 test "a call plays the nearest section above it" {
   expect played_lines(["[A] | C |", "[A]", "[B] | F |", "[A] | G |", "[A]", "[a]", "[A] | D |"])
-    == "C C F G G G D"
+    == "C|C|F|G|G|G|D"
 }
 
 test "a call with no section above it is refused" {
@@ -36,9 +36,9 @@ test "a call with no section above it is refused" {
 
 test "a % keeps its chords in a call, and after one copies the call's last bar" {
   expect played_lines(["[A] | C |", "[B] | % | G |", "[Solo] | D |", "[B]", "[Tag] | % |"])
-    == "C C G D C G G"
+    == "C|C|G|D|C|G|G"
   expect played_lines(["[A] | C |", "[B] | F |", "[A]", "[C] |: % | G :|", "[C]"])
-    == "C F C C G C G C G C G"
+    == "C|F|C|C|G|C|G|C|G|C|G"
 }
 
 test "a call inside a repeat is refused" {
@@ -52,11 +52,11 @@ test "a call inside a repeat is refused" {
 }
 
 test "a repeat reaches no further than its last sign" {
-  expect played_lines(["[A] | C |", "[B] |: F |1. G :|2. D |", "[A]"]) == "C F G F D C"
+  expect played_lines(["[A] | C |", "[B] |: F |1. G :|2. D |", "[A]"]) == "C|F|G|F|D|C"
   expect played_lines(["[A] | C |", "[B] |: F |1. G :|2. D |", "[A]", "[Tag] | % | E |", "[Tag]"])
-    == "C F G F D C C E C E"
+    == "C|F|G|F|D|C|C|E|C|E"
   expect played_lines(["[A] |: F |1. G :|2. D | E |", "[A]", "[B] | C |"])
-    == "F G F D E F G F D E C"
+    == "F|G|F|D|E|F|G|F|D|E|C"
 }
 
 test "a call between a repeat sign and its bar is inside the repeat" {
@@ -67,9 +67,9 @@ test "a call between a repeat sign and its bar is inside the repeat" {
 }
 
 test "a sign goes with its bar, wherever a section's heading is" {
-  expect played_lines(["[A] | C |:", "[B] | F :|", "[A]", "[B]"]) == "C F F C F F"
-  expect played_lines(["[A] |: C |", "[B] :| F |", "[A]", "[B]"]) == "C C F C C F"
-  expect played_lines(["[A] | C |", "[A] |:", "[B] | F :|"]) == "C C F F"
+  expect played_lines(["[A] | C |:", "[B] | F :|", "[A]", "[B]"]) == "C|F|F|C|F|F"
+  expect played_lines(["[A] |: C |", "[B] :| F |", "[A]", "[B]"]) == "C|C|F|C|C|F"
+  expect played_lines(["[A] | C |", "[A] |:", "[B] | F :|"]) == "C|C|F|F"
 }
 
 test "a call doesn't hide an unmatched repeat" {
@@ -81,9 +81,9 @@ test "a call doesn't hide an unmatched repeat" {
 
 test "a call plays part of a repeat once, and whole repeats in full" {
   expect played_lines(["[A] |: C |", "[B] | D :| E |: F :| G |: A |", "[C] | B :|", "[B]"])
-    == "C D C D E F F G A B A B D E F F G A"
+    == "C|D|C|D|E|F|F|G|A|B|A|B|D|E|F|F|G|A"
   expect played_lines(["[A] |: C |", "[B] | D | E |", "[C] |1. F :|2. G |", "[B]"])
-    == "C D E F C D E G D E"
+    == "C|D|E|F|C|D|E|G|D|E"
 }
 
 test "a call of part of a repeat is refused if it has a bar of an ending" {

@@ -12,7 +12,7 @@ test "a count ends a heading's name, or is all that follows its bracket" {
     for heading in ["[Chorus{space}{count}]", "Chorus{space}{count}:", "[Chorus]{space}{count}"] {
       chart = Chart.read(with_heading(heading))
       expect sections_of(chart) == ["Chorus", "Chorus", "Chorus", "Chorus"]
-      expect played_lines(["[Chorus] | C |", heading]) == "C C C"
+      expect played_lines(["[Chorus] | C |", heading]) == "C|C|C"
       expect chart.write() == with_heading("[Chorus x2]")
     }
   }
@@ -49,11 +49,11 @@ test "a heading's count can't be zero, or make too many bars" {
 
 test "a section with a count takes its repeats from their first pass each time" {
   expect played_lines(["| E |", "[A x2] | % |: C |1. F :|2. G | D |", "[B] | % |"])
-    == "E E C F C G D E C F C G D D"
+    == "E|E|C|F|C|G|D|E|C|F|C|G|D|D"
 }
 
 test "a call doesn't inherit its section's count, and x1 is kept" {
-  expect played_lines(["[A x3] | C |", "[B x1] | F |", "[A]", "[A x1]"]) == "C C C F C C"
+  expect played_lines(["[A x3] | C |", "[B x1] | F |", "[A]", "[A x1]"]) == "C|C|C|F|C|C"
   expect Chart.read("[A] 1x\n| C |\n[A (x1)]").write() == "[A x1]\n| C |\n[A x1]\n"
 }
 
@@ -66,7 +66,7 @@ test "a section that has only part of a repeat can't have a count" {
 }
 
 test "a section after a repeat's last ending can have a count" {
-  expect played_lines(["[A x2] |: C |1. F :|2. G |", "[B x2] | D |"]) == "C F C G C F C G D D"
+  expect played_lines(["[A x2] |: C |1. F :|2. G |", "[B x2] | D |"]) == "C|F|C|G|C|F|C|G|D|D"
 }
 
 test "a number by a word with an x isn't a count" {

@@ -1,13 +1,18 @@
 import ../chord_chart { Chart, PlayedBar }
 
-// Returns the bars as they're played, as in "C F|G", or else the mistake and its position.
+// Returns the bars as they're played, as in "C F|G", or else the mistake and its position. A chart
+// that's accepted has to count its bars rightly, and to read back.
 pub fn played(source: [u8]) -> Text {
   chart = Chart.read(source) catch mistake {
     return "{mistake.problem.name} at {mistake.at.line}:{mistake.at.column}"
   }
 
+  expect chart.played_count() == unfolded(chart).size
+  expect_read_back(chart)
   bars_of(chart)
 }
+
+pub fn played_lines(lines: [Text]) -> Text { played(lines.join("\n")) }
 
 pub fn bars_of(chart: Chart) -> Text {
   unfolded(chart).map(bar => bar.symbols.map(symbol => symbol.name()).join(" ")).join("|")
@@ -29,14 +34,4 @@ pub fn expect_read_back(chart: Chart) {
   again = Chart.read(text)
   expect bars_of(again) == bars_of(chart) and sections_of(again) == sections_of(chart)
   expect again.key_name() == chart.key_name() and again.write() == text
-}
-
-// Returns where a chart's lines are refused, as `played` does, or else its bars with spaces between
-// them. A chart that's accepted has to read back to the same bars and sections.
-pub fn played_lines(lines: [Text]) -> Text {
-  source = lines.join("\n")
-  chart = Chart.read(source) catch _ { return played(source) }
-  expect_read_back(chart)
-  expect chart.played_count() == unfolded(chart).size
-  bars_of(chart).replace("|", " ")
 }

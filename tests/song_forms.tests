@@ -45,13 +45,13 @@ test "the song stays as short in a new key or in numbers" {
 fn after_dub(last: Str) -> Text { played_lines(["[Verse 2] | C | F |", "[Dub] | G |", last]) }
 
 test after_dub {
-  "[Verse 2 x2]"   => "C F G C F C F"
-  "[Verse 2 2x]"   => "C F G C F C F"
-  "[Verse 2 (x2)]" => "C F G C F C F"
-  "[VERSE  2 x 2]" => "C F G C F C F"
-  "[Verse 2] ×2"   => "C F G C F C F"
-  "Verse 2 x2:"    => "C F G C F C F"
-  "Verse 2:"       => "C F G C F"
+  "[Verse 2 x2]"   => "C|F|G|C|F|C|F"
+  "[Verse 2 2x]"   => "C|F|G|C|F|C|F"
+  "[Verse 2 (x2)]" => "C|F|G|C|F|C|F"
+  "[VERSE  2 x 2]" => "C|F|G|C|F|C|F"
+  "[Verse 2] ×2"   => "C|F|G|C|F|C|F"
+  "Verse 2 x2:"    => "C|F|G|C|F|C|F"
+  "Verse 2:"       => "C|F|G|C|F"
   "[Verse]"        => "empty_section at 3:1"
   "[Dub x0]"       => "zero_count at 3:1"
   "[Dub-2x]"       => "bad_heading_count at 3:1"
@@ -66,7 +66,7 @@ test "chords with a count aren't a name" {
 }
 
 test "a name can be given to a second section" {
-  expect played_lines(["[A] | C |", "[B] | F |", "[A] | G |", "[B]", "[A x2]"]) == "C F G F G G"
+  expect played_lines(["[A] | C |", "[B] | F |", "[A] | G |", "[B]", "[A x2]"]) == "C|F|G|F|G|G"
 }
 
 fn under_one_repeat(chorus: Str, last: Str) -> Text {
@@ -75,10 +75,10 @@ fn under_one_repeat(chorus: Str, last: Str) -> Text {
 
 test "one repeat can cover a verse and a chorus" {
   expect under_one_repeat("[Chorus] | F | E7 :|", "[Chorus x2]")
-    == "Am G F E7 Am G F E7 Dm F E7 F E7"
+    == "Am|G|F|E7|Am|G|F|E7|Dm|F|E7|F|E7"
   expect under_one_repeat("[Chorus x2] | F | E7 :|", "[Chorus x2]") == "count_splits_repeat at 2:1"
   expect under_one_repeat("[Chorus] |1. F :|2. E7 |", "[Chorus x2]") == "called_ending at 4:1"
-  expect under_one_repeat("[Chorus] |1. F :|2. E7 |", "[Verse]") == "Am G F Am G E7 Dm Am G"
+  expect under_one_repeat("[Chorus] |1. F :|2. E7 |", "[Verse]") == "Am|G|F|Am|G|E7|Dm|Am|G"
 }
 
 test "counts multiply without being unfolded" {
