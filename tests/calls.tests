@@ -1,7 +1,46 @@
 // A heading with no bars is a call, which plays a section again.
 
 import ../chord_chart { Chart }
-import ./helpers { places_of, played, played_lines }
+import ./helpers { bars_of, places_of, played, played_lines }
+
+const song = """
+  Key: Am
+  [Verse]
+  |: Am | G |1. F :|2. E7 |
+  [Chorus x2]
+  | C | G/B |
+  [verse]
+  [Chorus] x3
+
+  """
+
+test "a verse and a chorus are typed once" {
+  chart = Chart.read(song)
+  expect bars_of(chart) == "Am|G|F|Am|G|E7|C|G/B|C|G/B|Am|G|F|Am|G|E7|C|G/B|C|G/B|C|G/B"
+  places = places_of(chart)
+  expect places[10] == "Verse 3:4" and places[21] == "Chorus 5:7"
+  expect chart.played_count() == 22 and chart.unfold(21) is none and chart.unfold(22) is not none
+}
+
+test "the song stays as short in a new key or in numbers" {
+  moved = Chart.read(song).in_key("Cm").write()
+  expected = """
+    Key: Cm
+    [Verse]
+    |: Cm | Bb   | 1. Ab :| 2. G7 |
+    [Chorus x2]
+    |  Eb | Bb/D |
+    [verse]
+    [Chorus x3]
+
+    """
+  expect moved == expected
+
+  numbered = Chart.read(song).in_numbers().write()
+  expect numbered.lines().filter(line => line.starts_with("["))
+    == ["[Verse]", "[Chorus x2]", "[verse]", "[Chorus x3]"]
+  expect Chart.read(moved).played_count() == 22 and Chart.read(numbered).played_count() == 22
+}
 
 test "a call plays its section with its repeats and endings" {
   expect played_lines(["[Verse] |: Am | G |1. F :|2. E7 |", "[Dub] |: C :| x3", "Verse:", "[Dub]"])
@@ -26,6 +65,7 @@ test "names match whatever their capitals and spaces, and in no other way" {
 test "a call plays the nearest section above it" {
   expect played_lines(["[A] | C |", "[A]", "[B] | F |", "[A] | G |", "[A]", "[a]", "[A] | D |"])
     == "C|C|F|G|G|G|D"
+  expect played_lines(["[A] | C |", "[B] | F |", "[A] | G |", "[B]", "[A x2]"]) == "C|F|G|F|G|G"
 }
 
 test "a call with no section above it is refused" {
@@ -93,6 +133,18 @@ test "a call of part of a repeat is refused if it has a bar of an ending" {
   }
 }
 
+fn under_one_repeat(chorus: Str, last: Str) -> Text {
+  played_lines(["[Verse] |: Am | G |", chorus, "[Dub] | Dm |", last])
+}
+
+test "one repeat can cover a verse and a chorus" {
+  expect under_one_repeat("[Chorus] | F | E7 :|", "[Chorus x2]")
+    == "Am|G|F|E7|Am|G|F|E7|Dm|F|E7|F|E7"
+  expect under_one_repeat("[Chorus x2] | F | E7 :|", "[Chorus x2]") == "count_splits_repeat at 2:1"
+  expect under_one_repeat("[Chorus] |1. F :|2. E7 |", "[Chorus x2]") == "called_ending at 4:1"
+  expect under_one_repeat("[Chorus] |1. F :|2. E7 |", "[Verse]") == "Am|G|F|Am|G|E7|Dm|Am|G"
+}
+
 test "a call is rewritten in its place, with its name as typed" {
   source = "Key: C\nVerse  1: | C |\n\n# again\nverse 1:\n\n[Out] | G |\n[ OUT ]\n# fade\n"
   expect Chart.read(source).in_key("D").write()
@@ -103,4 +155,8 @@ test "calls are counted without unfolding, up to 2^63 bars" {
   source = "[A] |: C :| x4000000000000000000\n[A]"
   expect Chart.read(source).played_count() == 8_000_000_000_000_000_000
   expect played("{source}\n[A]") == "too_many_bars at 3:1"
+
+  section = "[A] |: C :| x4000000000"
+  expect Chart.read("{section}\n[A x1000000000]").played_count() == 4_000_000_004_000_000_000
+  expect played("{section}\n[A x4000000000]") == "too_many_bars at 2:1"
 }

@@ -36,6 +36,26 @@ test "any other count in a heading is reported" {
   expect played(with_heading(heading)) == "bad_heading_count at 2:1"
 }
 
+// A call's count is typed as a section's is, even after a name that ends in a number.
+fn after_dub(last: Str) -> Text { played_lines(["[Verse 2] | C | F |", "[Dub] | G |", last]) }
+
+test after_dub {
+  "[Verse 2 x2]"   => "C|F|G|C|F|C|F"
+  "[Verse 2 2x]"   => "C|F|G|C|F|C|F"
+  "[Verse 2 (x2)]" => "C|F|G|C|F|C|F"
+  "[VERSE  2 x 2]" => "C|F|G|C|F|C|F"
+  "[Verse 2] ×2"   => "C|F|G|C|F|C|F"
+  "Verse 2 x2:"    => "C|F|G|C|F|C|F"
+  "Verse 2:"       => "C|F|G|C|F"
+  "[Verse]"        => "empty_section at 3:1"
+  "[Dub x0]"       => "zero_count at 3:1"
+  "[Dub-2x]"       => "bad_heading_count at 3:1"
+  "[Dub x2 x3]"    => "bad_heading_count at 3:1"
+  "[Dub x2] x3"    => "bad_heading_count at 3:1"
+  "[x2]"           => "bad_heading_count at 3:1"
+  "Dub: x2"        => "late_field at 3:1"
+}
+
 test "a count after chords that lack their bar lines isn't the heading's" {
   expect played(with_heading("[Intro] Am G x2")) == "unknown_line at 2:9"
 }

@@ -115,6 +115,7 @@ test "a single chord is a name, and so are chords or a key among other words" {
 }
 
 test "a heading's name is judged without its count" {
+  expect played("[Am G x2] | F |") == "chords_in_heading at 1:1"
   expect played(between_bars("[Am G x2]")) == "chords_in_heading at 3:1"
   expect played(between_bars("[Key: Bm x2]")) == "key_in_heading at 3:1"
   expect played(between_bars("[D.C. x2]")) == "unknown_symbol at 3:1"
