@@ -106,6 +106,11 @@ test "a call between a repeat sign and its bar is inside the repeat" {
   }
 }
 
+test "such a call is reported before an earlier one that has no section" {
+  expect played("[A] | C |\n[Z]\n[B] | G |:\n[A]\n[C] | F :|") == "call_in_repeat at 4:1"
+  expect played("[A] | C |\n[Z]\n[B] |: G |\n[A]\n[C] | F :|") == "empty_section at 2:1"
+}
+
 test "a sign goes with its bar, wherever a section's heading is" {
   expect played_lines(["[A] | C |:", "[B] | F :|", "[A]", "[B]"]) == "C|F|F|C|F|F"
   expect played_lines(["[A] |: C |", "[B] :| F |", "[A]", "[B]"]) == "C|C|F|C|C|F"

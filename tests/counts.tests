@@ -56,6 +56,11 @@ test after_dub {
   "Dub: x2"        => "late_field at 3:1"
 }
 
+test "a count can have a space in a heading, but not in a row" {
+  expect played("[Dub] | C |\n[Dub] x 3") == "C|C|C|C"
+  expect played("|: C :| x 3") == "unknown_symbol at 1:9"
+}
+
 test "a count after chords that lack their bar lines isn't the heading's" {
   expect played(with_heading("[Intro] Am G x2")) == "unknown_line at 2:9"
 }

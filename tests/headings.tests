@@ -22,6 +22,11 @@ test "verses can be numbered like endings" {
   expect sections_of(chart) == ["1.", "1.", "1.", "1.", "2.", "Ending"]
 }
 
+test "a numbered verse can be called, but in a repeat the call is taken for an ending" {
+  expect played("[1.] | C |\n[B] |: F | G :|\n[1.]") == "C|F|G|F|G|C"
+  expect played("[1.] | C |\n[B] |: F |\n[1.]\n[Tag] | G :|") == "bad_ending at 3:1"
+}
+
 fn expect_ending(name: Str, is_ending: Bool) {
   for heading in ["[{name}]", "{name}:", "[ {name.upper_ascii()} ]\n"] {
     expect played(in_repeat(heading))
@@ -121,6 +126,12 @@ test "a heading's name is judged without its count" {
   expect played(between_bars("[D.C. x2]")) == "unknown_symbol at 3:1"
   expect played(in_repeat("[1. x2]")) == "bad_ending at 3:1"
   expect played(between_bars("[Am x2]")) == "Am|G|F|F"
+}
+
+test "a heading's name is judged before its count's number, and for a count before a jump" {
+  expect played("[Am G x0] | C |") == "chords_in_heading at 1:1"
+  expect played("[D.S. x0] | C |") == "unknown_symbol at 1:1"
+  expect played("[D.S.-2x] | C |") == "bad_heading_count at 1:1"
 }
 
 // The reader of Key: lines is the judge here. In a chart that has a key, it refuses any other.

@@ -87,3 +87,14 @@ test "a chart has one key, before its bars" {
   expect played("Key: C\n| C |\nKey: D\n| D |") == "second_key at 3:1"
   expect played("| C |\nKey: D\n| D |") == "late_field at 2:1"
 }
+
+test "a Key: line is judged for being a second one, then for its key, and then for its place" {
+  expect played("Key: C\nKey: H\n| C |") == "second_key at 2:1"
+  expect played("| C |\nKey: H") == "unknown_key at 2:6"
+}
+
+test "Key only names a section if it's in brackets" {
+  expect played("Key: C | F |") == "unknown_key at 1:6"
+  expect played("Key:\n| C |") == "unknown_key at 1:5"
+  expect played("[Key] | C |") == "C" and sections_of(Chart.read("[Key] | C |")) == ["Key"]
+}

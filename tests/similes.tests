@@ -128,3 +128,29 @@ test "similes go with the other ways of rewriting, which add none" {
   expect chart.in_key("D").write() == "Key: D\n| A7 | A7 | D |\n"
   expect chart.in_numbers().write() == "Key: C\n| 5^7 | 5^7 | 1 |\n"
 }
+
+test "each rewritten text can be read, and rewritten in another way" {
+  source = """
+    Title: Studio Rock
+    Key: A#
+    [Verse] |: A# | A# |1. D#/G :|2. F7 ||
+    [Dub x2] | Cm7 | Cm7 |
+    verse:
+    """
+  shortened = Chart.read(source).with_similes().write()
+  numbered = Chart.read(shortened).in_numbers().write()
+  moved = Chart.read(numbered).in_key("G").write()
+  expected = """
+    Title: Studio Rock
+    Key: G
+    [Verse]
+    |: G   | % | 1. C/E :| 2. D7 ||
+    [Dub x2]
+    |  Am7 | % |
+    [verse]
+
+    """
+  expect shortened.lines()[1] == "Key: A#" and numbered.lines()[1] == "Key: Bb"
+  expect moved == expected
+  for text in [shortened, numbered, moved] { expect unfolded(Chart.read(text)).size == 16 }
+}

@@ -103,3 +103,19 @@ test "a space takes one column before damaged text, and part of a space is damag
   space = "{each(spaces[1..])}"
   expect played(concat(["|", space, "C", space.bytes[..space.size - 1]])) == "not_utf8 at 1:4"
 }
+
+test "a line separator parts the words of a heading or a field, but not those of a row" {
+  gap = each("\u{2028}", "\u{85}")
+  source = "[Verse{gap}1] | C |\n[Dub] | G |\n[verse 1{gap}x2]"
+  expect played(source) == "C|G|C|C"
+  expect Chart.read(source).write() == "[Verse{gap}1]\n| C |\n[Dub]\n| G |\n[verse 1 x2]\n"
+  expect played("Intro: Am{gap}G\n| C |") == "unknown_line at 1:8"
+  expect played("| Am{gap}G |") == "unknown_symbol at 1:3"
+}
+
+test "a line separator can be around a count or in a jump, and stays at the end of a name" {
+  gap = each("\u{2028}", "\u{85}")
+  expect played("[Dub] | C |\n[Dub]{gap}x{gap}{gap}2{gap}") == "C|C|C"
+  expect played("[Da{gap}Capo] | C |") == "unknown_symbol at 1:1"
+  expect Chart.read("[Dub{gap}\t x2] | C |").write() == "[Dub{gap} x2]\n| C |\n"
+}

@@ -39,6 +39,8 @@ test "a count ends its row" {
   expect rewritten("|: C :| 3x F | G") == "|: C :| x3\n|  F  | G |\n"
 }
 
+test "a count is written with no leading zero" { expect rewritten("|: C :| x03") == "|: C :| x3\n" }
+
 test "a repeat sign takes the place of a double line" {
   expect rewritten("| C || |: F :|") == "| C |: F :|\n"
 }
