@@ -2,7 +2,6 @@
 
 part proofs/calls
 
-import unicode
 import ./arrangement { Arrangement, Passage, are_played_before }
 import ./band { band_order, ending_over, is_inside_repeat, splits_at }
 import ./faults { has_mistake }
@@ -15,6 +14,7 @@ import ./song {
   is_direction, is_playable_song, last_section, order_with, plays_just, section_for, section_order,
   song_only_grows, song_order, splits_ending, start_of, whole_end, whole_start,
 }
+import ./spaces { with_single_spaces }
 
 pub fn arrange(sheet: Sheet) -> Arrangement fails Mistake {
   claim if succeeds { result.order() == song_order(sheet) }
@@ -110,7 +110,7 @@ fn plain_name(name: Str) -> Text {
   claim never panics
   claim terminates
 
-  unicode.words(name).join(" ").lower_ascii()
+  with_single_spaces(name).lower_ascii()
 }
 
 // Returns what a call would play for each heading. It's worked out once, however many calls ask.

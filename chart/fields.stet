@@ -1,7 +1,7 @@
 // Tells a line of chords that lacks its bar lines from a field, such as the title, or a heading.
 
-import unicode
 import ../music/chords { read_chord }
+import ./spaces { with_single_spaces }
 import ./tokens { count_digits, sign_of }
 
 // `other` is a beat, N.C., % or a count.
@@ -14,7 +14,7 @@ pub fn is_chord_list(text: Str) -> Bool {
   claim never panics
   claim terminates
 
-  spaced = unicode.words(text).join(" ")
+  spaced = with_single_spaces(text)
 
   // Below, a bass note passes for a beat and a chord, which only matters if its chord is alone.
   if read_chord(spaced.trim_chars(gaps)) is not none { return false }

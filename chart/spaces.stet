@@ -1,5 +1,19 @@
-// Turns each Unicode space (category Zs) into a plain one, so that no other code has to know them.
-// It works on bytes, since that's done before a line is known to be UTF-8.
+// A chart can have three kinds of white space, and each is handled in its own way.
+//
+// - Unicode's spaces (category Zs), such as the no-break space, are made plain before a line is
+//   read, so no other code meets them.
+// - Plain spaces, tabs and form feeds come between a row's tokens, and `trim` takes them off the
+//   ends of a line or a name.
+// - The vertical tab, U+0085, U+2028 and U+2029 are kept as they were typed. They don't part a
+//   row's tokens, and `trim` leaves them. But they do part the words of a heading or a field, which
+//   is why those are judged with `Char.is_space`, `unicode.trim` and `with_single_spaces`.
+//
+// A zero-width character isn't white space, though a name that has nothing else `is_blank`.
+
+import unicode
+
+// Returns a heading's or a field's words, with one plain space between them.
+pub fn with_single_spaces(text: Str) -> Text { unicode.words(text).join(" ") }
 
 // The size of the space, other than a plain one, whose UTF-8 ends with these bytes.
 table odd_space_size(first: u8?, second: u8?, last: u8) -> Size? {
@@ -15,6 +29,8 @@ pub spec fn has_plain_spaces(text: [u8]) -> Bool {
   every i, c in text { odd_space_size(text.get(i - 2), text.get(i - 1), c) is none }
 }
 
+// Turns each Unicode space into a plain one. It works on bytes, since that's done before a line is
+// known to be UTF-8.
 pub fn with_plain_spaces(text: [u8]) -> List<u8> {
   claim has_plain_spaces(result) and every c in result { c == ' ' or text.has(c) }
   claim if has_plain_spaces(text) { result == text }

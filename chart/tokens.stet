@@ -10,6 +10,7 @@ import ./layout {
 }
 import ./reader { could_be_name }
 import ./sheet { Symbol }
+import ./spaces { with_single_spaces }
 
 // One or more strokes, with a colon on the side where there's a repeat.
 pub data BarLine { closes: Bool, is_double: Bool, opens: Bool }
@@ -216,7 +217,7 @@ pub fn looks_like_ending(name: Str) -> Bool {
 }
 
 fn has_any_phrase(name: Str, phrases: [Text]) -> Bool {
-  chars = unicode.words(name).join(" ").lower_ascii().char_list()
+  chars = with_single_spaces(name).lower_ascii().char_list()
   phrases.any(phrase => has_phrase(chars, phrase.char_list()))
 }
 
