@@ -1,8 +1,9 @@
 // Tells a line of chords that lacks its bar lines from a field, such as the title, or a heading.
 
 import ../music/chords { read_chord }
+import ./counts { count_digits }
 import ./spaces { with_single_spaces }
-import ./tokens { count_digits, sign_of }
+import ./tokens { sign_of }
 
 // `other` is a beat, N.C., % or a count.
 type Item = chord | other

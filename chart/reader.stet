@@ -8,6 +8,7 @@ part proofs/writable, proofs/words, proofs/rows, proofs/lines, proofs/headings
 import ../music/chords { Chord, chord_is_one_word, chord_reads_back, read_chord }
 import ../music/keys { WrittenKey, key_reads_back, read_key }
 import ../music/notes { read_note }
+import ./counts { count_digits, has_count, lone_count_digits, split_count, split_count_reads_back }
 import ./excerpt { Excerpt }
 import ./fields { is_chord_list }
 import ./form { Times }
@@ -26,10 +27,9 @@ import ./sheet {
 import ./song { same_entries_in }
 import ./spaces { has_plain_spaces, with_plain_spaces }
 import ./tokens {
-  BarLine, are_tokens, bar_line_of, count_digits, count_reads_back, has_count, has_jump,
-  heading_count_digits, is_bar_line, is_ending_mark, is_in_bar, is_mark, is_plain_word,
-  is_stray_colon, is_token, looks_like_ending, next_token, sign_of, split_count,
-  split_count_reads_back, word_is_in_bar,
+  BarLine, are_tokens, bar_line_of, count_reads_back, has_jump, is_bar_line, is_ending_mark,
+  is_in_bar, is_mark, is_plain_word, is_stray_colon, is_token, looks_like_ending, next_token,
+  sign_of, word_is_in_bar,
 }
 
 // A repeat is open from its first bar to its first :|. It's `under_ending` if that part has had a
@@ -227,7 +227,7 @@ fn Reader.read_labeled_line(edit self, label: Label, line: Excerpt) fails Mistak
     @sheet.key = key
     @bar.add_above(:key)
   } else if is_bracketed or rest.text.is_empty() or rest.text.has('|') {
-    count = heading_count_digits(rest.text)
+    count = lone_count_digits(rest.text)
     @add_heading(read_heading(name, count, line.at))
     if count is none and not rest.text.is_empty() {
       if is_miswritten_count(rest.text) {

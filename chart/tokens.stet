@@ -3,12 +3,12 @@
 part proofs/tokens
 
 import unicode
+import ./counts { count_digits, is_letter, written_count_is_read }
 import ./excerpt { Excerpt }
 import ./layout {
   are_numbers, decimal_is_digits, has_row_bytes, is_word, space_parts_words, spaces_add_no_word,
   word_is_one, words_of,
 }
-import ./reader { could_be_name }
 import ./sheet { Symbol }
 import ./spaces { with_single_spaces }
 
@@ -97,93 +97,6 @@ pub table sign_of(word: Str) -> Symbol? {
   else                    => none
 }
 
-// Returns the digits of a count, which is typed as x3, 3x or (x3). In a field it may be `x 3`.
-pub fn count_digits(word: Str) -> Str? {
-  bare = word.strip_prefix("(")?.strip_suffix(")") else word
-  for sign in ["x", "X", "×"] {
-    if (bare.strip_prefix(sign) else bare.strip_suffix(sign))?.trim() is some(digits)
-        and not digits.is_empty()
-        and digits.bytes.all(c => c.is_digit()) {
-      return digits
-    }
-  }
-
-  none
-}
-
-// Returns the digits of a heading's count, which is typed as after a :|, or as `x 3`.
-pub fn heading_count_digits(text: Str) -> Str? {
-  claim never panics
-  claim terminates
-
-  claim if text.is_empty() { result is none }
-
-  match unicode.words(text) {
-    [word] => count_digits(word)
-    [sign, digits] if is_spaced_count(sign, digits) => digits
-    else => none
-  }
-}
-
-// Returns what comes before a count that ends the text after a space, and the count's digits.
-pub fn split_count(text: Str) -> (Str, Str)? {
-  claim never panics
-  claim terminates
-  claim if result is some((name, _)) and could_be_name(text) { could_be_name(name) }
-
-  (before, word) = try cut_at_last_space(text)
-  if count_digits(word) is some(digits) { return (before.trim(), digits) }
-  (name, sign) = try cut_at_last_space(unicode.trim(before))
-  if is_spaced_count(sign, word) { (name.trim(), word) } else { none }
-}
-
-fn is_spaced_count(sign: Str, digits: Str) -> Bool {
-  sign is "x" | "X" | "×" and not digits.is_empty() and digits.bytes.all(c => c.is_digit())
-}
-
-fn cut_at_last_space(text: Str) -> (Str, Str)? {
-  claim if result is some((before, _)) {
-    before.size <= text.size and before == text[..before.size]
-  }
-
-  claim every space in 0..text.size {
-    if is_last_space(text, space) {
-      result is some((before, word)) and before == text[..space] and word == text[space + 1..]
-    }
-  }
-
-  for at in reverse 0..text.size {
-    invariant every space in at..text.size { not is_last_space(text, space) }
-
-    if text.bytes.decode_char(at) is some((c, size)) and c.is_space() {
-      return (try text.slice(0, at), try text.slice(at + size, text.size))
-    }
-  }
-
-  none
-}
-
-// Looks for a count anywhere in a heading's name, as in `Chorus-2x` or `Chorus (x 2)`.
-pub fn has_count(name: Str) -> Bool {
-  claim never panics
-  claim terminates
-
-  chars = name.char_list()
-  for index, c in chars {
-    if c is not 'x' | 'X' | '×' { continue }
-    (before, after) = (chars[..index], chars[index + 1..])
-
-    // The x of `Mix 2` is part of a word, which × never is.
-    if c != '×' and (is_letter(before.last()) or is_letter(after.first())) { continue }
-    if before.last_where(other => not other.is_space()) is some('0'..='9')
-        or after.first_where(other => not other.is_space()) is some('0'..='9') {
-      return true
-    }
-  }
-
-  false
-}
-
 // Tests for a colon that ends no name, since it's a timing's, as in 0:15, or a sign's, as in ‖:.
 pub fn is_stray_colon(before: Str, after: Str) -> Bool {
   claim never panics
@@ -236,5 +149,3 @@ fn has_phrase(chars: [Char], phrase: [Char]) -> Bool {
 }
 
 fn is_digit(neighbor: Char?) -> Bool { neighbor is some(c) and unicode.is_digit(c) }
-
-fn is_letter(neighbor: Char?) -> Bool { neighbor is some(c) and unicode.is_letter(c) }

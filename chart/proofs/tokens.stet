@@ -70,18 +70,6 @@ pub proof fn count_reads_back(count: Int, word: Str) {
   claim bar_line_of(word) is none
     and count_digits(word) is some(digits)
     and digits == decimal(count)
-}
 
-// Only visible ASCII comes after this space.
-spec fn is_last_space(text: [u8], space: Int) -> Bool {
-  text.get(space) == ' ' and every at in space + 1..text.size { text[at] is '!'..='~' }
-}
-
-pub proof fn split_count_reads_back(name: Str, count: Int, text: Str) {
-  require count >= 0 and name.trim() == name and text == name.bytes + " x" + decimal(count)
-  claim split_count(text) is some((own, digits)) and own == name and digits == decimal(count)
-
-  prove is_last_space(text, name.size)
-
-  if cut_at_last_space(text) is some((before, word)) { count_reads_back(count, word) }
+  written_count_is_read(count, word)
 }
