@@ -3,20 +3,22 @@
 // Each claim about `every page` is a step in the proof that a written chart reads back. It says
 // that if the text was written for that sheet, the reader keeps pace with it and refuses nothing.
 
-part proofs/writable, proofs/words, proofs/rows, proofs/lines, proofs/headings
+part proofs/writable, proofs/words, proofs/rows, proofs/reader, proofs/headings
 
 import ../music/chords { Chord, chord_is_one_word, chord_reads_back, read_chord }
 import ../music/keys { WrittenKey, key_reads_back, read_key }
-import ../music/notes { read_note }
 import ./counts { count_digits, has_count, lone_count_digits, split_count, split_count_reads_back }
 import ./excerpt { Excerpt }
-import ./fields { is_chord_list }
 import ./form { Times }
 import ./layout {
   Progress, advance, are_digits, are_numbers, bar_words, count_words, decimal_is_digits, ends_row,
   heading_words, is_written, line_after, lines_above, mark_word, opening_of, progress_of,
   range_is_numbers, range_word, ranges_are_numbers, row_end, row_words, shown, shown_are_writable,
   sign_words, words_after, words_of,
+}
+import ./lines {
+  Label, has_jump, has_key_label, is_chord_list, is_comment, is_miswritten_count, looks_like_ending,
+  read_heading, split_label,
 }
 import ./mistakes { Mistake, Position }
 import ./repeats { find_form }
@@ -27,9 +29,8 @@ import ./sheet {
 import ./song { same_entries_in }
 import ./spaces { has_plain_spaces, with_plain_spaces }
 import ./tokens {
-  BarLine, are_tokens, bar_line_of, count_reads_back, has_jump, is_bar_line, is_ending_mark,
-  is_in_bar, is_mark, is_plain_word, is_stray_colon, is_token, looks_like_ending, next_token,
-  sign_of, word_is_in_bar,
+  BarLine, are_tokens, bar_line_of, count_reads_back, is_bar_line, is_ending_mark, is_in_bar,
+  is_mark, is_plain_word, is_token, next_token, sign_of, word_is_in_bar,
 }
 
 // A repeat is open from its first bar to its first :|. It's `under_ending` if that part has had a
@@ -172,43 +173,6 @@ fn Reader.read_line(edit self, line: Excerpt) fails Mistake {
   }
 }
 
-// A row in numbers may begin with a chord such as #4dim.
-fn is_comment(line: Str) -> Bool {
-  line.starts_with("#") and not (read_note(line) is not none and line.has('|'))
-}
-
-// A line that begins with `[name]` or `name:`.
-type Label { name: Str, is_bracketed: Bool, rest: Excerpt }
-
-fn Label.is_key(self) -> Bool {
-  not @is_bracketed and @name.bytes.equals_no_case_ascii("key")
-}
-
-fn has_key_label(text: Str) -> Bool {
-  split_label(Excerpt.of_line(text, 1)) is some(label) and label.is_key()
-}
-
-const not_in_field_names = ascii_set("|[]")
-
-fn split_label(line: Excerpt) -> Label? {
-  claim never panics
-  claim terminates
-
-  if line.text.strip_prefix("[") is some(inside) {
-    (name, after) = inside.cut(']')
-    if after is none or name.trim().is_blank() or name.has('|') { return none }
-    return Label { name: name.trim(), is_bracketed: true, rest: line.skip(name.size + 2).trim() }
-  }
-
-  (name, after) = line.text.cut(':')
-  if name.trim().is_blank() or name.bytes.find_in(not_in_field_names) is not none { return none }
-
-  // In `C F:|`, the colon is a repeat sign's.
-  if (try after).starts_with("|") { return none }
-  if is_stray_colon(name, try after) { return none }
-  Label { name: name.trim(), is_bracketed: false, rest: line.skip(name.size + 1).trim() }
-}
-
 fn Reader.read_labeled_line(edit self, label: Label, line: Excerpt) fails Mistake {
   proved require is_line(line.text) and split_label(line) is some(own) and identical(own, label)
   claim every page: Sheet {
@@ -247,41 +211,6 @@ fn Reader.read_labeled_line(edit self, label: Label, line: Excerpt) fails Mistak
 // Among the bars, a line such as `Chorus: as before` is a direction, which can't be followed.
 fn Reader.refuse_late_field(self, at: Position) fails Mistake {
   if not @sheet.bars.is_empty() { fail Mistake { problem: :late_field, at } }
-}
-
-// In `[Dub] x2 x3` it's the heading that's at fault, but `[Intro] C F x2` is a row with no bar
-// lines.
-fn is_miswritten_count(after_bracket: Str) -> Bool {
-  not after_bracket.has('|') and has_count(after_bracket) and not is_chord_list(after_bracket)
-}
-
-fn read_heading(text: Str, count_after_bracket: Str?, at: Position) -> Heading fails Mistake {
-  proved require is_line(text) and not (text.is_blank() or text.has(']') or text.has('|'))
-  claim if succeeds { is_writable_heading(result) }
-  claim every own: Heading {
-    if is_text_of(text, own) and count_after_bracket is none {
-      succeeds and result.name == own.name and result.times == own.times
-    }
-  }
-
-  var name = text, count = count_after_bracket
-  if count is none and split_count(text) is some((before, digits)) {
-    (name, count) = (before, digits)
-  }
-
-  // Otherwise [Chorus-2x] would be played once, and [D.C.] played straight through.
-  if name.is_blank() or has_count(name) { fail Mistake { problem: :bad_heading_count, at } }
-  if has_jump(name) { fail Mistake { problem: :unknown_symbol, at } }
-
-  // Otherwise [Am G] and [Key: Bm] would stay in the old key.
-  if is_chord_list(name) { fail Mistake { problem: :chords_in_heading, at } }
-  if has_key_label(name) { fail Mistake { problem: :key_in_heading, at } }
-
-  digits = count else return Heading { at, name }
-
-  // Every section has a bar, so a count that's too large to read makes too many.
-  number = digits.bytes.parse_digits(10) else fail Mistake { problem: :too_many_bars, at }
-  Heading { at, name, times: Times.of(number) else fail Mistake { problem: :zero_count, at } }
 }
 
 fn Reader.add_heading(edit self, take heading: Heading) {

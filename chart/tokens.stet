@@ -2,15 +2,13 @@
 
 part proofs/tokens
 
-import unicode
-import ./counts { count_digits, is_letter, written_count_is_read }
+import ./counts { count_digits, written_count_is_read }
 import ./excerpt { Excerpt }
 import ./layout {
   are_numbers, decimal_is_digits, has_row_bytes, is_word, space_parts_words, spaces_add_no_word,
   word_is_one, words_of,
 }
 import ./sheet { Symbol }
-import ./spaces { with_single_spaces }
 
 // One or more strokes, with a colon on the side where there's a repeat.
 pub data BarLine { closes: Bool, is_double: Bool, opens: Bool }
@@ -96,56 +94,3 @@ pub table sign_of(word: Str) -> Symbol? {
   "N.C." or "N.C" or "NC" => :no_chord
   else                    => none
 }
-
-// Tests for a colon that ends no name, since it's a timing's, as in 0:15, or a sign's, as in ‖:.
-pub fn is_stray_colon(before: Str, after: Str) -> Bool {
-  claim never panics
-  claim terminates
-
-  var left = before, right = after
-  (is_digit(left.next_back()) and is_digit(right.next_char()))
-    or not before.chars.any(c => is_letter(c) or is_digit(c))
-}
-
-const jumps: List<Text> = ["d.c", "d.s", "da capo", "dal segno", "al coda", "al fine", "to coda"]
-
-// Looks for a jump anywhere in a heading's name. `Coda` by itself only names a section.
-pub fn has_jump(name: Str) -> Bool {
-  claim never panics
-  claim terminates
-
-  name.contains("𝄋") or name.contains("𝄌") or has_any_phrase(name, jumps)
-}
-
-const ending_phrases: List<Text> = ["ending", "1st time", "first time"]
-
-// Tests for a heading's name such as `1.` or `First ending`.
-pub fn looks_like_ending(name: Str) -> Bool {
-  claim never panics
-  claim terminates
-
-  chars = name.char_list()
-  (chars.any(c => unicode.is_digit(c)) and not chars.any(c => unicode.is_letter(c)))
-    or has_any_phrase(name, ending_phrases)
-}
-
-fn has_any_phrase(name: Str, phrases: [Text]) -> Bool {
-  chars = with_single_spaces(name).lower_ascii().char_list()
-  phrases.any(phrase => has_phrase(chars, phrase.char_list()))
-}
-
-// A phrase doesn't count inside a longer word or number, as in `real fine` or `21st time`.
-fn has_phrase(chars: [Char], phrase: [Char]) -> Bool {
-  for start in 0..chars.size {
-    if chars[start..].starts_with(phrase)
-        and not is_letter(chars.get(start - 1))
-        and not is_letter(chars.get(start + phrase.size))
-        and not (is_digit(chars.get(start - 1)) and is_digit(phrase.first())) {
-      return true
-    }
-  }
-
-  false
-}
-
-fn is_digit(neighbor: Char?) -> Bool { neighbor is some(c) and unicode.is_digit(c) }

@@ -65,7 +65,7 @@ pub spec fn could_be_name(text: [u8]) -> Bool {
   is_clean(text) and is_trimmed(text) and not (text.has(']') or text.has('|'))
 }
 
-spec fn is_writable_heading(heading: Heading) -> Bool {
+pub spec fn is_writable_heading(heading: Heading) -> Bool {
   is_heading_name(heading.name) and (heading.times is not none or split_count(heading.name) is none)
 }
 

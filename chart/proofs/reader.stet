@@ -31,7 +31,7 @@ spec fn is_key_line(line: Excerpt, key: WrittenKey?) -> Bool {
 }
 
 // The text between a heading's brackets is taken for its name and its count.
-spec fn is_text_of(text: Str, heading: Heading) -> Bool {
+pub spec fn is_text_of(text: Str, heading: Heading) -> Bool {
   is_heading_name(heading.name) and match (split_count(text), heading.times) {
     (none, none) => text == heading.name
     (some((name, digits)), some(times)) =>
