@@ -1,36 +1,97 @@
 // Decides what a typed line is: a comment, a field, the key, a heading or a row of bars.
 
+part proofs/lines
+
 import unicode
 import ../music/chords { read_chord }
+import ../music/keys { WrittenKey, key_reads_back, read_key }
 import ../music/notes { read_note }
-import ./counts { count_digits, has_count, is_letter, split_count }
+import ./counts {
+  count_digits, has_count, is_letter, lone_count_digits, split_count, split_count_reads_back,
+}
 import ./excerpt { Excerpt }
 import ./form { Times }
+import ./layout { heading_words, line_text }
 import ./mistakes { Mistake, Position }
-import ./reader { is_line, is_text_of, is_writable_heading }
+import ./reader { could_be_name, is_clean, is_line, is_trimmed, number_reads_again }
 import ./sheet { Heading }
 import ./spaces { with_single_spaces }
 import ./tokens { sign_of }
+
+// A key's line has the key's name, and a heading's may have a row after it.
+pub type LineKind = blank | comment | field | key(Excerpt) | heading(Heading, Excerpt?) | row
+
+// It goes by the line alone. Whether a line of that kind can stand there is for the reader to say.
+pub fn kind_of(line: Excerpt) -> LineKind fails Mistake {
+  proved require is_clean(line.text) and is_trimmed(line.text)
+  claim if succeeds { result.is_writable(line.text) }
+
+  // Each line that the library writes is taken for what it is.
+  claim if line.text.is_empty() { succeeds and result is :blank }
+  claim if is_comment(line.text) { succeeds and result is :comment }
+  claim if is_field(line.text) { succeeds and result is :field }
+  claim if line.text.starts_with("|") { succeeds and result is :row }
+  claim every key: WrittenKey {
+    if line.text == line_text(:key, key) {
+      succeeds and result is :key(name) and read_key(name.text) == key
+    }
+  } by {
+    key_line_is_read(line, key)
+  }
+
+  claim every own: Heading {
+    if is_writable_heading(own) and line.text == line_text(:heading(own), none) {
+      succeeds
+        and result is :heading(heading, none)
+        and heading == Heading { at: line.at, name: own.name, times: own.times }
+    }
+  } by {
+    heading_line_is_read(line, own)
+  }
+
+  if line.text.is_empty() { return :blank }
+  if is_comment(line.text) { return :comment }
+  label = split_label(line) else {
+    require_bar_line(line)
+    return :row
+  }
+
+  rest = label.rest
+  if label.is_key() { return :key(rest) }
+  if label.is_heading() { return read_heading_line(label, line.at) }
+  if is_chord_list(rest.text) { fail Mistake { problem: :unknown_line, at: rest.at } }
+  :field
+}
+
+fn require_bar_line(row: Excerpt) fails Mistake {
+  if not row.text.has('|') { fail Mistake { problem: :unknown_line, at: row.at } }
+}
 
 // A row in numbers may begin with a chord such as #4dim.
 pub fn is_comment(line: Str) -> Bool {
   line.starts_with("#") and not (read_note(line) is not none and line.has('|'))
 }
 
-// A line that begins with `[name]` or `name:`.
-pub data Label { name: Str, is_bracketed: Bool, rest: Excerpt }
+// Labels
 
-pub fn Label.is_key(self) -> Bool {
+// A line that begins with `[name]` or `name:`.
+type Label { name: Str, is_bracketed: Bool, rest: Excerpt }
+
+fn Label.is_key(self) -> Bool {
   not @is_bracketed and @name.bytes.equals_no_case_ascii("key")
 }
 
-pub fn has_key_label(text: Str) -> Bool {
+fn Label.is_heading(self) -> Bool {
+  @is_bracketed or @rest.text.is_empty() or @rest.text.has('|')
+}
+
+fn has_key_label(text: Str) -> Bool {
   split_label(Excerpt.of_line(text, 1)) is some(label) and label.is_key()
 }
 
 const not_in_field_names = ascii_set("|[]")
 
-pub fn split_label(line: Excerpt) -> Label? {
+fn split_label(line: Excerpt) -> Label? {
   claim never panics
   claim terminates
 
@@ -50,7 +111,7 @@ pub fn split_label(line: Excerpt) -> Label? {
 }
 
 // Tests for a colon that ends no name, since it's a timing's, as in 0:15, or a sign's, as in ‖:.
-pub fn is_stray_colon(before: Str, after: Str) -> Bool {
+fn is_stray_colon(before: Str, after: Str) -> Bool {
   claim never panics
   claim terminates
 
@@ -61,13 +122,26 @@ pub fn is_stray_colon(before: Str, after: Str) -> Bool {
 
 // Headings
 
+// What follows a heading's label is nothing, its count or a row.
+fn read_heading_line(label: Label, at: Position) -> LineKind fails Mistake {
+  proved require could_be_name(label.name) and not label.name.is_blank()
+
+  rest = label.rest
+  count = lone_count_digits(rest.text)
+  heading = read_heading(label.name, count, at)
+  if count is not none or rest.text.is_empty() { return :heading(heading, none) }
+  if is_miswritten_count(rest.text) { fail Mistake { problem: :bad_heading_count, at } }
+  require_bar_line(rest)
+  :heading(heading, rest)
+}
+
 // In `[Dub] x2 x3` it's the heading that's at fault, but `[Intro] C F x2` is a row with no bar
 // lines.
-pub fn is_miswritten_count(after_bracket: Str) -> Bool {
+fn is_miswritten_count(after_bracket: Str) -> Bool {
   not after_bracket.has('|') and has_count(after_bracket) and not is_chord_list(after_bracket)
 }
 
-pub fn read_heading(text: Str, count_after_bracket: Str?, at: Position) -> Heading fails Mistake {
+fn read_heading(text: Str, count_after_bracket: Str?, at: Position) -> Heading fails Mistake {
   proved require is_line(text) and not (text.is_blank() or text.has(']') or text.has('|'))
   claim if succeeds { is_writable_heading(result) }
   claim every own: Heading {
@@ -99,7 +173,7 @@ pub fn read_heading(text: Str, count_after_bracket: Str?, at: Position) -> Headi
 const jumps: List<Text> = ["d.c", "d.s", "da capo", "dal segno", "al coda", "al fine", "to coda"]
 
 // Looks for a jump anywhere in a heading's name. `Coda` by itself only names a section.
-pub fn has_jump(name: Str) -> Bool {
+fn has_jump(name: Str) -> Bool {
   claim never panics
   claim terminates
 
@@ -147,7 +221,7 @@ type Item = chord | other
 const gaps = ascii_set(" ,-")
 
 // As a field, `Intro: C F x4` would be neither played nor transposed. `Side: A` is fine.
-pub fn is_chord_list(text: Str) -> Bool {
+fn is_chord_list(text: Str) -> Bool {
   claim never panics
   claim terminates
 

@@ -6,20 +6,17 @@
 part proofs/writable, proofs/words, proofs/rows, proofs/reader, proofs/headings
 
 import ../music/chords { Chord, chord_is_one_word, chord_reads_back, read_chord }
-import ../music/keys { WrittenKey, key_reads_back, read_key }
-import ./counts { count_digits, has_count, lone_count_digits, split_count, split_count_reads_back }
+import ../music/keys { WrittenKey, read_key }
+import ./counts { count_digits }
 import ./excerpt { Excerpt }
 import ./form { Times }
 import ./layout {
   Progress, advance, are_digits, are_numbers, bar_words, count_words, decimal_is_digits, ends_row,
-  heading_words, is_written, line_after, lines_above, mark_word, opening_of, progress_of,
+  is_written, line_after, line_text, lines_above, mark_word, opening_of, progress_of,
   range_is_numbers, range_word, ranges_are_numbers, row_end, row_words, shown, shown_are_writable,
   sign_words, words_after, words_of,
 }
-import ./lines {
-  Label, has_jump, has_key_label, is_chord_list, is_comment, is_miswritten_count, looks_like_ending,
-  read_heading, split_label,
-}
+import ./lines { is_comment, is_field, is_writable_heading, kind_of, looks_like_ending }
 import ./mistakes { Mistake, Position }
 import ./repeats { find_form }
 import ./sheet {
@@ -162,50 +159,34 @@ fn Reader.read_line(edit self, line: Excerpt) fails Mistake {
     line_is_taken(self, page, line)
   }
 
-  if line.text.is_empty() {
-    @bar.add_above(:blank)
-  } else if is_comment(line.text) {
-    @bar.add_above(:remark(line.text))
-  } else if split_label(line) is some(label) {
-    @read_labeled_line(label, line)
-  } else {
-    @read_row(line)
+  match take kind_of(line) {
+    :blank => @bar.add_above(:blank)
+    :comment => @bar.add_above(:remark(line.text))
+    :field => {
+      @refuse_late_field(line.at)
+      @bar.add_above(:remark(line.text))
+    }
+    :key(name) => @add_key(name, line.at)
+    :heading(heading, row) => {
+      @add_heading(heading)
+      if row is some(bars) { @read_row(bars) }
+    }
+    :row => @read_row(line)
+  }
+
+  prove every page: Sheet {
+    if (old self).takes_line(page, line) and (old self).next_line(page) is some(next) {
+      @has_added_line(old self, next, page.key)
+    }
   }
 }
 
-fn Reader.read_labeled_line(edit self, label: Label, line: Excerpt) fails Mistake {
-  proved require is_line(line.text) and split_label(line) is some(own) and identical(own, label)
-  claim every page: Sheet {
-    if (old self).takes_line(page, line)
-        and not is_comment(line.text)
-        and (old self).next_line(page) is some(next) {
-      succeeds and @has_added_line(old self, next, page.key)
-    }
-  }
-
-  Label { name, is_bracketed, rest } = label
-  if label.is_key() {
-    if @sheet.key is not none { fail Mistake { problem: :second_key, at: line.at } }
-    key = read_key(rest.text) else fail Mistake { problem: :unknown_key, at: rest.at }
-    @refuse_late_field(line.at)
-    @sheet.key = key
-    @bar.add_above(:key)
-  } else if is_bracketed or rest.text.is_empty() or rest.text.has('|') {
-    count = lone_count_digits(rest.text)
-    @add_heading(read_heading(name, count, line.at))
-    if count is none and not rest.text.is_empty() {
-      if is_miswritten_count(rest.text) {
-        fail Mistake { problem: :bad_heading_count, at: line.at }
-      }
-
-      @read_row(rest)
-    }
-  } else if is_chord_list(rest.text) {
-    fail Mistake { problem: :unknown_line, at: rest.at }
-  } else {
-    @refuse_late_field(line.at)
-    @bar.add_above(:remark(line.text))
-  }
+fn Reader.add_key(edit self, name: Excerpt, at: Position) fails Mistake {
+  if @sheet.key is not none { fail Mistake { problem: :second_key, at } }
+  key = read_key(name.text) else fail Mistake { problem: :unknown_key, at: name.at }
+  @refuse_late_field(at)
+  @sheet.key = key
+  @bar.add_above(:key)
 }
 
 // Among the bars, a line such as `Chorus: as before` is a direction, which can't be followed.
@@ -246,8 +227,6 @@ fn Reader.read_row(edit self, row: Excerpt) fails Mistake {
         and @bar.above.is_empty()
     }
   }
-
-  if not row.text.has('|') { fail Mistake { problem: :unknown_line, at: row.at } }
 
   @bar.starts_row = true
   var last_line: LastLine = none, rest = row

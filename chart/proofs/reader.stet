@@ -22,76 +22,15 @@ spec fn Reader.next_line(self, page: Sheet) -> Line? {
   shown(lines_above(page, @sheet.bars.size)).get(shown(@bar.above).size)
 }
 
-spec fn is_key_line(line: Excerpt, key: WrittenKey?) -> Bool {
-  split_label(line) is some(label)
-    and not label.is_bracketed
-    and label.name.bytes.equals_no_case_ascii("key")
-    and key is some(known)
-    and read_key(label.rest.text) == known
-}
-
-// The text between a heading's brackets is taken for its name and its count.
-pub spec fn is_text_of(text: Str, heading: Heading) -> Bool {
-  is_heading_name(heading.name) and match (split_count(text), heading.times) {
-    (none, none) => text == heading.name
-    (some((name, digits)), some(times)) =>
-      name == heading.name and digits.bytes.parse_digits(10) == times
-    else => false
-  }
-}
-
-spec fn is_heading_line(line: Excerpt, heading: Heading) -> Bool {
-  split_label(line) is some(label)
-    and label.is_bracketed
-    and label.rest.text.is_empty()
-    and is_text_of(label.name, heading)
-}
-
-// The line is taken for the one that comes next on the page, and isn't refused.
+// The line is the one that comes next on the page, and can stand where the reader is.
 spec fn Reader.takes_line(self, page: Sheet, line: Excerpt) -> Bool {
-  next = @next_line(page)
-    else return not is_comment(line.text)
-      and split_label(line) is none
-      and @expects_row(page, line.text)
-  match next {
+  next = @next_line(page) else return line.text.starts_with("|") and @expects_row(page, line.text)
+  line.text == line_text(next, page.key) and match next {
     :blank => false
-    :remark(text) =>
-      line.text == text and (is_comment(text) or (@sheet.bars.is_empty() and is_field(text)))
-    :heading(heading) => not is_comment(line.text)
-      and is_heading_line(line, heading)
-      and @enclosed is :nothing
-      and @bar.opens is none
-    :key => not is_comment(line.text)
-      and is_key_line(line, page.key)
-      and @sheet.key is none
-      and @sheet.bars.is_empty()
-  }
-}
-
-proof fn key_line_is_read(line: Excerpt, key: WrittenKey) {
-  require line.text == "Key: " + key.text()
-  claim is_key_line(line, key)
-
-  cut_join("Key", ':', " " + key.text())
-  prove (" " + key.text()).trim() == key.text()
-  if split_label(line) is some(label) {
-    prove label.name == "Key" and label.rest.text == key.text()
-    key_reads_back(key, label.rest.text)
-  }
-}
-
-proof fn heading_line_is_read(line: Excerpt, heading: Heading) {
-  require is_writable_heading(heading) and line.text == "[" + heading_words(heading) + "]"
-  claim is_heading_line(line, heading)
-
-  words = heading_words(heading)
-  if heading.times is some(times) { number_reads_again(times) }
-  prove heading.name.trim() == heading.name
-  prove words.trim() == words and not words.has(']') and not words.has('|')
-  cut_join(words, ']', [])
-  if split_label(line) is some(label) {
-    prove label.name == words
-    if heading.times is some(times) { split_count_reads_back(heading.name, times, label.name) }
+    :remark(text) => is_comment(text) or (@sheet.bars.is_empty() and is_field(text))
+    :heading(heading) =>
+      is_writable_heading(heading) and @enclosed is :nothing and @bar.opens is none
+    :key => page.key is not none and @sheet.key is none and @sheet.bars.is_empty()
   }
 }
 
@@ -105,8 +44,6 @@ proof fn line_is_taken(reader: Reader, page: Sheet, line: Excerpt) {
     shown_are_writable(lines_above(page, index), index == 0)
     prove lines[..done.size] == done and lines[done.size] == next
     prove done.has(:key) == reader.bar.above.has(:key)
-    if next is :heading(heading) { heading_line_is_read(line, heading) }
-    if next is :key and page.key is some(key) { key_line_is_read(line, key) }
   } else {
     bar_has_tokens(page, index)
     row_has_tokens(page, index)

@@ -2,7 +2,7 @@
 
 part of reader
 
-proof fn number_reads_again(number: Times) {
+pub proof fn number_reads_again(number: Times) {
   claim are_digits(decimal(number)) and decimal(number).parse_digits(10) == number
 }
 

@@ -52,7 +52,7 @@ pub spec fn is_clean(text: [u8]) -> Bool {
   }
 }
 
-spec fn is_trimmed(text: [u8]) -> Bool {
+pub spec fn is_trimmed(text: [u8]) -> Bool {
   text.is_empty() or not (text[0].is_space() or text[text.size - 1].is_space())
 }
 
@@ -63,25 +63,6 @@ pub spec fn is_line(text: [u8]) -> Bool {
 // It could be written between a heading's brackets.
 pub spec fn could_be_name(text: [u8]) -> Bool {
   is_clean(text) and is_trimmed(text) and not (text.has(']') or text.has('|'))
-}
-
-pub spec fn is_writable_heading(heading: Heading) -> Bool {
-  is_heading_name(heading.name) and (heading.times is not none or split_count(heading.name) is none)
-}
-
-spec fn is_heading_name(name: Str) -> Bool {
-  opaque
-  is_line(name)
-    and not (name.is_blank() or name.has(']') or name.has('|'))
-    and not (has_count(name) or has_jump(name) or is_chord_list(name) or has_key_label(name))
-}
-
-spec fn is_field(text: Str) -> Bool {
-  opaque
-  split_label(Excerpt.of_line(text, 1)) is some(label)
-    and not (label.is_bracketed or label.name.bytes.equals_no_case_ascii("key"))
-    and not (label.rest.text.is_empty() or label.rest.text.has('|'))
-    and not is_chord_list(label.rest.text)
 }
 
 // Rewriting a sheet's chords, all in letters or all in numbers, leaves it writable.
