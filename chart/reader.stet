@@ -8,6 +8,7 @@ part proofs/writable, proofs/words, proofs/rows, proofs/reader, proofs/headings
 import ../music/chords { Chord, chord_is_one_word, chord_reads_back, read_chord }
 import ../music/keys { WrittenKey, read_key }
 import ./counts { count_digits }
+import ./encoding { byte_order_mark, decode, normalize }
 import ./excerpt { Excerpt }
 import ./form { Times }
 import ./layout {
@@ -64,8 +65,6 @@ type Reader {
   claim have_chords_in(@sheet.bars, @has_numbers) and has_chords_in(@bar, @has_numbers)
   claim @bar.closes is none and @repeat.stage() == stage_in(@bar, stage_after(@sheet.bars))
 
-const byte_order_mark = "\u{feff}"
-
 pub fn read_sheet(source: [u8]) -> Sheet fails Mistake {
   claim if succeeds { is_writable(result) }
 
@@ -74,7 +73,7 @@ pub fn read_sheet(source: [u8]) -> Sheet fails Mistake {
     if is_writable(page) and is_written(source, page) { succeeds and is_copy_of(result, page) }
   }
 
-  content = source.replace(byte_order_mark, "").replace("\r\n", "\n").replace("\r", "\n")
+  content = normalize(source)
   proof nothing_is_taken_out(source)
   spec lines = source.parts('\n')
 
@@ -106,21 +105,6 @@ pub fn read_sheet(source: [u8]) -> Sheet fails Mistake {
   }
 
   reader.finish()
-}
-
-fn decode(bytes: [u8], line: Int) -> Excerpt fails Mistake {
-  claim succeeds == (is_utf8(bytes) and not bytes.contains(byte_order_mark))
-  claim if succeeds { result.text == bytes }
-
-  // A mark that's left was made by taking another out of the middle of it, so the file is damaged.
-  // If it were kept, it would be written out, and then dropped when that's read.
-  unspliced = bytes.first_items(bytes.find_bytes(byte_order_mark) else bytes.size)
-  if unspliced.size == bytes.size and bytes.utf8() is some(text) {
-    return Excerpt.of_line(text, line)
-  }
-
-  valid_part = bytes.first_items(unspliced.find_invalid_utf8() else unspliced.size).utf8_lossy()
-  fail Mistake { problem: :not_utf8, at: Position { line, column: valid_part.char_count() + 1 } }
 }
 
 fn Reader.finish(take self) -> Sheet fails Mistake {
