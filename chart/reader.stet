@@ -3,7 +3,7 @@
 // Each claim about `every page` is a step in the proof that a written chart reads back. It says
 // that if the text was written for that sheet, the reader keeps pace with it and refuses nothing.
 
-part proofs/writable, proofs/words, proofs/rows, proofs/reader, proofs/headings
+part proofs/writable, proofs/words, proofs/rows, proofs/reader, proofs/false_endings
 
 import ../music/chords { Chord, chord_is_one_word, chord_reads_back, read_chord }
 import ../music/keys { WrittenKey, read_key }
@@ -31,11 +31,6 @@ import ./tokens {
   is_mark, is_plain_word, is_token, next_token, sign_of, word_is_in_bar,
 }
 
-// A repeat is open from its first bar to its first :|. It's `under_ending` if that part has had a
-// heading that looks like an ending. The heading is refused at the :|, since without one it's the
-// |: that's at fault.
-type Repeat = closed | open | under_ending(Position)
-
 // A heading that stands between a repeat sign and that sign's bar. If no bar comes before the next
 // heading, it's a call inside the repeat, which the bars alone wouldn't show.
 type Enclosed = nothing | heading(Position) | call(Position)
@@ -53,7 +48,6 @@ type Reader {
   bar: Bar = Bar {},
 
   enclosed: Enclosed = :nothing,
-  repeat: Repeat = :closed,
 
   // This is none until the first chord.
   has_numbers: Bool? = none,
@@ -63,7 +57,7 @@ type Reader {
   claim have_writable_lines(@sheet.bars) and has_writable_lines(@bar, @sheet.bars.is_empty())
   claim (@sheet.key is not none) == (@sheet.bars.first() else @bar).above.has(:key)
   claim have_chords_in(@sheet.bars, @has_numbers) and has_chords_in(@bar, @has_numbers)
-  claim @bar.closes is none and @repeat.stage() == stage_in(@bar, stage_after(@sheet.bars))
+  claim @bar.closes is none and stage_after(@sheet.bars) is not :refused
 
 pub fn read_sheet(source: [u8]) -> Sheet fails Mistake {
   claim if succeeds { is_writable(result) }
@@ -182,7 +176,6 @@ fn Reader.add_heading(edit self, take heading: Heading) {
   proved require is_writable_heading(heading)
 
   @enclosed = @enclosed.after_heading(if @bar.opens is none { none } else { heading.at })
-  if @repeat is :open and looks_like_ending(heading.name) { @repeat = :under_ending(heading.at) }
   @bar.add_above(:heading(heading))
 }
 
@@ -245,11 +238,7 @@ fn Reader.read_token(edit self, token: Excerpt, edit last_line: LastLine) fails 
   }
 
   if bar_line_of(token.text) is some(line) {
-    if last_line is some((before, at)) and is_bar_between(before, line) {
-      fail Mistake { problem: :empty_bar, at }
-    }
-
-    @read_bar_line(line, token)
+    @read_bar_line(line, token, last_line)
     last_line = (line, token.at)
   } else if count_digits(token.text) is some(digits) {
     if not (last_line is some((before, _)) and before.closes and not before.opens) {
@@ -269,22 +258,33 @@ fn is_bar_between(first: BarLine, second: BarLine) -> Bool {
   not (first.closes or (first.is_double and second.opens))
 }
 
-fn Reader.read_bar_line(edit self, line: BarLine, token: Excerpt) fails Mistake {
+fn Reader.read_bar_line(edit self, line: BarLine, token: Excerpt, last_line: LastLine)
+    fails Mistake {
+  proved require bar_line_of(token.text) == line
+  claim every page: Sheet {
+    if (old self).expects(page, last_line, token.text) {
+      succeeds and is_step(page, old self, last_line, self, (line, token.at))
+    }
+  }
+
+  prove every page: Sheet {
+    if @expects(page, last_line, token.text) { @is_due(page, @due(page, last_line), token.text) }
+  } by {
+    word_is_due(self, page, last_line, token.text)
+  }
+
+  prove every page: Sheet {
+    if @expects(page, last_line, token.text) and line.closes { not @has_false_ending() }
+  }
+
+  if last_line is some((before, before_at)) and is_bar_between(before, line) {
+    fail Mistake { problem: :empty_bar, at: before_at }
+  }
+
   at = token.at
   @end_bar()
   @refuse_empty_ending()
-  if line.closes {
-    if @bar.opens is some(open_at) { fail Mistake { problem: :empty_bar, at: open_at } }
-    edit bar = @sheet.bars.last() else fail Mistake { problem: :unopened_repeat, at }
-    if bar.closes is not none { fail Mistake { problem: :unopened_repeat, at } }
-
-    // Otherwise the bars under [1.] would be played on every pass.
-    if @repeat is :under_ending(heading) { fail Mistake { problem: :bad_ending, at: heading } }
-    @enclosed = @enclosed.after_close(@bar.above)
-    bar.closes = RepeatEnd { at }
-  }
-
-  if line.closes or line.opens { @repeat = :closed }
+  if line.closes { @close_last_bar(at) }
 
   if line.opens {
     if @bar.opens is some(open_at) { fail Mistake { problem: :unclosed_repeat, at: open_at } }
@@ -294,6 +294,53 @@ fn Reader.read_bar_line(edit self, line: BarLine, token: Excerpt) fails Mistake 
   } else if line.is_double and edit @sheet.bars.last() is some(bar) {
     bar.has_double_line = true
   }
+}
+
+// A :| closes the last bar, even if headings have been read since.
+fn Reader.close_last_bar(edit self, at: Position) fails Mistake {
+  if @bar.opens is some(open_at) { fail Mistake { problem: :empty_bar, at: open_at } }
+  if @sheet.bars.is_empty() or @sheet.bars.last()?.closes is not none {
+    fail Mistake { problem: :unopened_repeat, at }
+  }
+
+  // Otherwise the bars under [1.] would be played on every pass. It isn't refused any sooner, since
+  // without a :| it's the |: that's at fault.
+  if find_false_ending(@sheet.bars, @bar.above) is some(heading) {
+    fail Mistake { problem: :bad_ending, at: heading }
+  }
+
+  @enclosed = @enclosed.after_close(@bar.above)
+  @sheet.bars[@sheet.bars.size - 1].closes = RepeatEnd { at }
+}
+
+// If the last repeat has had no :|, returns the first heading after its first bar that looks like
+// an ending. It only looks back to the nearest repeat sign, so no bar is looked at twice.
+fn find_false_ending(bars: [Bar], below: [Line]) -> Position? {
+  proved require stage_after(bars) is not :refused
+  claim (result is not none) == is_under_ending(stage_after(bars), has_ending_heading(below))
+
+  var first = find_ending_heading(below)
+  for index, bar in reverse bars {
+    invariant stage_after(bars[..index]) is not :refused
+    invariant is_under_ending(stage_after(bars[..index]), first is not none)
+      == is_under_ending(stage_after(bars), has_ending_heading(below))
+
+    if bar.closes is not none { return none }
+    if bar.opens is not none { return first }
+    first = find_ending_heading(bar.above) else first
+  }
+
+  none
+}
+
+fn find_ending_heading(lines: [Line]) -> Position? {
+  claim (result is not none) == has_ending_heading(lines)
+
+  for line in lines {
+    if line is :heading(heading) and looks_like_ending(heading.name) { return heading.at }
+  }
+
+  none
 }
 
 fn Reader.read_count(edit self, digits: Str, at: Position) fails Mistake {
@@ -357,8 +404,9 @@ fn read_range(range: Str) -> Passes? {
 fn read_times(digits: Str) -> Times? { Times.of(try digits.bytes.parse_digits(10)) }
 
 fn Reader.end_bar(edit self) {
+  claim @has_false_ending() == (old self).has_false_ending()
+
   if @bar.is_empty() { return }
-  if @bar.opens is not none { @repeat = :open }
   @sheet.bars.push(replace(edit @bar, Bar {}))
   if @enclosed is :heading(_) { @enclosed = :nothing }
 }

@@ -148,10 +148,10 @@ spec fn Reader.is_due(self, page: Sheet, due: Due, word: Str) -> Bool {
   index = @sheet.bars.size
   is_in_a_bar = bar_line_of(word) is none and count_digits(word) is none
   match due {
-    :first_line => word == "|" + opening_of(page.bars, index)
+    :first_line => word == "|" + opening_of(page.bars, index) and not word.starts_with(":")
     :next_line => word == line_after(page.bars, index)
       and not @bar.is_empty()
-      and (page.bars.get(index)?.closes is none or @repeat is not :under_ending(_))
+      and not (word.starts_with(":") and @has_false_ending())
     :count => bar_line_of(word) is none
       and page.bars.get(index - 1)?.closes?.times is some(times)
       and count_digits(word) is some(digits)

@@ -2,21 +2,26 @@
 
 part of reader
 
-// The reader's `Repeat`, worked out from the bars alone. It's `refused` from a :| that's under a
-// heading that looks like an ending.
+// A repeat is `open` from its first bar to its first :|. It's `under_ending` once that part has had
+// a heading that looks like an ending, and the chart is `refused` if a :| comes then.
 type Stage = closed | open | under_ending | refused
 
-spec fn Repeat.stage(self) -> Stage {
-  match self {
-    :closed => :closed
-    :open => :open
-    :under_ending(_) => :under_ending
-  }
+spec fn is_under_ending(stage: Stage, has_ending_below: Bool) -> Bool {
+  stage is :under_ending or (stage is :open and has_ending_below)
 }
 
+// A :| would be refused here.
+spec fn Reader.has_false_ending(self) -> Bool {
+  @bar.opens is none and is_under_ending(stage_after(@sheet.bars), has_ending_heading(@bar.above))
+}
+
+// For claims, which take it to be none if the call runs out of memory.
+fn known_as_ending(name: Str) -> Bool? { looks_like_ending(name) }
+
 spec fn has_ending_heading(lines: [Line]) -> Bool {
+  opaque
   any line in lines {
-    line is :heading(heading) and looks_like_ending(heading.name)
+    line is :heading(heading) and known_as_ending(heading.name) == true
   }
 }
 
@@ -75,7 +80,7 @@ proof fn close_is_accepted(reader: Reader, page: Sheet) {
     and shown(reader.bar.above) == shown(own.above)
     and (reader.bar.opens is none) == (own.opens is none)
 
-  claim page.bars[index].closes is none or reader.repeat is not :under_ending(_)
+  claim page.bars[index].closes is none or not reader.has_false_ending()
 
   same_stage(reader.sheet.bars, page.bars[..index])
   refusal_lasts(page.bars, index + 1)
