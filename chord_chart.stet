@@ -19,8 +19,8 @@ import ./chart/reader {
 import ./chart/sheet { Bar, Sheet, Symbol, only_chords_differ, outline_of, section_of }
 import ./chart/similes { add_similes, has_added_similes, similes_change_no_sound, symbols_at }
 import ./chart/song {
-  are_same_song, has_heading_mistake, is_playable_song, plays_just, signs_and_headings_decide_song,
-  song_order, song_plays_every_bar,
+  are_same_song, has_enclosed_call, has_heading_mistake, is_playable_song, no_call_is_enclosed,
+  plays_just, signs_and_headings_decide_song, song_order, song_plays_every_bar,
 }
 import ./chart/spaces { with_plain_spaces }
 import ./chart/writer { write_sheet }
@@ -67,7 +67,7 @@ export fn Chart.read(source: [u8]) -> Chart fails Mistake {
   // has too many bars to count. The mistake is one that it has, at the position that was read for
   // that sign or heading.
   claim if read_sheet(source) returns page {
-    succeeds == is_playable_song(page)
+    succeeds == (is_playable_song(page) and not has_enclosed_call(page))
       and (if succeeds { result.sheet == page })
       and if fails mistake {
         has_mistake(page.bars, mistake) or has_heading_mistake(page.bars, outline_of(page), mistake)
@@ -89,6 +89,7 @@ export fn Chart.read(source: [u8]) -> Chart fails Mistake {
     signs_and_headings_decide_song(sheet, page)
   }
 
+  proof no_call_is_enclosed(sheet)
   arrangement = arrange(sheet)
   proof band_starts_at_top(sheet.bars)
   proof song_plays_every_bar(sheet.bars, outline_of(sheet), outline_of(sheet).size)

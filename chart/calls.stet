@@ -1,4 +1,5 @@
-// Works out what a chart's calls and its headings' counts play. A call is a heading with no bars.
+// Works out what a chart's calls and its headings' counts play, and reports each one that can't be
+// played. A call is a heading with no bars.
 
 part proofs/calls
 
@@ -6,20 +7,21 @@ import ./arrangement { Arrangement, Passage, are_played_before }
 import ./band { band_order, ending_over, is_inside_repeat, splits_at }
 import ./faults { has_mistake }
 import ./form { Span, first_place, order_has_played_bars, repeated }
-import ./mistakes { Mistake }
+import ./mistakes { Mistake, Position }
 import ./repeats { Seam, are_seams, find_form }
 import ./sheet { Bar, Entry, Heading, Sheet, is_outline, outline_of }
 import ./song {
-  added_bars_are_above, added_order, end_of, fault_of, has_heading_mistake, heading_adds_bars,
-  is_direction, is_playable_song, last_section, order_with, plays_just, section_for, section_order,
-  song_only_grows, song_order, splits_ending, start_of, whole_end, whole_start,
+  added_bars_are_above, added_order, end_of, fault_of, has_enclosed_call, has_heading_mistake,
+  heading_adds_bars, is_direction, is_enclosed_call, is_playable_song, last_section, order_with,
+  plays_just, section_for, section_order, song_only_grows, song_order, splits_ending, start_of,
+  whole_end, whole_start,
 }
 import ./spaces { with_single_spaces }
 
 pub fn arrange(sheet: Sheet) -> Arrangement fails Mistake {
   claim if succeeds { result.order() == song_order(sheet) }
   claim if succeeds { plays_just(band_order(sheet.bars), 0, sheet.bars.size) }
-  claim succeeds == is_playable_song(sheet)
+  claim succeeds == (is_playable_song(sheet) and not has_enclosed_call(sheet))
   claim if fails mistake {
     has_mistake(sheet.bars, mistake) or has_heading_mistake(sheet.bars, outline_of(sheet), mistake)
   }
@@ -27,7 +29,16 @@ pub fn arrange(sheet: Sheet) -> Arrangement fails Mistake {
   bars = sheet.bars
   outline = sheet.outline()
   sections = find_sections(bars, outline)
+
+  // An enclosed call is reported before any other, but only once the signs are known to match. If
+  // its sign has no match, there's no repeat for it to be inside.
+  enclosed_call = find_enclosed_call(bars, outline)
+  if enclosed_call is none and outline.get(sections.size) is some(call) {
+    fail Mistake { problem: :empty_section, at: call.heading.at }
+  }
+
   (form, seams) = find_form(bars)
+  if enclosed_call is some(at) { fail Mistake { problem: :call_in_repeat, at } }
   proof order_has_played_bars(form, bars.size)
   passages = find_passages(bars, outline, seams)
 
@@ -73,18 +84,32 @@ fn span_of(bars: [Bar], outline: [Entry], nth: Size) -> Span {
   Span { start: outline[nth].start, end: outline.get(nth + 1)?.start else bars.size }
 }
 
-// Returns the section that each heading plays, by its place in the outline.
-fn find_sections(bars: [Bar], outline: [Entry]) -> List<Size> fails Mistake {
+// Returns where the first call is that's typed between a repeat sign and that sign's bar.
+fn find_enclosed_call(bars: [Bar], outline: [Entry]) -> Position? {
   proved require is_outline(outline, bars.size)
-  claim if succeeds {
-    result.size == outline.size and are_sections(result, bars, outline)
+  claim if result is some(at) {
+    any nth, entry in outline {
+      is_enclosed_call(bars, outline, nth) and entry.heading.at == at
+    }
+  } else {
+    every nth in 0..outline.size { not is_enclosed_call(bars, outline, nth) }
   }
 
-  claim if fails mistake {
-    mistake.problem is :empty_section and any nth, entry in outline {
-      section_for(bars, outline, nth) is none and mistake.at == entry.heading.at
+  for nth, entry in outline {
+    if entry.heading.is_enclosed and span_of(bars, outline, nth).size() == 0 {
+      return entry.heading.at
     }
   }
+
+  none
+}
+
+// Returns the section that each heading plays, by its place in the outline. It stops short at the
+// first call that has none.
+fn find_sections(bars: [Bar], outline: [Entry]) -> List<Size> {
+  proved require is_outline(outline, bars.size)
+  claim result.size <= outline.size and are_sections(result, bars, outline)
+  claim section_for(bars, outline, result.size) is none
 
   var sections = List<Size>(), nearest = Map<Text, Size>()
   for nth, entry in outline {
@@ -98,7 +123,7 @@ fn find_sections(bars: [Bar], outline: [Entry]) -> List<Size> fails Mistake {
 
     name = plain_name(entry.heading.name)
     if span_of(bars, outline, nth).size() > 0 { nearest[name] = nth }
-    section = nearest.get(name) else fail Mistake { problem: :empty_section, at: entry.heading.at }
+    section = nearest.get(name) else return sections
     sections.push(section)
   }
 

@@ -15,14 +15,13 @@ import ./layout {
   Progress, advance, are_digits, are_numbers, bar_words, count_words, decimal_is_digits, ends_row,
   is_written, line_after, line_text, lines_above, mark_word, opening_of, progress_of,
   range_is_numbers, range_word, ranges_are_numbers, row_end, row_words, shown, shown_are_writable,
-  sign_words, words_after, words_of,
+  sign_words, unplaced, words_after, words_of,
 }
 import ./lines { is_comment, is_field, is_writable_heading, kind_of, looks_like_ending }
 import ./mistakes { Mistake, Position }
-import ./repeats { find_form }
 import ./sheet {
-  Bar, EndingMark, Heading, Line, Passes, RepeatEnd, Sheet, Symbol, are_filled, only_chords_differ,
-  only_similes_differ,
+  Bar, EndingMark, Heading, Line, Passes, RepeatEnd, Sheet, Symbol, are_filled, encloses_no_heading,
+  has_enclosed_heading, only_chords_differ, only_similes_differ,
 }
 import ./song { same_entries_in }
 import ./spaces { has_plain_spaces, with_plain_spaces }
@@ -31,23 +30,11 @@ import ./tokens {
   is_mark, is_plain_word, is_token, next_token, sign_of, word_is_in_bar,
 }
 
-// A heading that stands between a repeat sign and that sign's bar. If no bar comes before the next
-// heading, it's a call inside the repeat, which the bars alone wouldn't show.
-type Enclosed = nothing | heading(Position) | call(Position)
-
-// `at` is where the next heading is, if that's enclosed too.
-fn Enclosed.after_heading(self, at: Position?) -> Enclosed {
-  if self is :heading(first) | :call(first) { return :call(first) }
-  if at is some(own) { :heading(own) } else { :nothing }
-}
-
 type Reader {
   sheet: Sheet = Sheet {},
 
   // The bar that's being read, which collects what's written before it too.
   bar: Bar = Bar {},
-
-  enclosed: Enclosed = :nothing,
 
   // This is none until the first chord.
   has_numbers: Bool? = none,
@@ -64,7 +51,9 @@ pub fn read_sheet(source: [u8]) -> Sheet fails Mistake {
 
   // A text that was written for a sheet is read as that sheet.
   claim every page: Sheet {
-    if is_writable(page) and is_written(source, page) { succeeds and is_copy_of(result, page) }
+    if is_writable(page) and is_written(source, page) {
+      succeeds and is_copy_of(result, page) and encloses_no_heading(result)
+    }
   }
 
   content = normalize(source)
@@ -112,12 +101,6 @@ fn Reader.finish(take self) -> Sheet fails Mistake {
     fail Mistake { problem: :no_bars, at: Position { line: 1, column: 1 } }
   }
 
-  if @enclosed is :heading(at) | :call(at) {
-    // If the sign has no match, there's no repeat to be inside.
-    _ = find_form(@sheet.bars)
-    fail Mistake { problem: :call_in_repeat, at }
-  }
-
   Sheet { ..@sheet, below: @bar.above }
 }
 
@@ -146,7 +129,7 @@ fn Reader.read_line(edit self, line: Excerpt) fails Mistake {
     }
     :key(name) => @add_key(name, line.at)
     :heading(heading, row) => {
-      @add_heading(heading)
+      @bar.add_above(:heading(Heading { ..heading, is_enclosed: @bar.opens is not none }))
       if row is some(bars) { @read_row(bars) }
     }
     :row => @read_row(line)
@@ -170,25 +153,6 @@ fn Reader.add_key(edit self, name: Excerpt, at: Position) fails Mistake {
 // Among the bars, a line such as `Chorus: as before` is a direction, which can't be followed.
 fn Reader.refuse_late_field(self, at: Position) fails Mistake {
   if not @sheet.bars.is_empty() { fail Mistake { problem: :late_field, at } }
-}
-
-fn Reader.add_heading(edit self, take heading: Heading) {
-  proved require is_writable_heading(heading)
-
-  @enclosed = @enclosed.after_heading(if @bar.opens is none { none } else { heading.at })
-  @bar.add_above(:heading(heading))
-}
-
-// A :| closes the last bar, so it takes in the lines that have been read since.
-fn Enclosed.after_close(self, lines: [Line]) -> Enclosed {
-  claim if lines.is_empty() { result == self }
-
-  var enclosed = self
-  for line in lines {
-    if line is :heading(heading) { enclosed = enclosed.after_heading(heading.at) }
-  }
-
-  enclosed
 }
 
 // The bar line that was just read. It's none once a bar has followed it.
@@ -309,8 +273,17 @@ fn Reader.close_last_bar(edit self, at: Position) fails Mistake {
     fail Mistake { problem: :bad_ending, at: heading }
   }
 
-  @enclosed = @enclosed.after_close(@bar.above)
+  enclose_headings(edit @bar.above)
   @sheet.bars[@sheet.bars.size - 1].closes = RepeatEnd { at }
+}
+
+fn enclose_headings(edit lines: List<Line>) {
+  claim lines.size == (old lines).size
+    and every i, line in lines { unplaced(line) == unplaced((old lines)[i]) }
+
+  for edit line in lines {
+    if edit line is :heading(heading) { heading.is_enclosed = true }
+  }
 }
 
 // If the last repeat has had no :|, returns the first heading after its first bar that looks like
@@ -408,7 +381,6 @@ fn Reader.end_bar(edit self) {
 
   if @bar.is_empty() { return }
   @sheet.bars.push(replace(edit @bar, Bar {}))
-  if @enclosed is :heading(_) { @enclosed = :nothing }
 }
 
 // Beats may follow a chord with no space, as in C///.

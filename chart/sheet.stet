@@ -32,6 +32,10 @@ pub data Heading {
   at: Position = Position { line: 1, column: 1 },
   name: Text,
   times: Times? = none,
+
+  // It's typed between a repeat sign and that sign's bar, which the bars alone wouldn't show. The
+  // writer puts each sign by its bar, so no heading that it writes is enclosed.
+  is_enclosed: Bool = false,
 }
 
 // A line that has no bars. A remark is a comment or a field, such as the title, and is kept as it
@@ -105,6 +109,15 @@ pub spec fn section_of(bars: [Bar], index: Int) -> [u8] {
 }
 
 pub data Sheet { key: WrittenKey? = none, bars: List<Bar> = [], below: List<Line> = [] }
+
+pub spec fn has_enclosed_heading(lines: [Line]) -> Bool {
+  any line in lines { line is :heading(heading) and heading.is_enclosed }
+}
+
+pub spec fn encloses_no_heading(sheet: Sheet) -> Bool {
+  not has_enclosed_heading(sheet.below)
+    and every bar in sheet.bars { not has_enclosed_heading(bar.above) }
+}
 
 // A heading, and the index of the next bar after it.
 pub data Entry { heading: Heading, start: Size }

@@ -9,7 +9,10 @@ import ./faults { is_playable, signs_decide_faults }
 import ./form { repeated }
 import ./layout { shown }
 import ./mistakes { Mistake, Problem }
-import ./sheet { Bar, Entry, Line, Sheet, entries_before, entries_in, is_outline, outline_of }
+import ./sheet {
+  Bar, Entry, Line, Sheet, encloses_no_heading, entries_before, entries_in, has_enclosed_heading,
+  is_outline, outline_of,
+}
 
 // Sections and calls. `nth` is a heading's place in the outline.
 
@@ -139,7 +142,19 @@ pub spec fn is_playable_song(sheet: Sheet) -> Bool {
     }
 }
 
+// A call that's typed between a repeat sign and that sign's bar is inside the repeat too. It's
+// apart from the other faults since it depends on where a sign was typed, which a rewritten chart
+// loses.
+pub spec fn is_enclosed_call(bars: [Bar], outline: [Entry], nth: Int) -> Bool {
+  is_call(bars, outline, nth) and outline.get(nth)?.heading.is_enclosed == true
+}
+
+pub spec fn has_enclosed_call(sheet: Sheet) -> Bool {
+  any nth in 0..outline_of(sheet).size { is_enclosed_call(sheet.bars, outline_of(sheet), nth) }
+}
+
 pub spec fn has_problem(bars: [Bar], outline: [Entry], nth: Int, problem: Problem) -> Bool {
+  if problem is :call_in_repeat and is_enclosed_call(bars, outline, nth) { return true }
   if problem is not :too_many_bars { return fault_of(bars, outline, nth) == problem }
   order_with(bars, outline, nth).size <= Int.max_value() < order_with(bars, outline, nth + 1).size
 }

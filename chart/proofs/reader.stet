@@ -28,8 +28,7 @@ spec fn Reader.takes_line(self, page: Sheet, line: Excerpt) -> Bool {
   line.text == line_text(next, page.key) and match next {
     :blank => false
     :remark(text) => is_comment(text) or (@sheet.bars.is_empty() and is_field(text))
-    :heading(heading) =>
-      is_writable_heading(heading) and @enclosed is :nothing and @bar.opens is none
+    :heading(heading) => is_writable_heading(heading) and @bar.opens is none
     :key => page.key is not none and @sheet.key is none and @sheet.bars.is_empty()
   }
 }
@@ -91,7 +90,7 @@ proof fn all_is_read(reader: Reader, page: Sheet) {
 
 spec fn Reader.has_read(self, page: Sheet) -> Bool {
   @is_between_bars()
-    and @enclosed is :nothing
+    and encloses_no_heading(Sheet { ..@sheet, below: @bar.above })
     and is_copy_of(Sheet { ..@sheet, below: @bar.above }, page)
 }
 
@@ -99,7 +98,7 @@ spec fn Reader.has_added_line(self, before: Reader, line: Line, key: WrittenKey?
   @sheet.bars == before.sheet.bars
     and @sheet.key == (if line is :key { key } else { before.sheet.key })
     and @has_numbers == before.has_numbers
-    and @enclosed == before.enclosed
+    and has_enclosed_heading(@bar.above) == has_enclosed_heading(before.bar.above)
     and shown(@bar.above) == shown(before.bar.above) + [line]
     and Bar { ..@bar, above: before.bar.above, starts_row: before.bar.starts_row } == before.bar
 }

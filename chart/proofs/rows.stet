@@ -29,7 +29,8 @@ spec fn Reader.follows(self, page: Sheet) -> Bool {
     and (@sheet.key is none or @sheet.key == page.key)
     and (@has_numbers is none or have_chords_in(page.bars, @has_numbers))
     and @bar.closes is none
-    and @enclosed is :nothing
+    and not has_enclosed_heading(@bar.above)
+    and every bar in @sheet.bars { not has_enclosed_heading(bar.above) }
 }
 
 spec fn Reader.has_last_count(self, page: Sheet) -> Bool {

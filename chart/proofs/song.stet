@@ -29,6 +29,34 @@ pub proof fn song_only_grows(bars: [Bar], outline: [Entry], count: Int, later: I
   if count < later { song_only_grows(bars, outline, count, later - 1) }
 }
 
+// A page with no enclosed heading has no enclosed call
+
+proof fn no_entry_in_is_enclosed(lines: [Line], start: Size) {
+  require not has_enclosed_heading(lines)
+  claim every entry in entries_in(lines, start) { not entry.heading.is_enclosed }
+
+  if not lines.is_empty() { no_entry_in_is_enclosed(lines[..lines.size - 1], start) }
+}
+
+proof fn no_entry_before_is_enclosed(sheet: Sheet, count: Int) {
+  require encloses_no_heading(sheet)
+  claim every entry in entries_before(sheet, count) { not entry.heading.is_enclosed }
+
+  if 0 < count <= sheet.bars.size {
+    no_entry_before_is_enclosed(sheet, count - 1)
+    no_entry_in_is_enclosed(sheet.bars[count - 1].above, count - 1)
+  }
+}
+
+pub proof fn no_call_is_enclosed(sheet: Sheet) {
+  claim if encloses_no_heading(sheet) { not has_enclosed_call(sheet) }
+
+  if encloses_no_heading(sheet) {
+    no_entry_before_is_enclosed(sheet, sheet.bars.size)
+    no_entry_in_is_enclosed(sheet.below, sheet.bars.size)
+  }
+}
+
 // Pages with the same signs and headings agree on each rule in turn
 
 pub spec fn are_same_headings(one: [Entry], other: [Entry]) -> Bool {
