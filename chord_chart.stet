@@ -20,7 +20,8 @@ import ./chart/sheet { Bar, Sheet, Symbol, only_chords_differ, outline_of, secti
 import ./chart/similes { add_similes, has_added_similes, similes_change_no_sound, symbols_at }
 import ./chart/song {
   are_same_song, has_enclosed_call, has_heading_mistake, is_playable_song, no_call_is_enclosed,
-  plays_just, signs_and_headings_decide_song, song_order, song_plays_every_bar,
+  only_calls_are_refused, plays_just, signs_and_headings_decide_song, song_order,
+  song_plays_every_bar,
 }
 import ./chart/spaces { with_plain_spaces }
 import ./chart/writer { write_sheet }
@@ -91,6 +92,7 @@ export fn Chart.read(source: [u8]) -> Chart fails Mistake {
 
   proof no_call_is_enclosed(sheet)
   arrangement = arrange(sheet)
+  proof only_calls_are_refused(sheet)
   proof band_starts_at_top(sheet.bars)
   proof song_plays_every_bar(sheet.bars, outline_of(sheet), outline_of(sheet).size)
   Chart { sheet, arrangement }

@@ -23,7 +23,7 @@ import ./sheet {
   Bar, EndingMark, Heading, Line, Passes, RepeatEnd, Sheet, Symbol, are_filled, encloses_no_heading,
   has_enclosed_heading, only_chords_differ, only_similes_differ,
 }
-import ./song { same_entries_in }
+import ./song { has_only_calls, same_entries_in }
 import ./spaces { has_plain_spaces, with_plain_spaces }
 import ./tokens {
   BarLine, are_tokens, bar_line_of, count_reads_back, is_bar_line, is_ending_mark, is_in_bar,
@@ -47,7 +47,7 @@ type Reader {
   claim @bar.closes is none and stage_after(@sheet.bars) is not :refused
 
 pub fn read_sheet(source: [u8]) -> Sheet fails Mistake {
-  claim if succeeds { is_writable(result) }
+  claim if succeeds { is_writable(result) or has_only_calls(result) }
 
   // A text that was written for a sheet is read as that sheet.
   claim every page: Sheet {
@@ -93,11 +93,9 @@ pub fn read_sheet(source: [u8]) -> Sheet fails Mistake {
 fn Reader.finish(take self) -> Sheet fails Mistake {
   if @bar.opens is some(at) { fail Mistake { problem: :unclosed_repeat, at } }
   @refuse_empty_ending()
-  if @sheet.bars.is_empty() {
-    for line in @bar.above {
-      if line is :heading(call) { fail Mistake { problem: :empty_section, at: call.at } }
-    }
 
+  // On a page with no bars a heading is a call, so it's left for calls.stet to report.
+  if @sheet.bars.is_empty() and @bar.heading() is none {
     fail Mistake { problem: :no_bars, at: Position { line: 1, column: 1 } }
   }
 

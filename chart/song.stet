@@ -216,6 +216,16 @@ pub proof fn song_plays_every_bar(bars: [Bar], outline: [Entry], count: Int) {
   }
 }
 
+pub spec fn has_only_calls(sheet: Sheet) -> Bool {
+  sheet.bars.is_empty() and not outline_of(sheet).is_empty()
+}
+
+pub proof fn only_calls_are_refused(sheet: Sheet) {
+  claim if has_only_calls(sheet) { not is_playable_song(sheet) }
+
+  prove if has_only_calls(sheet) { fault_of(sheet.bars, outline_of(sheet), 0) == :empty_section }
+}
+
 // The pages have the same signs, and the same lines between their bars.
 pub spec fn are_same_song(one: Sheet, other: Sheet) -> Bool {
   have_same_signs(one.bars, other.bars)
