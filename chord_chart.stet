@@ -7,7 +7,7 @@ must not panic
 part rewriting
 
 import ./chart/arrangement { Arrangement }
-import ./chart/band { band_starts_at_top, source_of }
+import ./chart/band { band_starts_at_top, plays_just, source_of }
 import ./chart/calls { arrange }
 import ./chart/faults { has_mistake }
 import ./chart/layout { is_written }
@@ -20,8 +20,7 @@ import ./chart/sheet { Bar, Sheet, Symbol, only_chords_differ, outline_of, secti
 import ./chart/similes { add_similes, has_added_similes, similes_change_no_sound, symbols_at }
 import ./chart/song {
   are_same_song, has_enclosed_call, has_heading_mistake, is_playable_song, no_call_is_enclosed,
-  only_calls_are_refused, plays_just, signs_and_headings_decide_song, song_order,
-  song_plays_every_bar,
+  only_calls_are_refused, signs_and_headings_decide_song, song_order, song_plays_every_bar,
 }
 import ./chart/spaces { with_plain_spaces }
 import ./chart/writer { write_sheet }

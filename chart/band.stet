@@ -121,6 +121,11 @@ pub spec fn band_order_before(bars: [Bar], end: Int) -> [Int] {
 
 pub spec fn band_order(bars: [Bar]) -> [Int] { band_order_before(bars, bars.size) }
 
+// The order has each of the bars from `start` up to `end`, and no other.
+pub spec fn plays_just(order: [Int], start: Int, end: Int) -> Bool {
+  (every index in order { start <= index < end }) and every index in start..end { order.has(index) }
+}
+
 // The first `count` played bars are just those that are written before bar `index`.
 pub spec fn splits_at(order: [Int], index: Int, count: Int) -> Bool {
   0 <= count <= order.size and every nth, played in order { (nth < count) == (played < index) }

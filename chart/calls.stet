@@ -4,17 +4,17 @@
 part proofs/calls
 
 import ./arrangement { Arrangement, Passage, are_played_before }
-import ./band { band_order, ending_over, is_inside_repeat, splits_at }
-import ./faults { has_mistake }
-import ./form { Span, first_place, order_has_played_bars, repeated }
+import ./band { band_order, ending_over, is_inside_repeat, plays_just, splits_at }
+import ./faults { band_plays_every_bar, has_mistake }
+import ./form { Span, first_place, repeated }
 import ./mistakes { Mistake, Position }
 import ./repeats { Seam, are_seams, find_form }
 import ./sheet { Bar, Entry, Heading, Sheet, is_outline, outline_of }
 import ./song {
   added_bars_are_above, added_order, end_of, fault_of, has_enclosed_call, has_heading_mistake,
   heading_adds_bars, is_direction, is_enclosed_call, is_playable_song, last_section, order_with,
-  plays_just, section_for, section_order, song_only_grows, song_order, splits_ending, start_of,
-  whole_end, whole_start,
+  section_for, section_order, song_only_grows, song_order, splits_ending, start_of, whole_end,
+  whole_start,
 }
 import ./spaces { with_single_spaces }
 
@@ -39,7 +39,7 @@ pub fn arrange(sheet: Sheet) -> Arrangement fails Mistake {
 
   (form, seams) = find_form(bars)
   if enclosed_call is some(at) { fail Mistake { problem: :call_in_repeat, at } }
-  proof order_has_played_bars(form, bars.size)
+  proof band_plays_every_bar(bars)
   passages = find_passages(bars, outline, seams)
 
   var arrangement = Arrangement.of(form)

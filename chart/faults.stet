@@ -2,8 +2,9 @@
 // Only claims use these.
 
 import ./band {
-  band_order, ending_over, goes_back, have_same_signs, is_in_repeat, last_pass_from, names,
-  same_last_pass, same_pass, same_place, signs_decide_order, top_over,
+  band_order, ending_is_marked, ending_over, goes_back, have_same_signs, is_in_repeat,
+  last_pass_from, names, order_has_bar, order_stays_on_page, plays_just, same_last_pass, same_pass,
+  same_place, signs_decide_order, top_over,
 }
 import ./mistakes { Mistake, Position, Problem }
 import ./sheet { Bar }
@@ -97,6 +98,18 @@ pub spec fn has_mistake(bars: [Bar], mistake: Mistake) -> Bool {
   any index in 0..bars.size { is_to_blame(bars, index, mistake) }
 }
 
+// If no sign is at fault, the band plays every written bar, and no other.
+pub proof fn band_plays_every_bar(bars: [Bar]) {
+  require is_playable(bars)
+
+  claim plays_just(band_order(bars), 0, bars.size)
+
+  order_stays_on_page(bars, bars.size)
+  prove every index in 0..bars.size { band_order(bars).has(index) } by {
+    bar_is_played(bars, index)
+  }
+}
+
 // Neither the chords nor where the bars are on the page affect whether it's playable.
 pub proof fn signs_decide_faults(one: [Bar], other: [Bar]) {
   require have_same_signs(one, other)
@@ -106,6 +119,20 @@ pub proof fn signs_decide_faults(one: [Bar], other: [Bar]) {
   signs_decide_order(one, other)
   prove every index in 0..one.size { is_sound(one, index) == is_sound(other, index) } by {
     same_faults(one, other, index)
+  }
+}
+
+// A bar of an ending is played on the first pass that its mark names, and any other on pass 1.
+proof fn bar_is_played(bars: [Bar], index: Int) {
+  require is_playable(bars) and 0 <= index < bars.size
+  claim band_order(bars).has(index)
+
+  ending_is_marked(bars, index)
+  if ending_over(bars, index) is some(marked) and bars[marked].ending is some(mark) {
+    prove is_sound(bars, marked) and names(bars[marked], mark.passes[0].first)
+    order_has_bar(bars, index, mark.passes[0].first, bars.size)
+  } else {
+    order_has_bar(bars, index, 1, bars.size)
   }
 }
 

@@ -1,5 +1,8 @@
 // The order that a chart's bars are played in. It's kept folded, since a few characters can ask for
 // any number of bars.
+//
+// The code promises an exact order. The claims on spec functions, about an order's size and
+// members, follow from their definitions, and are only there as steps for other proofs.
 
 part proofs/form
 
@@ -19,8 +22,6 @@ pub type Times = Int where it >= 1
 pub data Run { body: Span, ending: Span = Span { start: 0, end: 0 }, times: Times }
 
 pub spec fn Run.plays(self, index: Int) -> Bool { @body.has(index) or @ending.has(index) }
-
-pub spec fn Run.played_count(self) -> Int { @times * (@body.size() + @ending.size()) }
 
 pub spec fn Run.order(self) -> [Int] { repeated(@body.order() + @ending.order(), @times) }
 
@@ -57,13 +58,8 @@ pub type Form {
   starts: List<Count> = [],
   pub readonly played_count: Count = 0,
 }
-  claim @played_count == @runs.sum(run => run.played_count())
   claim @played_count == @runs.flat_map(run => run.order()).size
   claim are_starts(@starts, @runs)
-
-pub spec fn Form.plays(self, index: Int) -> Bool {
-  any run in @runs { run.plays(index) }
-}
 
 // The index of the written bar, for each bar that's played.
 pub spec fn Form.order(self) -> [Int] {
@@ -73,54 +69,12 @@ pub spec fn Form.order(self) -> [Int] {
   @runs.flat_map(run => run.order())
 }
 
-// It plays each of so many written bars, and no others.
-pub spec fn Form.plays_first(self, count: Int) -> Bool {
-  every index: Int { @plays(index) == (0 <= index < count) }
-}
-
-pub proof fn order_has_played_bars(form: Form, count: Size) {
-  require form.plays_first(count)
-
-  claim every index in form.order() { 0 <= index < count }
-  claim every index in 0..count { form.order().has(index) }
-
-  prove every run in form.runs {
-    (every index in run.order() { form.plays(index) and 0 <= index < count })
-      and every index in 0..count {
-        if run.plays(index) { run.order().has(index) }
-      }
-  } by {
-    run_has_played_bars(run)
-  }
-}
-
-proof fn run_has_played_bars(run: Run) {
-  claim every index in run.order() { run.plays(index) }
-  claim every index: Int {
-    if run.plays(index) { run.order().has(index) }
-  }
-
-  prove every index: Int {
-    if run.body.has(index) { run.body.order()[index - run.body.start] == index }
-  }
-
-  prove every index: Int {
-    if run.ending.has(index) { run.ending.order()[index - run.ending.start] == index }
-  }
-}
-
 pub fn Form.new() -> Form { Form {} }
 
 // Adds a run at the end. Returns false if the played bars would be too many to count.
 pub fn Form.add(edit self, run: Run) -> Bool {
-  claim result == (old @played_count + run.played_count() <= Int.max_value())
-  claim if result { @played_count == old @played_count + run.played_count() }
+  claim result == (old @played_count + run.order().size <= Int.max_value())
   claim if result { @order() == (old self).order() + run.order() }
-  claim if result {
-    every index: Int {
-      @plays(index) == ((old self).plays(index) or run.plays(index))
-    }
-  }
 
   added = run.times.checked_mul(run.body.size() + run.ending.size()) else return false
   start = @played_count
@@ -183,11 +137,6 @@ pub fn Form.first_places(self) -> List<Count> {
 // Returns the index of the written bar for each bar that's played.
 pub fn Form.playing_order(self) -> List<Size> {
   claim result == @order()
-  claim result.size == @played_count
-  claim every index in result { @plays(index) }
-  claim every index: Size {
-    if @plays(index) { result.has(index) }
-  }
 
   var order = List<Size>()
   for run in @runs { order.extend(run.playing_order()) }
@@ -196,16 +145,11 @@ pub fn Form.playing_order(self) -> List<Size> {
 
 fn Run.playing_order(self) -> List<Size> {
   claim result == @order()
-  claim result.size == @played_count()
-  claim every index in result { @plays(index) }
-  claim every index: Size {
-    if @plays(index) { result.has(index) }
-  }
 
   once = @body.indexes() + @ending.indexes()
   var order = List<Size>()
   for done in 0..@times {
-    invariant order.size == done * once.size and order == repeated(once, done)
+    invariant order == repeated(once, done)
 
     order.extend(once)
   }
@@ -215,11 +159,6 @@ fn Run.playing_order(self) -> List<Size> {
 
 pub fn Span.indexes(self) -> List<Size> {
   claim result == @order()
-  claim result.size == @size()
-  claim every index in result { @has(index) }
-  claim every index: Size {
-    if @has(index) { result[index - @start] == index }
-  }
 
   List.filled_by(@size(), offset => @start + offset)
 }

@@ -1,11 +1,12 @@
-// Matches up a chart's repeat signs and endings, to work out its form.
+// Matches up a chart's repeat signs and endings, to work out its form. The claims here give its
+// exact order. That it leaves out no bar follows from that order, by `band_plays_every_bar`.
 
 part proofs/repeats, proofs/faults, proofs/seams
 
 import ./band {
-  band_order, band_order_before, ending_over, goes_back, has_ending_for, has_one_ending,
-  is_in_repeat, is_inside_repeat, is_played, last_pass_from, names, pass_order, passes_order,
-  splits_at, top_over,
+  band_order, band_order_before, ending_is_marked, ending_over, goes_back, has_ending_for,
+  has_one_ending, is_in_repeat, is_inside_repeat, is_played, last_pass_from, names, pass_order,
+  passes_order, splits_at, top_over,
 }
 import ./faults {
   has_mistake, has_sound_endings, is_miscounted, is_named_again, is_playable, is_sound, is_to_blame,
@@ -27,7 +28,6 @@ pub spec fn are_seams(seams: [Seam], bars: [Bar]) -> Bool {
 }
 
 pub fn find_form(bars: [Bar]) -> (Form, List<Seam>) fails Mistake {
-  claim if succeeds { result.0.plays_first(bars.size) }
   claim if succeeds { result.0.order() == band_order(bars) }
   claim if succeeds { are_seams(result.1, bars) }
   claim succeeds == is_playable(bars)
@@ -36,8 +36,7 @@ pub fn find_form(bars: [Bar]) -> (Form, List<Seam>) fails Mistake {
   proof outside_is_seam(bars, 0)
   var form = Form.new(), seams: List<Seam> = [0], next = 0
   while bars.get(next) is some(bar) {
-    // Every bar so far has its place in the form, which is why none is left out.
-    invariant 0 <= next <= bars.size and form.plays_first(next)
+    invariant 0 <= next <= bars.size
     invariant is_outside(bars, next) and form.order() == band_order_before(bars, next)
     invariant are_sound(bars, 0, next)
 
@@ -87,8 +86,6 @@ fn add_seams(edit seams: List<Seam>, bars: [Bar], span: Span, played_count: Coun
 // Adds the repeat that opens at bar `start`, and returns the index of the bar after it.
 fn add_repeat(edit form: Form, bars: [Bar], start: Size, open_at: Position) -> Size fails Mistake {
   require start < bars.size
-  claim if succeeds { start < result <= bars.size }
-  claim if succeeds and (old form).plays_first(start) { form.plays_first(result) }
   proved require bars[start].opens == open_at and form.order() == band_order_before(bars, start)
   claim if succeeds {
     is_repeat(bars, start, result) and form.order() == band_order_before(bars, result)
@@ -152,13 +149,15 @@ spec fn fill(endings: [Ending], start: Int, end: Int) -> Bool {
 
 // Returns the endings that follow one another from bar `start`.
 fn endings_from(bars: [Bar], start: Size) -> List<Ending> {
-  claim if result.last() is some(last) {
-    start < last.bars.end <= bars.size and fill(result, start, last.bars.end)
-  }
-
   claim are_endings(bars, start, result)
   claim if bars.get(if result.last() is some(last) { last.bars.end } else { start }) is some(bar) {
     bar.opens is not none or bar.ending is none
+  }
+
+  // This follows from `are_endings`, but only by induction, so it's a step for `add_repeat`'s
+  // proof.
+  claim if result.last() is some(last) {
+    start < last.bars.end <= bars.size and fill(result, start, last.bars.end)
   }
 
   var endings = List<Ending>(), next = start
@@ -178,19 +177,10 @@ fn endings_from(bars: [Bar], start: Size) -> List<Ending> {
 type Turn { passes: Passes, ending: Size }
 
 fn turns_in_order(endings: [Ending]) -> List<Turn> {
-  claim every turn in result { turn.ending < endings.size }
-  claim every index in 0..endings.size {
-    any turn in result { turn.ending == index }
-  }
-
   claim are_turns(result, endings) and are_counted(result, endings) and is_in_order(result)
 
   var turns = List<Turn>()
   for index, ending in endings {
-    invariant every earlier in 0..index {
-      any turn in turns { turn.ending == earlier }
-    }
-
     invariant are_turns(turns, endings[..index]) and are_counted(turns, endings[..index])
 
     turns.extend(ending.mark.passes.map(passes => Turn { passes, ending: index }))
@@ -236,12 +226,6 @@ fn add_passes(edit form: Form, body: Span, endings: [Ending], bars: ProofOnly<Li
   claim if succeeds { are_sound(bars, body.start, end_of(body, endings)) }
   claim if fails mistake { has_mistake(bars, mistake) }
   claim if succeeds {
-    every index: Int {
-      form.plays(index) == ((old form).plays(index) or body.has(index) or has_bar(endings, index))
-    }
-  }
-
-  claim if succeeds {
     form.order()
       == (old form).order() + passes_order(bars, body.start, last_pass_from(bars, body.start, 1))
   }
@@ -262,13 +246,6 @@ fn add_passes(edit form: Form, body: Span, endings: [Ending], bars: ProofOnly<Li
   var last_pass = 0
   for done, turn in turns {
     invariant 0 <= last_pass <= form.played_count and last_pass == passes_in(turns[..done])
-    invariant every index: Int {
-      form.plays(index)
-        == ((old form).plays(index) or any taken in turns[..done] {
-          body.has(index) or endings[taken.ending].bars.has(index)
-        })
-    }
-
     invariant form.order() == (old form).order() + passes_order(bars, body.start, last_pass)
 
     (passes, ending) = (turn.passes, endings[turn.ending])
@@ -311,12 +288,6 @@ fn check_close(ending: Ending, last_pass: Int) fails Mistake {
 }
 
 fn add_run(edit form: Form, run: Run, at: Position) fails Mistake {
-  claim if succeeds {
-    every index: Int {
-      form.plays(index) == ((old form).plays(index) or run.plays(index))
-    }
-  }
-
   claim if succeeds { form.order() == (old form).order() + run.order() }
   claim if fails mistake {
     mistake.problem is :too_many_bars

@@ -4,10 +4,9 @@ part proofs/similes
 
 import ../music/chords { chord_reads_back }
 import ./arrangement { Arrangement }
-import ./band { source_of }
+import ./band { plays_just, source_of }
 import ./form { first_place }
 import ./sheet { Bar, Sheet, Symbol, only_similes_differ }
-import ./song { plays_just }
 
 // What's played at a place in the order.
 pub spec fn symbols_at(bars: [Bar], order: [Int], place: Int) -> [Symbol] {

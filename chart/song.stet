@@ -3,7 +3,9 @@
 
 part proofs/song
 
-import ./band { band_order, ending_over, have_same_signs, is_inside_repeat, signs_decide_order }
+import ./band {
+  band_order, ending_over, have_same_signs, is_inside_repeat, plays_just, signs_decide_order,
+}
 import ./calls { known_name }
 import ./faults { is_playable, signs_decide_faults }
 import ./form { repeated }
@@ -167,11 +169,6 @@ pub spec fn has_heading_mistake(bars: [Bar], outline: [Entry], mistake: Mistake)
 }
 
 // What follows from those rules
-
-// The order has each of the bars from `start` up to `end`, and no other.
-pub spec fn plays_just(order: [Int], start: Int, end: Int) -> Bool {
-  (every index in order { start <= index < end }) and every index in start..end { order.has(index) }
-}
 
 // A call never strays outside its section, or leaves out one of its bars.
 pub proof fn section_plays_its_bars(bars: [Bar], start: Int, end: Int) {

@@ -24,6 +24,58 @@ proof fn passes_start_at_top(bars: [Bar], count: Int) {
   prove is_played(bars, 0, 1, 0)
 }
 
+// Which bars are played
+
+pub proof fn ending_is_marked(bars: [Bar], index: Int) {
+  claim if ending_over(bars, index) is some(marked) {
+    bars[marked].ending is not none and top_over(bars, marked) == top_over(bars, index)
+  }
+}
+
+proof fn passes_stay_on_page(bars: [Bar], top: Int, count: Int) {
+  claim every index in passes_order(bars, top, count) { 0 <= index < bars.size }
+
+  if count > 0 { passes_stay_on_page(bars, top, count - 1) }
+}
+
+pub proof fn order_stays_on_page(bars: [Bar], end: Int) {
+  require end <= bars.size
+  claim every index in band_order_before(bars, end) { 0 <= index < bars.size }
+
+  if end > 0 {
+    order_stays_on_page(bars, end - 1)
+    passes_stay_on_page(bars, end - 1, last_pass_from(bars, end - 1, 1))
+  }
+}
+
+proof fn passes_have_bar(bars: [Bar], top: Int, index: Int, pass: Int, count: Int) {
+  require is_played(bars, top, pass, index) and 1 <= pass <= count
+  claim passes_order(bars, top, count).has(index)
+
+  if pass < count { passes_have_bar(bars, top, index, pass, count - 1) }
+  prove range_list(0, bars.size)[index] == index
+}
+
+proof fn top_is_in_its_repeat(bars: [Bar], index: Int) {
+  claim if top_over(bars, index) is some(top) { is_in_repeat(bars, top, top) }
+}
+
+pub proof fn order_has_bar(bars: [Bar], index: Int, pass: Int, end: Int) {
+  require 0 <= index and (top_over(bars, index) else index) < end
+  require if top_over(bars, index) is some(top) {
+    is_played(bars, top, pass, index) and 1 <= pass <= last_pass_from(bars, top, 1)
+  }
+
+  claim band_order_before(bars, end).has(index)
+
+  if (top_over(bars, index) else index) < end - 1 {
+    order_has_bar(bars, index, pass, end - 1)
+  } else if top_over(bars, index) is some(top) {
+    top_is_in_its_repeat(bars, index)
+    passes_have_bar(bars, top, index, pass, last_pass_from(bars, top, 1))
+  }
+}
+
 // Pages with the same signs agree on each of the band's rules in turn
 
 pub proof fn same_place(one: [Bar], other: [Bar], index: Int) {

@@ -106,12 +106,6 @@ proof fn band_went_back(bars: [Bar], top: Int, from: Int, pass: Int) {
   if from < pass { band_went_back(bars, top, from + 1, pass) }
 }
 
-proof fn ending_is_marked(bars: [Bar], index: Int) {
-  claim if ending_over(bars, index) is some(marked) {
-    bars[marked].ending is not none and top_over(bars, marked) == top_over(bars, index)
-  }
-}
-
 proof fn way_out_is_last(bars: [Bar], top: Int, end: Int, index: Int, pass: Int) {
   require is_repeat(bars, top, end) and are_sound(bars, top, end)
   require top < index < end and not has_sign(bars, index, end) and pass >= 1
