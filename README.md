@@ -235,7 +235,7 @@ do they promise the typist's own spelling: even with similes, `B♭ .` is writte
 - Each played bar has the position and the chords of its written bar, and the nearest heading above it.
   A `%` has the chords that were played just before it was first reached. No played bar is blank.
 - A chart with no mistake in its typing is refused if it has one of these faults, and accepted if it has
-  none. chart/faults.stet and chart/song.stet define them.
+  none. chart/playable.stet and chart/song.stet define them.
   - an unmatched repeat
   - an ending that's unreachable, or is on its repeat's first bar
   - a repeat's count that disagrees with its endings

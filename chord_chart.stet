@@ -9,7 +9,7 @@ part rewriting
 import ./chart/arrangement { Arrangement }
 import ./chart/band { band_starts_at_top, plays_just, source_of }
 import ./chart/calls { arrange }
-import ./chart/faults { has_mistake }
+import ./chart/playable { has_mistake }
 import ./chart/layout { is_written }
 import ./chart/mistakes { Mistake, Position, Problem }
 import ./chart/reader {

@@ -5,7 +5,7 @@ part proofs/calls
 
 import ./arrangement { Arrangement, Passage, are_played_before }
 import ./band { band_order, ending_over, is_inside_repeat, plays_just, splits_at }
-import ./faults { band_plays_every_bar, has_mistake }
+import ./playable { band_plays_every_bar, has_mistake }
 import ./form { Span, first_place, repeated }
 import ./mistakes { Mistake, Position }
 import ./repeats { Seam, are_seams, find_form }

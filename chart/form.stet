@@ -104,7 +104,7 @@ pub fn Form.first_places(self) -> List<Count> {
 
   var places = List<Count>(), bars = Set<Size>(), spans = Set<Span>()
   for nth, run in @runs {
-    invariant has_met(places, bars, order, start_of(@runs, nth)) and are_within(spans, bars)
+    invariant has_met(places, bars, order, place_of_run(@runs, nth)) and are_within(spans, bars)
 
     proof spans_are_placed(self, nth)
     var start = @starts[nth]

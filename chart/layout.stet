@@ -24,13 +24,13 @@ pub spec fn mark_word(ranges: [Passes]) -> [u8] {
 }
 
 // A bar's ending mark and its %, if it has them.
-pub spec fn sign_words(bar: Bar) -> [[u8]] {
+pub spec fn lead_words(bar: Bar) -> [[u8]] {
   mark: [[u8]] = if bar.ending is some(own) { [mark_word(own.passes)] } else { [] }
   if bar.is_simile { mark + ["%".bytes] } else { mark }
 }
 
 pub spec fn bar_words(bar: Bar) -> [[u8]] {
-  sign_words(bar) + bar.symbols.map(symbol => symbol.text())
+  lead_words(bar) + bar.symbols.map(symbol => symbol.text())
 }
 
 // Rows

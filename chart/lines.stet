@@ -16,7 +16,7 @@ import ./mistakes { Mistake, Position }
 import ./reader { could_be_name, is_clean, is_line, is_trimmed, number_reads_again }
 import ./sheet { Heading }
 import ./spaces { with_single_spaces }
-import ./tokens { sign_of }
+import ./tokens { beat_or_silence_of }
 
 // A key's line has the key's name, and a heading's may have a row after it.
 pub type LineKind = blank | comment | field | key(Excerpt) | heading(Heading, Excerpt?) | row
@@ -252,7 +252,7 @@ fn split_last_item(text: Str) -> (Str, Item)? {
     if start > 0 and not (gaps.has(text[start - 1]) or text[start - 1] == '/') { continue }
     (before, last) = (text[..start], text[start..])
     if last[0] is 'A'..='G' { return read_chord(last).map(_ => (before, Item.chord)) }
-    if last == "%" or sign_of(last) is not none or count_digits(last) is not none {
+    if last == "%" or beat_or_silence_of(last) is not none or count_digits(last) is not none {
       return (before, :other)
     }
   }

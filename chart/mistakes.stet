@@ -1,9 +1,11 @@
-// What can be wrong with a chart, and where.
+// What a caller is told of a chart that's refused: the problem, and where it is.
 
 // Both count from 1. A column counts characters and not bytes, and a tab is one.
 pub data Position { line: Int, column: Int }
 
 // A C caller knows each problem by its place in this table, so a new one goes at the end.
+// Callers know the names too. So `empty_section` keeps its name from when any heading with no bars
+// was a mistake, though it now means a call that has no section of its name above it.
 pub table Problem     | message: Str {
   not_utf8            | "this isn't UTF-8 text"
   no_bars             | "the chart has no bars"

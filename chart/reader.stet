@@ -13,9 +13,9 @@ import ./excerpt { Excerpt }
 import ./form { Times }
 import ./layout {
   Progress, advance, are_digits, are_numbers, bar_words, count_words, decimal_is_digits, ends_row,
-  is_written, line_after, line_text, lines_above, mark_word, opening_of, progress_of,
+  is_written, lead_words, line_after, line_text, lines_above, mark_word, opening_of, progress_of,
   range_is_numbers, range_word, ranges_are_numbers, row_end, row_words, shown, shown_are_writable,
-  sign_words, unplaced, words_after, words_of,
+  unplaced, words_after, words_of,
 }
 import ./lines { is_comment, is_field, is_writable_heading, kind_of, looks_like_ending }
 import ./mistakes { Mistake, Position }
@@ -26,8 +26,8 @@ import ./sheet {
 import ./song { has_only_calls, same_entries_in }
 import ./spaces { has_plain_spaces, with_plain_spaces }
 import ./tokens {
-  BarLine, are_tokens, bar_line_of, count_reads_back, is_bar_line, is_ending_mark, is_in_bar,
-  is_mark, is_plain_word, is_token, next_token, sign_of, word_is_in_bar,
+  BarLine, are_tokens, bar_line_of, beat_or_silence_of, count_reads_back, is_bar_line,
+  is_ending_mark, is_in_bar, is_mark, is_plain_word, is_token, next_token, word_is_in_bar,
 }
 
 type Reader {
@@ -418,7 +418,7 @@ fn Reader.read_word(edit self, word: Excerpt) fails Mistake {
 }
 
 fn Reader.read_symbol(edit self, name: Str, at: Position) -> Symbol fails Mistake {
-  if sign_of(name) is some(sign) { return sign }
+  if beat_or_silence_of(name) is some(sign) { return sign }
   chord = read_chord(name) else fail Mistake { problem: :unknown_symbol, at }
 
   // Among letters, a number is more likely an ending that lacks its full stop than a chord.

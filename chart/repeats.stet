@@ -1,14 +1,14 @@
 // Matches up a chart's repeat signs and endings, to work out its form. The claims here give its
 // exact order. That it leaves out no bar follows from that order, by `band_plays_every_bar`.
 
-part proofs/repeats, proofs/faults, proofs/seams
+part proofs/repeats, proofs/repeat_reports, proofs/seams
 
 import ./band {
   band_order, band_order_before, ending_is_marked, ending_over, goes_back, has_ending_for,
   has_one_ending, is_in_repeat, is_inside_repeat, is_played, last_pass_from, names, pass_order,
   passes_order, splits_at, top_over,
 }
-import ./faults {
+import ./playable {
   has_mistake, has_sound_endings, is_miscounted, is_named_again, is_playable, is_sound, is_to_blame,
   is_unclosed, is_unopened, is_unreachable,
 }

@@ -7,7 +7,7 @@ import ./band {
   band_order, ending_over, have_same_signs, is_inside_repeat, plays_just, signs_decide_order,
 }
 import ./calls { known_name }
-import ./faults { is_playable, signs_decide_faults }
+import ./playable { is_playable, signs_decide_faults }
 import ./form { repeated }
 import ./layout { shown }
 import ./mistakes { Mistake, Problem }

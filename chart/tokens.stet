@@ -89,7 +89,7 @@ pub fn is_ending_mark(token: Str) -> Bool {
   ending_mark_size(token) is not none
 }
 
-pub table sign_of(word: Str) -> Symbol? {
+pub table beat_or_silence_of(word: Str) -> Symbol? {
   "."                     => :beat
   "N.C." or "N.C" or "NC" => :no_chord
   else                    => none

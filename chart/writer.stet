@@ -5,8 +5,8 @@ part proofs/writer
 import ../music/chords { chord_is_one_word }
 import ./layout {
   Progress, advance, bar_words, closing_of, count_words, decimal_is_digits, ends_row, has_row_bytes,
-  is_word, is_written, line_text, lines_above, mark_word, opening_of, progress_of, range_word,
-  ranges_are_numbers, row_end, row_words, shown, sign_words, space_parts_words, spaces_add_no_word,
+  is_word, is_written, lead_words, line_text, lines_above, mark_word, opening_of, progress_of,
+  range_word, ranges_are_numbers, row_end, row_words, shown, space_parts_words, spaces_add_no_word,
   unplaced, word_is_one, words_after, words_of,
 }
 import ./reader { are_writable, is_clean, is_line, is_writable }
@@ -82,7 +82,7 @@ fn cell_of(bar: Bar, is_before_repeat: Bool) -> Cell {
   if bar.is_simile { words.push("%") }
   for done, symbol in bar.symbols {
     invariant bytes_of(words)
-      == sign_words(bar) + bar.symbols[..done].map(each_one => each_one.text())
+      == lead_words(bar) + bar.symbols[..done].map(each_one => each_one.text())
 
     words.push(symbol.name())
   }

@@ -2,21 +2,21 @@
 
 part of form
 
-spec fn start_of(runs: [Run], nth: Int) -> Int {
+spec fn place_of_run(runs: [Run], nth: Int) -> Int {
   require 0 <= nth <= runs.size
 
   runs[..nth].flat_map(run => run.order()).size
 }
 
 spec fn are_starts(starts: [Int], runs: [Run]) -> Bool {
-  starts.size == runs.size and every nth, start in starts { start == start_of(runs, nth) }
+  starts.size == runs.size and every nth, start in starts { start == place_of_run(runs, nth) }
 }
 
 proof fn run_is_placed(form: Form, nth: Int) {
   require 0 <= nth < form.runs.size
 
-  spec start = start_of(form.runs, nth)
-  spec end = start_of(form.runs, nth + 1)
+  spec start = place_of_run(form.runs, nth)
+  spec end = place_of_run(form.runs, nth + 1)
   claim end == start + form.runs[nth].order().size and end <= form.played_count
   claim form.order()[start..end] == form.runs[nth].order()
 }
@@ -62,9 +62,9 @@ proof fn spans_are_placed(form: Form, nth: Int) {
   require 0 <= nth < form.runs.size
 
   spec run = form.runs[nth]
-  spec start = start_of(form.runs, nth)
+  spec start = place_of_run(form.runs, nth)
   spec again = start + run.body.size() + run.ending.size()
-  spec end = start_of(form.runs, nth + 1)
+  spec end = place_of_run(form.runs, nth + 1)
   claim again <= end
   claim is_played_at(run.body, form.order(), start)
   claim is_played_at(run.ending, form.order(), start + run.body.size())

@@ -59,7 +59,7 @@ spec fn Reader.end_of_row(self, page: Sheet) -> Int {
 }
 
 // How many words of a bar have been read.
-spec fn words_in(bar: Bar) -> Int { sign_words(bar).size + bar.symbols.size }
+spec fn words_in(bar: Bar) -> Int { lead_words(bar).size + bar.symbols.size }
 
 spec fn is_start_of(bar: Bar, own: Bar) -> Bool {
   shown(bar.above) == shown(own.above)
@@ -216,7 +216,7 @@ spec fn is_read_as(word: Str, chord: Chord) -> Bool {
   word != "%"
     and not word.is_empty()
     and word.trim_end_chars("/") == word
-    and sign_of(word) is none
+    and beat_or_silence_of(word) is none
     and read_chord(word) == chord
 }
 

@@ -1,4 +1,4 @@
-// Why repeats.stet reports a mistake just when faults.stet says that there is one.
+// Why repeats.stet reports a mistake just when playable.stet says that there is one.
 
 part of repeats
 

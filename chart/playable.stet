@@ -1,5 +1,5 @@
-// What can be wrong with a page's repeat signs and endings, in terms of how a band would play it.
-// Only claims use these.
+// When a page's repeat signs and endings are playable, in terms of how a band would play them. Only
+// claims use these. What's reported to a caller is in mistakes.stet.
 
 import ./band {
   band_order, ending_is_marked, ending_over, goes_back, have_same_signs, is_in_repeat,
