@@ -170,7 +170,7 @@ fn read_heading(text: Str, count_after_bracket: Str?, at: Position) -> Heading f
   Heading { at, name, times: Times.of(number) else fail Mistake { problem: :zero_count, at } }
 }
 
-const jumps: List<Text> = ["d.c", "d.s", "da capo", "dal segno", "al coda", "al fine", "to coda"]
+const jumps = as_phrases(["d.c", "d.s", "da capo", "dal segno", "al coda", "al fine", "to coda"])
 
 // Looks for a jump anywhere in a heading's name. `Coda` by itself only names a section.
 fn has_jump(name: Str) -> Bool {
@@ -180,7 +180,7 @@ fn has_jump(name: Str) -> Bool {
   name.contains("𝄋") or name.contains("𝄌") or has_any_phrase(name, jumps)
 }
 
-const ending_phrases: List<Text> = ["ending", "1st time", "first time"]
+const ending_phrases = as_phrases(["ending", "1st time", "first time"])
 
 // Tests for a heading's name such as `1.` or `First ending`.
 pub fn looks_like_ending(name: Str) -> Bool {
@@ -192,9 +192,11 @@ pub fn looks_like_ending(name: Str) -> Bool {
     or has_any_phrase(name, ending_phrases)
 }
 
-fn has_any_phrase(name: Str, phrases: [Text]) -> Bool {
+fn as_phrases(texts: [Text]) -> List<List<Char>> { texts.map(text => text.char_list()) }
+
+fn has_any_phrase(name: Str, phrases: [List<Char>]) -> Bool {
   chars = with_single_spaces(name).lower_ascii().char_list()
-  phrases.any(phrase => has_phrase(chars, phrase.char_list()))
+  phrases.any(phrase => has_phrase(chars, phrase))
 }
 
 // A phrase doesn't count inside a longer word or number, as in `real fine` or `21st time`.
