@@ -39,7 +39,7 @@ Reading
 - A column counts characters from 1, and a tab is one.
 - A bar doesn't run on from one line to the next. A blank bar is a mistake, but `:|` and the bar line
   after it count as one, and so do `|| |:`.
-- A field after the first bar is a mistake. The name of a field or a heading can't be blank.
+- The name of a field or a heading can't be blank.
 - `Name:` is a heading if nothing follows it or the line has a bar line. So a field can't be empty,
   and `Side: A | B` is two bars.
 - The letters and digits that decide whether a colon makes a field or a heading may be of any script.
@@ -68,8 +68,7 @@ Endings
 
 Calls and counts
 - In a name, and before or inside a heading's count, a tab is a space.
-- The x of `x 2` may be X or ×. `2 x` and `(x 2)` are other counts, and are refused. A count after
-  a `:|` can't have a space in it.
+- The x of `x 2` may be X or ×. `2 x` and `(x 2)` are other counts, and are refused.
 - The name is judged without its count, so `[Am x2]` is a name and `[Am G x2]` is reported as chords.
 - In `[Chorus] x2 | C |` the count is in the row, and is reported where it stands.
 - `x1` is a count like any other. It's kept in a rewritten chart, and refused on part of a repeat.

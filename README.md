@@ -1,48 +1,138 @@
 # chord_chart
 
-A library for C programs. It reads a typed chord chart, unfolds its repeats, endings and section
-calls into played bars, and rewrites it in another key, as numbers or with similes. It opens no files
-and keeps no global state.
+A studio's archive holds typed chord charts, and new singers want to record those songs in other keys.
+This library does that job for the archive's C program. It reads one chart, lists its bars in the order
+that they're played, and writes a fresh, aligned chart in any key, in numbers, or with `%` for repeated
+bars. If the chart has a mistake, it says where. It opens no files and keeps no global state.
 
 ## Try it
 
-    stet release chord_chart.stet --lib c -o dist/c
-    cc -O2 -iquote dist/c hosts/c/chart.c dist/c/libchord_chart.a -pthread -o dist/chart
+Run these from the top of the project. They build the library and `chart`, a small C program that calls
+it. The first also runs the proofs and the tests, which takes a few minutes, and its report ends with
+`release: passed.`
 
-    dist/chart bars samples/harbour-street.txt
-    dist/chart numbers samples/harbour-street.txt
-    dist/chart similes samples/harbour-street.txt
-    dist/chart key D samples/harbour-street.txt
+```sh
+stet release chord_chart.stet --lib c -o dist/c
+cc -O2 -iquote dist/c hosts/c/chart.c dist/c/libchord_chart.a -pthread -o dist/chart
+```
 
-The last of those turns this verse, in Bb,
+This chart has a verse with two endings, and a dub that's played twice.
 
-    |: Bb | Cm7 | Bb/D D7/F# | Gm |
-    |1. Eb Edim | F7 :|2. Ab Eb | Bb ||
+```console
+$ cat samples/slow-train.txt
+Title: Slow Train
+Key: Am
+[Verse]
+|: Am | G/B |1. F :|2. Dm E7 ||
+[Dub x2]
+| Am7 | Am7 |
+```
 
-into this:
+The `key` command puts it into another key.
 
-    |: D          | Em7       | D/F# F#7/A# | Bm  |
-    |  1. G G#dim | A7       :| 2. C G      | D  ||
+```console
+$ dist/chart key Cm samples/slow-train.txt
+Title: Slow Train
+Key: Cm
+[Verse]
+|: Cm  | Bb/D | 1. Ab :| 2. Fm G7 ||
+[Dub x2]
+|  Cm7 | Cm7  |
+```
 
-`chart similes` writes `%` for a bar that's the same as the one written before it, so it turns
+The `bars` command lists the played bars, each with its section, its line and column, and its chords.
 
-    | Am7 | Am7 | Am7 | G/B |
-    | G/B | Am7 | Dm | Dm ||
+```console
+$ dist/chart bars samples/slow-train.txt
+1	Verse	4:4	Am
+2	Verse	4:9	G/B
+3	Verse	4:17	F
+4	Verse	4:4	Am
+5	Verse	4:9	G/B
+6	Verse	4:24	Dm E7
+7	Dub	6:3	Am7
+8	Dub	6:9	Am7
+9	Dub	6:3	Am7
+10	Dub	6:9	Am7
+```
 
-into this:
+The `numbers` command writes each chord by its place in the scale, and `similes` writes `%` for a bar
+that's the same as the one before it.
 
-    | Am7 | %   | %  | G/B  |
-    | %   | Am7 | Dm | %   ||
+```console
+$ dist/chart numbers samples/slow-train.txt
+Title: Slow Train
+Key: Am
+[Verse]
+|: 1m  | 7/2 | 1. 6 :| 2. 4m 5^7 ||
+[Dub x2]
+|  1m7 | 1m7 |
+$ dist/chart similes samples/slow-train.txt
+Title: Slow Train
+Key: Am
+[Verse]
+|: Am  | G/B | 1. F :| 2. Dm E7 ||
+[Dub x2]
+|  Am7 | %   |
+```
+
+## The notation
+
+A chart is UTF-8 text. Each Unicode space (category Zs), such as a no-break space, is read and written
+as one plain space. NOTES.md has the finer rules.
+
+| Type | For |
+|-|-|
+| `Key: Bb`, `Key: F#m`, `Key: A minor` | the key, before the first bar |
+| `Title: Slow Train` | any other field, before the first bar |
+| `# horns in` | a comment, on a line of its own |
+| `[Verse]` or `Verse:` | a section, which runs to the next heading. Bars may follow on the same line |
+| `[Verse]` or `Verse:`, with no bars | a call, which plays that section again |
+| `[Chorus x2]`, `Chorus x2:`, `[Chorus] x2` | a section or a call that's played twice in all |
+| `\| C \| F G \|\|` | bars. A row needs at least one bar line |
+| `F#m7b5`, `G7(b9)/B`, `C6/9`, `E♭Δ7` | chords, with a bass note after a slash |
+| `1`, `6m7`, `b7`, `4/6`, `5^7` | chords in numbers. `5^7` is a seventh chord on the fifth degree |
+| `/` or `.`, `N.C.`, `%` | a beat, no chord, and the bar before over again |
+| `\|: C \| F :\|` | a repeat, which is played twice |
+| `\|: C \| F :\| x4` | a repeat that's played four times in all |
+| `\|: C \|1. F :\|2. G \|` | endings. One can serve several passes, as `1,3.` or `1-3.` |
+
+A line's first colon makes no field or heading if it's directly between two digits, as in
+`Am G (0:15)`, or if no letter or digit comes before it, as in `‖: Am G :‖`. Such a line is reported. A
+comment or a bracketed heading can have any colon.
+
+What follows a chord's root, up to its bass note, is its quality. One with no digit can't have a flat,
+nor the `o` for diminished together with any other letter. So `Bo` and `BoM7` are chords, but `Bob` and
+`Boom` are words, which are reported in a row.
+
+### Calls and counts
+
+A call plays the nearest section above it that has its name, with its repeats and endings from their
+first pass, but not its count. Names match whatever their capitals, A to Z, and however many spaces are
+between their words. A called bar has the position of its written bar, and its section's own name.
+
+A count is typed as `x2`, `2x`, `(x2)` or `×2`, and in a heading also as `x 2`. A heading may have one,
+which ends its name after a space, or is all that follows its bracket. A rewritten chart keeps its
+calls, and writes each heading's count as `[Chorus x2]`.
+
+A repeat reaches from its `|:` to its last `:|` or its last ending's mark. If a section has only part of
+one, a call plays that part once. These are reported at the start of the heading:
+
+- a call with no section of its name above it, or inside a repeat
+- a call of a section that has a bar of an ending, but only part of that ending's repeat
+- a count on a section that has only part of a repeat
+- a count of zero, or one that's typed in any other way
+
+### Similes and keys
 
 Two bars are the same if the library writes them alike, so `B♭ .` is `Bb /`, but `A#` isn't `Bb`. A
 typed `%` stays, and counts as the chords that it stands for. A bar keeps its chords if it begins a
 section, opens a repeat or begins with a beat. So does a bar where `%` would be played as other chords,
-such as the last in `|: C | F |1. G :|2. G |`, which the band reaches from F. It works in letters or in
-numbers, respells nothing, and needs no `Key:` line.
+such as the last in `|: C | F |1. G :|2. G |`, which the band reaches from F. Similes work in letters or
+in numbers, and need no `Key:` line.
 
-A chart that's only been read, or given similes, keeps its key's letter and its sharps or flats.
 Transposing and numbering write a key that has no signature, such as Dbm, as the one that sounds the
-same, C#m.
+same, C#m. Reading and similes keep a key's letter and its sharps or flats.
 
 ## Calling it from C
 
@@ -88,106 +178,40 @@ Each name begins with `chord_chart_`, and dist/c/chord_chart.h has the details.
 | `describe_problem(problem)`, `describe_refusal(refusal)` | a message | |
 
 Text has a size and no zero byte. Played bars point into their chart, so keep it while you use them.
-Reading and rewriting a chart takes about 1 KB for each written bar, 0.3 KB for each chord or beat,
-and 0.5 KB for each heading, however many bars it plays.
-Running out of memory aborts the process, unless the call is inside `chord_chart_TRY`, as
-hosts/c/library_test.c shows.
-
 Similes can't be written over the chart that they come from, so `Chart_with_similes(&chart, &chart)`
-ends the process. An allocator that's given to `use_allocator` needs all four of its parts: `allocate`,
-`allocate_zeros`, `resize` and `release`.
+ends the process. The problem `empty_section` means a call that has no section of its name above it.
 
-## The notation
-
-A chart is UTF-8 text. Each Unicode space (category Zs), such as a no-break space, is read and written
-as one plain space, and takes one column.
-
-| Type | For |
-|-|-|
-| `Key: Bb`, `Key: F#m`, `Key: A minor` | the key, before the first bar |
-| `Title: Slow Train` | any other field, before the first bar. It's copied and not transposed |
-| `# horns in` | a comment, on a line of its own |
-| `[Verse]` or `Verse:` | a section. Bars may follow on the same line |
-| `[Verse]` or `Verse:`, with no bars | a call, which plays that section again |
-| `[Chorus x2]`, `Chorus x2:`, `[Chorus] x2` | a section or a call that's played twice in all |
-| `\| C \| F G \|\|` | bars. A row needs at least one bar line |
-| `F#m7b5`, `G7(b9)/B`, `C6/9`, `E♭Δ7` | chords, with a bass note after a slash |
-| `1`, `6m7`, `b7`, `4/6`, `5^7` | chords in numbers. `5^7` is a seventh chord on the fifth degree |
-| `/` or `.`, `N.C.`, `%` | a beat, no chord, and the bar before over again |
-| `\|: C \| F :\|` | a repeat, which is played twice |
-| `\|: C \| F :\| x4` | a repeat that's played four times in all |
-| `\|: C \|1. F :\|2. G \|` | endings. One can serve several passes, as `1,3.` or `1-3.` |
-
-A line's first colon makes no field or heading if it's directly between two digits, as in
-`Am G (0:15)`, or if no letter or digit comes before it, as in `‖: Am G :‖`. Such a line is read as a
-row, and so is reported. A comment or a bracketed heading can have any colon.
-
-What follows a chord's root, up to its bass note, is its quality. One with no digit can't have a flat,
-nor the `o` for diminished together with any other letter. So `Bo` and `BoM7` are chords, but `Bob` and
-`Boom` are words, which are reported in a row and copied in a field or a heading.
-
-### Calls and counts
-
-    [Verse]
-    |: Am | G |1. F :|2. E7 |
-    [Chorus x2]
-    | C | G/B |
-    [verse]
-    [Chorus] x3
-
-That's the verse, the chorus twice, the verse again and the chorus three times, or 22 bars. In a new
-key or in numbers it stays as short, with each count written as `[Chorus x3]`.
-
-A section is a heading that has bars, and runs to the next heading. A call plays the nearest section
-above it that has its name, with its repeats and endings from their first pass, but not its count.
-Names match whatever their capitals, A to Z, and however many spaces are between their words. A called
-bar has the position of its written bar, and the name on its section's own heading.
-
-A heading may have one count, which ends its name after a space, or is all that follows its bracket.
-It's typed as after a `:|`, which is `x2`, `2x`, `(x2)` or `×2`, or as `x 2`.
-
-A repeat reaches from its `|:` to its last `:|` or its last ending's mark. If a section has only part of
-one, a call plays that part once. These are reported at the start of the heading:
-
-- a call with no section of its name above it, or inside a repeat
-- a call of a section that has a bar of an ending, but only part of that ending's repeat
-- a count on a section that has only part of a repeat
-- a count of zero, or one that's typed in any other way
-
-NOTES.md has the finer rules.
+Reading and rewriting a chart takes about 1 KB for each written bar, 0.3 KB for each chord or beat,
+and 0.5 KB for each heading, however many bars it plays. Running out of memory aborts the process,
+unless the call is inside `chord_chart_TRY`, as hosts/c/library_test.c shows. An allocator that's given
+to `use_allocator` needs all four of its parts: `allocate`, `allocate_zeros`, `resize` and `release`.
 
 ## Limits
 
-**A field is copied, and never played or transposed.** To have an intro played, give it bar lines, as
-in `Intro: |: Am G :| x4`. Without them it's reported as a mistake if it's two or more items, each a
-letter chord, a beat, `N.C.`, `%` or a count, and at least one is a chord. Spaces, commas or hyphens
-come between items, but a `/` beat needs none, so `Am-G`, `Am x4`, `E7///` and `Am//G//` are reported.
-Every other field is copied with no warning, and that includes:
+**A field, a heading or a comment is copied, and never played or transposed.** To have an intro played,
+give it bar lines, as in `Intro: |: Am G :| x4`.
 
-- a single chord, since `Intro: Am` can't be told from `Side: B2`
-- chords in numbers, since `Intro: 1, 4` can't be told from `Takes: 1, 2`
-- chords with any other word or mark, as in `Intro: Am G twice`, `Intro: Am – G` (a dash),
-  `Intro: Am; G`, `Intro: Am G...` or `Intro: Am G(x4)`
-- a count with no chord, or in a field's name, as in `Chorus: x2` and `Intro x2: Am`. It repeats nothing
-- the names of sections, so `Form: Verse, Chorus` is only copied, and plays nothing
-- a line that wasn't meant for a field, such as `I: Am G :I`, since a colon with a letter or a digit
-  before it can make one, unless it's directly between two digits
+A field's value or a heading's name is reported if it reads as a line of chords, as in `Intro: Am x4`,
+`Intro: E7///` or `[A-B]`. That means two or more items, each a letter chord, a beat, `N.C.`, `%` or a
+count, of which at least one is a chord. Spaces, commas or hyphens come between items, but a `/` beat
+needs none. A heading is also reported if it would be a `Key:` line without its brackets. Other chords
+and keys are copied with no warning, and that includes:
+
+- a single chord, as in `[A]` or `Intro: Am`, which can't be told from `Side: B2`
+- chords in numbers, as in `[1m 4]` or `Intro: 1, 4`, which can't be told from `Takes: 1, 2`
+- chords with any other word or mark, as in `[Intro: Am G]`, `Intro: Am G twice`, `Intro: Am – G` (a
+  dash), `Intro: Am; G`, `Intro: Am G...` or `Intro: Am G(x4)`
+- a key in other words, as in `[Key of D]` or `[New key: D]`
+- a line that wasn't meant for a field, such as `I: Am G :I`
+
+A field gives no directions either, so `Chorus: x2`, `Intro x2: Am` and `Form: Verse, Chorus` repeat
+nothing and play nothing.
 
 **A heading's count has to be in figures, with an x.** Any x, X or × before or after a number is taken
 for one, with or without spaces between them, and is either obeyed or reported, as `[Chorus-2x]` is. An
-x or X that touches another letter is part of a word, so `[Mix 2]` is just a name. Words aren't read,
-so a section `[Chorus twice]` is played once, with no warning, and isn't one that `[Chorus]` can call.
-`[Chorus 2 times]` and `[Chorus *2]` are only names too.
-
-**Nothing in a heading or a comment is played or transposed.** A heading is reported if its name would
-be reported as a field's chords, as in `[Am G]`, `[A-B]` or `Am G : | F |`. So is one that would be a
-`Key:` line without its brackets, such as `[Key: Bm]`. These are still only names, and are copied into
-every key with no warning:
-
-- a single chord, as in `[A]` or `Am : | F |`
-- chords in numbers, as in `[1m 4]`
-- chords with any other word or mark, as in `[Intro: Am G]` or `[Am – G]`
-- a key in other words, as in `[Key of D]` or `[New key: D]`
+x or X that touches another letter is part of a word, so `[Mix 2]` is just a name. So are
+`[Chorus twice]`, `[Chorus 2 times]` and `[Chorus *2]`. Such a section is played once, with no warning,
+and `[Chorus]` can't call it.
 
 **A heading is never an ending.** One that looks like an ending is reported if it stands between a
 repeat's first bar and that repeat's first `:|`. It looks like one if it has a digit and no letter, as
@@ -220,22 +244,21 @@ the line is reported.
 
 ## What's proved
 
-The proofs of playing and rewriting start from the chart as it was read, and not from the text as it was
-typed. So they say nothing of chords on a line that was taken for a field, a heading or a comment. Nor
-do they promise the typist's own spelling: even with similes, `B♭ .` is written as `Bb /`, and
-`Key: D♭ minor` as `Key: Dbm`.
+`stet prove` checks the proofs, whose steps are in chart/proofs and music/proofs. The proofs of playing
+and rewriting start from the chart as it was read, and not from the text as it was typed. So they say
+nothing of chords on a line that was taken for a field, a heading or a comment, or of how the typist
+spelled a flat or a beat.
 
-**Playing.**
+**Playing.** The rules are in chart/band.stet, chart/playable.stet and chart/song.stet.
 
-- The bars come out in the order that a band plays them, as chart/band.stet defines it for repeats
-  and chart/song.stet for calls and counts. Every written bar is played at least once, and there are
-  exactly `played_count`.
+- The bars come out in the order that a band plays them. Every written bar is played at least once, and
+  there are exactly `played_count`.
 - A call or a heading's count plays each bar of its section and no other, as many times as it asks. A
   chart that has neither is played by its repeat signs alone.
 - Each played bar has the position and the chords of its written bar, and the nearest heading above it.
   A `%` has the chords that were played just before it was first reached. No played bar is blank.
 - A chart with no mistake in its typing is refused if it has one of these faults, and accepted if it has
-  none. chart/playable.stet and chart/song.stet define them.
+  none:
   - an unmatched repeat
   - an ending that's unreachable, or is on its repeat's first bar
   - a repeat's count that disagrees with its endings
@@ -251,51 +274,38 @@ do they promise the typist's own spelling: even with similes, `B♭ .` is writte
   every pitch. Neither changes anything else about a chord or a bar, or the order of play.
 - After transposing, a note of the new key's scale is spelled as its key signature has it, and after
   numbering it's a bare number. Any other is spelled as NOTES.md says for its kind of chord, with no
-  double sharp or flat. How a note was typed makes no difference.
-- With similes, a bar becomes `%` if it has the same chords, beats and `N.C.` as both the bar written
-  before it and the bar that the band first reaches it from. A bar that begins a section, opens a repeat
-  or begins with a beat is left alone, and so is everything else that was read.
-- A chart with similes unfolds to the same chords, sections and positions as before. Giving it similes a
-  second time changes nothing.
+  double sharp or flat, however it was typed.
+- Similes put a `%` in just the bars that the notation above describes, and change nothing else. The
+  chart unfolds to the same chords, sections and positions, and a second rewrite changes nothing.
 - Whatever `write` gives, `read` accepts. The text reads back with the same key, fields, comments,
-  headings, calls, counts, bars, repeats and endings, and unfolds to the same chords and sections in the
-  same order. That holds for every chart, whether it was read, transposed, numbered or given similes.
+  headings, calls, counts, bars, repeats and endings, and unfolds to the same chords and sections.
 - `key_name` gives the key that `write` puts on the `Key:` line. A key is read with the letter and the
-  sharps or flats that its name begins with, and similes keep it. Finding that name on a typist's line is
-  only tested.
+  sharps or flats that its name begins with.
 
-**Safety.** No chart makes the library panic, and reading one always ends. It can still run out of
-memory, and every proof here assumes that it doesn't. The rules above describe the answer of a function
-that returns, and say nothing of how long that takes.
-
-No rule is left to a check at run time. The steps of the proofs are in chart/proofs and music/proofs.
+**Safety.** No chart makes the library panic, and reading one always ends. Every proof assumes that
+memory doesn't run out. The rules above describe the answer of a call that returns, and say nothing of
+how long that takes. None of them is left to a check at run time.
 
 ## What's only tested
 
+`stet test --scripts` runs the tests.
+
 - **Reading what a typist typed.** The proofs show that the library reads its own writing rightly, but
-  not other ways to type a chart, such as `|:C|F:|3x`, `B♭` or `Key: A minor`. That goes for the key
-  that's given to `in_key` too, and for telling a typist's row from a comment or a heading. Nor do they
-  show that a position is the right line and column. Generated charts test each bar's and sign's
-  position, with tabs, accents and every kind of line end. They're also played against a separate
-  model of a band.
-- **Which colons make a field or a heading, which words are chords, and that swapping a plain space for
-  a Unicode one changes no answer.** These are tested on generated lines and charts. Every character is
-  tried for whether it's written as a space.
-- **That a new `%` sounds like the bar just played, on every pass.** It's tested on generated charts.
-- **Which names match, and how a heading's count may be typed.** The proofs use the library's own test
-  of two names, and cover a count only as the library writes it. Both are tested by examples. Calls and
-  counts are also compared, on generated charts, with a typist who writes them out in full.
-- **Which reason is given when a chart can't be rewritten.** When it's refused is proved.
-- **Mistakes in the typing,** which include a `|:` or `:|` that has no bar of its own, and a call between
-  such a sign and its bar. A few kinds are tested on generated charts, and the rest by examples. So is
-  where too many bars are reported, and which sign is reported when several are at fault, as when two
-  endings name one pass.
-- **Whether a chord is major, minor or diminished,** which decides how a root outside the scale is
-  spelled. It's tested by examples.
-- **How the written page looks.** Its bar lines are tested for alignment on generated charts. That it
-  keeps the typist's rows, double lines and blank lines is tested by examples.
-- **Which fields are reported as lines of chords, and which headings as a count, a jump, an ending,
-  chords or a key.** These are tested on generated ones. So are the rules that a count anywhere in a row
-  or a heading is obeyed or reported, that a jump there is reported, and where `[1.]` is a mistake.
-- **The C interface, and very large charts.** test/hosts.sh builds and runs the C programs. That reading
-  and similes don't slow down with the bars that calls and repeats play is only tested.
+  not other ways to type a chart or a key, such as `|:C|F:|3x`, `B♭` or `A minor`. Nor do they show that
+  a position is the right line and column. Generated charts test those positions, and are played against
+  separate models of a band and of a typist who writes each call out in full.
+- **What kind of line each is.** Generated lines test which colons make a field or a heading, which
+  words are chords, and which fields and headings are reported. They also test that a count is obeyed or
+  reported, that a jump is reported, and that swapping a plain space for a Unicode one changes no answer.
+- **Which names match.** The proofs use the library's own comparison, which examples test.
+- **Mistakes in the typing,** such as a `|:` or `:|` that has no bar of its own. Most are tested by
+  examples, and so is noticing that a call stands between a sign and its bar.
+- **Which mistake or reason is given.** Examples test which of several mistakes is reported, where too
+  many bars are reported, and the reason that a rewrite is refused. When it's refused is proved.
+- **Whether a chord is major, minor or diminished.** That decides how a root outside the scale is
+  spelled, and examples test it.
+- **That a new `%` sounds like the bar just played, on every pass.** Generated charts test it.
+- **How the written page looks.** Generated charts test that its bar lines are aligned, and examples
+  test that it keeps the typist's rows, double lines and blank lines.
+- **The C interface, and very large charts.** test/hosts.sh builds and runs the C programs. It also tests
+  that reading and similes don't slow down with the bars that calls and repeats play.
