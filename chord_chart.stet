@@ -136,6 +136,8 @@ export fn Chart.unfold(self, max_bars: Int) -> List<PlayedBar>? {
   var written = List<PlayedBar>(), section: Str = ""
   for done, bar in @sheet.bars {
     invariant written.size == done and section == section_of(@sheet.bars, done - 1)
+
+    // No % has been given its symbols yet.
     invariant every i, each_bar in written {
       each_bar.is_placed_as(@sheet.bars, i) and each_bar.symbols == @sheet.bars[i].symbols
     }

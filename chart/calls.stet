@@ -159,6 +159,7 @@ fn find_endings(bars: [Bar]) -> List<Bool> {
 
   var in_ending = List<Bool>(), runs_on = false
   for index, bar in bars {
+    // An ending runs on from the bar before, unless that has a :|.
     invariant runs_on == (index > 0 and in_ending[index - 1] and bars[index - 1].closes is none)
 
     is_under = bar.ending is not none or (runs_on and bar.opens is none)

@@ -60,8 +60,6 @@ fn cut_last_word(text: Str) -> (Str, Str) {
   }
 
   for at in reverse 0..text.size {
-    invariant every space in at..text.size { not is_last_space(text, space) }
-
     if text.bytes.decode_char(at) is some((c, size)) and c.is_space() {
       return (text[..at], text[at + size..])
     }

@@ -4,9 +4,9 @@
 import ./band {
   band_order, ending_is_marked, ending_over, goes_back, have_same_signs, is_in_repeat,
   last_pass_from, names, order_has_bar, order_stays_on_page, plays_just, same_last_pass, same_pass,
-  same_place, signs_decide_order, top_over,
+  signs_decide_order, top_over,
 }
-import ./mistakes { Mistake, Position, Problem }
+import ./mistakes { Mistake }
 import ./sheet { Bar }
 
 // The bar has a |:, and no :| comes before the next |: or the end of the page.

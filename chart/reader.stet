@@ -12,10 +12,10 @@ import ./encoding { byte_order_mark, decode, normalize }
 import ./excerpt { Excerpt }
 import ./form { Times }
 import ./layout {
-  Progress, advance, are_digits, are_numbers, bar_words, count_words, decimal_is_digits, ends_row,
-  is_written, lead_words, line_after, line_text, lines_above, mark_word, opening_of, progress_of,
-  range_is_numbers, range_word, ranges_are_numbers, row_end, row_words, shown, shown_are_writable,
-  unplaced, words_after, words_of,
+  Progress, advance, are_digits, are_numbers, bar_words, count_words, ends_row, is_written,
+  lead_words, line_after, line_text, lines_above, mark_word, opening_of, progress_of, range_word,
+  ranges_are_numbers, row_end, row_words, shown, shown_are_writable, unplaced, words_after,
+  words_of,
 }
 import ./lines { is_comment, is_field, is_writable_heading, kind_of, looks_like_ending }
 import ./mistakes { Mistake, Position }
@@ -26,8 +26,8 @@ import ./sheet {
 import ./song { has_only_calls, same_entries_in }
 import ./spaces { has_plain_spaces, with_plain_spaces }
 import ./tokens {
-  BarLine, are_tokens, bar_line_of, beat_or_silence_of, count_reads_back, is_bar_line,
-  is_ending_mark, is_in_bar, is_mark, is_plain_word, is_token, next_token, word_is_in_bar,
+  BarLine, are_tokens, bar_line_of, beat_or_silence_of, count_reads_back, is_ending_mark, is_in_bar,
+  is_mark, is_plain_word, is_token, next_token, word_is_in_bar,
 }
 
 type Reader {
@@ -182,7 +182,6 @@ fn Reader.read_row(edit self, row: Excerpt) fails Mistake {
     @read_token(token, edit last_line)
   }
 
-  proof parts_one([], ' ')
   @end_bar()
 }
 
@@ -292,7 +291,7 @@ fn find_false_ending(bars: [Bar], below: [Line]) -> Position? {
 
   var first = find_ending_heading(below)
   for index, bar in reverse bars {
-    invariant stage_after(bars[..index]) is not :refused
+    // The answer would be the same if the later bars' headings were all below this one.
     invariant is_under_ending(stage_after(bars[..index]), first is not none)
       == is_under_ending(stage_after(bars), has_ending_heading(below))
 

@@ -5,12 +5,12 @@ part proofs/repeats, proofs/repeat_reports, proofs/seams
 
 import ./band {
   band_order, band_order_before, ending_is_marked, ending_over, goes_back, has_ending_for,
-  has_one_ending, is_in_repeat, is_inside_repeat, is_played, last_pass_from, names, pass_order,
-  passes_order, splits_at, top_over,
+  has_one_ending, is_in_repeat, is_inside_repeat, is_played, last_pass_from, names, passes_order,
+  splits_at, top_over,
 }
 import ./playable {
-  has_mistake, has_sound_endings, is_miscounted, is_named_again, is_playable, is_sound, is_to_blame,
-  is_unclosed, is_unopened, is_unreachable,
+  has_mistake, has_sound_endings, is_miscounted, is_named_again, is_playable, is_sound, is_unclosed,
+  is_unopened, is_unreachable,
 }
 import ./form { Count, Form, Run, Span, repeated }
 import ./mistakes { Mistake, Position }
@@ -36,7 +36,6 @@ pub fn find_form(bars: [Bar]) -> (Form, List<Seam>) fails Mistake {
   proof outside_is_seam(bars, 0)
   var form = Form.new(), seams: List<Seam> = [0], next = 0
   while bars.get(next) is some(bar) {
-    invariant 0 <= next <= bars.size
     invariant is_outside(bars, next) and form.order() == band_order_before(bars, next)
     invariant are_sound(bars, 0, next)
 
@@ -162,9 +161,6 @@ fn endings_from(bars: [Bar], start: Size) -> List<Ending> {
 
   var endings = List<Ending>(), next = start
   while bars.get(next) is some(bar) and bar.opens is none and bar.ending is some(mark) {
-    invariant are_endings(bars, start, endings)
-      and next == if endings.last() is some(last) { last.bars.end } else { start }
-
     span = stretch_from(bars, next)
     endings.push(Ending { mark, bars: span, close: bars[span.end - 1].closes })
     next = span.end
@@ -260,7 +256,6 @@ fn add_passes(edit form: Form, body: Span, endings: [Ending], bars: ProofOnly<Li
   if endings is [only] {
     run = Run { body, times: 1 }
     proof skipping_is_run(bars, body, endings, turns, run)
-    proof passes_are_counted(bars, body.start, last_pass + 1)
     add_run(edit form, run, only.mark.at)
     last_pass += 1
   }

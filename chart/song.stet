@@ -220,6 +220,7 @@ pub spec fn has_only_calls(sheet: Sheet) -> Bool {
 pub proof fn only_calls_are_refused(sheet: Sheet) {
   claim if has_only_calls(sheet) { not is_playable_song(sheet) }
 
+  // The first has no section above it.
   prove if has_only_calls(sheet) { fault_of(sheet.bars, outline_of(sheet), 0) == :empty_section }
 }
 

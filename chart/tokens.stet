@@ -2,11 +2,10 @@
 
 part proofs/tokens
 
-import ./counts { count_digits, written_count_is_read }
+import ./counts { count_digits }
 import ./excerpt { Excerpt }
 import ./layout {
-  are_numbers, decimal_is_digits, has_row_bytes, is_word, space_parts_words, spaces_add_no_word,
-  word_is_one, words_of,
+  are_numbers, has_row_bytes, is_word, space_parts_words, spaces_add_no_word, word_is_one, words_of,
 }
 import ./sheet { Symbol }
 
@@ -67,10 +66,6 @@ fn ending_mark_size(text: Str) -> Size? {
   if text.get(0) is not some('0'..='9') { return none }
   var size: Size? = none
   for index, c in text.bytes {
-    invariant if is_mark(word) {
-      index <= word.size and if index == word.size { size == word.size }
-    }
-
     match c {
       '.' => size = index + 1
       '0'..='9' | ',' | '-' => {}

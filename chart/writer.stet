@@ -2,12 +2,11 @@
 
 part proofs/writer
 
-import ../music/chords { chord_is_one_word }
 import ./layout {
-  Progress, advance, bar_words, closing_of, count_words, decimal_is_digits, ends_row, has_row_bytes,
-  is_word, is_written, lead_words, line_text, lines_above, mark_word, opening_of, progress_of,
-  range_word, ranges_are_numbers, row_end, row_words, shown, space_parts_words, spaces_add_no_word,
-  unplaced, word_is_one, words_after, words_of,
+  Progress, advance, bar_words, closing_of, count_words, ends_row, has_row_bytes, is_word,
+  is_written, lead_words, line_text, lines_above, mark_word, opening_of, progress_of, row_end,
+  row_words, shown, space_parts_words, spaces_add_no_word, unplaced, word_is_one, words_after,
+  words_of,
 }
 import ./reader { are_writable, is_clean, is_line, is_writable }
 import ./sheet { Bar, EndingMark, Heading, Line, Sheet }

@@ -65,7 +65,6 @@ proof fn plays_are_added(plays: [Play], onward: Play, again: Play, plain: [Int],
   head = order_of(plays, plain) + plain[rest..after]
   passage_is_put_in(head, again.order(plain), plain, after)
   prove order_of(all, plain) == head + again.order(plain)
-  prove order_of(plays, plain) + plain[rest..] == head + plain[after..]
   prove every place in 0..plain.size {
     bar_before(plays + [onward], plain, place) == bar_before(plays, plain, place)
   }

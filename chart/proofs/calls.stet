@@ -21,8 +21,6 @@ proof fn splits_enclose(order: [Int], start: Int, from: Int, end: Int, to: Int) 
     and splits_at(order, start, from)
     and splits_at(order, end, to)
   claim order.filter(index => start <= index < end) == order[from..to]
-
-  filter_all(order[from..to], index => start <= index < end)
 }
 
 proof fn filters_part(above: [Int], below: [Int], end: Int) {
@@ -143,5 +141,7 @@ proof fn heading_is_obeyed(
 
   (above, below) = (before.head() + plain[before.rest..after.rest], plain[after.rest..])
   filters_part(above, below, end)
+
+  // So nothing has been put in from below the next heading.
   added_bars_are_above(bars, outline, nth)
 }

@@ -2,7 +2,7 @@
 
 part of counts
 
-pub proof fn written_count_is_read(count: Int, word: Str) {
+proof fn written_count_is_read(count: Int, word: Str) {
   require count >= 0 and word == "x" + decimal(count)
   claim count_digits(word) is some(digits) and digits == decimal(count)
 }

@@ -73,7 +73,6 @@ proof fn spans_are_placed(form: Form, nth: Int) {
   once = run.body.order() + run.ending.order()
   run_is_placed(form, nth)
   repeated_starts_once(once, run.times)
-  prove form.order()[start..again] == once
 }
 
 proof fn repeated_starts_once(once: [Int], times: Int) {

@@ -194,8 +194,6 @@ proof fn pass_is_named_once(
   chain_counts_once(turns, k, pass)
   prove every other, bar in bars {
     if is_in_repeat(bars, body.start, other) and names(bar, pass) { other == endings[k].bars.start }
-  } by {
-    marks_are_endings(bars, body, endings, other)
   }
 }
 

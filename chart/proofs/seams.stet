@@ -112,7 +112,6 @@ proof fn way_out_is_last(bars: [Bar], top: Int, end: Int, index: Int, pass: Int)
   claim is_played(bars, top, pass, index) == (pass == last_pass_from(bars, top, 1))
 
   last = last_pass_from(bars, top, 1)
-  prove is_sound(bars, top) and not is_unclosed(bars, top)
   prove every close in top..end {
     if bars[close].closes is not none {
       ending_over(bars, close) is some(other)

@@ -51,10 +51,7 @@ proof fn no_entry_before_is_enclosed(sheet: Sheet, count: Int) {
 pub proof fn no_call_is_enclosed(sheet: Sheet) {
   claim if encloses_no_heading(sheet) { not has_enclosed_call(sheet) }
 
-  if encloses_no_heading(sheet) {
-    no_entry_before_is_enclosed(sheet, sheet.bars.size)
-    no_entry_in_is_enclosed(sheet.below, sheet.bars.size)
-  }
+  if encloses_no_heading(sheet) { no_entry_before_is_enclosed(sheet, sheet.bars.size) }
 }
 
 // Pages with the same signs and headings agree on each rule in turn
@@ -93,14 +90,6 @@ proof fn same_entries_before(one: Sheet, other: Sheet, count: Int) {
     same_entries_before(one, other, count - 1)
     same_entries_in(one.bars[count - 1].above, other.bars[count - 1].above, count - 1)
   }
-}
-
-proof fn same_reach(one: [Bar], other: [Bar], index: Int) {
-  require have_same_signs(one, other)
-  decreases one.size - index
-  claim is_inside_repeat(one, index) == is_inside_repeat(other, index)
-
-  if 0 <= index < one.size { same_reach(one, other, index + 1) }
 }
 
 proof fn same_whole(one: [Bar], other: [Bar], start: Int, end: Int) {
@@ -154,7 +143,6 @@ proof fn same_heading(bars: [Bar], outline: [Entry], own_bars: [Bar], own: [Entr
     same_last_section(bars, outline, own_bars, own, name, nth + 1)
   }
 
-  same_reach(bars, own_bars, start_of(bars, outline, nth))
   if section_for(bars, outline, nth) is some(section) {
     same_section(bars, own_bars, start_of(bars, outline, section), end_of(bars, outline, section))
   }

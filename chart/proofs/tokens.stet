@@ -70,6 +70,4 @@ pub proof fn count_reads_back(count: Int, word: Str) {
   claim bar_line_of(word) is none
     and count_digits(word) is some(digits)
     and digits == decimal(count)
-
-  written_count_is_read(count, word)
 }

@@ -65,7 +65,6 @@ proof fn bar_has_tokens(sheet: Sheet, index: Int) {
   spec bar = sheet.bars[index]
   claim every word in bar_words(bar) { is_token(word) }
 
-  if bar.ending is some(mark) { mark_is_mark(mark.passes) }
   prove every symbol in bar.symbols { is_token(symbol.text()) }
 }
 

@@ -94,11 +94,6 @@ spec fn ends_in_gap(text: [u8]) -> Bool { text.is_empty() or text[text.size - 1]
 proof fn word_follows_gap(head: [u8], word: [u8]) {
   require ends_in_gap(head) and is_word(word)
   claim words_of(head + word) == words_of(head) + [word]
-
-  if not head.is_empty() {
-    before = head[..head.size - 1]
-    prove head == before + " " + [] and head + word == before + " " + word
-  }
 }
 
 proof fn cell_adds_words(head: [u8], line: [u8], left: [u8], content: [u8], right: [u8]) {
