@@ -39,7 +39,7 @@ Reading
 - A column counts characters from 1, and a tab is one.
 - A bar doesn't run on from one line to the next. A blank bar is a mistake, but `:|` and the bar line
   after it count as one, and so do `|| |:`.
-- The name of a field or a heading can't be blank.
+- A field after the first bar is a mistake. The name of a field or a heading can't be blank.
 - `Name:` is a heading if nothing follows it or the line has a bar line. So a field can't be empty,
   and `Side: A | B` is two bars.
 - The letters and digits that decide whether a colon makes a field or a heading may be of any script.
