@@ -10,6 +10,14 @@ for program in chart library_test; do
   cc -O2 -Wall -Wextra -Werror -iquote "$work/lib" "hosts/c/$program.c" \
     "$work/lib/libchord_chart.a" -pthread -o "$work/$program"
 done
+
+# The commands in README.md's console blocks have to print what it shows.
+sed -n '/^```console$/,/^```$/p' README.md | grep -v '^```' >"$work/shown"
+sed -n 's/^\$ //p' "$work/shown" | while read -r command; do
+  echo "\$ $command"
+  PATH="$work:$PATH" sh -c "${command#dist/}" 2>&1
+done | diff "$work/shown" -
+
 cp samples/harbour-street.txt "$work"
 cd "$work"
 
