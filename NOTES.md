@@ -44,6 +44,8 @@ Reading
   and `Side: A | B` is two bars.
 - The letters and digits that decide whether a colon makes a field or a heading may be of any script.
 - A byte order mark is ignored wherever it is, and takes no column.
+- A tab parts words as a space does. A line separator, such as U+2028 or U+0085, does so in a heading,
+  its count or a field, but not in a row. A name keeps either as it was typed.
 - In a field, a comma or hyphen that isn't part of a chord counts as a space even at either end, as in
   `Intro: Am - G -`, and a count may have spaces by its x, as in `Intro: Am x 4`. Both are mistakes.
 - A chart is all letters or all numbers. A chord's quality has to be made of known pieces, and can't
@@ -57,7 +59,6 @@ Reading
 Endings
 - A repeat's endings have to name each pass once, with no gaps, and each pass but the last needs a
   `:|` to go back by. The highest number is the last pass.
-- A repeat needs a bar before its first ending.
 - If there's only one ending, the band goes round once more and skips it.
 - A `:|` that would never send the band back, as the second in `|: C |1. F :|2. G :|`, is unmatched.
 - A count on an ending's `:|` has to equal the number of passes.
@@ -67,7 +68,6 @@ Endings
   an ending, and `[21st time]` doesn't.
 
 Calls and counts
-- In a name, and before or inside a heading's count, a tab is a space.
 - The x of `x 2` may be X or ×. `2 x` and `(x 2)` are other counts, and are refused.
 - The name is judged without its count, so `[Am x2]` is a name and `[Am G x2]` is reported as chords.
 - In `[Chorus] x2 | C |` the count is in the row, and is reported where it stands.
@@ -79,7 +79,7 @@ Calls and counts
 
 Rewriting
 - A major chart goes only to a major key, and a minor one to a minor key.
-- How a note was typed doesn't affect its new spelling. Outside the scale, a root is a lowered degree
+- Outside the scale, a root is a lowered degree
   (Db Eb Gb Ab Bb, in C), but a diminished chord's is a raised one, and a minor chord's is C#, Eb, F#,
   Ab or Bb. A minor key goes by the same distances above its own note, so in Am a major chord's root
   is Bb, C#, Eb, F# or G#. But a minor chord one semitone above that note has the major chord's root, so
@@ -92,8 +92,8 @@ Rewriting
   widen its column.
 
 Similes
-- A `%` can only stand for other chords than the bar written before it at the start of an ending, or
-  straight after one. A bar there gets a `%` if it's the same as both, so `|: C | G |1. G :|2. G |` gives
+- A bar at the start of an ending, or straight after one, gets a `%` only if it's the same as both the
+  bar written before it and the bar that it's reached from. So `|: C | G |1. G :|2. G |` gives
   `|: C | G |1. % :|2. % |`, but `|: C | F |1. G :| G |` stays as it is.
 - A blank line, a comment, a double line or a `:|` between two bars doesn't stop a `%`. So
   `|: C | F :| F |` gives `|: C | F :| % |`.
